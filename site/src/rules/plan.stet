@@ -1,0 +1,68 @@
+// A plan gives each stage of the day one of a venue's spaces.
+import ./day { ByStage, Day, Stage }
+import ./venue { Space, Venue }
+
+pub type Plan = ByStage<Space>
+
+// Whether the venue offers each of the plan's spaces for its stage.
+pub spec fn is_offered(venue: Venue, plan: Plan) -> Bool {
+  venue.spaces_for(:ceremony).has(plan.ceremony)
+    and venue.spaces_for(:drinks).has(plan.drinks)
+    and venue.spaces_for(:dinner).has(plan.dinner)
+    and venue.spaces_for(:dancing).has(plan.dancing)
+}
+
+fn pairs<A: Equal + Copy, B: Equal + Copy>(firsts: [A], seconds: [B]) -> List<(A, B)> {
+  claim every pair in result { firsts.has(pair.0) and seconds.has(pair.1) }
+  claim every first in firsts {
+    every second in seconds { result.has((first, second)) }
+  }
+
+  var found = List<(A, B)>()
+  for i, first in firsts {
+    invariant every pair in found { firsts.has(pair.0) and seconds.has(pair.1) }
+    invariant every a in firsts[..i] {
+      every b in seconds { found.has((a, b)) }
+    }
+
+    found.append(seconds.map(second => (first, second)))
+  }
+
+  found
+}
+
+// Every way to spend a day at the venue, whether it works or not.
+pub fn plans_at(venue: Venue) -> List<Plan> {
+  claim every plan in result { is_offered(venue, plan) }
+  claim every plan: Plan {
+    if is_offered(venue, plan) { result.has(plan) }
+  }
+
+  afternoons = pairs(venue.spaces_for(:ceremony), venue.spaces_for(:drinks))
+  evenings = pairs(venue.spaces_for(:dinner), venue.spaces_for(:dancing))
+  days = pairs(afternoons, evenings)
+  prove every plan: Plan {
+    if is_offered(venue, plan) {
+      days.has(((plan.ceremony, plan.drinks), (plan.dinner, plan.dancing)))
+    }
+  }
+
+  days.map(((afternoon, evening)) => {
+    Plan { ceremony: afternoon.0, drinks: afternoon.1, dinner: evening.0, dancing: evening.1 }
+  })
+}
+
+// The last stage before this one to use the same space.
+pub fn previous_use(plan: Plan, day: Day, stage: Stage) -> Stage? {
+  Stage.all.last_where(earlier => {
+    earlier.is_before(stage) and day.holds(earlier) and plan.at(earlier).name == plan.at(stage).name
+  })
+}
+
+// How many minutes of resetting are still to do when the stage is due to start. A reset begins as
+// soon as the guests leave, and a space is laid out for its first use before they arrive.
+pub fn overrun(plan: Plan, day: Day, stage: Stage) -> Int {
+  earlier = previous_use(plan, day, stage) else return 0
+  ready_at = day.end(earlier) + plan.at(stage).reset.at(stage)
+  max(0, ready_at - day.start(stage))
+}

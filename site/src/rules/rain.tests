@@ -1,0 +1,52 @@
+import ../catalog/spaces { room, tent }
+import ./samples { World, barn, day_for, lawn, porch, venue_of }
+
+test "a barn that's reset for dinner fails unless the guests can wait under cover" {
+  expect not passes(venue_of([barn, lawn]), day_for(80))
+  expect passes(venue_of([barn, lawn, porch]), day_for(80))
+  expect not passes(venue_of([barn, lawn, porch]), day_for(81))
+  expect passes(venue_of([barn, tent("Marquee", (0, 90, 0, 0))]), day_for(81))
+}
+
+test "a reset may finish at the very minute that the stage starts" {
+  expect passes(venue_of([barn, porch]), day_for(80, drinks: 60))
+  expect not passes(venue_of([barn, porch]), day_for(80, drinks: 59))
+}
+
+test "a reset can run through two stages" {
+  hall = room("Hall", (80, 0, 0, 80), reset: (0, 0, 200))
+  venue = venue_of([hall, room("Dining Room", (0, 80, 80, 0))])
+  expect passes(venue, day_for(80, drinks: 80, dinner: 120))
+  expect not passes(venue, day_for(80, drinks: 80, dinner: 119))
+}
+
+test "a stage that isn't held needs no space and causes no reset" {
+  expect passes(venue_of([barn]), day_for(100, ceremony: 0, drinks: 0))
+  expect not passes(venue_of([barn, porch]), day_for(80, drinks: 0))
+}
+
+// Plays the day a minute at a time, keeping count of how long each space has stood empty.
+fn plays_through(venue: Venue, day: Day, picks: [Int]) -> Bool {
+  var empty_for = List.filled(venue.spaces.size, 10_000)
+  for i, stage in Stage.all {
+    space = venue.spaces[picks[i]]
+    for minute in 0..day.lengths.at(stage) {
+      if space.cover == :open_air or space.capacity.at(stage) < day.guests { return false }
+      if minute == 0 and empty_for[picks[i]] < space.reset.at(stage) { return false }
+      for edit minutes in empty_for { minutes += 1 }
+      empty_for[picks[i]] = 0
+    }
+  }
+
+  true
+}
+
+test "the rain test agrees with playing through every choice of spaces" (world: World) {
+  (venue, day) = (world.venue(), world.day())
+  var found = false
+  for n in 0..256 {
+    if plays_through(venue, day, [n % 4, n / 4 % 4, n / 16 % 4, n / 64]) { found = true }
+  }
+
+  expect passes(venue, day) == found
+}

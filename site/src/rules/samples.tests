@@ -1,0 +1,78 @@
+// Venues and days for the tests of the rules.
+import ../catalog/spaces { outdoors, room }
+import ./day { ByStage, Day, Guests, Minutes }
+import ./venue { Space, Venue }
+
+pub fn day_for(
+  guests: Guests,
+  ceremony: Minutes = 30,
+  drinks: Minutes = 90,
+  dinner: Minutes = 120,
+  dancing: Minutes = 180,
+) -> Day {
+  Day { guests, lengths: ByStage { ceremony, drinks, dinner, dancing } }
+}
+
+pub fn venue_of(spaces: [Space]) -> Venue {
+  Venue {
+    number: 1,
+    name: "Sample",
+    district: :corve,
+    brochure: "",
+    finding: "",
+    hire: 3000,
+    notice: 2,
+    spaces,
+  }
+}
+
+// It holds everyone, but takes an hour to lay for dinner.
+pub const barn = room("Barn", (100, 150, 100, 120), reset: (0, 60, 0))
+pub const lawn = outdoors("Lawn", (200, 200, 0, 0))
+pub const porch = room("Porch", (0, 80, 0, 0))
+
+// Generated venues use few values, so that ties and near misses are common.
+pub type Few = Int where 0 <= it <= 3
+
+pub data Sketch {
+  shortfall: ByStage<Few>,
+  reset: ByStage<Few>,
+  is_open: Bool,
+  has_steps: Bool,
+  fee: Few,
+  notice: Few,
+}
+
+pub data World { spaces: (Sketch, Sketch, Sketch), guests: Few, lengths: ByStage<Few> }
+
+fn Sketch.space(self, name: Str) -> Space {
+  (less, reset) = (@shortfall, @reset)
+  Space {
+    name,
+    cover: if @is_open { :open_air } else { :roof },
+    capacity: ByStage {
+      ceremony: 3 - less.ceremony,
+      drinks: 3 - less.drinks,
+      dinner: 3 - less.dinner,
+      dancing: 3 - less.dancing,
+    },
+    reset: ByStage {
+      ceremony: reset.ceremony,
+      drinks: reset.drinks,
+      dinner: reset.dinner,
+      dancing: reset.dancing,
+    },
+    steps: if @has_steps { 1 } else { 0 },
+    fee: @fee * 1000,
+    notice: @notice * 12,
+  }
+}
+
+pub fn World.venue(self) -> Venue {
+  field = outdoors("Field", (3, 3, 3, 3))
+  venue_of([@spaces.0.space("A"), @spaces.1.space("B"), @spaces.2.space("C"), field])
+}
+
+pub fn World.day(self) -> Day {
+  day_for(@guests + 1, @lengths.ceremony, @lengths.drinks, @lengths.dinner, @lengths.dancing)
+}
