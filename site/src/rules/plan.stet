@@ -1,6 +1,6 @@
 // A plan gives each stage of the day one of a venue's spaces.
 import ./day { ByStage, Day, Stage }
-import ./venue { Space, Venue }
+import ./venue { Hours, Space, Venue }
 
 pub type Plan = ByStage<Space>
 
@@ -65,4 +65,23 @@ pub fn overrun(plan: Plan, day: Day, stage: Stage) -> Int {
   earlier = previous_use(plan, day, stage) else return 0
   ready_at = day.end(earlier) + plan.at(stage).reset.at(stage)
   max(0, ready_at - day.start(stage))
+}
+
+pub fn is_used(space: Space, plan: Plan, day: Day) -> Bool {
+  Stage.all.any(stage => day.holds(stage) and plan.at(stage).name == space.name)
+}
+
+// The hire, and the fee for each space that the plan uses.
+pub fn cost_of(venue: Venue, plan: Plan, day: Day) -> Int {
+  venue.hire + venue.spaces.sum(space => if is_used(space, plan, day) { space.fee } else { 0 })
+}
+
+// The weather call has to be made in time for the venue, and for each space that the plan uses.
+pub fn notice_for(venue: Venue, plan: Plan, day: Day) -> Hours {
+  var notice = venue.notice
+  for stage in Stage.all {
+    if day.holds(stage) { notice = max(notice, plan.at(stage).notice) }
+  }
+
+  notice
 }

@@ -1,0 +1,76 @@
+// The planner's filters. They're applied to a plan and not just to its venue, so that they cover
+// the backup rooms, and so that the plan which meets them is also the one that works in the rain.
+import ./day { Day, Stage }
+import ./plan { Plan, cost_of, is_offered, notice_for, plans_at }
+import ./rain { keeps_everyone_dry, works_in_rain }
+import ./venue { District, Hours, Pounds, Venue }
+
+pub data Filters {
+  district: District? = none,
+  budget: Pounds? = none,
+  is_step_free: Bool = false,
+  // The most notice of the weather call that she's willing to give.
+  notice: Hours? = none,
+}
+
+// One option of one filter.
+pub type Choice = district(District?) | budget(Pounds?) | step_free(Bool) | notice(Hours?)
+
+pub fn Filters.choosing(self, choice: Choice) -> Filters {
+  match choice {
+    :district(district) => Filters { ..self, district }
+    :budget(budget) => Filters { ..self, budget }
+    :step_free(is_step_free) => Filters { ..self, is_step_free }
+    :notice(notice) => Filters { ..self, notice }
+  }
+}
+
+pub fn Filters.has(self, choice: Choice) -> Bool { @choosing(choice) == self }
+
+// What the filters promise, said without the code that checks them.
+pub spec fn Filters.are_met(self, venue: Venue, plan: Plan, day: Day) -> Bool {
+  fees = venue.spaces.sum(space => {
+    if any stage: Stage { day.holds(stage) and plan.at(stage).name == space.name } {
+      space.fee
+    } else {
+      0
+    }
+  })
+
+  is_in_district = if @district is some(district) { venue.district == district }
+  is_affordable = if @budget is some(budget) { venue.hire + fees <= budget }
+  is_level = every stage: Stage {
+    if @is_step_free and day.holds(stage) { plan.at(stage).steps == 0 }
+  }
+
+  is_in_time = if @notice is some(notice) {
+    venue.notice <= notice and every stage: Stage {
+      if day.holds(stage) { plan.at(stage).notice <= notice }
+    }
+  }
+
+  is_in_district and is_affordable and is_level and is_in_time
+}
+
+pub fn Filters.allow(self, venue: Venue, plan: Plan, day: Day) -> Bool {
+  claim result == @are_met(venue, plan, day)
+
+  if @district is some(district) and venue.district != district { return false }
+  if @is_step_free and has_steps(plan, day) { return false }
+  if @notice is some(notice) and notice_for(venue, plan, day) > notice { return false }
+  if @budget is some(budget) and cost_of(venue, plan, day) > budget { return false }
+  true
+}
+
+pub fn has_steps(plan: Plan, day: Day) -> Bool {
+  Stage.all.any(stage => day.holds(stage) and plan.at(stage).steps > 0)
+}
+
+// Whether the venue belongs in the results.
+pub fn is_match(venue: Venue, day: Day, filters: Filters) -> Bool {
+  claim result == any plan: Plan {
+    is_offered(venue, plan) and keeps_everyone_dry(plan, day) and filters.are_met(venue, plan, day)
+  }
+
+  plans_at(venue).any(plan => works_in_rain(plan, day) and filters.allow(venue, plan, day))
+}
