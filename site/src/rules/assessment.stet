@@ -1,0 +1,106 @@
+// Chooses the plans that a venue's entry shows.
+import ./day { Day, Stage }
+import ./filters { Filters, has_steps, is_match }
+import ./obstacle { Obstacle, Weather, obstacles_to, snags_in }
+import ./plan { Plan, cost_of, is_offered, is_used, notice_for, plans_at }
+import ./rain { keeps_everyone_dry }
+import ./venue { Hours, Venue }
+
+pub table Verdict | title: Str {
+  passes          | "Passes"
+  near_miss       | "Near miss"
+  ruled_out       | "Ruled out"
+}
+
+pub data Assessment {
+  venue: Venue,
+  day: Day,
+  filters: Filters,
+  wet: Plan,
+  obstacles: List<Obstacle>,
+}
+
+pub fn Assessment.verdict(self) -> Verdict {
+  match @obstacles.size {
+    0 => :passes
+    1 => :near_miss
+    else => :ruled_out
+  }
+}
+
+pub fn Assessment.cost(self) -> Int { cost_of(@venue, @wet, @day) }
+
+pub fn Assessment.notice(self) -> Hours { notice_for(@venue, @wet, @day) }
+
+fn disruption(plan: Plan, day: Day, weather: Weather) -> Int {
+  snags_in(plan, day, weather).sum(snag => snag.disruption(plan, day))
+}
+
+// Finds the wet plan with the fewest obstacles. Of those, it takes the mildest and then the
+// cheapest.
+pub fn assess(venue: Venue, day: Day, filters: Filters) -> Assessment {
+  claim result.venue == venue and result.day == day and result.filters == filters
+  claim result.obstacles.is_empty() == is_match(venue, day, filters)
+  claim is_offered(venue, result.wet)
+    and result.obstacles == obstacles_to(result.wet, venue, day, filters)
+  claim every plan in plans_at(venue) {
+    obstacles_to(plan, venue, day, filters).size >= result.obstacles.size
+  }
+
+  // The plan that she's shown for a venue that passes leaves nobody in the rain, and keeps to her
+  // filters.
+  claim if result.obstacles.is_empty() {
+    keeps_everyone_dry(result.wet, day) and filters.are_met(venue, result.wet, day)
+  }
+
+  best = plans_at(venue).min_by(
+    plan => (
+      obstacles_to(plan, venue, day, filters).size,
+      disruption(plan, day, :wet),
+      cost_of(venue, plan, day),
+      (notice_for(venue, plan, day), has_steps(plan, day)),
+    )
+  )
+
+  wet = best else panic("every venue offers a space for each stage")
+  Assessment { venue, day, filters, wet, obstacles: obstacles_to(wet, venue, day, filters) }
+}
+
+// Whether a plan has a space that has to be paid for or called for, and that `booked` doesn't use.
+fn needs_more_than(booked: Plan, plan: Plan, day: Day) -> Bool {
+  Stage.all.any(stage => {
+    space = plan.at(stage)
+    day.holds(stage) and (space.fee > 0 or space.notice > 0) and not is_used(space, booked, day)
+  })
+}
+
+// The dry day spends as many stages outdoors as it can, and otherwise keeps close to the wet one.
+pub fn Assessment.dry(self) -> Plan {
+  spec is_sound =
+    plans_at(@venue).has(@wet) and obstacles_to(@wet, @venue, @day, @filters).is_empty()
+
+  // Sunshine never spoils the day, adds a room to the bill, or brings steps that she ruled out.
+  claim if is_sound {
+    snags_in(result, @day, :dry).is_empty() and not needs_more_than(@wet, result, @day)
+  }
+
+  claim if is_sound and @filters.is_step_free { not has_steps(result, @day) }
+
+  stages = @day.stages()
+  best = plans_at(@venue).min_by(plan => {
+    preference = (
+      disruption(plan, @day, :dry),
+      stages.count(stage => plan.at(stage).is_covered()),
+      stages.count(stage => plan.at(stage).name != @wet.at(stage).name),
+    )
+
+    (
+      snags_in(plan, @day, :dry).size,
+      needs_more_than(@wet, plan, @day),
+      @filters.is_step_free and has_steps(plan, @day),
+      preference,
+    )
+  })
+
+  best else panic("every venue offers a space for each stage")
+}

@@ -1,0 +1,70 @@
+// The reasons why a plan won't do.
+import ./day { Day, Stage }
+import ./filters { Filters, has_steps }
+import ./plan { Plan, cost_of, notice_for, overrun }
+import ./rain { works_in_rain }
+import ./venue { Venue }
+
+pub type Fault = resetting | too_small | no_cover
+
+// Something that goes wrong at one stage of the day.
+pub data Snag { stage: Stage, fault: Fault }
+
+pub type Obstacle = snag(Snag) | steps | over_budget | early_call | elsewhere
+
+pub table Weather | title: Str {
+  dry             | "Dry day"
+  wet             | "Wet day"
+}
+
+fn snags_at(stage: Stage, plan: Plan, day: Day, weather: Weather) -> List<Snag> {
+  claim result.is_empty()
+    == (not day.holds(stage)
+      or (overrun(plan, day, stage) == 0
+        and plan.at(stage).capacity.at(stage) >= day.guests
+        and (weather == :dry or plan.at(stage).is_covered())))
+
+  var snags = List<Snag>()
+  if not day.holds(stage) { return snags }
+
+  space = plan.at(stage)
+  if overrun(plan, day, stage) > 0 { snags.push(Snag { stage, fault: :resetting }) }
+  if space.capacity.at(stage) < day.guests { snags.push(Snag { stage, fault: :too_small }) }
+  if weather == :wet and not space.is_covered() { snags.push(Snag { stage, fault: :no_cover }) }
+  snags
+}
+
+pub fn snags_in(plan: Plan, day: Day, weather: Weather) -> List<Snag> {
+  claim if weather == :wet { result.is_empty() == works_in_rain(plan, day) }
+  claim if works_in_rain(plan, day) { result.is_empty() }
+
+  Stage.all.flat_map(stage => snags_at(stage, plan, day, weather))
+}
+
+// All that stands between a wet plan and the results.
+pub fn obstacles_to(plan: Plan, venue: Venue, day: Day, filters: Filters) -> List<Obstacle> {
+  claim result.is_empty() == (works_in_rain(plan, day) and filters.allow(venue, plan, day))
+
+  var found = snags_in(plan, day, :wet).map(snag => Obstacle.snag(snag))
+  if filters.is_step_free and has_steps(plan, day) { found.push(:steps) }
+  if filters.budget is some(budget) and cost_of(venue, plan, day) > budget {
+    found.push(:over_budget)
+  }
+
+  if filters.notice is some(notice) and notice_for(venue, plan, day) > notice {
+    found.push(:early_call)
+  }
+
+  if filters.district is some(district) and venue.district != district { found.push(:elsewhere) }
+  found
+}
+
+// How bad a snag is, as the guests that it affects times the minutes that it lasts.
+pub fn Snag.disruption(self, plan: Plan, day: Day) -> Int {
+  length = day.lengths.at(@stage)
+  match @fault {
+    :resetting => day.guests * overrun(plan, day, @stage)
+    :too_small => (day.guests - plan.at(@stage).capacity.at(@stage)) * length
+    :no_cover => day.guests * length
+  }
+}
