@@ -91,7 +91,7 @@ pub fn Assessment.dry(self) -> Plan {
     preference = (
       disruption(plan, @day, :dry),
       stages.count(stage => plan.at(stage).is_covered()),
-      stages.count(stage => plan.at(stage).name != @wet.at(stage).name),
+      stages.count(stage => plan.at(stage) != @wet.at(stage)),
     )
 
     (

@@ -29,12 +29,12 @@ pub fn Filters.has(self, choice: Choice) -> Bool { @choosing(choice) == self }
 
 // What the filters promise, said without the code that checks them.
 pub spec fn Filters.are_met(self, venue: Venue, plan: Plan, day: Day) -> Bool {
-  fees = venue.spaces.sum(space => {
-    if any stage: Stage { day.holds(stage) and plan.at(stage).name == space.name } {
-      space.fee
-    } else {
-      0
+  fees = Stage.all.sum(stage => {
+    is_paid_for = any earlier: Stage {
+      Int(earlier) < Int(stage) and day.holds(earlier) and plan.at(earlier) == plan.at(stage)
     }
+
+    if day.holds(stage) and not is_paid_for { plan.at(stage).fee } else { 0 }
   })
 
   is_in_district = if @district is some(district) { venue.district == district }

@@ -1,6 +1,6 @@
 // A plan gives each stage of the day one of a venue's spaces.
 import ./day { ByStage, Day, Stage }
-import ./venue { Hours, Space, Venue }
+import ./venue { Hours, Pounds, Space, Venue }
 
 pub type Plan = ByStage<Space>
 
@@ -55,7 +55,7 @@ pub fn plans_at(venue: Venue) -> List<Plan> {
 // The last stage before this one to use the same space.
 pub fn previous_use(plan: Plan, day: Day, stage: Stage) -> Stage? {
   Stage.all.last_where(earlier => {
-    earlier.is_before(stage) and day.holds(earlier) and plan.at(earlier).name == plan.at(stage).name
+    earlier.is_before(stage) and day.holds(earlier) and plan.at(earlier) == plan.at(stage)
   })
 }
 
@@ -68,12 +68,22 @@ pub fn overrun(plan: Plan, day: Day, stage: Stage) -> Int {
 }
 
 pub fn is_used(space: Space, plan: Plan, day: Day) -> Bool {
-  Stage.all.any(stage => day.holds(stage) and plan.at(stage).name == space.name)
+  Stage.all.any(stage => day.holds(stage) and plan.at(stage) == space)
 }
 
 // The hire, and the fee for each space that the plan uses.
 pub fn cost_of(venue: Venue, plan: Plan, day: Day) -> Int {
-  venue.hire + venue.spaces.sum(space => if is_used(space, plan, day) { space.fee } else { 0 })
+  // No room that the guests go into is left off the bill.
+  claim every stage: Stage {
+    if day.holds(stage) { result >= venue.hire + plan.at(stage).fee }
+  }
+
+  venue.hire + Stage.all.sum(stage => fee_due(plan, day, stage))
+}
+
+// A space is paid for at its first use.
+fn fee_due(plan: Plan, day: Day, stage: Stage) -> Pounds {
+  if day.holds(stage) and previous_use(plan, day, stage) is none { plan.at(stage).fee } else { 0 }
 }
 
 // The weather call has to be made in time for the venue, and for each space that the plan uses.

@@ -8,10 +8,10 @@ spec fn is_return(plan: Plan, day: Day, left: Stage, back: Stage) -> Bool {
   left.is_before(back)
     and day.holds(left)
     and day.holds(back)
-    and plan.at(left).name == plan.at(back).name
+    and plan.at(left) == plan.at(back)
     and every between: Stage {
       if left.is_before(between) and between.is_before(back) and day.holds(between) {
-        plan.at(between).name != plan.at(back).name
+        plan.at(between) != plan.at(back)
       }
     }
 }
@@ -21,7 +21,7 @@ spec fn is_reset_during(plan: Plan, day: Day, stage: Stage) -> Bool {
   any left: Stage {
     any back: Stage {
       is_return(plan, day, left, back)
-        and plan.at(back).name == plan.at(stage).name
+        and plan.at(back) == plan.at(stage)
         and max(day.end(left), day.start(stage))
           < min(day.end(left) + plan.at(back).reset.at(back), day.end(stage))
     }

@@ -1,0 +1,35 @@
+// How many guests a venue says that it holds, and how many it does when it rains.
+import ./day { Day, Guests, Stage }
+import ./plan { Plan, plans_at }
+import ./rain { passes, works_in_rain }
+import ./venue { Capacity, Venue }
+
+// The most guests that fit in each of the plan's spaces.
+fn tightest_fit(plan: Plan, day: Day) -> Capacity {
+  var most: Capacity = 999
+  for stage in Stage.all {
+    if day.holds(stage) { most = min(most, plan.at(stage).capacity.at(stage)) }
+  }
+
+  most
+}
+
+// A brochure counts on sunshine, and doesn't mention resets.
+pub fn brochure_capacity(venue: Venue, day: Day) -> Capacity {
+  plans_at(venue).map(plan => tightest_fit(plan, day)).max() else 0
+}
+
+fn kept_dry(plan: Plan, day: Day) -> Capacity {
+  claim every guests: Guests {
+    works_in_rain(plan, Day { ..day, guests }) == (guests <= result)
+  }
+
+  if works_in_rain(plan, Day { ..day, guests: 1 }) { tightest_fit(plan, day) } else { 0 }
+}
+
+// The longest guest list for which a day with these timings passes the rain test.
+pub fn wet_capacity(venue: Venue, day: Day) -> Capacity {
+  claim every guests: Guests { passes(venue, Day { ..day, guests }) == (guests <= result) }
+
+  plans_at(venue).map(plan => kept_dry(plan, day)).max() else 0
+}

@@ -1,0 +1,43 @@
+// What the register shows for a day and its filters.
+import ./assessment { Assessment, assess }
+import ./day { Day }
+import ./filters { Choice, Filters, is_match }
+import ./venue { Venue }
+
+pub data Results {
+  passes: List<Assessment> = [],
+  near_misses: List<Assessment> = [],
+  ruled_out: List<Assessment> = [],
+}
+
+pub fn search(venues: [Venue], day: Day, filters: Filters) -> Results {
+  claim result.passes.map(found => found.venue)
+    == venues.filter(venue => is_match(venue, day, filters))
+  claim every found in result.passes { found == assess(found.venue, day, filters) }
+  claim every found in result.near_misses { found.obstacles.size == 1 }
+  claim every found in result.ruled_out { found.obstacles.size > 1 }
+  claim result.passes.size + result.near_misses.size + result.ruled_out.size == venues.size
+
+  var results = Results {}
+  for at, venue in venues {
+    invariant results.passes.map(one => one.venue)
+      == venues[..at].filter(one => is_match(one, day, filters))
+
+    found = assess(venue, day, filters)
+    match found.verdict() {
+      :passes => results.passes.push(found)
+      :near_miss => results.near_misses.push(found)
+      :ruled_out => results.ruled_out.push(found)
+    }
+  }
+
+  results
+}
+
+// The number beside a filter's option. It skips the work of ranking each venue's plans.
+pub fn count_for(choice: Choice, venues: [Venue], day: Day, filters: Filters) -> Int {
+  claim result == search(venues, day, filters.choosing(choice)).passes.size
+
+  chosen = filters.choosing(choice)
+  venues.count(venue => is_match(venue, day, chosen))
+}

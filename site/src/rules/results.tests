@@ -1,0 +1,25 @@
+import ../catalog/spaces { outdoors }
+import ./samples { barn, day_for, lawn, porch, venue_of }
+
+const venues = [
+  Venue { ..venue_of([barn, lawn]), number: 1 },
+  Venue { ..venue_of([barn, porch]), number: 2 },
+  Venue { ..venue_of([outdoors("Field", (99, 99, 99, 99))]), number: 3 },
+  Venue { ..venue_of([barn, porch]), number: 4, district: :fells, hire: 5000 },
+]
+
+fn numbers(found: [Assessment]) -> List<Int> { found.map(one => one.venue.number) }
+
+test "venues are sorted by how many obstacles they have" {
+  results = search(venues, day_for(80), Filters { budget: 4000 })
+  expect numbers(results.passes) == [2]
+  expect numbers(results.near_misses) == [1, 4]
+  expect numbers(results.ruled_out) == [3]
+  expect search([], day_for(80), Filters {}) == Results {}
+}
+
+test "an option's count keeps the other filters, and drops its own filter's present choice" {
+  filters = Filters { budget: 4000 }
+  expect count_for(:district(:fells), venues, day_for(80), filters) == 0
+  expect count_for(:budget(5000), venues, day_for(80), filters) == 2
+}
