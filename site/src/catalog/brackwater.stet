@@ -51,7 +51,7 @@ pub const venues: List<Venue> = [
     name: "The Grand Marine Hotel",
     district: :brackwater,
     brochure: "Edwardian splendour on the promenade.",
-    finding: "The hotel has seen a great deal of rain. Its palm court is charged for only as a backup.",
+    finding: "The hotel has seen a great deal of rain. It knows to charge extra for the palm court.",
     hire: 6800,
     notice: 1,
     spaces: [

@@ -2,6 +2,7 @@ import ../rules/assessment { assess }
 import ../rules/capacity { brochure_capacity }
 import ../rules/filters { Filters }
 import ../rules/obstacle { snags_in }
+import ../rules/results { search }
 import ../rules/samples { day_for }
 
 test "entries are numbered in order, and no name is used twice" {
@@ -18,4 +19,12 @@ test "every brochure is true on an ordinary dry day" {
     expect (venue.name, snags_in(assess(venue, day, Filters {}).dry(), day, :dry).size)
       == (venue.name, 0)
   }
+}
+
+test "an ordinary wedding meets the catches that the entries were written to have" {
+  results = search(venues, day_for(120, 30, 90, 150, 210), Filters {})
+  expect results.near_misses.map(found => found.venue.number)
+    == [1, 5, 7, 12, 13, 16, 18, 31, 33, 37]
+  expect results.ruled_out.map(found => found.venue.number) == [6, 9, 21, 22, 24, 28, 35, 39, 41]
+  expect results.passes.size == 23
 }
