@@ -1,0 +1,6 @@
+.capacity { display: grid; gap: 0.3rem; min-width: 8rem; text-align: start; font-variant-numeric: tabular-nums; }
+.bar { position: relative; height: 0.5rem; print-color-adjust: exact; }
+.bar span { position: absolute; inset: 0 auto 0 0; }
+.brochure { background: var(--sun); }
+.wet { background: var(--rain); }
+.bar::after { content: ""; position: absolute; inset: -0.2rem auto -0.2rem calc(100% / 3 - 1px); border-left: 2px solid var(--foreground); }

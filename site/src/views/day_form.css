@@ -1,0 +1,26 @@
+.day {
+  display: grid;
+  grid-template-columns: repeat(6, minmax(0, 1fr));
+  gap: 0.75rem 1.25rem;
+  align-items: start;
+  padding: 1rem 1.25rem 0.75rem;
+  background: var(--card);
+  border: 1px solid var(--border);
+}
+
+input, select { width: 100%; min-width: 0; font-size: 1.05rem; font-variant-numeric: tabular-nums; }
+input:invalid { color: var(--trouble); text-decoration: underline wavy; }
+.guests input { font-weight: 700; }
+
+.name::before {
+  content: "";
+  display: inline-block;
+  width: 0.65em;
+  height: 0.65em;
+  margin-right: 0.45em;
+  background: var(--stage);
+}
+
+@media (max-width: 50rem) {
+  .day { grid-template-columns: repeat(3, minmax(0, 1fr)); gap: 0.5rem; padding: 0.75rem; }
+}

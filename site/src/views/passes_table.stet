@@ -1,0 +1,74 @@
+import fields
+import extra/data_table
+import ../rules/assessment { Assessment }
+import ../rules/capacity { brochure_capacity, wet_capacity }
+import ../wording
+import ./capacity_bar { CapacityBar }
+
+data Line {
+  number: Int,
+  name: Text,
+  district: Text,
+  route: Text,
+  in_rain: Int,
+  in_brochure: Int,
+  cost: Int,
+  extras: Int,
+  notice: Int,
+  access: Text,
+}
+
+Line is fields.Fields
+
+fn line_for(found: Assessment) -> Line {
+  (venue, day) = (found.venue, found.day)
+  Line {
+    number: venue.number,
+    name: venue.name,
+    district: venue.district.title,
+    route: wording.route(found.wet, day),
+    in_rain: wet_capacity(venue, day),
+    in_brochure: brochure_capacity(venue, day),
+    cost: found.cost(),
+    extras: found.cost() - venue.hire,
+    notice: found.notice(),
+    access: wording.access(found.wet, day),
+  }
+}
+
+pub view PassesTable(passes: List<Assessment>) {
+  live columns = [
+    data_table.column("name", "Venue and wet route", cell_class: "wrap"),
+    data_table.column("in_rain", "Holds in rain"),
+    data_table.column("cost", "Cost"),
+    data_table.column("notice", "Weather call"),
+  ]
+  live lines = passes.map(line_for)
+  live table = data_table.table(
+    @lines,
+    line => "{line.number}",
+    @columns,
+    default_sort: "cost",
+    is_paged: false,
+  )
+
+  <data_table.Table table={@table} label="Venues that pass" class="in-pane">
+    view cell(line, field) {
+      match field {
+        "name" => <div>
+          <a class="venue-link" href="/venues/{line.number}">{line.name}</a>
+          <small class="detail">"{line.district} · {line.access}"</small>
+          <small class="detail route">{line.route}</small>
+        </div>
+        "in_rain" => <CapacityBar wet={line.in_rain} brochure={line.in_brochure}/>
+        "cost" => <div>
+          <b class="cost">{wording.pounds(line.cost)}</b>
+          if line.extras > 0 {
+            <small class="detail">"incl. {wording.pounds(line.extras)} extras"</small>
+          }
+        </div>
+        else => <span class="call">{wording.lead_time(line.notice)}</span>
+      }
+    }
+  </data_table.Table>
+}

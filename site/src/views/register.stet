@@ -1,0 +1,40 @@
+import ../catalog/catalog
+import ../planner
+import ../wording
+import ./day_form { DayForm }
+import ./layout { Layout }
+import ./passes_table { PassesTable }
+
+view Register() at "/" in Layout {
+  <title>"Wet Weather Venue Register"</title>
+  <hgroup>
+    <h1>"Where does everyone go when it rains?"</h1>
+    <p class="lead">
+      "Brochures assume sunshine. This register walks your guests through the whole day under cover."
+    </p>
+  </hgroup>
+  <DayForm/>
+  <Passes/>
+}
+
+view Passes() {
+  live count = planner.results.passes.size
+
+  <section id="passes">
+    <h2 aria-live="polite">
+      "{@count} of {catalog.venues.size} venues {if @count == 1 { "passes" } else { "pass" }} for {wording.guests(planner.day.guests)}"
+    </h2>
+    if @count == 0 {
+      <p class="empty">
+        "No venue can hold this day in the rain. Try other timings, fewer guests or fewer filters."
+      </p>
+    } else {
+      <ul class="legend">
+        <li class="key-rain">"Holds in rain"</li>
+        <li class="key-sun">"Holds in the brochure"</li>
+        <li class="key-mark">"Your guest list"</li>
+      </ul>
+      <PassesTable passes={planner.results.passes}/>
+    }
+  </section>
+}

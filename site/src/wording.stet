@@ -1,0 +1,51 @@
+// How the register writes its quantities.
+import ./rules/day { Day, Stage }
+import ./rules/plan { Plan }
+
+pub fn pounds(amount: Int) -> Text { "£{amount.with_commas()}" }
+
+pub fn duration(minutes: Int) -> Text {
+  match (minutes / 60, minutes % 60) {
+    (0, rest) => "{rest} min"
+    (hours, 0) => "{hours} h"
+    (hours, rest) => "{hours} h {rest} min"
+  }
+}
+
+// The time of day, from minutes since midnight. A day may run on past the next midnight.
+pub fn clock(minutes: Int) -> Text {
+  "{(minutes / 60 % 24).zero_pad(2)}:{(minutes % 60).zero_pad(2)}"
+}
+
+pub fn stage_times(day: Day, stage: Stage) -> Text {
+  "{clock(day.starts_at + day.start(stage))}–{clock(day.starts_at + day.end(stage))}"
+}
+
+pub fn lead_time(hours: Int) -> Text {
+  if hours == 0 { return "At the last minute" }
+  if hours % 24 == 0 { return "{(hours / 24).with_noun("day", "days")} ahead" }
+  "{hours.with_noun("hour", "hours")} ahead"
+}
+
+pub fn guests(count: Int) -> Text { count.with_noun("guest", "guests") }
+
+// The spaces that the guests pass through, in order.
+pub fn route(plan: Plan, day: Day) -> Text {
+  var names = List<Text>()
+  for stage in day.stages() {
+    name = plan.at(stage).name
+    if names.last() != name { names.push(name) }
+  }
+
+  names.join(" → ")
+}
+
+// The longest flight of steps that the day involves.
+pub fn access(plan: Plan, day: Day) -> Text {
+  steps = day.stages().map(stage => plan.at(stage).steps).max() else 0
+  if steps == 0 { "Step-free" } else { steps.with_noun("step", "steps") }
+}
+
+expect [45, 60, 105].map(duration) == ["45 min", "1 h", "1 h 45 min"]
+expect [845, 1470].map(clock) == ["14:05", "00:30"]
+expect [1, 36, 72].map(lead_time) == ["1 hour ahead", "36 hours ahead", "3 days ahead"]
