@@ -15,6 +15,7 @@
 
 body { background: var(--paper); }
 
+h1, h2, h3 { font-family: var(--font-heading); letter-spacing: -0.01em; }
 h1 { font-size: clamp(1.75rem, 4vw, 2.5rem); line-height: 1.1; }
 h2 { font-size: 1.5rem; }
 h3 { font-size: 1.2rem; }
@@ -34,3 +35,7 @@ h3 { font-size: 1.2rem; }
 .key-rain::before { background: var(--rain); }
 .key-sun::before { background: var(--sun); }
 .legend .key-mark::before { width: 2px; height: 0.9rem; background: var(--foreground); }
+
+/* Data tables sit straight on the paper. */
+.ledger { --background: var(--paper); }
+.ledger .wrap { width: 42%; max-width: none; }

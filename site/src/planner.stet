@@ -2,8 +2,8 @@
 import storage
 import ./catalog/catalog
 import ./rules/day { ByStage, Day, Guests, Minutes, Stage, TimeOfDay }
-import ./rules/filters { Filters }
-import ./rules/results { search }
+import ./rules/filters { Choice, Filters }
+import ./rules/results { count_for, search }
 
 const usual_day = Day {
   guests: 120,
@@ -11,8 +11,16 @@ const usual_day = Day {
 }
 
 live saved_day = storage.slot("day", usual_day)
+live saved_filters = storage.slot("filters", Filters {})
 
 pub live day = @saved_day.value
-pub live results = search(catalog.venues, @day, Filters {})
+pub live filters = @saved_filters.value
+pub live results = search(catalog.venues, @day, @filters)
+
+pub fn count(choice: Choice) -> Int { count_for(choice, catalog.venues, @day, @filters) }
 
 pub fn set_day(new_day: Day) { @saved_day.set(new_day) }
+
+pub fn choose(choice: Choice) { @saved_filters.set(@filters.choosing(choice)) }
+
+pub fn clear_filters() { @saved_filters.set(Filters {}) }

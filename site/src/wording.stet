@@ -1,5 +1,6 @@
 // How the register writes its quantities.
 import ./rules/day { Day, Stage }
+import ./rules/filters { Choice }
 import ./rules/plan { Plan }
 
 pub fn pounds(amount: Int) -> Text { "£{amount.with_commas()}" }
@@ -28,6 +29,19 @@ pub fn lead_time(hours: Int) -> Text {
 }
 
 pub fn guests(count: Int) -> Text { count.with_noun("guest", "guests") }
+
+pub fn choice(option: Choice) -> Text {
+  match option {
+    :district(none) => "Any district"
+    :district(some(district)) => district.title
+    :budget(none) => "Any cost"
+    :budget(some(most)) => "Up to {pounds(most)}"
+    :step_free(false) => "Steps allowed"
+    :step_free(true) => "Step-free throughout"
+    :notice(none) => "Any notice"
+    :notice(some(hours)) => lead_time(hours)
+  }
+}
 
 // The spaces that the guests pass through, in order.
 pub fn route(plan: Plan, day: Day) -> Text {

@@ -1,5 +1,6 @@
 // The planner's filters. They're applied to a plan and not just to its venue, so that they cover
 // the backup rooms, and so that the plan which meets them is also the one that works in the rain.
+import json { Json }
 import ./day { Day, Stage }
 import ./plan { Plan, cost_of, is_offered, notice_for, plans_at }
 import ./rain { keeps_everyone_dry, works_in_rain }
@@ -12,6 +13,8 @@ pub data Filters {
   // The most notice of the weather call that she's willing to give.
   notice: Hours? = none,
 }
+
+pub Filters is Json
 
 // One option of one filter.
 pub type Choice = district(District?) | budget(Pounds?) | step_free(Bool) | notice(Hours?)
@@ -26,6 +29,17 @@ pub fn Filters.choosing(self, choice: Choice) -> Filters {
 }
 
 pub fn Filters.has(self, choice: Choice) -> Bool { @choosing(choice) == self }
+
+// The options that narrow the results.
+pub fn Filters.chosen(self) -> List<Choice> {
+  all: List<Choice> = [
+    :district(@district),
+    :budget(@budget),
+    :step_free(@is_step_free),
+    :notice(@notice),
+  ]
+  all.filter(choice => not Filters {}.has(choice))
+}
 
 // What the filters promise, said without the code that checks them.
 pub spec fn Filters.are_met(self, venue: Venue, plan: Plan, day: Day) -> Bool {

@@ -1,4 +1,4 @@
-.capacity { display: grid; gap: 0.3rem; min-width: 8rem; text-align: start; font-variant-numeric: tabular-nums; }
+.capacity { display: grid; gap: 0.3rem; min-width: 8rem;  font-variant-numeric: tabular-nums; }
 .bar { position: relative; height: 0.5rem; print-color-adjust: exact; }
 .bar span { position: absolute; inset: 0 auto 0 0; }
 .brochure { background: var(--sun); }

@@ -10,6 +10,7 @@
 
 input, select { width: 100%; min-width: 0; font-size: 1.05rem; font-variant-numeric: tabular-nums; }
 input:invalid { color: var(--trouble); text-decoration: underline wavy; }
+.unit { padding-right: 0.5rem; color: var(--muted-foreground); }
 .guests input { font-weight: 700; }
 
 .name::before {

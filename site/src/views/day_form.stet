@@ -54,7 +54,7 @@ view LengthField(stage: Stage, edit minutes: Minutes) {
         aria-label="{stage.title} minutes"
         value={edit @minutes}
       />
-      "min"
+      <span class="unit">"min"</span>
     </span>
     <small>
       if planner.day.holds(stage) {

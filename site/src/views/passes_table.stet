@@ -52,7 +52,7 @@ pub view PassesTable(passes: List<Assessment>) {
     is_paged: false,
   )
 
-  <data_table.Table table={@table} label="Venues that pass" class="in-pane">
+  <data_table.Table table={@table} label="Venues that pass" class="in-pane ledger">
     view cell(line, field) {
       match field {
         "name" => <div>

@@ -2,6 +2,7 @@ import ../catalog/catalog
 import ../planner
 import ../wording
 import ./day_form { DayForm }
+import ./filter_panel { ActiveFilters, FilterPanel }
 import ./layout { Layout }
 import ./passes_table { PassesTable }
 
@@ -14,7 +15,12 @@ view Register() at "/" in Layout {
     </p>
   </hgroup>
   <DayForm/>
-  <Passes/>
+  <div class="register">
+    <FilterPanel/>
+    <div class="results">
+      <Passes/>
+    </div>
+  </div>
 }
 
 view Passes() {
@@ -24,6 +30,7 @@ view Passes() {
     <h2 aria-live="polite">
       "{@count} of {catalog.venues.size} venues {if @count == 1 { "passes" } else { "pass" }} for {wording.guests(planner.day.guests)}"
     </h2>
+    <ActiveFilters/>
     if @count == 0 {
       <p class="empty">
         "No venue can hold this day in the rain. Try other timings, fewer guests or fewer filters."

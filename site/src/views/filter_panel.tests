@@ -1,0 +1,54 @@
+import test_tabs { css, open_tab }
+
+with test_tabs
+
+test "the counts take in the backup rooms" {
+  // For 215 guests there are Kirkbeck, Fort Clarence with its drill hall, and two on the wharves.
+  tab = open_tab("/")
+  tab.type("Guests", "215")
+  counts = tab.texts(css(".count"))
+  expect counts[..7] == ["4", "0", "1", "0", "1", "0", "2"]
+  expect counts[7..13] == ["4", "4", "3", "2", "1", "1"]
+  expect counts[13..15] == ["4", "4"]
+  expect counts[15..] == ["4", "4", "4", "3", "3", "1"]
+}
+
+test "each count is the number of venues that choosing its option lists" {
+  set_time_limit(120s)
+  tab = open_tab("/")
+  names = tab.texts(css(".choice"))
+  expect names.size == 21
+
+  // A stride of 8 visits every option, with a different mix of the other filters each time.
+  for step in 1..=21 {
+    at = step * 8 % 21
+    promised = tab.texts(css(".count"))[at]
+    tab.click(css(".choice", text: names[at]))
+    expect "{tab.count(css("#passes .venue-link"))}" == promised
+  }
+}
+
+test "asking for step-free access moves the guests to a dearer room" {
+  tab = open_tab("/")
+  tab.click(css(".choice", text: "Brackwater Coast"))
+  expect tab.texts(css("#passes .cost")) == ["£2,900", "£4,500", "£4,800", "£7,450"]
+  tab.click(css(".choice", text: "Step-free throughout"))
+  tab.reload()
+  expect tab.texts(css("#passes .cost")) == ["£4,500", "£6,200", "£7,450"]
+  expect tab.texts(css(".active .badge")) == ["Brackwater Coast", "Step-free throughout"]
+  tab.click("Clear filters")
+  expect tab.count(css("#passes .venue-link")) == 23
+  expect tab.texts(css(":checked + .choice"))
+    == ["Any district", "Any cost", "Steps allowed", "Any notice"]
+}
+
+test "on a phone, the filters open in a sheet" {
+  tab = open_tab("/")
+  tab.resize(390, 800)
+  tab.click(css(".opener"))
+  tab.click(css("dialog .choice", text: "Aldermere"))
+  tab.click("Show 3 venues")
+  expect tab.texts(css("#passes .venue-link"))
+    == ["Harcourt Manor", "Fenwick Walled Garden", "Aldermere Hall"]
+  expect not tab.overflows_horizontally(css("html"))
+}
