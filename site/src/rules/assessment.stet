@@ -4,7 +4,7 @@ import ./filters { Filters, has_steps, is_match }
 import ./obstacle { Obstacle, Weather, obstacles_to, snags_in }
 import ./plan { Plan, cost_of, is_offered, is_used, notice_for, plans_at }
 import ./rain { keeps_everyone_dry }
-import ./venue { Hours, Venue }
+import ./venue { Hours, Space, Venue }
 
 pub table Verdict | title: Str {
   passes          | "Passes"
@@ -31,6 +31,10 @@ pub fn Assessment.verdict(self) -> Verdict {
 pub fn Assessment.cost(self) -> Int { cost_of(@venue, @wet, @day) }
 
 pub fn Assessment.notice(self) -> Hours { notice_for(@venue, @wet, @day) }
+
+pub fn Assessment.wet_spaces(self) -> List<Space> {
+  @venue.spaces.filter(space => is_used(space, @wet, @day))
+}
 
 fn disruption(plan: Plan, day: Day, weather: Weather) -> Int {
   snags_in(plan, day, weather).sum(snag => snag.disruption(plan, day))

@@ -35,6 +35,10 @@ pub fn Space.is_covered(self) -> Bool { @cover != :open_air }
 
 pub fn Space.offers(self, stage: Stage) -> Bool { @capacity.at(stage) > 0 }
 
+pub fn Space.largest_capacity(self) -> Capacity {
+  max(max(@capacity.ceremony, @capacity.drinks), max(@capacity.dinner, @capacity.dancing))
+}
+
 pub data Venue {
   key number: Int,
   name: Text,

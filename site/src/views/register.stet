@@ -4,6 +4,7 @@ import ../wording
 import ./day_form { DayForm }
 import ./filter_panel { ActiveFilters, FilterPanel }
 import ./layout { Layout }
+import ./misses { NearMisses, RuledOut }
 import ./passes_table { PassesTable }
 
 view Register() at "/" in Layout {
@@ -19,6 +20,8 @@ view Register() at "/" in Layout {
     <FilterPanel/>
     <div class="results">
       <Passes/>
+      <NearMisses/>
+      <RuledOut/>
     </div>
   </div>
 }
@@ -27,9 +30,15 @@ view Passes() {
   live count = planner.results.passes.size
 
   <section id="passes">
-    <h2 aria-live="polite">
-      "{@count} of {catalog.venues.size} venues {if @count == 1 { "passes" } else { "pass" }} for {wording.guests(planner.day.guests)}"
-    </h2>
+    <header>
+      <h2 aria-live="polite">
+        "{@count} of {catalog.venues.size} venues {if @count == 1 { "passes" } else { "pass" }} for {wording.guests(planner.day.guests)}"
+      </h2>
+      <a href="#near-misses">
+        {planner.results.near_misses.size.with_noun("near miss", "near misses")}
+      </a>
+      <a href="#ruled-out">"{planner.results.ruled_out.size} ruled out"</a>
+    </header>
     <ActiveFilters/>
     if @count == 0 {
       <p class="empty">

@@ -1,0 +1,81 @@
+// Puts an obstacle into words.
+import ./rules/assessment { Assessment }
+import ./rules/day { Day, Stage }
+import ./rules/obstacle { Obstacle, Snag }
+import ./rules/plan { Plan, overrun }
+import ./rules/venue { Venue }
+import ./wording { duration, guests, lead_time, pounds }
+
+pub table heading(obstacle: Obstacle) -> Str {
+  :snag(Snag { fault: :resetting, .. }) => "Being reset"
+  :snag(Snag { fault: :too_small, .. }) => "Too small"
+  :snag(Snag { fault: :no_cover, .. })  => "No cover"
+  :steps                                => "Steps"
+  :over_budget                          => "Over budget"
+  :early_call                           => "Early call"
+  :elsewhere                            => "Other district"
+}
+
+pub fn sentence(obstacle: Obstacle, found: Assessment) -> Text {
+  match obstacle {
+    :snag(snag) => snag_sentence(snag, found.venue, found.wet, found.day)
+    :steps => steps_sentence(found)
+    :over_budget => budget_sentence(found)
+    :early_call => notice_sentence(found)
+    :elsewhere => "Its district is {found.venue.district.title}."
+  }
+}
+
+pub fn snag_sentence(snag: Snag, venue: Venue, plan: Plan, day: Day) -> Text {
+  space = plan.at(snag.stage)
+  capacity = space.capacity.at(snag.stage)
+  match snag.fault {
+    :resetting => reset_sentence(snag.stage, venue, plan, day)
+    :too_small => "The {space.name} holds {capacity} for {noun(snag.stage)}, which leaves out {guests(day.guests - capacity)}."
+    :no_cover => "The {space.name} is needed for {noun(snag.stage)}, and has no roof."
+  }
+}
+
+fn noun(stage: Stage) -> Text {
+  if stage == :ceremony { "the ceremony" } else { stage.name }
+}
+
+fn reset_sentence(stage: Stage, venue: Venue, plan: Plan, day: Day) -> Text {
+  space = plan.at(stage)
+  (needed, late) = (space.reset.at(stage), overrun(plan, day, stage))
+  need = "The {space.name} needs {duration(needed)} to reset for {noun(stage)}"
+  if late < needed {
+    return "{need}, and stands empty for only {duration(needed - late)}."
+  }
+
+  // Whatever a space holds for one stage, it could hold standing.
+  has_shelter = venue.spaces.any(other => {
+    other != space and other.is_covered() and other.largest_capacity() >= day.guests
+  })
+
+  if has_shelter { return "{need}, and is in use until that’s due to start." }
+  "{need}, leaving {guests(day.guests)} with nowhere to stand."
+}
+
+fn steps_sentence(found: Assessment) -> Text {
+  flights = found.wet_spaces()
+    .filter(space => space.steps > 0)
+    .map(space => "{space.steps.with_noun("step", "steps")} to the {space.name}")
+  "The wet day has {flights.join(" and ")}."
+}
+
+fn budget_sentence(found: Assessment) -> Text {
+  budget = found.filters.budget else panic("only a budget can be exceeded")
+  total = "{pounds(found.cost())}, which is {pounds(found.cost() - budget)} too much"
+  extras = found.wet_spaces().filter(space => space.fee > 0).map(space => "the {space.name}")
+  if extras.is_empty() {
+    "It costs {total}."
+  } else {
+    "With {extras.join(" and ")} it costs {total}."
+  }
+}
+
+fn notice_sentence(found: Assessment) -> Text {
+  slowest = found.wet_spaces().first_where(space => space.notice == found.notice())
+  "The {slowest?.name else "wet plan"} has to be called for {lead_time(found.notice())}."
+}

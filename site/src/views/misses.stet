@@ -1,0 +1,61 @@
+// The venues that don't pass.
+import ../explain
+import ../planner
+import ../rules/assessment { Assessment }
+
+pub view NearMisses() {
+  // A venue in a district that she didn't ask for is the least likely to tempt her.
+  live misses = planner.results.near_misses.sorted_by(found => found.obstacles.has(:elsewhere))
+
+  <section id="near-misses" tabindex="-1">
+    <h2>{@misses.size.with_noun("near miss", "near misses")}</h2>
+    <p class="muted">
+      if @misses.is_empty() {
+        "No venue is just one obstacle away."
+      } else {
+        "Each has just one obstacle."
+      }
+    </p>
+    <ul>
+      for found in @misses key found.venue.number {
+        obstacle = found.obstacles[0]
+        <li class="near-miss">
+          <Name found={found}/>
+          <p>
+            <span class="obstacle-heading">{explain.heading(obstacle)}</span>
+            <span class="obstacle">{explain.sentence(obstacle, found)}</span>
+          </p>
+        </li>
+      }
+    </ul>
+  </section>
+}
+
+pub view RuledOut() {
+  live others = planner.results.ruled_out
+
+  <section id="ruled-out">
+    <h2>"{@others.size} ruled out"</h2>
+    <p class="muted">
+      if @others.is_empty() {
+        "No venue has more than one obstacle."
+      } else {
+        "Each has two obstacles or more."
+      }
+    </p>
+    <ul class="others">
+      for found in @others key found.venue.number {
+        <li>
+          <Name found={found}/><span class="tally muted">"{found.obstacles.size} obstacles"</span>
+        </li>
+      }
+    </ul>
+  </section>
+}
+
+view Name(found: Assessment) {
+  <div>
+    <a class="venue-link" href="/venues/{found.venue.number}">{found.venue.name}</a>
+    <small class="detail">{found.venue.district.title}</small>
+  </div>
+}

@@ -1,0 +1,42 @@
+import test_tabs { css, open_tab }
+
+with test_tabs
+
+test "each near miss names its one obstacle" {
+  tab = open_tab("/")
+  expect tab.texts(css("h2"))[1..] == ["10 near misses", "9 ruled out"]
+  expect tab.texts(css("#near-misses .venue-link"))[..2]
+    == ["Abbotsleigh Tithe Barn", "Lady Anne’s Folly"]
+  expect tab.texts(css(".obstacle"))[..6] == [
+    "The Tithe Barn needs 1 h to reset for dinner, leaving 120 guests with nowhere to stand.",
+    "The Temple holds 24 for the ceremony, which leaves out 96 guests.",
+    "The Saloon needs 1 h 45 min to reset for dinner, and stands empty for only 1 h 30 min.",
+    "The Engine House holds 112 for drinks, which leaves out 8 guests.",
+    "The Poolside is needed for dancing, and has no roof.",
+    "The Wheel Room needs 40 min to reset for dancing, and is in use until that’s due to start.",
+  ]
+  expect tab.texts(css(".obstacle-heading"))[2..5] == ["Being reset", "Too small", "No cover"]
+  expect tab.texts(css("#ruled-out .venue-link"))[2] == "Withy Hop Kilns"
+  expect tab.texts(css(".tally"))[..3] == ["4 obstacles", "4 obstacles", "2 obstacles"]
+}
+
+test "a filter's near misses blame the backup room" {
+  tab = open_tab("/")
+  tab.click(css(".choice", text: "Step-free throughout"))
+  expect tab.is_visible("The wet day has 22 steps to the Music Room.")
+  tab.click(css(".choice", text: "1 day ahead"))
+  expect tab.is_visible("The Pavilion has to be called for 3 days ahead.")
+  expect tab.is_visible("The wet plan has to be called for 36 hours ahead.")
+  tab.click(css(".choice", text: "Up to £8,000"))
+  expect tab.is_visible(
+    "With the Long Room and the Queen’s Store it costs £10,500, which is £2,500 too much."
+  )
+  expect tab.is_visible("It costs £8,900, which is £900 too much.")
+}
+
+test "near misses in the chosen district come first" {
+  tab = open_tab("/")
+  tab.click(css(".choice", text: "The Wharves"))
+  expect tab.texts(css("#near-misses .venue-link"))[..2] == ["Cooper’s Brewery", "Aldermere Hall"]
+  expect tab.texts(css(".obstacle"))[1] == "Its district is Aldermere."
+}
