@@ -11,6 +11,7 @@
   --rain: light-dark(#3c74a6, #6fa6d6);
   --sun: light-dark(#e8cd85, #8a7438);
   --trouble: light-dark(#b3261e, #ff8f84);
+  --hatching: repeating-linear-gradient(135deg, var(--muted-foreground) 0 1px, transparent 1px 5px);
 }
 
 body { background: var(--paper); }
@@ -34,8 +35,14 @@ h3 { font-size: 1.2rem; }
 .legend li::before { content: ""; width: 1.1rem; height: 0.55rem; print-color-adjust: exact; }
 .key-rain::before { background: var(--rain); }
 .key-sun::before { background: var(--sun); }
+.key-reset::before { background: var(--hatching); outline: 1px solid var(--muted-foreground); }
+.key-trouble::before { background: var(--trouble); }
 .legend .key-mark::before { width: 2px; height: 0.9rem; background: var(--foreground); }
 
 /* Data tables sit straight on the paper. */
 .ledger { --background: var(--paper); }
 .ledger .wrap { width: 42%; max-width: none; }
+
+.verdict-passes { --verdict: light-dark(#226343, #79cfa0); }
+.verdict-near_miss { --verdict: light-dark(#8a5a00, #e8b85c); }
+.verdict-ruled_out { --verdict: var(--trouble); }

@@ -54,10 +54,13 @@ pub fn route(plan: Plan, day: Day) -> Text {
   names.join(" → ")
 }
 
+pub fn steps(count: Int) -> Text {
+  if count == 0 { "Step-free" } else { count.with_noun("step", "steps") }
+}
+
 // The longest flight of steps that the day involves.
 pub fn access(plan: Plan, day: Day) -> Text {
-  steps = day.stages().map(stage => plan.at(stage).steps).max() else 0
-  if steps == 0 { "Step-free" } else { steps.with_noun("step", "steps") }
+  steps(day.stages().map(stage => plan.at(stage).steps).max() else 0)
 }
 
 expect [45, 60, 105].map(duration) == ["45 min", "1 h", "1 h 45 min"]

@@ -52,3 +52,5 @@ pub fn Day.start(self, stage: Stage) -> Int {
 }
 
 pub fn Day.end(self, stage: Stage) -> Int { @start(stage) + @lengths.at(stage) }
+
+pub fn Day.length(self) -> Int { @end(:dancing) }

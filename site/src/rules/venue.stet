@@ -14,7 +14,11 @@ pub type Pounds = Int where 0 <= it <= 1_000_000
 pub type Hours = Int where 0 <= it <= 1_000
 pub type Capacity = Int where 0 <= it <= 999
 
-pub type Cover = roof | canvas | open_air
+pub table Cover | title: Str {
+  roof          | "Roofed"
+  canvas        | "Under canvas"
+  open_air      | "Open air"
+}
 
 pub data Space {
   key name: Text,

@@ -3,6 +3,7 @@ ul { margin: 0.75rem 0 0; padding: 0; list-style: none; border-top: 1px solid va
 li { margin: 0; padding-block: 0.7rem; border-bottom: 1px solid var(--border); }
 
 .near-miss { display: grid; grid-template-columns: 15rem minmax(0, 1fr) auto; gap: 0.4rem 1.25rem; align-items: start; }
+.obstacle-heading { color: var(--trouble); font-weight: 700; letter-spacing: 0.04em; font-variant-caps: all-small-caps; font-size: 1rem; }
 .obstacle { display: block; }
 
 .others { display: grid; grid-template-columns: repeat(auto-fill, minmax(min(22rem, 100%), 1fr)); column-gap: 2.5rem; }

@@ -1,0 +1,45 @@
+// A plan laid out in time, for drawing. Times are in minutes from the start of the day.
+import ./day { Day, Stage }
+import ./plan { Plan, overrun, previous_use }
+import ./rain { works_in_rain }
+import ./venue { Space }
+
+pub data Span { from: Int, to: Int }
+
+pub fn Span.has(self, minute: Int) -> Bool { @from <= minute < @to }
+
+pub fn Span.is_empty(self) -> Bool { @from >= @to }
+
+// One stage's part of the day. The guests `wait` while a reset overruns, and then `stay`. The clock
+// isn't put back for them, so that the dry day and the wet day can be read against each other.
+pub data Slot { key stage: Stage, space: Space, reset: Span, wait: Span, stay: Span }
+
+pub fn slot_for(plan: Plan, day: Day, stage: Stage) -> Slot {
+  claim result.wait.from == day.start(stage)
+    and result.wait.to == result.stay.from
+    and result.stay.to == day.end(stage)
+  claim result.reset.to <= result.stay.from
+  claim if works_in_rain(plan, day) { result.wait.is_empty() }
+
+  (start, end, space) = (day.start(stage), day.end(stage), plan.at(stage))
+  let_in = min(start + overrun(plan, day, stage), end)
+  reset = match previous_use(plan, day, stage) {
+    some(earlier) => Span {
+      from: day.end(earlier),
+      to: min(day.end(earlier) + space.reset.at(stage), end),
+    }
+    none => Span { from: 0, to: 0 }
+  }
+
+  Slot {
+    stage,
+    space,
+    reset,
+    wait: Span { from: start, to: let_in },
+    stay: Span { from: let_in, to: end },
+  }
+}
+
+pub fn slots(plan: Plan, day: Day) -> List<Slot> {
+  day.stages().map(stage => slot_for(plan, day, stage))
+}

@@ -1,0 +1,56 @@
+// One venue's entry in the register.
+import icons { Icon }
+import ../catalog/catalog
+import ../explain
+import ../planner
+import ../rules/assessment { Assessment, assess }
+import ../rules/rain
+import ../rules/venue { Venue }
+import ../wording
+import ./day_form { DayForm }
+import ./filter_panel { ActiveFilters }
+import ./layout { Layout, NotFound }
+import ./two_days { TwoDays }
+
+view EntryScreen(number: Int) at "/venues/{number}" in Layout {
+  if catalog.find(number) is some(venue) { <Entry venue={venue}/> } else { <NotFound/> }
+}
+
+view Entry(venue: Venue) {
+  live found = assess(venue, planner.day, planner.filters)
+
+  <title>"{venue.name} · Wet Weather Venue Register"</title>
+  <header>
+    <div class="about">
+      <p class="eyebrow">
+        <a href="/"><Icon name={icons.arrow_left}/>"All venues"</a>
+        "Entry {venue.number} · {venue.district.title}"
+      </p>
+      <h1>{venue.name}</h1>
+      <dl>
+        <dt>"The brochure"</dt>
+        <dd class="brochure">"“{venue.brochure}”"</dd>
+        <dt>"Our inspector"</dt>
+        <dd>{venue.finding}</dd>
+      </dl>
+    </div>
+    <Ruling found={@found}/>
+  </header>
+  <DayForm/>
+  <TwoDays found={@found}/>
+}
+
+view Ruling(found: Assessment) {
+  <section class="ruling verdict-{found.verdict().name}" aria-live="polite">
+    <h2>"{found.verdict().title} for {wording.guests(found.day.guests)}"</h2>
+    if found.obstacles.is_empty() {
+      <p>"Every stage has a big enough covered space, and none is being reset at the time."</p>
+    } else if rain.passes(found.venue, found.day) {
+      <p class="aside">"It can work in the rain, but not within your filters."</p>
+    }
+    for i, obstacle in found.obstacles key i {
+      <p class="obstacle">{explain.sentence(obstacle, found)}</p>
+    }
+    <ActiveFilters/>
+  </section>
+}

@@ -1,0 +1,51 @@
+import test_tabs { css, open_tab }
+
+with test_tabs
+
+test "the barn's entry shows the dry day working and the wet day failing" {
+  tab = open_tab("/")
+  tab.click("Abbotsleigh Tithe Barn")
+  expect tab.texts(css(".ruling h2")) == ["Near miss for 120 guests"]
+  expect tab.texts(css(".dry-day .itinerary b"))
+    == ["Ceremony: Orchard", "Drinks: Orchard", "Dinner: Tithe Barn", "Dancing: Tithe Barn"]
+  expect tab.texts(css(".wet-day .itinerary b"))[..2]
+    == ["Ceremony: Tithe Barn", "Drinks: Tithe Barn"]
+  expect tab.count(css(".dry-day .snag")) == 0
+  expect tab.texts(css(".wet-day .stage-dinner .snag"))
+    == ["The Tithe Barn needs 1 h to reset for dinner, leaving 120 guests with nowhere to stand."]
+  expect tab.texts(css(".wet-day .stage-dinner .detail"))
+    == ["Roofed · holds 160 · 1 h reset from 16:00"]
+}
+
+test "the chart draws the reset, the wait and the stay to scale" {
+  // In a day of 500 minutes, each is 0.2%. The saloon is reset from minute 30 to 135, and is due
+  // at 120.
+  tab = open_tab("/venues/7")
+  tab.type("Dancing minutes", "230")
+  expect tab.attribute(css(".wet-day .lane:nth-child(2) .reset"), "style")
+    == "left: 6%; width: 21%;"
+  expect tab.attribute(css(".wet-day .lane:nth-child(2) .wait"), "style") == "left: 24%; width: 3%;"
+  expect tab.attribute(css(".wet-day .lane:nth-child(2) .stage-dinner .stay"), "style")
+    == "left: 27%; width: 27%;"
+  expect tab.count(css(".dry-day .wait")) == 0
+  expect tab.texts(css(".wet-day .hours span")) == ["14:00", "16:00", "18:00", "20:00", "22:00"]
+
+  tab.type("Drinks minutes", "105")
+  expect tab.count(css(".wet-day .wait")) == 0
+  expect tab.texts(css(".ruling h2")) == ["Passes for 120 guests"]
+}
+
+test "an entry says when it's only the filters that stand in the way" {
+  tab = open_tab("/")
+  tab.click(css(".choice", text: "Step-free throughout"))
+  tab.click("Harcourt Manor")
+  expect tab.is_visible("It can work in the rain, but not within your filters.")
+  expect tab.texts(css(".obstacle")) == ["The wet day has 22 steps to the Music Room."]
+  tab.click("Clear filters")
+  expect tab.texts(css(".ruling h2")) == ["Passes for 120 guests"]
+}
+
+test "an address with no entry says so" {
+  tab = open_tab(each("/venues/0", "/venues/barn", "/nowhere"))
+  expect tab.texts(css("h1")) == ["No such entry"]
+}

@@ -1,0 +1,18 @@
+.timeline { display: grid; grid-template-columns: auto minmax(0, 1fr); gap: 0.6rem; padding-right: 1rem; font-size: 0.75rem; print-color-adjust: exact; }
+.chart, .lane, .hours { position: relative; }
+.lane, .lane-name { height: 26px; line-height: 26px; }
+.lane { border-bottom: 1px solid var(--border); }
+.lane.open-air { background: var(--ground); }
+
+.bar { position: absolute; z-index: 1; inset-block: 3px 2px; container-type: inline-size; color: var(--paper); font-weight: 600; line-height: 20px; text-align: center; }
+.stay { background: var(--stage); }
+.reset { background: var(--hatching); outline: 1px solid var(--muted-foreground); outline-offset: -1px; }
+.wait { background: var(--trouble); }
+
+@container (max-width: 3.5rem) {
+  .bar span { display: none; }
+}
+
+.move { position: absolute; margin-left: -1px; border-left: 2px solid var(--muted-foreground); }
+.hours { height: 1.4rem; color: var(--muted-foreground); }
+.hours span { position: absolute; top: 0.25rem; translate: -50%; }
