@@ -4,4 +4,4 @@ import ./views/entry
 import ./views/layout { Layout, NotFound }
 import ./views/register
 
-view Elsewhere(error: CallError) at else in Layout { <NotFound/> }
+view Elsewhere(_: CallError) at else in Layout { <NotFound/> }

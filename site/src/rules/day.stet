@@ -54,3 +54,7 @@ pub fn Day.start(self, stage: Stage) -> Int {
 pub fn Day.end(self, stage: Stage) -> Int { @start(stage) + @lengths.at(stage) }
 
 pub fn Day.length(self) -> Int { @end(:dancing) }
+
+pub fn Day.stage_at(self, minute: Int) -> Stage {
+  Stage.all.first_where(stage => minute < @end(stage)) else :dancing
+}

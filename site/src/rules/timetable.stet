@@ -43,3 +43,25 @@ pub fn slot_for(plan: Plan, day: Day, stage: Stage) -> Slot {
 pub fn slots(plan: Plan, day: Day) -> List<Slot> {
   day.stages().map(stage => slot_for(plan, day, stage))
 }
+
+// How things stand at one minute of the day. The guests who aren't `inside` have no space.
+pub data Scene { slot: Slot, inside: Size, being_reset: List<Space> }
+
+pub fn scene_at(minute: Int, plan: Plan, day: Day) -> Scene {
+  claim result.inside <= day.guests
+    and result.inside <= result.slot.space.capacity.at(result.slot.stage)
+  claim if works_in_rain(plan, day) and 0 <= minute < day.length() { result.inside == day.guests }
+
+  slot = slot_for(plan, day, day.stage_at(minute))
+  Scene {
+    slot,
+    inside: if slot.wait.has(minute) {
+      0
+    } else {
+      min(day.guests, slot.space.capacity.at(slot.stage))
+    },
+    being_reset: slots(plan, day)
+      .filter(other => other.reset.has(minute))
+      .map(other => other.space),
+  }
+}
