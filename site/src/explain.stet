@@ -1,8 +1,9 @@
 // Puts an obstacle into words.
 import ./rules/assessment { Assessment }
 import ./rules/day { Day, Stage }
-import ./rules/obstacle { Obstacle, Snag }
+import ./rules/obstacle { Obstacle, Snag, Weather }
 import ./rules/plan { Plan, overrun }
+import ./rules/timetable { Scene }
 import ./rules/venue { Venue }
 import ./wording { duration, guests, lead_time, pounds }
 
@@ -78,4 +79,17 @@ fn budget_sentence(found: Assessment) -> Text {
 fn notice_sentence(found: Assessment) -> Text {
   slowest = found.wet_spaces().first_where(space => space.notice == found.notice())
   "The {slowest?.name else "wet plan"} has to be called for {lead_time(found.notice())}."
+}
+
+// The caption of a site plan.
+pub fn scene(shown: Scene, guest_count: Int, weather: Weather) -> Text {
+  (stage, space, outside) = (shown.slot.stage, shown.slot.space, guest_count - shown.inside)
+  if shown.inside == 0 {
+    return "{stage.title} is due · {guests(outside)} waiting for the {space.name}"
+  }
+
+  var text = "{stage.title} · {space.name} · {guests(shown.inside)}"
+  if weather == :wet and not space.is_covered() { text.add(" in the rain") }
+  if outside > 0 { text.add(", and {outside} left out") }
+  text
 }

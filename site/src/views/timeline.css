@@ -14,5 +14,6 @@
 }
 
 .move { position: absolute; margin-left: -1px; border-left: 2px solid var(--muted-foreground); }
+.playhead { position: absolute; z-index: 1; inset-block: -4px 1.2rem; margin-left: -1px; border-left: 2px solid var(--foreground); }
 .hours { height: 1.4rem; color: var(--muted-foreground); }
 .hours span { position: absolute; top: 0.25rem; translate: -50%; }

@@ -5,7 +5,7 @@ import ../rules/timetable { Slot, Span, slots }
 import ../rules/venue { Space, Venue }
 import ../wording
 
-pub view Timeline(venue: Venue, plan: Plan, day: Day) {
+pub view Timeline(venue: Venue, plan: Plan, day: Day, minute: Int) {
   live day_slots = slots(plan, day)
 
   fn lane_of(space: Space) -> Int {
@@ -32,6 +32,7 @@ pub view Timeline(venue: Venue, plan: Plan, day: Day) {
           style.height="{lane_height * (from - to).abs()}px"
         ></span>
       }
+      <span class="playhead" style.left="{percent(minute, day)}%"></span>
       <Hours day={day}/>
     </div>
   </div>

@@ -1,6 +1,7 @@
 .two-days { display: grid; grid-template-columns: repeat(2, minmax(0, 1fr)); gap: 1.25rem; }
 
 .one-day { display: grid; grid-template-columns: minmax(0, 1fr); align-content: start; gap: 0.8rem; padding: 0.9rem 1.1rem; background: var(--card); border: 1px solid var(--border); border-top: 4px solid var(--sky); }
+.playing { --rainfall: running; }
 .dry-day { --sky: var(--sun); --ground: light-dark(#eef1d6, #2c3320); }
 .wet-day { --sky: var(--rain); --ground: light-dark(#dce7ee, #1d2c38); }
 h2 { display: flex; align-items: center; gap: 0.5rem; font-size: 1.3rem; }

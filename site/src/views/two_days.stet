@@ -5,18 +5,36 @@ import ../rules/assessment { Assessment }
 import ../rules/day { Day }
 import ../rules/obstacle { Weather, snags_in }
 import ../rules/plan { Plan }
-import ../rules/timetable { Slot, slots }
+import ../rules/timetable { Slot, scene_at, slots }
 import ../rules/venue { Venue }
 import ../wording
+import ./player { Player }
+import ./site_plan { SitePlan }
 import ./timeline { Timeline }
 
 pub view TwoDays(found: Assessment) {
-  live dry = found.dry()
+  var chosen_minute: Int? = none
+  var is_playing = false
 
-  <div>
+  live day = found.day
+  live dry = found.dry()
+  live first_trouble = snags_in(found.wet, @day, :wet).first().map(snag => @day.start(snag.stage))
+  live minute = min(@chosen_minute else @first_trouble else 0, @day.length() - 1)
+  live moves = (slots(@dry, @day) + slots(found.wet, @day))
+    .flat_map(slot => [slot.wait.from, slot.stay.from])
+    .sorted()
+
+  <div class.playing={@is_playing}>
+    <Player
+      day={@day}
+      minute={@minute}
+      moves={@moves}
+      is_playing={edit @is_playing}
+      on.seek={@chosen_minute = value}
+    />
     <div class="two-days">
-      <OneDay weather={:dry} venue={found.venue} plan={@dry} day={found.day}/>
-      <OneDay weather={:wet} venue={found.venue} plan={found.wet} day={found.day}/>
+      <OneDay weather={:dry} venue={found.venue} plan={@dry} day={@day} minute={@minute}/>
+      <OneDay weather={:wet} venue={found.venue} plan={found.wet} day={@day} minute={@minute}/>
     </div>
     <ul class="legend">
       <li class="key-reset">"Staff are resetting the space"</li>
@@ -25,12 +43,15 @@ pub view TwoDays(found: Assessment) {
   </div>
 }
 
-view OneDay(weather: Weather, venue: Venue, plan: Plan, day: Day) {
+view OneDay(weather: Weather, venue: Venue, plan: Plan, day: Day, minute: Int) {
+  live scene = scene_at(minute, plan, day)
+
   <section class="one-day {weather.name}-day">
     <h2>
       <Icon name={if weather == :dry { icons.sun } else { icons.cloud_rain }}/>{weather.title}
     </h2>
-    <Timeline venue={venue} plan={plan} day={day}/>
+    <SitePlan venue={venue} scene={@scene} guests={day.guests} weather={weather}/>
+    <Timeline minute={minute} venue={venue} plan={plan} day={day}/>
     <ol class="itinerary">
       for slot in slots(plan, day) {
         <li class="stage-{slot.stage.name}">
