@@ -10,6 +10,7 @@ import ../wording
 import ./day_form { DayForm }
 import ./filter_panel { ActiveFilters }
 import ./layout { Layout, NotFound }
+import ./particulars { Figures, Schedule }
 import ./two_days { TwoDays }
 
 view EntryScreen(number: Int) at "/venues/{number}" in Layout {
@@ -38,6 +39,8 @@ view Entry(venue: Venue) {
   </header>
   <DayForm/>
   <TwoDays found={@found}/>
+  <Figures found={@found}/>
+  <Schedule venue={venue}/>
 }
 
 view Ruling(found: Assessment) {

@@ -49,3 +49,22 @@ test "an address with no entry says so" {
   tab = open_tab(each("/venues/0", "/venues/barn", "/nowhere"))
   expect tab.texts(css("h1")) == ["No such entry"]
 }
+
+test "an entry's figures count the backup pavilion only when it's needed" {
+  tab = open_tab("/venues/3")
+  expect tab.texts(css(".figure")) == ["150 guests", "£5,500", "3 days ahead", "Step-free"]
+  expect tab.is_visible("Hire £3,600") and tab.is_visible("Pavilion £1,900")
+  tab.type("Guests", "50")
+  expect tab.texts(css(".figure")) == ["150 guests", "£3,600", "4 hours ahead", "Step-free"]
+}
+
+test "an entry sets the wet figures against the dry ones, and lists its spaces" {
+  tab = open_tab("/venues/4")
+  expect tab.texts(css(".figure")) == ["130 guests", "£5,400", "3 hours ahead", "22 steps"]
+  expect tab.has_text(css(".figures"), "The brochure says 150.")
+    and tab.is_visible("Dry day: step-free")
+  expect tab.texts(css("#schedule .holds"))[4..12]
+    == ["130", "–", "–", "–", "60", "140", "–", "150"]
+  expect tab.texts(css("#schedule .detail"))
+    == ["Open air", "Roofed", "Roofed", "20 min reset", "45 min reset", "Roofed"]
+}

@@ -29,7 +29,7 @@ test "the guests who don't fit, or have no roof, are marked" {
 
 test "the guests are drawn in the orchard when it's dry, and in the barn when it's wet" {
   tab = open_tab("/venues/1")
-  tab.click("Ceremony")
+  tab.click(css(".player button", text: "Ceremony"))
   wait(2s)
   for (panel, cover) in [("dry", "open_air"), ("wet", "roof")] {
     guest = tab.bounding_box(css(".{panel}-day .guest:last-child"))
@@ -51,7 +51,7 @@ test "playing runs through the day, and stops at its end" {
 test "choosing a stage stops the playing" {
   tab = open_tab("/venues/1")
   tab.click("Play the day")
-  tab.click("Dancing")
+  tab.click(css(".player button", text: "Dancing"))
   wait(5s)
   expect tab.texts(css(".now")) == ["18:30"]
 }
