@@ -3,6 +3,7 @@ import ./rules/assessment { Assessment }
 import ./rules/day { Day, Stage }
 import ./rules/obstacle { Obstacle, Snag, Weather }
 import ./rules/plan { Plan, overrun }
+import ./rules/remedy { Remedy }
 import ./rules/timetable { Scene }
 import ./rules/venue { Venue }
 import ./wording { duration, guests, lead_time, pounds }
@@ -92,4 +93,11 @@ pub fn scene(shown: Scene, guest_count: Int, weather: Weather) -> Text {
   if weather == :wet and not space.is_covered() { text.add(" in the rain") }
   if outside > 0 { text.add(", and {outside} left out") }
   text
+}
+
+pub fn suggestion(change: Remedy) -> Text {
+  match change {
+    :lengthen(stage, minutes) => "It would pass with {duration(minutes)} for {noun(stage)}."
+    :invite(count) => "It would pass with {guests(count)}."
+  }
 }

@@ -5,6 +5,7 @@ import ../explain
 import ../planner
 import ../rules/assessment { Assessment, assess }
 import ../rules/rain
+import ../rules/remedy { remedy_for }
 import ../rules/venue { Venue }
 import ../wording
 import ./day_form { DayForm }
@@ -44,7 +45,7 @@ view Entry(venue: Venue) {
 }
 
 view Ruling(found: Assessment) {
-  <section class="ruling verdict-{found.verdict().name}" aria-live="polite">
+  <section class="ruling verdict-{found.verdict().name}" aria-live="polite" tabindex="-1">
     <h2>"{found.verdict().title} for {wording.guests(found.day.guests)}"</h2>
     if found.obstacles.is_empty() {
       <p>"Every stage has a big enough covered space, and none is being reset at the time."</p>
@@ -53,6 +54,14 @@ view Ruling(found: Assessment) {
     }
     for i, obstacle in found.obstacles key i {
       <p class="obstacle">{explain.sentence(obstacle, found)}</p>
+    }
+    if remedy_for(found) is some(change) {
+      <p class="aside">
+        "{explain.suggestion(change)} "
+        <button class="link" on.click={planner.set_day(change.applied_to(found.day))}>
+          "Try that"
+        </button>
+      </p>
     }
     <ActiveFilters/>
   </section>

@@ -2,6 +2,7 @@
 import ../explain
 import ../planner
 import ../rules/assessment { Assessment }
+import ../rules/remedy { remedy_for }
 
 pub view NearMisses() {
   // A venue in a district that she didn't ask for is the least likely to tempt her.
@@ -24,6 +25,9 @@ pub view NearMisses() {
           <p>
             <span class="obstacle-heading">{explain.heading(obstacle)}</span>
             <span class="obstacle">{explain.sentence(obstacle, found)}</span>
+            if remedy_for(found) is some(change) {
+              <span class="remedy muted">{explain.suggestion(change)}</span>
+            }
           </p>
         </li>
       }

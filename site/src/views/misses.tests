@@ -40,3 +40,16 @@ test "near misses in the chosen district come first" {
   expect tab.texts(css("#near-misses .venue-link"))[..2] == ["Cooper’s Brewery", "Aldermere Hall"]
   expect tab.texts(css(".obstacle"))[1] == "Its district is Aldermere."
 }
+
+test "a near miss suggests a change, which its entry can make" {
+  tab = open_tab("/")
+  expect tab.texts(css(".remedy"))[..3] == [
+    "It would pass with 24 guests.",
+    "It would pass with 1 h 45 min for drinks.",
+    "It would pass with 112 guests.",
+  ]
+  tab.click("Thornbury Court")
+  tab.click("Try that")
+  expect tab.value("Drinks minutes") == "105"
+  expect tab.texts(css(".ruling h2")) == ["Passes for 120 guests"]
+}
