@@ -1,5 +1,6 @@
 // Each screen is in its own file, which gives its address.
 import calls { CallError }
+import ./views/comparison
 import ./views/entry
 import ./views/layout { Layout, NotFound }
 import ./views/register

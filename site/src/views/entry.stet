@@ -12,6 +12,7 @@ import ./day_form { DayForm }
 import ./filter_panel { ActiveFilters }
 import ./layout { Layout, NotFound }
 import ./particulars { Figures, Schedule }
+import ./shortlist_button { ShortlistButton }
 import ./two_days { TwoDays }
 
 view EntryScreen(number: Int) at "/venues/{number}" in Layout {
@@ -28,7 +29,10 @@ view Entry(venue: Venue) {
         <a href="/"><Icon name={icons.arrow_left}/>"All venues"</a>
         "Entry {venue.number} · {venue.district.title}"
       </p>
-      <h1>{venue.name}</h1>
+      <div class="row">
+        <h1>{venue.name}</h1>
+        <ShortlistButton number={venue.number} name={venue.name} has_words={true}/>
+      </div>
       <dl>
         <dt>"The brochure"</dt>
         <dd class="brochure">"“{venue.brochure}”"</dd>

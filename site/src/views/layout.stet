@@ -1,10 +1,20 @@
 import icons { Icon }
+import router
 import widgets/toasts
+import ../shortlist
 
 pub view Layout(children: view()) {
   <header class="masthead">
     <div class="sheet">
       <a class="title" href="/"><Icon name={icons.umbrella}/>"Wet Weather Venue Register"</a>
+      <nav>
+        <a href="/" aria-current={if router.segments().is_empty() { "page" }}>
+          "Venues"
+        </a>
+        <a href="/shortlist" aria-current={if router.segments() == ["shortlist"] { "page" }}>
+          "Shortlist ({shortlist.venues.size})"
+        </a>
+      </nav>
     </div>
   </header>
   <main class="sheet">children()</main>

@@ -3,6 +3,7 @@ import ../explain
 import ../planner
 import ../rules/assessment { Assessment }
 import ../rules/remedy { remedy_for }
+import ./shortlist_button { ShortlistButton }
 
 pub view NearMisses() {
   // A venue in a district that she didn't ask for is the least likely to tempt her.
@@ -29,6 +30,7 @@ pub view NearMisses() {
               <span class="remedy muted">{explain.suggestion(change)}</span>
             }
           </p>
+          <ShortlistButton number={found.venue.number} name={found.venue.name}/>
         </li>
       }
     </ul>

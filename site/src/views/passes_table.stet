@@ -4,6 +4,8 @@ import ../rules/assessment { Assessment }
 import ../rules/capacity { brochure_capacity, wet_capacity }
 import ../wording
 import ./capacity_bar { CapacityBar }
+import ./cost { Cost }
+import ./shortlist_button { ShortlistButton }
 
 data Line {
   number: Int,
@@ -13,7 +15,7 @@ data Line {
   in_rain: Int,
   in_brochure: Int,
   cost: Int,
-  extras: Int,
+  hire: Int,
   notice: Int,
   access: Text,
 }
@@ -30,7 +32,7 @@ fn line_for(found: Assessment) -> Line {
     in_rain: wet_capacity(venue, day),
     in_brochure: brochure_capacity(venue, day),
     cost: found.cost(),
-    extras: found.cost() - venue.hire,
+    hire: venue.hire,
     notice: found.notice(),
     access: wording.access(found.wet, day),
   }
@@ -42,6 +44,7 @@ pub view PassesTable(passes: List<Assessment>) {
     data_table.column("in_rain", "Holds in rain"),
     data_table.column("cost", "Cost"),
     data_table.column("notice", "Weather call"),
+    data_table.actions_column("Shortlist"),
   ]
   live lines = passes.map(line_for)
   live table = data_table.table(
@@ -61,13 +64,9 @@ pub view PassesTable(passes: List<Assessment>) {
           <small class="detail route">{line.route}</small>
         </div>
         "in_rain" => <CapacityBar wet={line.in_rain} brochure={line.in_brochure}/>
-        "cost" => <div>
-          <b class="cost">{wording.pounds(line.cost)}</b>
-          if line.extras > 0 {
-            <small class="detail">"incl. {wording.pounds(line.extras)} extras"</small>
-          }
-        </div>
-        else => <span class="call">{wording.lead_time(line.notice)}</span>
+        "cost" => <Cost total={line.cost} hire={line.hire}/>
+        "notice" => <span class="call">{wording.lead_time(line.notice)}</span>
+        else => <ShortlistButton number={line.number} name={line.name}/>
       }
     }
   </data_table.Table>

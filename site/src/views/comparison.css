@@ -1,0 +1,12 @@
+section { outline: none; }
+th { height: auto; padding-block: 0.5rem; vertical-align: bottom; white-space: normal; }
+th:first-child { width: 8.5rem; }
+.heading { display: flex; align-items: start; gap: 0.5rem; min-width: 12rem; }
+.answer { max-width: 24rem; }
+.verdict { color: var(--verdict); font: 600 1.15rem var(--font-heading); }
+.obstacle { margin-top: 0.2rem; font-size: 0.85rem; }
+
+@media print {
+  button { display: none; }
+  .heading { min-width: 0; }
+}

@@ -1,0 +1,153 @@
+// The shortlist, with a column for each venue and a row for each thing to compare.
+import fields
+import icons { Icon }
+import extra/data_table
+import widgets/toasts
+import ../explain
+import ../planner
+import ../rules/assessment { Assessment, assess }
+import ../rules/capacity { brochure_capacity, wet_capacity }
+import ../rules/day { Stage }
+import ../shortlist
+import ../wording
+import ./capacity_bar { CapacityBar }
+import ./cost { Cost }
+import ./day_form { DayForm }
+import ./filter_panel { ActiveFilters }
+import ./layout { Layout }
+
+table Topic | title: Str       | stage: Stage? {
+  verdict   | "Verdict"        | none
+  capacity  | "Holds in rain"  | none
+  cost      | "Cost"           | none
+  call      | "Weather call"   | none
+  access    | "Access in rain" | none
+  ceremony  | "Ceremony"       | :ceremony
+  drinks    | "Drinks"         | :drinks
+  dinner    | "Dinner"         | :dinner
+  dancing   | "Dancing"        | :dancing
+  finding   | "Our inspector"  | none
+}
+
+data Line { topic: Topic }
+Line is fields.Fields
+
+view ShortlistScreen() at "/shortlist" in Layout {
+  <title>"Shortlist · Wet Weather Venue Register"</title>
+  <header class="row">
+    <h1>"Your shortlist"</h1>
+    if not shortlist.venues.is_empty() {
+      <button class="end" on.click={Window.print()}><Icon name={icons.printer}/>"Print"</button>
+    }
+  </header>
+  if shortlist.venues.is_empty() {
+    <div class="empty">
+      <Icon name={icons.bookmark_plus}/>
+      <p>"Bookmark some venues, and they’ll be compared here."</p>
+      <a href="/">"Go to the register"</a>
+    </div>
+  } else {
+    <DayForm/>
+    <section tabindex="-1"><ActiveFilters/><Comparison/></section>
+  }
+}
+
+view Comparison() {
+  live compared = shortlist.venues.map(venue => assess(venue, planner.day, planner.filters))
+  live columns = [data_table.column("topic", "Venue", sortable: false)] + @compared.map(found => {
+    data_table.column("{found.venue.number}", found.venue.name, cell_class: "wrap", has_data: false)
+  })
+
+  live lines = Topic.all.filter(is_relevant).map(topic => Line { topic })
+  live table = data_table.table(@lines, line => line.topic.name, @columns)
+
+  fn found_for(field: Str) -> Assessment? {
+    @compared.first_where(found => "{found.venue.number}" == field)
+  }
+
+  <data_table.Table
+    table={@table}
+    label="Shortlisted venues"
+    cards={false}
+    class="ledger comparison pin-first"
+  >
+    view header(_, column) {
+      <th scope="col">
+        if found_for(column.field) is some(found) {
+          <Heading found={found}/>
+        } else {
+          {column.label}
+        }
+      </th>
+    }
+    view cell(line, field) {
+      if found_for(field) is some(found) {
+        <div class="answer topic-{line.topic.name}"><Answer topic={line.topic} found={found}/></div>
+      } else {
+        <b>{line.topic.title}</b>
+      }
+    }
+  </data_table.Table>
+}
+
+fn is_relevant(topic: Topic) -> Bool {
+  topic.stage.map(stage => planner.day.holds(stage)) else true
+}
+
+action drop(number: Int, name: Text) {
+  overlap if running
+
+  shortlist.remove(number)
+  if await toasts.show_with_button("{name} is off the shortlist.", "Undo") { shortlist.add(number) }
+}
+
+view Heading(found: Assessment) {
+  venue = found.venue
+
+  <div class="heading">
+    <div>
+      <a class="venue-link" href="/venues/{venue.number}">{venue.name}</a>
+      <small class="detail">{venue.district.title}</small>
+    </div>
+    <button
+      class="ghost icon small"
+      aria-label="Remove {venue.name}"
+      on.click={drop(venue.number, venue.name)}
+    >
+      <Icon name={icons.x}/>
+    </button>
+  </div>
+}
+
+view Answer(topic: Topic, found: Assessment) {
+  (venue, day) = (found.venue, found.day)
+
+  match topic {
+    :verdict => <Ruling found={found}/>
+    :capacity => <CapacityBar
+      wet={wet_capacity(venue, day)}
+      brochure={brochure_capacity(venue, day)}
+    />
+    :cost => <Cost total={found.cost()} hire={venue.hire}/>
+    :call => "{wording.lead_time(found.notice())}"
+    :access => "{wording.access(found.wet, day)}"
+    :finding => "{venue.finding}"
+    else => if topic.stage is some(stage) { <Whereabouts stage={stage} found={found}/> }
+  }
+}
+
+view Ruling(found: Assessment) {
+  <b class="verdict verdict-{found.verdict().name}">{found.verdict().title}</b>
+  for i, obstacle in found.obstacles key i {
+    <p class="obstacle">{explain.sentence(obstacle, found)}</p>
+  }
+}
+
+view Whereabouts(stage: Stage, found: Assessment) {
+  (dry, wet) = (found.dry().at(stage), found.wet.at(stage))
+
+  <span class="wet-space">"{wet.name}, holds {wet.capacity.at(stage)}"</span>
+  <small class="detail">
+    if dry == wet { "Wet or dry" } else { "If dry: {dry.name}" }
+  </small>
+}

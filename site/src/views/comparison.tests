@@ -1,0 +1,50 @@
+import test_tabs { css, open_tab }
+
+with test_tabs
+
+test "venues from the results, the near misses and an entry are compared" {
+  tab = open_tab("/")
+  tab.click("Shortlist Fenwick Walled Garden")
+  tab.click("Shortlist Abbotsleigh Tithe Barn")
+  tab.click("Withy Hop Kilns")
+  tab.click("Shortlist Withy Hop Kilns")
+  tab.reload()
+  tab.click("Shortlist (3)")
+  expect tab.texts(css(".venue-link"))
+    == ["Abbotsleigh Tithe Barn", "Fenwick Walled Garden", "Withy Hop Kilns"]
+  expect tab.texts(css(".verdict")) == ["Near miss", "Passes", "Ruled out"]
+  expect tab.texts(css(".figures")) == ["0 of 160", "150 of 150", "48 of 140"]
+  expect tab.texts(css(".cost")) == ["£4,200", "£5,500", "£2,800"]
+  expect tab.texts(css(".extras")) == ["incl. £1,900 extras"]
+  expect tab.texts(css(".topic-call")) == ["2 hours ahead", "3 days ahead", "4 hours ahead"]
+  expect tab.texts(css(".topic-access")) == ["Step-free", "Step-free", "12 steps"]
+  expect tab.texts(css(".topic-drinks .wet-space"))
+    == ["Tithe Barn, holds 200", "Pavilion, holds 180", "West Kiln, holds 55"]
+  expect tab.texts(css(".topic-drinks .detail"))
+    == ["If dry: Orchard", "If dry: Rose Garden", "If dry: Hop Garden"]
+}
+
+test "a shortlisted venue stays on the list when it stops passing" {
+  tab = open_tab("/venues/3")
+  tab.click("Shortlist Fenwick Walled Garden")
+  tab.click("Shortlist (1)")
+  tab.type("Guests", "151")
+  expect tab.texts(css(".obstacle"))
+    == ["The Apple Store holds 150 for dinner, which leaves out 1 guest."]
+  expect tab.count(css(".topic-dinner")) == 1
+  tab.type("Dinner minutes", "0")
+  expect tab.texts(css(".verdict")) == ["Passes"] and tab.count(css(".topic-dinner")) == 0
+}
+
+test "removing a venue can be undone, even if another tab has put it back" {
+  tab = open_tab("/shortlist")
+  other = open_tab("/venues/2")
+  other.click("Shortlist Aldermere Hall")
+  tab.click("Remove Aldermere Hall")
+  expect tab.is_visible("Bookmark some venues, and they’ll be compared here.")
+  if each(false, true) { other.click("Shortlist Aldermere Hall") }
+  tab.click("Undo")
+  expect tab.texts(css(".venue-link")) == ["Aldermere Hall"]
+  other.click("Shortlist Aldermere Hall")
+  expect tab.is_visible("Shortlist (0)")
+}
