@@ -7,20 +7,19 @@
   --font-size: 15px;
   --font-heading: "Iowan Old Style", Charter, "Palatino Linotype", Georgia, "Liberation Serif", serif;
 
-  --paper: light-dark(#f7f5f0, #14181c);
+  --dry-ground: light-dark(#eef1d6, #2c3320);
+  --wet-ground: light-dark(#dce7ee, #1d2c38);
   --rain: light-dark(#3c74a6, #6fa6d6);
   --sun: light-dark(#e8cd85, #8a7438);
   --trouble: light-dark(#b3261e, #ff8f84);
   --hatching: repeating-linear-gradient(135deg, var(--muted-foreground) 0 1px, transparent 1px 5px);
 }
 
-body { background: var(--paper); }
-
+h1, h2, h3, p { margin: 0; }
 h1, h2, h3 { font-family: var(--font-heading); letter-spacing: -0.01em; }
 h1 { font-size: clamp(1.75rem, 4vw, 2.5rem); line-height: 1.1; }
 h2 { font-size: 1.5rem; }
 h3 { font-size: 1.2rem; }
-.lead { margin-top: 0.5rem; font-size: 1.05rem; }
 .detail { display: block; color: var(--muted-foreground); font-size: 0.8rem; font-weight: 400; }
 .venue-link { font: 600 1.1rem var(--font-heading); }
 
@@ -39,9 +38,11 @@ h3 { font-size: 1.2rem; }
 .key-trouble::before { background: var(--trouble); }
 .legend .key-mark::before { width: 2px; height: 0.9rem; background: var(--foreground); }
 
-/* Data tables sit straight on the paper. */
-.ledger { --background: var(--paper); }
-.ledger .wrap { width: 42%; max-width: none; }
+@media (min-width: 40rem) {
+  .ledger td { padding-block: 0.6rem; }
+}
+
+.comparison td { vertical-align: top; }
 
 .verdict-passes { --verdict: light-dark(#226343, #79cfa0); }
 .verdict-near_miss { --verdict: light-dark(#8a5a00, #e8b85c); }

@@ -58,3 +58,11 @@ test "the last stage can't be taken away" {
   expect tab.is_visible("A wedding needs at least one stage.")
   expect tab.value("Dinner minutes") == "150"
 }
+
+test "every screen fits a phone, with its timings in full" {
+  tab = open_tab(each("/", "/venues/34", "/shortlist"))
+  tab.store(:local, "shortlist", "[1,3,10]")
+  tab.resize(360, 740)
+  expect not tab.overflows_horizontally(css("html"))
+  expect not tab.overflows_horizontally("Dancing minutes")
+}

@@ -10,7 +10,7 @@ const site_width = 560.0
 const margin = 8.0
 
 // Where guests go when no space can take them.
-pub const verge = Area { x: 110.0, y: 236.0, width: 440.0, height: 38.0 }
+pub const verge = Area { x: 170.0, y: 236.0, width: 380.0, height: 38.0 }
 
 // Open-air spaces are along the top, and covered ones make a building below them.
 pub fn area_of(space: Space, venue: Venue) -> Area {

@@ -5,7 +5,7 @@ import ./rules/day { ByStage, Day, Guests, Minutes, Stage, TimeOfDay }
 import ./rules/filters { Choice, Filters }
 import ./rules/results { count_for, search }
 
-const usual_day = Day {
+pub const usual_day = Day {
   guests: 120,
   lengths: ByStage { ceremony: 30, drinks: 90, dinner: 150, dancing: 210 },
 }

@@ -36,12 +36,12 @@ pub const venues: List<Venue> = [
     name: "Fort Clarence",
     district: :brackwater,
     brochure: "Built to withstand anything, including August.",
-    finding: "Dry throughout, but the cheaper casemates are down a spiral stair. The level drill hall is extra.",
+    finding: "Dry throughout, but the powder magazine is down a spiral stair. The level drill hall is extra.",
     hire: 4800,
     notice: 4,
     spaces: [
       outdoors("Parade Ground", (300, 300, 0, 0)),
-      room("Casemates", (140, 160, 0, 0), steps: 31),
+      room("Magazine", (140, 160, 0, 0), steps: 31),
       room("Drill Hall", (220, 240, 0, 0), fee: 1400, notice: 24),
       room("Officers’ Mess", (0, 0, 220, 240)),
     ],

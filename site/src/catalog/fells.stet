@@ -71,7 +71,7 @@ pub const venues: List<Venue> = [
     spaces: [
       outdoors("Show Field", (400, 400, 0, 0)),
       room("Sale Ring", (320, 0, 0, 340), reset: (0, 0, 180)),
-      room("Covered Pens", (0, 380, 0, 0), fee: 450),
+      room("Sheep Shed", (0, 380, 0, 0), fee: 450),
       room("Wool Hall", (0, 0, 330, 0)),
     ],
   },

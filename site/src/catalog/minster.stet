@@ -67,14 +67,14 @@ pub const venues: List<Venue> = [
     name: "The Regal Picture House",
     district: :minster,
     brochure: "Your names in lights.",
-    finding: "The stalls are dinner and the dance floor, with an interval between. The foyer can take a small dance.",
+    finding: "The auditorium is both dining room and dance floor, with an interval between. The foyer can take a small dance.",
     hire: 3000,
     notice: 1,
     spaces: [
       outdoors("Roof Garden", (0, 170, 0, 170), reset: (0, 0, 30)),
       room("Circle", (210, 0, 0, 0)),
       room("Foyer", (0, 160, 0, 70), reset: (0, 0, 20)),
-      room("Stalls", (0, 0, 190, 240), reset: (0, 0, 45)),
+      room("Auditorium", (0, 0, 190, 240), reset: (0, 0, 45)),
     ],
   },
   Venue {

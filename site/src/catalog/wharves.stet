@@ -97,7 +97,7 @@ pub const venues: List<Venue> = [
     hire: 5500,
     notice: 2,
     spaces: [
-      outdoors("Harbour Steps", (280, 320, 0, 0), steps: 16),
+      outdoors("Harbour Wall", (280, 320, 0, 0), steps: 16),
       room("Market Hall", (300, 0, 280, 320), reset: (0, 90, 0)),
       room("Colonnade", (0, 260, 0, 0)),
     ],

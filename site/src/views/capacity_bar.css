@@ -1,5 +1,5 @@
 .capacity { display: grid; gap: 0.3rem; min-width: 8rem;  font-variant-numeric: tabular-nums; }
-.bar { position: relative; height: 0.5rem; print-color-adjust: exact; }
+.bar { position: relative; height: 0.5rem; background: color-mix(in srgb, var(--foreground) 6%, transparent); print-color-adjust: exact; }
 .bar span { position: absolute; inset: 0 auto 0 0; }
 .brochure { background: var(--sun); }
 .wet { background: var(--rain); }

@@ -22,6 +22,9 @@ input:invalid { color: var(--trouble); text-decoration: underline wavy; }
   background: var(--stage);
 }
 
-@media (max-width: 50rem) {
+@media (max-width: 60rem) {
   .day { grid-template-columns: repeat(3, minmax(0, 1fr)); gap: 0.5rem; padding: 0.75rem; }
+  input { appearance: textfield; padding-right: 0; }
+  input::-webkit-inner-spin-button { display: none; }
+  .unit { padding-right: 0; font-size: 0.85rem; }
 }

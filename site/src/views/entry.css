@@ -1,5 +1,6 @@
 header { display: grid; grid-template-columns: minmax(0, 3fr) minmax(0, 2fr); gap: 1.25rem 2.5rem; align-items: start; }
 .about { display: grid; justify-items: start; gap: 0.7rem; }
+.row { --gap: 0.5rem 1.25rem; }
 .eyebrow { display: flex; gap: 1.25rem; color: var(--muted-foreground); font-size: 0.9rem; }
 .eyebrow a { display: flex; align-items: center; gap: 0.3rem; }
 

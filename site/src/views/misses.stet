@@ -5,9 +5,19 @@ import ../rules/assessment { Assessment }
 import ../rules/remedy { remedy_for }
 import ./shortlist_button { ShortlistButton }
 
+// The rain's obstacles come first, and the districts that she didn't ask for last.
+fn order(found: Assessment) -> (Int, Int) {
+  match found.obstacles[0] {
+    :snag(_) => (0, 0)
+    :steps => (1, 0)
+    :early_call => (2, found.notice())
+    :over_budget => (3, found.cost())
+    :elsewhere => (4, 0)
+  }
+}
+
 pub view NearMisses() {
-  // A venue in a district that she didn't ask for is the least likely to tempt her.
-  live misses = planner.results.near_misses.sorted_by(found => found.obstacles.has(:elsewhere))
+  live misses = planner.results.near_misses.sorted_by(order)
 
   <section id="near-misses" tabindex="-1">
     <h2>{@misses.size.with_noun("near miss", "near misses")}</h2>

@@ -41,9 +41,9 @@ fn line_for(found: Assessment) -> Line {
 pub view PassesTable(passes: List<Assessment>) {
   live columns = [
     data_table.column("name", "Venue and wet route", cell_class: "wrap"),
-    data_table.column("in_rain", "Holds in rain"),
-    data_table.column("cost", "Cost"),
-    data_table.column("notice", "Weather call"),
+    data_table.column("in_rain", "Holds in rain", width: 160),
+    data_table.column("cost", "Cost", width: 140),
+    data_table.column("notice", "Weather call", width: 150),
     data_table.actions_column("Shortlist"),
   ]
   live lines = passes.map(line_for)

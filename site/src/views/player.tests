@@ -21,6 +21,7 @@ test "the guests who don't fit, or have no roof, are marked" {
   expect tab.texts(css(".wet-day figcaption"))
     == ["Drinks · Engine House · 112 guests, and 8 left out"]
   expect tab.count(css(".stranded")) == 8 and tab.texts(css(".no-room")) == ["No room for 8"]
+  expect tab.count(css(".spoiled")) == 1 and tab.count(css(".wet-day .spoiled.stage-drinks")) == 1
   tab.visit("/venues/13")
   expect tab.texts(css("figcaption"))
     == ["Dancing · Poolside · 120 guests", "Dancing · Poolside · 120 guests in the rain"]

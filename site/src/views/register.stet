@@ -2,6 +2,7 @@ import ../catalog/catalog
 import ../planner
 import ../wording
 import ./day_form { DayForm }
+import ./exhibit { Exhibit }
 import ./filter_panel { ActiveFilters, FilterPanel }
 import ./layout { Layout }
 import ./misses { NearMisses, RuledOut }
@@ -9,12 +10,16 @@ import ./passes_table { PassesTable }
 
 view Register() at "/" in Layout {
   <title>"Wet Weather Venue Register"</title>
-  <hgroup>
-    <h1>"Where does everyone go when it rains?"</h1>
-    <p class="lead">
-      "Brochures assume sunshine. This register walks your guests through the whole day under cover."
-    </p>
-  </hgroup>
+  <div class="opening">
+    <hgroup>
+      <h1>"Where does everyone go when it rains?"</h1>
+      <p class="lead">
+        "Brochures assume sunshine. This register walks your guests through the whole day "
+        "under cover, and passes only the venues where they always have somewhere to be."
+      </p>
+    </hgroup>
+    <Exhibit/>
+  </div>
   <DayForm/>
   <div class="register">
     <FilterPanel/>

@@ -1,6 +1,5 @@
-figure { margin: 0; }
 svg { display: block; width: 100%; height: auto; background: color-mix(in srgb, var(--ground) 45%, var(--card)); }
-figcaption { min-height: 1.5em; margin-top: 0.5rem; font-weight: 600; font-size: 0.93rem; }
+.site-plan { container-type: inline-size; }
 
 text { fill: var(--foreground); font-size: 12.5px; }
 .space rect { fill: var(--card); stroke: var(--foreground); stroke-width: 2.5; transition: fill 0.4s; }
@@ -24,6 +23,7 @@ text { fill: var(--foreground); font-size: 12.5px; }
   to { stroke-dashoffset: -40; }
 }
 
-@media (max-width: 30rem) {
-  .space-name { font-size: 16px; }
+@container (max-width: 26rem) {
+  .space-name { font-size: 17px; }
+  .no-room, .closed { font-size: 19px; }
 }

@@ -3,7 +3,6 @@ import ../floor { Area }
 import ../rules/obstacle { Weather }
 import ../rules/timetable { Scene }
 import ../rules/venue { Space, Venue }
-import ../explain
 
 pub view SitePlan(venue: Venue, scene: Scene, guests: Size, weather: Weather) {
   live inside =
@@ -12,7 +11,7 @@ pub view SitePlan(venue: Venue, scene: Scene, guests: Size, weather: Weather) {
   live radius = min(3.0, 25.0 / F64(guests).sqrt())
   live is_rained_on = weather == :wet and not scene.slot.space.is_covered()
 
-  <figure>
+  <div class="site-plan">
     <svg viewBox="0 0 560 280" aria-hidden="true" class="stage-{scene.slot.stage.name}">
       // The rain is drawn over the grounds and under the roofs.
       for space in venue.spaces if not space.is_covered() {
@@ -43,8 +42,7 @@ pub view SitePlan(venue: Venue, scene: Scene, guests: Size, weather: Weather) {
         />
       }
     </svg>
-    <figcaption>{explain.scene(scene, guests, weather)}</figcaption>
-  </figure>
+  </div>
 }
 
 view Outline(space: Space, area: Area, is_being_reset: Bool) {

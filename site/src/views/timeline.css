@@ -4,10 +4,10 @@
 .lane { border-bottom: 1px solid var(--border); }
 .lane.open-air { background: var(--ground); }
 
-.bar { position: absolute; z-index: 1; inset-block: 3px 2px; container-type: inline-size; color: var(--paper); font-weight: 600; line-height: 20px; text-align: center; }
+.bar { position: absolute; z-index: 1; inset-block: 3px 2px; container-type: inline-size; color: var(--background); font-weight: 600; line-height: 20px; text-align: center; }
 .stay { background: var(--stage); }
 .reset { background: var(--hatching); outline: 1px solid var(--muted-foreground); outline-offset: -1px; }
-.wait { background: var(--trouble); }
+.wait, .spoiled .stay { background: var(--trouble); }
 
 @container (max-width: 3.5rem) {
   .bar span { display: none; }

@@ -1,12 +1,14 @@
 // The day as a chart, with a lane for each space and a line where the guests move between them.
 import ../rules/day { Day }
+import ../rules/obstacle { Weather, snags_in }
 import ../rules/plan { Plan }
 import ../rules/timetable { Slot, Span, slots }
 import ../rules/venue { Space, Venue }
 import ../wording
 
-pub view Timeline(venue: Venue, plan: Plan, day: Day, minute: Int) {
+pub view Timeline(weather: Weather, venue: Venue, plan: Plan, day: Day, minute: Int) {
   live day_slots = slots(plan, day)
+  live lasting_snags = snags_in(plan, day, weather).filter(snag => snag.fault != :resetting)
 
   fn lane_of(space: Space) -> Int {
     venue.spaces.find(space) else panic("a plan uses only its venue's spaces")
@@ -20,7 +22,10 @@ pub view Timeline(venue: Venue, plan: Plan, day: Day, minute: Int) {
     <div class="chart">
       for space in venue.spaces {
         <div class="lane" class.open-air={not space.is_covered()}>
-          for slot in @day_slots if slot.space == space { <SlotBars slot={slot} day={day}/> }
+          for slot in @day_slots if slot.space == space {
+            is_spoiled = @lasting_snags.any(snag => snag.stage == slot.stage)
+            <SlotBars slot={slot} day={day} is_spoiled={is_spoiled}/>
+          }
         </div>
       }
       for at in 1..@day_slots.size {
@@ -42,10 +47,10 @@ const lane_height = 26  // In pixels, as in timeline.css.
 
 fn percent(minutes: Int, day: Day) -> F64 { 100.0 * F64(minutes) / F64(max(day.length(), 1)) }
 
-view SlotBars(slot: Slot, day: Day) {
+view SlotBars(slot: Slot, day: Day, is_spoiled: Bool) {
   <Bar kind="reset" span={slot.reset} day={day} label=""/>
   <Bar kind="wait" span={slot.wait} day={day} label="Waiting"/>
-  <div class="stage-{slot.stage.name}">
+  <div class="stage-{slot.stage.name}" class.spoiled={is_spoiled}>
     <Bar kind="stay" span={slot.stay} day={day} label={slot.stage.title}/>
   </div>
 }

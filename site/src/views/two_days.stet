@@ -47,26 +47,38 @@ view OneDay(weather: Weather, venue: Venue, plan: Plan, day: Day, minute: Int) {
   live scene = scene_at(minute, plan, day)
 
   <section class="one-day {weather.name}-day">
-    <h2>
-      <Icon name={if weather == :dry { icons.sun } else { icons.cloud_rain }}/>{weather.title}
-    </h2>
-    <SitePlan venue={venue} scene={@scene} guests={day.guests} weather={weather}/>
-    <Timeline minute={minute} venue={venue} plan={plan} day={day}/>
-    <ol class="itinerary">
-      for slot in slots(plan, day) {
-        <li class="stage-{slot.stage.name}">
-          <span class="times">{wording.stage_times(day, slot.stage)}</span>
-          <div>
-            <b>"{slot.stage.title}: {slot.space.name}"</b>
-            <small class="detail">{particulars(slot, day)}</small>
-            for snag in snags_in(plan, day, weather) if snag.stage == slot.stage key snag.fault {
-              <p class="snag">{explain.snag_sentence(snag, venue, plan, day)}</p>
-            }
-          </div>
-        </li>
-      }
-    </ol>
+    <div class="picture">
+      <h2>
+        <Icon name={if weather == :dry { icons.sun } else { icons.cloud_rain }}/>{weather.title}
+      </h2>
+      <figure>
+        <SitePlan venue={venue} scene={@scene} guests={day.guests} weather={weather}/>
+        <figcaption>{explain.scene(@scene, day.guests, weather)}</figcaption>
+      </figure>
+    </div>
+    <div class="account">
+      <h3>"{weather.title}, hour by hour"</h3>
+      <Timeline weather={weather} venue={venue} plan={plan} day={day} minute={minute}/>
+      <Itinerary weather={weather} venue={venue} plan={plan} day={day}/>
+    </div>
   </section>
+}
+
+view Itinerary(weather: Weather, venue: Venue, plan: Plan, day: Day) {
+  <ol class="itinerary">
+    for slot in slots(plan, day) {
+      <li class="stage-{slot.stage.name}">
+        <span class="times">{wording.stage_times(day, slot.stage)}</span>
+        <div>
+          <b>"{slot.stage.title}: {slot.space.name}"</b>
+          <small class="detail">{particulars(slot, day)}</small>
+          for snag in snags_in(plan, day, weather) if snag.stage == slot.stage key snag.fault {
+            <p class="snag">{explain.snag_sentence(snag, venue, plan, day)}</p>
+          }
+        </div>
+      </li>
+    }
+  </ol>
 }
 
 fn particulars(slot: Slot, day: Day) -> Text {
