@@ -5,7 +5,7 @@ import ./rain { passes, works_in_rain }
 import ./venue { Capacity, Venue }
 
 // The most guests that fit in each of the plan's spaces.
-fn tightest_fit(plan: Plan, day: Day) -> Capacity {
+pub fn tightest_fit(plan: Plan, day: Day) -> Capacity {
   var most: Capacity = 999
   for stage in Stage.all {
     if day.holds(stage) { most = min(most, plan.at(stage).capacity.at(stage)) }

@@ -1,18 +1,29 @@
 import ../planner
 
 // A venue's capacity in rain, drawn inside the one in its brochure. The guest list is marked at the
-// same place on every bar, and anything over three times that runs off the end.
-pub view CapacityBar(wet: Int, brochure: Int) {
-  live full_scale = planner.day.guests * 3
-
+// same place on every bar, and anything over three times that runs off the end. `on_route` is
+// what the quoted rooms hold, which is less if the venue has larger ones at another price.
+pub view CapacityBar(wet: Int, brochure: Int, on_route: Int) {
   <div class="capacity">
     <span class="figures"><b>"{wet}"</b><span class="muted">" of {brochure}"</span></span>
     <span class="bar" aria-hidden="true">
-      <span
-        class="brochure"
-        style.width="{min(100.0, 100.0 * F64(brochure) / F64(@full_scale))}%"
-      ></span>
-      <span class="wet" style.width="{min(100.0, 100.0 * F64(wet) / F64(@full_scale))}%"></span>
+      <span class="brochure" style.width="{percent(brochure)}%"></span>
+      <span class="wet" style.width="{percent(wet)}%"></span>
     </span>
+    if on_route < wet {
+      <small class="detail on-route">"{on_route} in these rooms"</small>
+    }
   </div>
+}
+
+fn percent(capacity: Int) -> F64 {
+  min(100.0, 100.0 * F64(capacity) / F64(planner.day.guests * 3))
+}
+
+pub view CapacityLegend() {
+  <ul class="legend">
+    <li class="key-rain">"Holds in rain"</li>
+    <li class="key-sun">"Holds in the brochure"</li>
+    <li class="key-mark">"Your guest list"</li>
+  </ul>
 }

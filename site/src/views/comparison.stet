@@ -6,11 +6,12 @@ import widgets/toasts
 import ../explain
 import ../planner
 import ../rules/assessment { Assessment, assess }
-import ../rules/capacity { brochure_capacity, wet_capacity }
+import ../rules/capacity { brochure_capacity, tightest_fit, wet_capacity }
 import ../rules/day { Stage }
+import ../rules/obstacle { snags_in }
 import ../shortlist
 import ../wording
-import ./capacity_bar { CapacityBar }
+import ./capacity_bar { CapacityBar, CapacityLegend }
 import ./cost { Cost }
 import ./day_form { DayForm }
 import ./filter_panel { ActiveFilters }
@@ -48,7 +49,7 @@ view ShortlistScreen() at "/shortlist" in Layout {
     </div>
   } else {
     <DayForm/>
-    <section tabindex="-1"><ActiveFilters/><Comparison/></section>
+    <section tabindex="-1"><ActiveFilters/><Comparison/><CapacityLegend/></section>
   }
 }
 
@@ -127,6 +128,7 @@ view Answer(topic: Topic, found: Assessment) {
     :capacity => <CapacityBar
       wet={wet_capacity(venue, day)}
       brochure={brochure_capacity(venue, day)}
+      on_route={tightest_fit(found.wet, day)}
     />
     :cost => <Cost total={found.cost()} hire={venue.hire}/>
     :call => "{wording.lead_time(found.notice())}"
@@ -145,9 +147,12 @@ view Ruling(found: Assessment) {
 
 view Whereabouts(stage: Stage, found: Assessment) {
   (dry, wet) = (found.dry().at(stage), found.wet.at(stage))
+  is_spoiled = snags_in(found.wet, found.day, :wet).any(snag => snag.stage == stage)
 
-  <span class="wet-space">"{wet.name}, holds {wet.capacity.at(stage)}"</span>
+  <span class="wet-space" class.spoiled={is_spoiled}>
+    "{wet.name}, holds {wet.capacity.at(stage)}"
+  </span>
   <small class="detail">
-    if dry == wet { "Wet or dry" } else { "If dry: {dry.name}" }
+    if dry == wet { "The same if dry" } else { "If dry: {dry.name}" }
   </small>
 }

@@ -15,6 +15,8 @@ test "venues from the results, the near misses and an entry are compared" {
   expect tab.texts(css(".verdict")) == ["Near miss", "Passes", "Ruled out"]
   expect tab.texts(css(".figures")) == ["0 of 160", "150 of 150", "48 of 140"]
   expect tab.texts(css(".cost")) == ["£4,200", "£5,500", "£2,800"]
+  expect tab.texts(css(".spoiled"))
+    == ["East Kiln, holds 48", "West Kiln, holds 55", "Tithe Barn, holds 160"]
   expect tab.texts(css(".extras")) == ["incl. £1,900 extras"]
   expect tab.texts(css(".topic-call")) == ["2 hours ahead", "3 days ahead", "4 hours ahead"]
   expect tab.texts(css(".topic-access")) == ["Step-free", "Step-free", "12 steps"]
@@ -47,4 +49,13 @@ test "removing a venue can be undone, even if another tab has put it back" {
   expect tab.texts(css(".venue-link")) == ["Aldermere Hall"]
   other.click("Shortlist Aldermere Hall")
   expect tab.is_visible("Shortlist (0)")
+}
+
+test "a capacity bar is drawn to the scale of the guest list" {
+  tab = open_tab("/shortlist")
+  tab.store(:local, "shortlist", "[31]")
+  tab.type("Guests", "50")
+  expect tab.texts(css(".figures")) == ["75 of 130"]
+  expect tab.attribute(css(".bar .wet"), "style") == "width: 50%;"
+  expect (tab.attribute(css(".bar .brochure"), "style") else "").starts_with("width: 86.66")
 }

@@ -32,9 +32,11 @@ test "asking for step-free access moves the guests to a dearer room" {
   tab = open_tab("/")
   tab.click(css(".choice", text: "Brackwater Coast"))
   expect tab.texts(css("#passes .cost")) == ["£2,900", "£4,500", "£4,800", "£7,450"]
+  expect tab.texts(css(".on-route")) == ["140 in these rooms"]
   tab.click(css(".choice", text: "Step-free throughout"))
   tab.reload()
   expect tab.texts(css("#passes .cost")) == ["£4,500", "£6,200", "£7,450"]
+  expect tab.count(css(".on-route")) == 0
   expect tab.texts(css(".active .badge")) == ["Brackwater Coast", "Step-free throughout"]
   tab.click("Clear filters")
   expect tab.count(css("#passes .venue-link")) == 23

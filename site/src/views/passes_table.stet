@@ -1,7 +1,7 @@
 import fields
 import extra/data_table
 import ../rules/assessment { Assessment }
-import ../rules/capacity { brochure_capacity, wet_capacity }
+import ../rules/capacity { brochure_capacity, tightest_fit, wet_capacity }
 import ../wording
 import ./capacity_bar { CapacityBar }
 import ./cost { Cost }
@@ -14,6 +14,7 @@ data Line {
   route: Text,
   in_rain: Int,
   in_brochure: Int,
+  on_route: Int,
   cost: Int,
   hire: Int,
   notice: Int,
@@ -31,6 +32,7 @@ fn line_for(found: Assessment) -> Line {
     route: wording.route(found.wet, day),
     in_rain: wet_capacity(venue, day),
     in_brochure: brochure_capacity(venue, day),
+    on_route: tightest_fit(found.wet, day),
     cost: found.cost(),
     hire: venue.hire,
     notice: found.notice(),
@@ -63,7 +65,11 @@ pub view PassesTable(passes: List<Assessment>) {
           <small class="detail">"{line.district} · {line.access}"</small>
           <small class="detail route">{line.route}</small>
         </div>
-        "in_rain" => <CapacityBar wet={line.in_rain} brochure={line.in_brochure}/>
+        "in_rain" => <CapacityBar
+          wet={line.in_rain}
+          brochure={line.in_brochure}
+          on_route={line.on_route}
+        />
         "cost" => <Cost total={line.cost} hire={line.hire}/>
         "notice" => <span class="call">{wording.lead_time(line.notice)}</span>
         else => <ShortlistButton number={line.number} name={line.name}/>

@@ -1,6 +1,7 @@
 import ../catalog/catalog
 import ../planner
 import ../wording
+import ./capacity_bar { CapacityLegend }
 import ./day_form { DayForm }
 import ./exhibit { Exhibit }
 import ./filter_panel { ActiveFilters, FilterPanel }
@@ -50,11 +51,7 @@ view Passes() {
         "No venue can hold this day in the rain. Try other timings, fewer guests or fewer filters."
       </p>
     } else {
-      <ul class="legend">
-        <li class="key-rain">"Holds in rain"</li>
-        <li class="key-sun">"Holds in the brochure"</li>
-        <li class="key-mark">"Your guest list"</li>
-      </ul>
+      <CapacityLegend/>
       <PassesTable passes={planner.results.passes}/>
     }
   </section>
