@@ -66,3 +66,39 @@ test "every screen fits a phone, with its timings in full" {
   expect not tab.overflows_horizontally(css("html"))
   expect not tab.overflows_horizontally("Dancing minutes")
 }
+
+test "the chosen order outlasts a visit to an entry" {
+  tab = open_tab("/")
+  tab.click(css("th button", text: "Venue and wet route"))
+  tab.click("Botanic Garden")
+  tab.back()
+  expect tab.texts(css("#passes .venue-link"))[..2] == ["Aldermere Hall", "Bonded Warehouse No. 4"]
+}
+
+test "saved values that make no sense are set aside" {
+  tab = open_tab("/venues/2")
+  tab.store(
+    :local,
+    "day",
+    `{"guests":9,"lengths":{"ceremony":0,"drinks":0,"dinner":0,"dancing":0}}`,
+  )
+  tab.store(:local, "filters", `{"district":"atlantis"}`)
+  tab.store(:local, "shortlist", "[2,2,700]")
+  tab.reload()
+  expect tab.texts(css(".ruling h2")) == ["Passes for 120 guests"]
+    and tab.is_visible("Shortlist (1)")
+}
+
+test "two tabs build on each other's changes" {
+  (first, second) = (open_tab("/venues/7"), open_tab("/venues/7"))
+  first.type("Guests", "150")
+  second.type("Drinks minutes", "105")
+  first.press("tab")
+  expect first.texts(css(".ruling h2")) == ["Passes for 150 guests"]
+  expect second.texts(css(".ruling h2")) == ["Passes for 150 guests"]
+}
+
+test "the page survives someone pressing things at random" {
+  set_time_limit(120s)
+  open_tab(each("/", "/venues/28")).run_random_steps(40)
+}

@@ -13,7 +13,8 @@ pub const usual_day = Day {
 live saved_day = storage.slot("day", usual_day)
 live saved_filters = storage.slot("filters", Filters {})
 
-pub live day = @saved_day.value
+// The form never saves a day with no stages, but what is saved can be edited by hand.
+pub live day = if @saved_day.value.stages().is_empty() { usual_day } else { @saved_day.value }
 pub live filters = @saved_filters.value
 pub live results = search(catalog.venues, @day, @filters)
 

@@ -40,6 +40,9 @@ fn line_for(found: Assessment) -> Line {
   }
 }
 
+// The order is kept outside the view, so that it outlasts a visit to an entry.
+var query = data_table.Query {}
+
 pub view PassesTable(passes: List<Assessment>) {
   live columns = [
     data_table.column("name", "Venue and wet route", cell_class: "wrap"),
@@ -53,8 +56,10 @@ pub view PassesTable(passes: List<Assessment>) {
     @lines,
     line => "{line.number}",
     @columns,
+    @query,
     default_sort: "cost",
     is_paged: false,
+    on.query: @query = value,
   )
 
   <data_table.Table table={@table} label="Venues that pass" class="in-pane ledger">
