@@ -57,6 +57,13 @@ pub fn assess(venue: Venue, day: Day, filters: Filters) -> Assessment {
     keeps_everyone_dry(result.wet, day) and filters.are_met(venue, result.wet, day)
   }
 
+  // She's never quoted more than she has to pay.
+  claim every plan in plans_at(venue) {
+    if obstacles_to(plan, venue, day, filters).is_empty() {
+      cost_of(venue, result.wet, day) <= cost_of(venue, plan, day)
+    }
+  }
+
   best = plans_at(venue).min_by(
     plan => (
       obstacles_to(plan, venue, day, filters).size,
@@ -82,6 +89,8 @@ fn needs_more_than(booked: Plan, plan: Plan, day: Day) -> Bool {
 pub fn Assessment.dry(self) -> Plan {
   spec is_sound =
     plans_at(@venue).has(@wet) and obstacles_to(@wet, @venue, @day, @filters).is_empty()
+
+  claim is_offered(@venue, result)
 
   // Sunshine never spoils the day, adds a room to the bill, or brings steps that she ruled out.
   claim if is_sound {

@@ -17,12 +17,22 @@ pub table Weather | title: Str {
   wet             | "Wet day"
 }
 
+spec fn is_real(snag: Snag, plan: Plan, day: Day) -> Bool {
+  day.holds(snag.stage) and match snag.fault {
+    :resetting => overrun(plan, day, snag.stage) > 0
+    :too_small => plan.at(snag.stage).capacity.at(snag.stage) < day.guests
+    :no_cover => plan.at(snag.stage).cover == :open_air
+  }
+}
+
 fn snags_at(stage: Stage, plan: Plan, day: Day, weather: Weather) -> List<Snag> {
   claim result.is_empty()
     == (not day.holds(stage)
       or (overrun(plan, day, stage) == 0
         and plan.at(stage).capacity.at(stage) >= day.guests
         and (weather == :dry or plan.at(stage).is_covered())))
+
+  claim every snag in result { is_real(snag, plan, day) }
 
   var snags = List<Snag>()
   if not day.holds(stage) { return snags }
@@ -37,6 +47,9 @@ fn snags_at(stage: Stage, plan: Plan, day: Day, weather: Weather) -> List<Snag> 
 pub fn snags_in(plan: Plan, day: Day, weather: Weather) -> List<Snag> {
   claim if weather == :wet { result.is_empty() == works_in_rain(plan, day) }
   claim if works_in_rain(plan, day) { result.is_empty() }
+
+  // No venue is blamed for something that doesn't happen.
+  claim every snag in result { is_real(snag, plan, day) }
 
   Stage.all.flat_map(stage => snags_at(stage, plan, day, weather))
 }

@@ -14,6 +14,8 @@ pub fn search(venues: [Venue], day: Day, filters: Filters) -> Results {
   claim result.passes.map(found => found.venue)
     == venues.filter(venue => is_match(venue, day, filters))
   claim every found in result.passes { found == assess(found.venue, day, filters) }
+  claim every found in result.near_misses { found == assess(found.venue, day, filters) }
+  claim every found in result.ruled_out { found == assess(found.venue, day, filters) }
   claim every found in result.near_misses { found.obstacles.size == 1 }
   claim every found in result.ruled_out { found.obstacles.size > 1 }
   claim result.passes.size + result.near_misses.size + result.ruled_out.size == venues.size
