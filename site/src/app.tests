@@ -61,7 +61,7 @@ test "the last stage can't be taken away" {
 
 test "every screen fits a phone, with its timings in full" {
   tab = open_tab(each("/", "/venues/34", "/shortlist"))
-  tab.store(:local, "shortlist", "[1,3,10]")
+  tab.store(:local, "shortlist", `{"numbers":[1,3,10]}`)
   tab.resize(360, 740)
   expect not tab.overflows_horizontally(css("html"))
   expect not tab.overflows_horizontally("Dancing minutes")
@@ -83,7 +83,7 @@ test "saved values that make no sense are set aside" {
     `{"guests":9,"lengths":{"ceremony":0,"drinks":0,"dinner":0,"dancing":0}}`,
   )
   tab.store(:local, "filters", `{"district":"atlantis"}`)
-  tab.store(:local, "shortlist", "[2,2,700]")
+  tab.store(:local, "shortlist", `{"numbers":[2,2,700]}`)
   tab.reload()
   expect tab.texts(css(".ruling h2")) == ["Passes for 120 guests"]
     and tab.is_visible("Shortlist (1)")

@@ -53,7 +53,7 @@ test "removing a venue can be undone, even if another tab has put it back" {
 
 test "a capacity bar is drawn to the scale of the guest list" {
   tab = open_tab("/shortlist")
-  tab.store(:local, "shortlist", "[31]")
+  tab.store(:local, "shortlist", `{"numbers":[31]}`)
   tab.type("Guests", "50")
   expect tab.texts(css(".figures")) == ["75 of 130"]
   expect tab.attribute(css(".bar .wet"), "style") == "width: 50%;"

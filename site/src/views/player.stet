@@ -16,7 +16,7 @@ pub view Player(day: Day, minute: Int, moves: List<Int>, edit is_playing: Bool, 
       await sleep(if moves.has(now) { 1800ms } else { 90ms })
       next_move = moves.first_where(move => move > now) else @last_minute
       now = min(now + 5, next_move)
-      await on.seek(now)
+      await on.seek(now) catch error { fail error }
     }
 
     @is_playing = false
