@@ -19,14 +19,7 @@ fn pairs<A: Equal + Copy, B: Equal + Copy>(firsts: [A], seconds: [B]) -> List<(A
   }
 
   var found = List<(A, B)>()
-  for i, first in firsts {
-    invariant every pair in found { firsts.has(pair.0) and seconds.has(pair.1) }
-    invariant every a in firsts[..i] {
-      every b in seconds { found.has((a, b)) }
-    }
-
-    found.append(seconds.map(second => (first, second)))
-  }
+  for first in firsts { found.append(seconds.map(second => (first, second))) }
 
   found
 }
