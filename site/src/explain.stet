@@ -33,7 +33,8 @@ pub fn snag_sentence(snag: Snag, venue: Venue, plan: Plan, day: Day) -> Text {
   capacity = space.capacity.at(snag.stage)
   match snag.fault {
     :resetting => reset_sentence(snag.stage, venue, plan, day)
-    :too_small => "The {space.name} holds {capacity} for {noun(snag.stage)}, which leaves out {guests(day.guests - capacity)}."
+    :too_small => "The {space.name} holds {capacity} for {noun(snag.stage)}, "
+      + "which leaves out {guests(day.guests - capacity)}."
     :no_cover => "The {space.name} is needed for {noun(snag.stage)}, and has no roof."
   }
 }

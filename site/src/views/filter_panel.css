@@ -11,7 +11,7 @@ legend { width: 100%; margin-bottom: 0.3rem; padding: 0 0 0.3rem; border-bottom:
 
 .active { display: flex; flex-wrap: wrap; align-items: center; gap: 0.4rem 0.6rem; margin: 0.5rem 0; font-size: 0.9rem; }
 .opener { display: none; }
-.done { position: sticky; bottom: 0; width: 100%; margin-top: 1rem; }
+.done { position: sticky; bottom: 0; width: 100%; margin-top: 1.5rem; box-shadow: 0 0.5rem 0 1.25rem var(--popover); }
 
 @media (max-width: 60rem) {
   .beside { display: none; }

@@ -62,7 +62,7 @@ pub view PassesTable(passes: List<Assessment>) {
     on.query: @query = value,
   )
 
-  <data_table.Table table={@table} label="Venues that pass" class="in-pane ledger">
+  <data_table.Table table={@table} label="Venues that pass" class="ledger">
     view cell(line, field) {
       match field {
         "name" => <div>

@@ -16,7 +16,7 @@ text { fill: var(--foreground); font-size: 12.5px; }
 
 @media (prefers-reduced-motion: no-preference) {
   .guest { transition: translate 0.8s ease-in-out, fill 0.4s; }
-  .rain { animation: fall 0.5s linear infinite; animation-play-state: var(--rainfall, paused); }
+  .rain { animation: fall 0.5s linear; animation-iteration-count: var(--rainfall, 0); }
 }
 
 @keyframes fall {

@@ -9,6 +9,8 @@
 .reset { background: var(--hatching); outline: 1px solid var(--muted-foreground); outline-offset: -1px; }
 .wait, .spoiled .stay { background: var(--trouble); }
 
+.stay, .wait { box-shadow: -1px 0 var(--card); }
+
 @container (max-width: 3.5rem) {
   .bar span { display: none; }
 }

@@ -5,7 +5,10 @@
 .picture { padding-bottom: 0; border-top: 4px solid var(--sky); border-bottom: 0; }
 .account { border-top: 0; }
 h3 { display: none; }
-.playing { --rainfall: running; }
+
+/* The rain falls only while the day plays. */
+.playing { --rainfall: infinite; }
+
 .dry-day { --sky: var(--sun); --ground: var(--dry-ground); }
 .wet-day { --sky: var(--rain); --ground: var(--wet-ground); }
 h2 { display: flex; align-items: center; gap: 0.5rem; font-size: 1.3rem; }
