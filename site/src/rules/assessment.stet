@@ -93,11 +93,16 @@ pub fn Assessment.dry(self) -> Plan {
   claim is_offered(@venue, result)
 
   // Sunshine never spoils the day, adds a room to the bill, or brings steps that she ruled out.
-  claim if is_sound {
-    snags_in(result, @day, :dry).is_empty() and not needs_more_than(@wet, result, @day)
+  claim if is_sound { snags_in(result, @day, :dry).is_empty() }
+  claim every stage: Stage {
+    if is_sound and @day.holds(stage) and result.at(stage).fee > 0 {
+      any other: Stage { @day.holds(other) and @wet.at(other) == result.at(stage) }
+    }
   }
 
-  claim if is_sound and @filters.is_step_free { not has_steps(result, @day) }
+  claim every stage: Stage {
+    if is_sound and @day.holds(stage) and @filters.is_step_free { result.at(stage).steps == 0 }
+  }
 
   stages = @day.stages()
   best = plans_at(@venue).min_by(plan => {

@@ -2,7 +2,7 @@
 import ./day { Day, Stage }
 import ./filters { Filters, has_steps }
 import ./plan { Plan, cost_of, notice_for, overrun }
-import ./rain { works_in_rain }
+import ./rain { is_reset_during, works_in_rain }
 import ./venue { Venue }
 
 pub type Fault = resetting | too_small | no_cover
@@ -19,7 +19,7 @@ pub table Weather | title: Str {
 
 spec fn is_real(snag: Snag, plan: Plan, day: Day) -> Bool {
   day.holds(snag.stage) and match snag.fault {
-    :resetting => overrun(plan, day, snag.stage) > 0
+    :resetting => is_reset_during(plan, day, snag.stage)
     :too_small => plan.at(snag.stage).capacity.at(snag.stage) < day.guests
     :no_cover => plan.at(snag.stage).cover == :open_air
   }

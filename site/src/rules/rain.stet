@@ -17,7 +17,7 @@ spec fn is_return(plan: Plan, day: Day, left: Stage, back: Stage) -> Bool {
 }
 
 // Whether any reset of the stage's space overlaps the stage.
-spec fn is_reset_during(plan: Plan, day: Day, stage: Stage) -> Bool {
+pub spec fn is_reset_during(plan: Plan, day: Day, stage: Stage) -> Bool {
   any left: Stage {
     any back: Stage {
       is_return(plan, day, left, back)
