@@ -68,3 +68,20 @@ test "an entry sets the wet figures against the dry ones, and lists its spaces" 
   expect tab.texts(css("#schedule .detail"))
     == ["Open air", "Roofed", "Roofed", "20 min reset", "45 min reset", "Roofed"]
 }
+
+test "the chart's lines follow the guests and the clock" {
+  // The wet day goes from the saloon to the stable block and back, which are the second and third
+  // lanes.
+  tab = open_tab("/venues/7")
+  expect tab.attribute(css(".wet-day .lane + .move"), "style")
+    == "left: 6.25%; top: 39px; height: 26px;"
+  expect tab.attribute(css(".wet-day .playhead"), "style") == "left: 25%;"
+  tab.type("Time of day", "360")
+  expect tab.attribute(css(".dry-day .playhead"), "style") == "left: 75%;"
+}
+
+test "the schedule gives each space's steps, fee and notice" {
+  cells = open_tab("/venues/19").texts(css("#schedule td"))
+  expect cells[5..8] == ["Step-free", "Included", "None"]
+  expect cells[13..16] == ["3 steps", "£550", "1 day ahead"]
+}

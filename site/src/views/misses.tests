@@ -53,3 +53,10 @@ test "a near miss suggests a change, which its entry can make" {
   expect tab.value("Drinks minutes") == "105"
   expect tab.texts(css(".ruling h2")) == ["Passes for 120 guests"]
 }
+
+test "the rain's near misses come before the budget's, which start with the cheapest" {
+  tab = open_tab("/")
+  tab.click(css(".choice", text: "Up to £3,000"))
+  expect tab.texts(css("#near-misses .venue-link"))[..4]
+    == ["The Regal Picture House", "Cooper’s Brewery", "The Old Dairy", "The Ropewalk"]
+}
