@@ -95,7 +95,9 @@ pub fn Assessment.dry(self) -> Plan {
   // Sunshine never spoils the day, adds a room to the bill, or brings steps that she ruled out.
   claim if is_sound { snags_in(result, @day, :dry).is_empty() }
   claim every stage: Stage {
-    if is_sound and @day.holds(stage) and result.at(stage).fee > 0 {
+    if is_sound
+        and @day.holds(stage)
+        and (result.at(stage).fee > 0 or result.at(stage).notice > 0) {
       any other: Stage { @day.holds(other) and @wet.at(other) == result.at(stage) }
     }
   }
