@@ -32,6 +32,11 @@ pub data Day { guests: Guests, lengths: ByStage<Minutes>, starts_at: TimeOfDay =
 pub Day is Json
 
 pub fn Day.with_length(self, stage: Stage, minutes: Minutes) -> Day {
+  claim result.guests == @guests and result.starts_at == @starts_at
+  claim every other: Stage {
+    result.lengths.at(other) == if other == stage { minutes } else { @lengths.at(other) }
+  }
+
   var changed = self
   changed.lengths.at(stage) = minutes
   changed
@@ -56,5 +61,35 @@ pub fn Day.end(self, stage: Stage) -> Int { @start(stage) + @lengths.at(stage) }
 pub fn Day.length(self) -> Int { @end(:dancing) }
 
 pub fn Day.stage_at(self, minute: Int) -> Stage {
+  claim if 0 <= minute < @length() { @start(result) <= minute < @end(result) }
+
   Stage.all.first_where(stage => minute < @end(stage)) else :dancing
+}
+
+// The other rules' claims use this file's helpers just as their code does, so a slip in a helper
+// would change both. These two lemmas pin the helpers down.
+pub proof fn stages_run_end_to_end(day: Day) {
+  claim Stage.ceremony.is_before(:drinks)
+    and Stage.drinks.is_before(:dinner)
+    and Stage.dinner.is_before(:dancing)
+  claim day.start(:ceremony) == 0
+    and day.start(:drinks) == day.end(:ceremony)
+    and day.start(:dinner) == day.end(:drinks)
+    and day.start(:dancing) == day.end(:dinner)
+    and day.length() == day.end(:dancing)
+  claim every stage: Stage { day.end(stage) - day.start(stage) == day.lengths.at(stage) }
+  claim every stage: Stage { day.holds(stage) == (day.start(stage) != day.end(stage)) }
+  claim every stage: Stage { day.stages().has(stage) == day.holds(stage) }
+  claim every one: Stage {
+    every other: Stage {
+      if day.holds(one) { one.is_before(other) == (day.end(one) <= day.start(other)) }
+    }
+  }
+}
+
+pub proof fn each_stage_has_its_own_value(values: ByStage<Int>) {
+  claim values.at(:ceremony) == values.ceremony
+    and values.at(:drinks) == values.drinks
+    and values.at(:dinner) == values.dinner
+    and values.at(:dancing) == values.dancing
 }

@@ -20,6 +20,12 @@ pub Filters is Json
 pub type Choice = district(District?) | budget(Pounds?) | step_free(Bool) | notice(Hours?)
 
 pub fn Filters.choosing(self, choice: Choice) -> Filters {
+  // An option sets its own filter, and leaves the others alone.
+  claim result.district == if choice is :district(chosen) { chosen } else { @district }
+  claim result.budget == if choice is :budget(chosen) { chosen } else { @budget }
+  claim result.is_step_free == if choice is :step_free(chosen) { chosen } else { @is_step_free }
+  claim result.notice == if choice is :notice(chosen) { chosen } else { @notice }
+
   match choice {
     :district(district) => Filters { ..self, district }
     :budget(budget) => Filters { ..self, budget }
@@ -28,7 +34,16 @@ pub fn Filters.choosing(self, choice: Choice) -> Filters {
   }
 }
 
-pub fn Filters.has(self, choice: Choice) -> Bool { @choosing(choice) == self }
+pub fn Filters.has(self, choice: Choice) -> Bool {
+  claim result == match choice {
+    :district(district) => @district == district
+    :budget(budget) => @budget == budget
+    :step_free(is_step_free) => @is_step_free == is_step_free
+    :notice(notice) => @notice == notice
+  }
+
+  @choosing(choice) == self
+}
 
 // The options that narrow the results.
 pub fn Filters.chosen(self) -> List<Choice> {

@@ -55,3 +55,14 @@ pub fn passes(venue: Venue, day: Day) -> Bool {
 
   plans_at(venue).any(plan => works_in_rain(plan, day))
 }
+
+// The brief's barn, in the planner's own numbers and with none of the helpers above: guests never
+// arrive for dinner in a room that there hasn't been time to lay.
+pub proof fn dinner_is_laid_in_time(plan: Plan, day: Day) {
+  require works_in_rain(plan, day) and day.lengths.dinner > 0
+
+  claim if day.lengths.drinks > 0 and plan.drinks == plan.dinner { plan.dinner.reset.dinner == 0 }
+  claim if day.lengths.ceremony > 0 and plan.ceremony == plan.dinner {
+    plan.dinner.reset.dinner <= day.lengths.drinks
+  }
+}
