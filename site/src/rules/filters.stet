@@ -2,7 +2,7 @@
 // the backup rooms, and so that the plan which meets them is also the one that works in the rain.
 import json { Json }
 import ./day { Day, Stage }
-import ./plan { Plan, cost_of, is_offered, notice_for, plans_at }
+import ./plan { Plan, bill, cost_of, is_offered, notice_for, plans_at }
 import ./rain { keeps_everyone_dry, works_in_rain }
 import ./venue { District, Hours, Pounds, Venue }
 
@@ -58,27 +58,32 @@ pub fn Filters.chosen(self) -> List<Choice> {
 
 // What the filters promise, said without the code that checks them.
 pub spec fn Filters.are_met(self, venue: Venue, plan: Plan, day: Day) -> Bool {
-  fees = Stage.all.sum(stage => {
-    is_paid_for = any earlier: Stage {
-      Int(earlier) < Int(stage) and day.holds(earlier) and plan.at(earlier) == plan.at(stage)
-    }
+  @is_in_district(venue)
+    and @is_affordable(venue, plan, day)
+    and @is_accessible(plan, day)
+    and @is_in_time(venue, plan, day)
+}
 
-    if day.holds(stage) and not is_paid_for { plan.at(stage).fee } else { 0 }
-  })
+pub spec fn Filters.is_in_district(self, venue: Venue) -> Bool {
+  if @district is some(district) { venue.district == district }
+}
 
-  is_in_district = if @district is some(district) { venue.district == district }
-  is_affordable = if @budget is some(budget) { venue.hire + fees <= budget }
-  is_level = every stage: Stage {
+pub spec fn Filters.is_affordable(self, venue: Venue, plan: Plan, day: Day) -> Bool {
+  if @budget is some(budget) { bill(venue, plan, day) <= budget }
+}
+
+pub spec fn Filters.is_accessible(self, plan: Plan, day: Day) -> Bool {
+  every stage: Stage {
     if @is_step_free and day.holds(stage) { plan.at(stage).steps == 0 }
   }
+}
 
-  is_in_time = if @notice is some(notice) {
+pub spec fn Filters.is_in_time(self, venue: Venue, plan: Plan, day: Day) -> Bool {
+  if @notice is some(notice) {
     venue.notice <= notice and every stage: Stage {
       if day.holds(stage) { plan.at(stage).notice <= notice }
     }
   }
-
-  is_in_district and is_affordable and is_level and is_in_time
 }
 
 pub fn Filters.allow(self, venue: Venue, plan: Plan, day: Day) -> Bool {

@@ -2,7 +2,7 @@
 import ./day { Day, Stage }
 import ./filters { Filters, has_steps }
 import ./plan { Plan, cost_of, notice_for, overrun }
-import ./rain { is_reset_during, works_in_rain }
+import ./rain { is_late, is_reset_during, works_in_rain }
 import ./venue { Venue }
 
 pub type Fault = resetting | too_small | no_cover
@@ -25,6 +25,37 @@ spec fn is_real(snag: Snag, plan: Plan, day: Day) -> Bool {
   }
 }
 
+// A reset that overruns counts once, against the stage that it's for, even if it outlasts that.
+pub spec fn happens(snag: Snag, plan: Plan, day: Day, weather: Weather) -> Bool {
+  day.holds(snag.stage) and match snag.fault {
+    :resetting => is_late(plan, day, snag.stage)
+    :too_small => plan.at(snag.stage).capacity.at(snag.stage) < day.guests
+    :no_cover => weather == :wet and plan.at(snag.stage).cover == :open_air
+  }
+}
+
+pub spec fn is_in_the_way(
+  obstacle: Obstacle,
+  plan: Plan,
+  venue: Venue,
+  day: Day,
+  filters: Filters,
+) -> Bool {
+  match obstacle {
+    :snag(snag) => happens(snag, plan, day, :wet)
+    :steps => not filters.is_accessible(plan, day)
+    :over_budget => not filters.is_affordable(venue, plan, day)
+    :early_call => not filters.is_in_time(venue, plan, day)
+    :elsewhere => not filters.is_in_district(venue)
+  }
+}
+
+spec fn has_no_repeats<T: Equal>(items: [T]) -> Bool {
+  every later in 0..items.size {
+    every earlier in 0..later { items[earlier] != items[later] }
+  }
+}
+
 fn snags_at(stage: Stage, plan: Plan, day: Day, weather: Weather) -> List<Snag> {
   claim result.is_empty()
     == (not day.holds(stage)
@@ -33,6 +64,11 @@ fn snags_at(stage: Stage, plan: Plan, day: Day, weather: Weather) -> List<Snag> 
         and (weather == :dry or plan.at(stage).is_covered())))
 
   claim every snag in result { is_real(snag, plan, day) }
+  claim every snag: Snag {
+    result.has(snag) == (snag.stage == stage and happens(snag, plan, day, weather))
+  }
+
+  claim has_no_repeats(result)
 
   var snags = List<Snag>()
   if not day.holds(stage) { return snags }
@@ -51,12 +87,22 @@ pub fn snags_in(plan: Plan, day: Day, weather: Weather) -> List<Snag> {
   // No venue is blamed for something that doesn't happen.
   claim every snag in result { is_real(snag, plan, day) }
 
+  claim every snag: Snag { result.has(snag) == happens(snag, plan, day, weather) }
+  claim has_no_repeats(result)
+
   Stage.all.flat_map(stage => snags_at(stage, plan, day, weather))
 }
 
 // All that stands between a wet plan and the results.
 pub fn obstacles_to(plan: Plan, venue: Venue, day: Day, filters: Filters) -> List<Obstacle> {
   claim result.is_empty() == (works_in_rain(plan, day) and filters.allow(venue, plan, day))
+
+  // The verdict goes by this list's length, so it has every obstacle, once, and nothing else.
+  claim every obstacle: Obstacle {
+    result.has(obstacle) == is_in_the_way(obstacle, plan, venue, day, filters)
+  }
+
+  claim has_no_repeats(result)
 
   var found = snags_in(plan, day, :wet).map(snag => Obstacle.snag(snag))
   if filters.is_step_free and has_steps(plan, day) { found.push(:steps) }

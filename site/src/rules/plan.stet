@@ -64,8 +64,20 @@ pub fn is_used(space: Space, plan: Plan, day: Day) -> Bool {
   Stage.all.any(stage => day.holds(stage) and plan.at(stage) == space)
 }
 
-// The hire, and the fee for each space that the plan uses.
+// The hire, and one fee for each space that the plan uses.
+pub spec fn bill(venue: Venue, plan: Plan, day: Day) -> Int {
+  venue.hire + Stage.all.sum(stage => {
+    is_paid_for = any earlier: Stage {
+      Int(earlier) < Int(stage) and day.holds(earlier) and plan.at(earlier) == plan.at(stage)
+    }
+
+    if day.holds(stage) and not is_paid_for { plan.at(stage).fee } else { 0 }
+  })
+}
+
 pub fn cost_of(venue: Venue, plan: Plan, day: Day) -> Int {
+  claim result == bill(venue, plan, day)
+
   // No room that the guests go into is left off the bill.
   claim every stage: Stage {
     if day.holds(stage) { result >= venue.hire + plan.at(stage).fee }
@@ -81,6 +93,14 @@ fn fee_due(plan: Plan, day: Day, stage: Stage) -> Pounds {
 
 // The weather call has to be made in time for the venue, and for each space that the plan uses.
 pub fn notice_for(venue: Venue, plan: Plan, day: Day) -> Hours {
+  claim result >= venue.notice
+  claim every stage: Stage {
+    if day.holds(stage) { result >= plan.at(stage).notice }
+  }
+
+  claim result == venue.notice
+    or any stage: Stage { day.holds(stage) and result == plan.at(stage).notice }
+
   var notice = venue.notice
   for stage in Stage.all {
     if day.holds(stage) { notice = max(notice, plan.at(stage).notice) }

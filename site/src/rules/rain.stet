@@ -28,6 +28,14 @@ pub spec fn is_reset_during(plan: Plan, day: Day, stage: Stage) -> Bool {
   }
 }
 
+// Whether the reset that's meant for this stage is still going on when the stage is due.
+pub spec fn is_late(plan: Plan, day: Day, stage: Stage) -> Bool {
+  any left: Stage {
+    is_return(plan, day, left, stage)
+      and day.end(left) + plan.at(stage).reset.at(stage) > day.start(stage)
+  }
+}
+
 // The rule as the brief words it. The code below is proved to agree with it.
 pub spec fn keeps_everyone_dry(plan: Plan, day: Day) -> Bool {
   every stage: Stage {
