@@ -1,8 +1,8 @@
 // Chooses the plans that a venue's entry shows.
 import ./day { Day, Stage }
 import ./filters { Filters, has_steps, is_match }
-import ./obstacle { Obstacle, Weather, obstacles_to, snags_in }
-import ./plan { Plan, cost_of, is_offered, is_used, notice_for, plans_at }
+import ./obstacle { Obstacle, Weather, has_two_obstacles, obstacles_to, snags_in }
+import ./plan { Plan, bill, cost_of, is_offered, is_used, notice_for, plans_at }
 import ./rain { keeps_everyone_dry }
 import ./venue { Hours, Space, Venue }
 
@@ -12,15 +12,20 @@ pub table Verdict | title: Str {
   ruled_out       | "Ruled out"
 }
 
-pub data Assessment {
-  venue: Venue,
-  day: Day,
-  filters: Filters,
-  wet: Plan,
-  obstacles: List<Obstacle>,
+// Only this file can make or change one, so no screen can pair a plan with another's verdict.
+pub type Assessment {
+  pub readonly venue: Venue,
+  pub readonly day: Day,
+  pub readonly filters: Filters,
+  pub readonly wet: Plan,
+  pub readonly obstacles: List<Obstacle>,
 }
+  claim is_offered(@venue, @wet)
 
 pub fn Assessment.verdict(self) -> Verdict {
+  claim (result == :passes) == @obstacles.is_empty()
+  claim (result == :near_miss) == (@obstacles.size == 1)
+
   match @obstacles.size {
     0 => :passes
     1 => :near_miss
@@ -28,11 +33,26 @@ pub fn Assessment.verdict(self) -> Verdict {
   }
 }
 
-pub fn Assessment.cost(self) -> Int { cost_of(@venue, @wet, @day) }
+pub fn Assessment.cost(self) -> Int {
+  claim result == bill(@venue, @wet, @day)
 
-pub fn Assessment.notice(self) -> Hours { notice_for(@venue, @wet, @day) }
+  cost_of(@venue, @wet, @day)
+}
+
+pub fn Assessment.notice(self) -> Hours {
+  // A call made this far ahead is in time for every room, and a later one isn't.
+  claim every hours: Hours {
+    Filters { notice: hours }.is_in_time(@venue, @wet, @day) == (hours >= result)
+  }
+
+  notice_for(@venue, @wet, @day)
+}
 
 pub fn Assessment.wet_spaces(self) -> List<Space> {
+  claim every space: Space {
+    result.has(space) == any stage: Stage { @day.holds(stage) and @wet.at(stage) == space }
+  }
+
   @venue.spaces.filter(space => is_used(space, @wet, @day))
 }
 
@@ -40,11 +60,24 @@ fn disruption(plan: Plan, day: Day, weather: Weather) -> Int {
   snags_in(plan, day, weather).sum(snag => snag.disruption(plan, day))
 }
 
+// The line between the two ways to fail, drawn without counting any list.
+pub spec fn is_ruled_out(venue: Venue, day: Day, filters: Filters) -> Bool {
+  every plan: Plan {
+    if is_offered(venue, plan) { has_two_obstacles(plan, venue, day, filters) }
+  }
+}
+
+pub spec fn is_near_miss(venue: Venue, day: Day, filters: Filters) -> Bool {
+  not is_match(venue, day, filters) and not is_ruled_out(venue, day, filters)
+}
+
 // Finds the wet plan with the fewest obstacles. Of those, it takes the mildest and then the
 // cheapest.
 pub fn assess(venue: Venue, day: Day, filters: Filters) -> Assessment {
   claim result.venue == venue and result.day == day and result.filters == filters
   claim result.obstacles.is_empty() == is_match(venue, day, filters)
+  claim (result.verdict() == :near_miss) == is_near_miss(venue, day, filters)
+  claim (result.verdict() == :ruled_out) == is_ruled_out(venue, day, filters)
   claim is_offered(venue, result.wet)
     and result.obstacles == obstacles_to(result.wet, venue, day, filters)
   claim every plan in plans_at(venue) {
@@ -64,6 +97,13 @@ pub fn assess(venue: Venue, day: Day, filters: Filters) -> Assessment {
     }
   }
 
+  // Of the ways to miss by as few obstacles, she's told the mildest.
+  claim every plan in plans_at(venue) {
+    if obstacles_to(plan, venue, day, filters).size == result.obstacles.size {
+      disruption(result.wet, day, :wet) <= disruption(plan, day, :wet)
+    }
+  }
+
   best = plans_at(venue).min_by(
     plan => (
       obstacles_to(plan, venue, day, filters).size,
@@ -73,6 +113,7 @@ pub fn assess(venue: Venue, day: Day, filters: Filters) -> Assessment {
     )
   )
 
+  prove best is not none  // So every venue gets a verdict.
   wet = best else panic("every venue offers a space for each stage")
   Assessment { venue, day, filters, wet, obstacles: obstacles_to(wet, venue, day, filters) }
 }

@@ -50,6 +50,16 @@ pub spec fn is_in_the_way(
   }
 }
 
+pub spec fn has_two_obstacles(plan: Plan, venue: Venue, day: Day, filters: Filters) -> Bool {
+  any one: Obstacle {
+    any other: Obstacle {
+      one != other
+        and is_in_the_way(one, plan, venue, day, filters)
+        and is_in_the_way(other, plan, venue, day, filters)
+    }
+  }
+}
+
 spec fn has_no_repeats<T: Equal>(items: [T]) -> Bool {
   every later in 0..items.size {
     every earlier in 0..later { items[earlier] != items[later] }
@@ -103,6 +113,7 @@ pub fn obstacles_to(plan: Plan, venue: Venue, day: Day, filters: Filters) -> Lis
   }
 
   claim has_no_repeats(result)
+  claim (result.size > 1) == has_two_obstacles(plan, venue, day, filters)
 
   var found = snags_in(plan, day, :wet).map(snag => Obstacle.snag(snag))
   if filters.is_step_free and has_steps(plan, day) { found.push(:steps) }
@@ -115,6 +126,10 @@ pub fn obstacles_to(plan: Plan, venue: Venue, day: Day, filters: Filters) -> Lis
   }
 
   if filters.district is some(district) and venue.district != district { found.push(:elsewhere) }
+  prove if found.size > 1 {
+    found.has(found[0]) and found.has(found[1]) and found[0] != found[1]
+  }
+
   found
 }
 

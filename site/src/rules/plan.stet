@@ -31,6 +31,8 @@ pub fn plans_at(venue: Venue) -> List<Plan> {
     if is_offered(venue, plan) { result.has(plan) }
   }
 
+  claim not result.is_empty()
+
   afternoons = pairs(venue.spaces_for(:ceremony), venue.spaces_for(:drinks))
   evenings = pairs(venue.spaces_for(:dinner), venue.spaces_for(:dancing))
   days = pairs(afternoons, evenings)

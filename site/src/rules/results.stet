@@ -1,5 +1,5 @@
 // What the register shows for a day and its filters.
-import ./assessment { Assessment, assess }
+import ./assessment { Assessment, assess, is_near_miss, is_ruled_out }
 import ./day { Day }
 import ./filters { Choice, Filters, is_match }
 import ./venue { Venue }
@@ -20,10 +20,20 @@ pub fn search(venues: [Venue], day: Day, filters: Filters) -> Results {
   claim every found in result.ruled_out { found.obstacles.size > 1 }
   claim result.passes.size + result.near_misses.size + result.ruled_out.size == venues.size
 
+  // Each venue is listed once, under its own verdict, and in the register's order.
+  claim result.near_misses.map(found => found.venue)
+    == venues.filter(venue => is_near_miss(venue, day, filters))
+  claim result.ruled_out.map(found => found.venue)
+    == venues.filter(venue => is_ruled_out(venue, day, filters))
+
   var results = Results {}
   for at, venue in venues {
     invariant results.passes.map(one => one.venue)
       == venues[..at].filter(one => is_match(one, day, filters))
+    invariant results.near_misses.map(one => one.venue)
+      == venues[..at].filter(one => is_near_miss(one, day, filters))
+    invariant results.ruled_out.map(one => one.venue)
+      == venues[..at].filter(one => is_ruled_out(one, day, filters))
 
     found = assess(venue, day, filters)
     match found.verdict() {

@@ -61,5 +61,7 @@ pub fn Venue.spaces_for(self, stage: Stage) -> List<Space> {
     result.has(space) == (@spaces.has(space) and space.capacity.at(stage) > 0)
   }
 
+  claim not result.is_empty()
+
   @spaces.filter(space => space.offers(stage))
 }
