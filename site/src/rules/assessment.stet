@@ -1,8 +1,12 @@
 // Chooses the plans that a venue's entry shows.
 import ./day { Day, Stage }
 import ./filters { Filters, has_steps, is_match }
-import ./obstacle { Obstacle, Weather, has_two_obstacles, obstacles_to, snags_in }
-import ./plan { Plan, bill, cost_of, is_offered, is_used, notice_for, plans_at }
+import ./obstacle {
+  Obstacle, Weather, has_two_obstacles, obstacles_to, snags_in, sunshine_adds_no_snags,
+}
+import ./plan {
+  Plan, bill, cost_of, fewer_rooms_cost_no_more, is_offered, is_used, notice_for, plans_at,
+}
 import ./rain { keeps_everyone_dry }
 import ./venue { Hours, Space, Venue }
 
@@ -118,50 +122,79 @@ pub fn assess(venue: Venue, day: Day, filters: Filters) -> Assessment {
   Assessment { venue, day, filters, wet, obstacles: obstacles_to(wet, venue, day, filters) }
 }
 
-// Whether a plan has a space that has to be paid for or called for, and that `booked` doesn't use.
-fn needs_more_than(booked: Plan, plan: Plan, day: Day) -> Bool {
+spec fn stages_outdoors(plan: Plan, day: Day) -> Int {
+  Stage.all.count(stage => day.holds(stage) and plan.at(stage).cover == :open_air)
+}
+
+// Whether she could use a plan without paying for or calling for a space that the wet day lacks,
+// and, if she asked for no steps, without meeting any at a stage that the wet day keeps level.
+spec fn Assessment.covers(self, plan: Plan) -> Bool {
+  every stage: Stage {
+    space = plan.at(stage)
+    is_booked = any other: Stage { @day.holds(other) and @wet.at(other) == space }
+    must_be_level = @filters.is_step_free and @wet.at(stage).steps == 0
+    if @day.holds(stage) {
+      (is_booked or (space.fee == 0 and space.notice == 0))
+        and (space.steps == 0 or not must_be_level)
+    }
+  }
+}
+
+fn Assessment.is_exceeded_by(self, plan: Plan) -> Bool {
+  claim result == not @covers(plan)
+
   Stage.all.any(stage => {
     space = plan.at(stage)
-    day.holds(stage) and (space.fee > 0 or space.notice > 0) and not is_used(space, booked, day)
+    needs_booking = (space.fee > 0 or space.notice > 0) and not is_used(space, @wet, @day)
+    adds_steps = @filters.is_step_free and space.steps > 0 and @wet.at(stage).steps == 0
+    @day.holds(stage) and (needs_booking or adds_steps)
   })
 }
 
-// The dry day spends as many stages outdoors as it can, and otherwise keeps close to the wet one.
+// The dry day keeps to the wet day's booking and access, even if going beyond them would avoid a
+// snag. Within those, it takes the fewest and mildest snags, then the most stages outdoors, and
+// otherwise keeps close to the wet day.
 pub fn Assessment.dry(self) -> Plan {
-  spec is_sound =
-    plans_at(@venue).has(@wet) and obstacles_to(@wet, @venue, @day, @filters).is_empty()
+  spec snags = snags_in(result, @day, :dry).size
 
-  claim is_offered(@venue, result)
+  claim is_offered(@venue, result) and @covers(result)
+  claim every plan in plans_at(@venue) {
+    if @covers(plan) { snags <= snags_in(plan, @day, :dry).size }
+  }
 
-  // Sunshine never spoils the day, adds a room to the bill, or brings steps that she ruled out.
-  claim if is_sound { snags_in(result, @day, :dry).is_empty() }
-  claim every stage: Stage {
-    if is_sound
-        and @day.holds(stage)
-        and (result.at(stage).fee > 0 or result.at(stage).notice > 0) {
-      any other: Stage { @day.holds(other) and @wet.at(other) == result.at(stage) }
+  claim every plan in plans_at(@venue) {
+    if @covers(plan)
+        and @filters.is_accessible(plan, @day)
+        and snags_in(plan, @day, :dry).is_empty() {
+      @filters.is_accessible(result, @day)
+        and stages_outdoors(result, @day) >= stages_outdoors(plan, @day)
     }
   }
 
-  claim every stage: Stage {
-    if is_sound and @day.holds(stage) and @filters.is_step_free { result.at(stage).steps == 0 }
-  }
+  // Whatever the verdict, sunshine never raises the bill, breaks a filter that the wet day keeps,
+  // or makes more go wrong.
+  claim bill(@venue, result, @day) <= bill(@venue, @wet, @day)
+  claim if @filters.is_accessible(@wet, @day) { @filters.is_accessible(result, @day) }
+  claim notice_for(@venue, result, @day) <= @notice()
+  claim snags <= snags_in(@wet, @day, :wet).size
+  claim if keeps_everyone_dry(@wet, @day) { snags == 0 }
 
   stages = @day.stages()
   best = plans_at(@venue).min_by(plan => {
     preference = (
+      @filters.is_step_free and has_steps(plan, @day),
       disruption(plan, @day, :dry),
-      stages.count(stage => plan.at(stage).is_covered()),
+      -Stage.all.count(stage => @day.holds(stage) and not plan.at(stage).is_covered()),
       stages.count(stage => plan.at(stage) != @wet.at(stage)),
     )
 
-    (
-      snags_in(plan, @day, :dry).size,
-      needs_more_than(@wet, plan, @day),
-      @filters.is_step_free and has_steps(plan, @day),
-      preference,
-    )
+    (@is_exceeded_by(plan), snags_in(plan, @day, :dry).size, preference)
   })
 
-  best else panic("every venue offers a space for each stage")
+  prove best is not none  // So every venue gets a dry day.
+  dry = best else panic("every venue offers a space for each stage")
+  proof fewer_rooms_cost_no_more(@venue, dry, @wet, @day)
+  proof sunshine_adds_no_snags(@wet, @day)
+  prove @covers(@wet) and plans_at(@venue).has(@wet)
+  dry
 }

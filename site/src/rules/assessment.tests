@@ -37,3 +37,22 @@ test "a step-free dry day stays off a terrace that has steps" {
   expect assess(venue, day_for(80), Filters {}).dry().drinks.name == "Terrace"
   expect assess(venue, day_for(80), Filters { is_step_free: true }).dry().drinks.name == "Porch"
 }
+
+test "a near miss's dry day doesn't get round its snag by steps that she ruled out" {
+  venue = venue_of([barn, outdoors("Terrace", (200, 200, 0, 0), steps: 3)])
+  expect route(assess(venue, day_for(80), Filters {}).dry()) == "Terrace, Terrace, Barn, Barn"
+  level = assess(venue, day_for(80), Filters { is_step_free: true })
+  expect (level.verdict(), route(level.dry())) == (:near_miss, "Barn, Barn, Barn, Barn")
+}
+
+test "a near miss's dry day doesn't get round its snag by a space that isn't in the quote" {
+  garden = each(Space { ..lawn, fee: 500 }, Space { ..lawn, notice: 48 })
+  found = assess(venue_of([barn, garden]), day_for(80), Filters { budget: 3000, notice: 2 })
+  expect (found.verdict(), found.cost(), found.notice()) == (:near_miss, 3000, 2)
+  expect route(found.dry()) == "Barn, Barn, Barn, Barn"
+}
+
+test "a dry day that can't fit everyone leaves out as few as it can, even if that's indoors" {
+  venue = venue_of([barn, porch, outdoors("Yard", (0, 70, 0, 0))])
+  expect assess(venue, day_for(82), Filters {}).dry().drinks == porch
+}

@@ -79,6 +79,7 @@ fn snags_at(stage: Stage, plan: Plan, day: Day, weather: Weather) -> List<Snag> 
   }
 
   claim has_no_repeats(result)
+  claim result.size == Fault.all.count(fault => happens(Snag { stage, fault }, plan, day, weather))
 
   var snags = List<Snag>()
   if not day.holds(stage) { return snags }
@@ -101,6 +102,10 @@ pub fn snags_in(plan: Plan, day: Day, weather: Weather) -> List<Snag> {
   claim has_no_repeats(result)
 
   Stage.all.flat_map(stage => snags_at(stage, plan, day, weather))
+}
+
+pub proof fn sunshine_adds_no_snags(plan: Plan, day: Day) {
+  claim snags_in(plan, day, :dry).size <= snags_in(plan, day, :wet).size
 }
 
 // All that stands between a wet plan and the results.

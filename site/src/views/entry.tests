@@ -85,3 +85,15 @@ test "the schedule gives each space's steps, fee and notice" {
   expect cells[5..8] == ["Step-free", "Included", "None"]
   expect cells[13..16] == ["3 steps", "£550", "1 day ahead"]
 }
+
+test "a step-free search keeps a near miss's dry day off the island and its steps" {
+  tab = open_tab("/")
+  tab.click(css(".choice", text: "Step-free throughout"))
+  tab.click("Corve Watermill")
+  expect tab.texts(css(".dry-day .itinerary b"))
+    == ["Ceremony: Granary", "Drinks: Granary", "Dinner: Wheel Room", "Dancing: Wheel Room"]
+  expect tab.is_visible("Dry day: step-free") and tab.count(css(".dry-day .snag")) == 1
+  tab.click("Clear filters")
+  expect tab.texts(css(".dry-day .itinerary b"))[3] == "Dancing: Mill Island"
+  expect tab.is_visible("Dry day: 3 steps") and tab.count(css(".dry-day .snag")) == 0
+}
