@@ -4,6 +4,7 @@ import ./rules/day { Day, Stage }
 import ./rules/obstacle { Obstacle, Snag, Weather }
 import ./rules/plan { Plan, overrun }
 import ./rules/remedy { Remedy }
+import ./rules/shelter { has_nowhere_to_stand }
 import ./rules/timetable { Scene }
 import ./rules/venue { Venue }
 import ./wording { duration, guests, lead_time, pounds }
@@ -20,7 +21,7 @@ pub table heading(obstacle: Obstacle) -> Str {
 
 pub fn sentence(obstacle: Obstacle, found: Assessment) -> Text {
   match obstacle {
-    :snag(snag) => snag_sentence(snag, found.venue, found.wet, found.day)
+    :snag(snag) => snag_sentence(snag, found.venue, found.wet, found.day, :wet)
     :steps => steps_sentence(found)
     :over_budget => budget_sentence(found)
     :early_call => notice_sentence(found)
@@ -28,11 +29,11 @@ pub fn sentence(obstacle: Obstacle, found: Assessment) -> Text {
   }
 }
 
-pub fn snag_sentence(snag: Snag, venue: Venue, plan: Plan, day: Day) -> Text {
+pub fn snag_sentence(snag: Snag, venue: Venue, plan: Plan, day: Day, weather: Weather) -> Text {
   space = plan.at(snag.stage)
   capacity = space.capacity.at(snag.stage)
   match snag.fault {
-    :resetting => reset_sentence(snag.stage, venue, plan, day)
+    :resetting => reset_sentence(snag.stage, venue, plan, day, weather)
     :too_small => "The {space.name} holds {capacity} for {noun(snag.stage)}, "
       + "which leaves out {guests(day.guests - capacity)}."
     :no_cover => "The {space.name} is needed for {noun(snag.stage)}, and has no roof."
@@ -43,21 +44,23 @@ fn noun(stage: Stage) -> Text {
   if stage == :ceremony { "the ceremony" } else { stage.name }
 }
 
-fn reset_sentence(stage: Stage, venue: Venue, plan: Plan, day: Day) -> Text {
+fn reset_sentence(stage: Stage, venue: Venue, plan: Plan, day: Day, weather: Weather) -> Text {
+  spec is_stranded = has_nowhere_to_stand(stage, venue, plan, day, weather)
+  claim if is_stranded { result.ends_with("nowhere to stand.") }
+  tested claim if not is_stranded { not result.ends_with("nowhere to stand.") }
+
   space = plan.at(stage)
   (needed, late) = (space.reset.at(stage), overrun(plan, day, stage))
-  need = "The {space.name} needs {duration(needed)} to reset for {noun(stage)}"
+  var need = "The {space.name} needs {duration(needed)} to reset for {noun(stage)}"
   if late < needed {
-    return "{need}, and stands empty for only {duration(needed - late)}."
+    need.add(", and stands empty for only {duration(needed - late)}")
   }
 
-  // Whatever a space holds for one stage, it could hold standing.
-  has_shelter = venue.spaces.any(other => {
-    other != space and other.is_covered() and other.largest_capacity() >= day.guests
-  })
+  if has_nowhere_to_stand(stage, venue, plan, day, weather) {
+    return "{need}, leaving {guests(day.guests)} with nowhere to stand."
+  }
 
-  if has_shelter { return "{need}, and is in use until that’s due to start." }
-  "{need}, leaving {guests(day.guests)} with nowhere to stand."
+  if late < needed { "{need}." } else { "{need}, and is in use until that’s due to start." }
 }
 
 fn steps_sentence(found: Assessment) -> Text {

@@ -4,7 +4,7 @@ import ./plan { Plan, is_offered, overrun, plans_at }
 import ./venue { Venue }
 
 // Whether the guests leave a space after one stage, and next come back to it for another.
-spec fn is_return(plan: Plan, day: Day, left: Stage, back: Stage) -> Bool {
+pub spec fn is_return(plan: Plan, day: Day, left: Stage, back: Stage) -> Bool {
   left.is_before(back)
     and day.holds(left)
     and day.holds(back)

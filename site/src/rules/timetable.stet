@@ -1,7 +1,7 @@
 // A plan laid out in time, for drawing. Times are in minutes from the start of the day.
 import ./day { Day, Stage }
 import ./plan { Plan, overrun, previous_use }
-import ./rain { works_in_rain }
+import ./rain { is_late, is_return, works_in_rain }
 import ./venue { Space }
 
 pub data Span { from: Int, to: Int }
@@ -14,12 +14,33 @@ pub fn Span.is_empty(self) -> Bool { @from >= @to }
 // isn't put back for them, so that the dry day and the wet day can be read against each other.
 pub data Slot { key stage: Stage, space: Space, reset: Span, wait: Span, stay: Span }
 
+// The staff give up on a reset once the stage that it's for is over.
+spec fn is_being_reset_for(stage: Stage, minute: Int, plan: Plan, day: Day) -> Bool {
+  minute < day.end(stage) and any left: Stage {
+    is_return(plan, day, left, stage)
+      and 0 <= minute - day.end(left) < plan.at(stage).reset.at(stage)
+  }
+}
+
+pub spec fn is_being_reset(space: Space, minute: Int, plan: Plan, day: Day) -> Bool {
+  any stage: Stage {
+    plan.at(stage) == space and is_being_reset_for(stage, minute, plan, day)
+  }
+}
+
 pub fn slot_for(plan: Plan, day: Day, stage: Stage) -> Slot {
   claim result.wait.from == day.start(stage)
     and result.wait.to == result.stay.from
     and result.stay.to == day.end(stage)
   claim result.reset.to <= result.stay.from
   claim if works_in_rain(plan, day) { result.wait.is_empty() }
+  claim result.wait.is_empty() == not is_late(plan, day, stage)
+  claim result.stage == stage and result.space == plan.at(stage)
+  claim every minute: Int {
+    if day.holds(stage) {
+      result.reset.has(minute) == is_being_reset_for(stage, minute, plan, day)
+    }
+  }
 
   (start, end, space) = (day.start(stage), day.end(stage), plan.at(stage))
   let_in = min(start + overrun(plan, day, stage), end)
@@ -41,6 +62,14 @@ pub fn slot_for(plan: Plan, day: Day, stage: Stage) -> Slot {
 }
 
 pub fn slots(plan: Plan, day: Day) -> List<Slot> {
+  claim every slot in result {
+    day.holds(slot.stage) and slot == slot_for(plan, day, slot.stage)
+  }
+
+  claim every stage: Stage {
+    if day.holds(stage) { result.has(slot_for(plan, day, stage)) }
+  }
+
   day.stages().map(stage => slot_for(plan, day, stage))
 }
 
@@ -51,6 +80,9 @@ pub fn scene_at(minute: Int, plan: Plan, day: Day) -> Scene {
   claim result.inside <= day.guests
     and result.inside <= result.slot.space.capacity.at(result.slot.stage)
   claim if works_in_rain(plan, day) and 0 <= minute < day.length() { result.inside == day.guests }
+  claim every space: Space {
+    result.being_reset.has(space) == is_being_reset(space, minute, plan, day)
+  }
 
   slot = slot_for(plan, day, day.stage_at(minute))
   Scene {

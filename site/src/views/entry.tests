@@ -97,3 +97,17 @@ test "a step-free search keeps a near miss's dry day off the island and its step
   expect tab.texts(css(".dry-day .itinerary b"))[3] == "Dancing: Mill Island"
   expect tab.is_visible("Dry day: 3 steps") and tab.count(css(".dry-day .snag")) == 0
 }
+
+test "the pier head is somewhere to stand on the dry day, but not on the wet one" {
+  tab = open_tab("/venues/14")
+  tab.type("Guests", "200")
+  tab.type("Drinks minutes", "0")
+  need = "The Pavilion needs 1 h 15 min to reset for dinner"
+  expect tab.texts(css(".dry-day .snag")) == ["{need}, and is in use until that’s due to start."]
+  expect tab.texts(css(".wet-day .snag")) == ["{need}, leaving 200 guests with nowhere to stand."]
+
+  tab.type("Drinks minutes", "20")
+  expect tab.texts(css(".dry-day .snag")) == ["{need}, and stands empty for only 20 min."]
+  expect tab.texts(css(".wet-day .stage-dinner .snag"))
+    == ["{need}, and stands empty for only 20 min, leaving 200 guests with nowhere to stand."]
+}

@@ -73,7 +73,7 @@ view Itinerary(weather: Weather, venue: Venue, plan: Plan, day: Day) {
           <b>"{slot.stage.title}: {slot.space.name}"</b>
           <small class="detail">{particulars(slot, day)}</small>
           for snag in snags_in(plan, day, weather) if snag.stage == slot.stage key snag.fault {
-            <p class="snag">{explain.snag_sentence(snag, venue, plan, day)}</p>
+            <p class="snag">{explain.snag_sentence(snag, venue, plan, day, weather)}</p>
           }
         </div>
       </li>

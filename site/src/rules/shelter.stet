@@ -1,0 +1,56 @@
+// The finding that the brief asks for by name: a reset that leaves the guests nowhere to stand. It
+// doesn't change a verdict, since a late reset is an obstacle either way.
+import ./day { Day, Stage }
+import ./obstacle { Weather }
+import ./plan { Plan, overrun }
+import ./rain { is_late, keeps_everyone_dry }
+import ./timetable { is_being_reset, scene_at }
+import ./venue { Space, Venue }
+
+// Whether all the guests could wait in a space when the stage is due. Whatever it holds for one
+// stage, it could hold standing. They can stay on in a room whose own reset is only about to start.
+spec fn could_wait_in(space: Space, stage: Stage, plan: Plan, day: Day, weather: Weather) -> Bool {
+  due = day.start(stage)
+  space != plan.at(stage)
+    and (weather == :dry or space.cover != :open_air)
+    and not (is_being_reset(space, due - 1, plan, day) and is_being_reset(space, due, plan, day))
+    and any use: Stage { space.capacity.at(use) >= day.guests }
+}
+
+pub fn has_nowhere_to_stand(
+  stage: Stage,
+  venue: Venue,
+  plan: Plan,
+  day: Day,
+  weather: Weather,
+) -> Bool {
+  claim result
+    == (is_late(plan, day, stage)
+      and every space in venue.spaces { not could_wait_in(space, stage, plan, day, weather) })
+
+  // It's never said of a day that works, or while a space that would do stands idle.
+  claim if keeps_everyone_dry(plan, day) { not result }
+  claim every space in venue.spaces {
+    is_idle = every other: Stage { plan.at(other) != space }
+    if is_idle and space.capacity.drinks >= day.guests and result {
+      weather == :wet and space.cover == :open_air
+    }
+  }
+
+  // It's always said of the brief's barn, which is the only roof and isn't ready.
+  claim if weather == :wet and is_late(plan, day, stage) and not result {
+    any space in venue.spaces { space != plan.at(stage) and space.cover != :open_air }
+  }
+
+  if not day.holds(stage) or overrun(plan, day, stage) == 0 { return false }
+
+  due = day.start(stage)
+  (before, now) = (scene_at(due - 1, plan, day), scene_at(due, plan, day))
+  not venue.spaces.any(space => {
+    is_closed =
+      space == plan.at(stage) or (before.being_reset.has(space) and now.being_reset.has(space))
+    not is_closed
+      and (weather == :dry or space.is_covered())
+      and space.largest_capacity() >= day.guests
+  })
+}
