@@ -1,11 +1,19 @@
 // How many guests a venue says that it holds, and how many it does when it rains.
 import ./day { Day, Guests, Stage }
-import ./plan { Plan, plans_at }
+import ./plan { Plan, is_offered, plans_at }
 import ./rain { passes, works_in_rain }
 import ./venue { Capacity, Venue }
 
+spec fn fits(guests: Int, plan: Plan, day: Day) -> Bool {
+  every stage: Stage {
+    if day.holds(stage) { plan.at(stage).capacity.at(stage) >= guests }
+  }
+}
+
 // The most guests that fit in each of the plan's spaces.
 pub fn tightest_fit(plan: Plan, day: Day) -> Capacity {
+  claim every guests: Guests { fits(guests, plan, day) == (guests <= result) }
+
   var most: Capacity = 999
   for stage in Stage.all {
     if day.holds(stage) { most = min(most, plan.at(stage).capacity.at(stage)) }
@@ -16,6 +24,10 @@ pub fn tightest_fit(plan: Plan, day: Day) -> Capacity {
 
 // A brochure counts on sunshine, and doesn't mention resets.
 pub fn brochure_capacity(venue: Venue, day: Day) -> Capacity {
+  claim every guests: Guests {
+    (guests <= result) == any plan: Plan { is_offered(venue, plan) and fits(guests, plan, day) }
+  }
+
   plans_at(venue).map(plan => tightest_fit(plan, day)).max() else 0
 }
 

@@ -47,6 +47,11 @@ pub fn Filters.has(self, choice: Choice) -> Bool {
 
 // The options that narrow the results.
 pub fn Filters.chosen(self) -> List<Choice> {
+  claim every choice: Choice {
+    is_open = choice is :district(none) | :budget(none) | :step_free(false) | :notice(none)
+    result.has(choice) == (@has(choice) and not is_open)
+  }
+
   all: List<Choice> = [
     :district(@district),
     :budget(@budget),

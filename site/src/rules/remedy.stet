@@ -7,6 +7,18 @@ import ./plan { overrun }
 pub type Remedy = lengthen(stage: Stage, to: Minutes) | invite(Guests)
 
 pub fn Remedy.applied_to(self, day: Day) -> Day {
+  // It changes the one number that the suggestion names.
+  claim result.starts_at == day.starts_at
+  claim result.guests == if self is :invite(guests) { guests } else { day.guests }
+  claim every stage: Stage {
+    result.lengths.at(stage)
+      == if self is :lengthen(longer, minutes) and longer == stage {
+        minutes
+      } else {
+        day.lengths.at(stage)
+      }
+  }
+
   match self {
     :lengthen(stage, minutes) => day.with_length(stage, minutes)
     :invite(guests) => Day { ..day, guests }
