@@ -2,7 +2,6 @@
 import ./assessment { Assessment }
 import ./day { Day, Guests, Minutes, Stage }
 import ./filters { is_match }
-import ./plan { overrun }
 
 pub type Remedy = lengthen(stage: Stage, to: Minutes) | invite(Guests)
 
@@ -35,13 +34,24 @@ pub fn remedy_for(found: Assessment) -> Remedy? {
   ideas.first_where(idea => is_match(found.venue, idea.applied_to(found.day), found.filters))
 }
 
-// A reset that overruns might fit if the stage before it were longer.
+// The least extra time that helps has to let some reset finish exactly. That needn't be a reset in
+// the plan that she's shown, which may have gone outdoors to avoid it.
 fn longer_stages(found: Assessment) -> List<Remedy> {
-  stages = found.day.stages()
-  stages.filter_map(stage => {
-    before = try stages.last_where(other => other.is_before(stage))
-    needed = found.day.lengths.at(before) + overrun(found.wet, found.day, stage)
-    some(Remedy.lengthen(before, try Minutes.of(needed)))
+  (day, stages) = (found.day, found.day.stages())
+  var extras = List<(Int, Stage)>()
+  for at, left in stages {
+    for back in stages[at + 1..] {
+      between = stages.filter(stage => left.is_before(stage) and stage.is_before(back))
+      for space in found.venue.spaces {
+        extra = day.end(left) + space.reset.at(back) - day.start(back)
+        if extra <= 0 or not space.offers(left) { continue }
+        for stage in reverse between { extras.push((extra, stage)) }
+      }
+    }
+  }
+
+  extras.sorted_by(((extra, _)) => extra).filter_map(((extra, stage)) => {
+    some(Remedy.lengthen(stage, try Minutes.of(day.lengths.at(stage) + extra)))
   })
 }
 
