@@ -1,4 +1,4 @@
-import test_tabs { css, open_tab }
+import test_tabs { BrowserTab, css, open_tab }
 
 with test_tabs
 
@@ -13,9 +13,7 @@ test "the counts take in the backup rooms" {
   expect counts[15..] == ["4", "4", "4", "3", "3", "1"]
 }
 
-test "each count is the number of venues that choosing its option lists" {
-  set_time_limit(120s)
-  tab = open_tab("/")
+fn expect_every_count_to_be_kept(tab: BrowserTab) {
   names = tab.texts(css(".choice"))
   expect names.size == 21
 
@@ -25,6 +23,41 @@ test "each count is the number of venues that choosing its option lists" {
     promised = tab.texts(css(".count"))[at]
     tab.click(css(".choice", text: names[at]))
     expect "{tab.count(css("#passes .venue-link"))}" == promised
+  }
+}
+
+test "each count is the number of venues that choosing its option lists" {
+  set_time_limit(120s)
+  expect_every_count_to_be_kept(open_tab("/"))
+}
+
+test "each count is still right after the timings change, or a stage is dropped" {
+  set_time_limit(120s)
+  tab = open_tab("/")
+  before = tab.texts(css(".count"))
+  (stage, minutes) =
+    each(("Drinks", 45), ("Drinks", 0), ("Ceremony", 0), ("Dinner", 0), ("Dancing", 0))
+  tab.type("{stage} minutes", "{minutes}")
+  expect tab.texts(css(".count")) != before
+  expect_every_count_to_be_kept(tab)
+}
+
+test "the counts follow the day while filters are on, even if another tab changes it" {
+  set_time_limit(120s)
+  (tab, other) = (open_tab("/"), open_tab("/venues/1"))
+  tab.click(css(".choice", text: "Up to £5,000"))
+  editor = each(tab, other)
+  for (field, typed) in [("Guests", "40"), ("Drinks minutes", "0"), ("Ceremony minutes", "0")] {
+    before = tab.texts(css(".count"))
+    editor.type(field, typed)
+    counts = tab.texts(css(".count"))
+    listed = "{tab.count(css("#passes .venue-link"))}"
+    expect counts != before
+    expect tab.texts(css(":checked ~ .count")) == [listed, listed, listed, listed]
+
+    tab.click(css(".choice", text: "Step-free throughout"))
+    expect "{tab.count(css("#passes .venue-link"))}" == counts[14]
+    tab.click(css(".choice", text: "Steps allowed"))
   }
 }
 
