@@ -1,0 +1,210 @@
+// The list, the shortlist and the entries each work out a venue's figures for themselves. These
+// tests hold all three to the one proved assessment, for every venue on the register.
+import json
+import test_tabs { BrowserTab, css, open_blank_tab }
+import ./catalog/catalog
+import ./explain
+import ./rules/assessment { Assessment, assess }
+import ./rules/capacity { brochure_capacity, tightest_fit, wet_capacity }
+import ./rules/day { Day, Stage }
+import ./rules/filters { Filters }
+import ./rules/plan { Plan }
+import ./rules/remedy { remedy_for }
+import ./rules/samples { day_for }
+import ./wording { lead_time, pounds }
+
+with test_tabs
+
+data Search { day: Day, filters: Filters }
+
+const ordinary = Search { day: day_for(120, 30, 90, 150, 210), filters: Filters {} }
+
+const hurried_and_fussy = Search {
+  day: Day { ..day_for(70, drinks: 45), starts_at: 690 },
+  filters: Filters { budget: 6000, is_step_free: true, notice: 24 },
+}
+
+const married_in_church = Search {
+  day: day_for(135, ceremony: 0),
+  filters: Filters { district: :brackwater, is_step_free: true },
+}
+
+fn Search.assessments(self) -> List<Assessment> {
+  catalog.venues.map(venue => assess(venue, @day, @filters))
+}
+
+fn Search.open(self, address: Str) -> BrowserTab {
+  tab = open_blank_tab()
+  tab.store(:local, "day", json.encode(@day))
+  tab.store(:local, "filters", json.encode(@filters))
+  numbers = json.encode(catalog.venues.map(venue => venue.number))
+  tab.store(:local, "shortlist", "\{\"numbers\":{numbers}}")
+  tab.visit(address)
+  tab
+}
+
+// The page's helpers for the next three have no claims, so they're written out again here.
+fn verdict(found: Assessment) -> Text {
+  ["Passes", "Near miss", "Ruled out"][min(found.obstacles.size, 2)]
+}
+
+fn access(plan: Plan, day: Day) -> Text {
+  var most = 0
+  for stage in Stage.all {
+    if day.holds(stage) { most = max(most, plan.at(stage).steps) }
+  }
+
+  if most == 0 { "Step-free" } else { most.with_noun("step", "steps") }
+}
+
+fn route(found: Assessment) -> Text {
+  rooms = found.day.stages().map(stage => found.wet.at(stage).name)
+  var text = rooms[0]
+  for at in 1..rooms.size {
+    if rooms[at] != rooms[at - 1] { text.add(" → {rooms[at]}") }
+  }
+
+  text
+}
+
+fn obstacles(found: Assessment) -> List<Text> {
+  found.obstacles.map(obstacle => explain.sentence(obstacle, found))
+}
+
+// The list and the shortlist draw costs and capacities alike.
+fn expect_figures(tab: BrowserTab, shown: [Assessment]) {
+  expect tab.texts(css(".cost")) == shown.map(found => pounds(found.cost()))
+  expect tab.texts(css(".extras"))
+    == shown
+      .map(found => found.cost() - found.venue.hire)
+      .filter(fees => fees > 0)
+      .map(fees => "incl. {pounds(fees)} extras")
+  expect tab.texts(css(".figures")) == shown.map(found => {
+    "{wet_capacity(found.venue, found.day)} of {brochure_capacity(found.venue, found.day)}"
+  })
+
+  cramped =
+    shown.filter(found => tightest_fit(found.wet, found.day) < wet_capacity(found.venue, found.day))
+  expect tab.texts(css(".on-route"))
+    == cramped.map(found => "{tightest_fit(found.wet, found.day)} in these rooms")
+}
+
+test "the list gives each venue's verdict, rooms, cost, access and weather call" {
+  set_time_limit(120s)
+  search = each(ordinary, hurried_and_fussy, married_in_church)
+  (tab, all) = (search.open("/"), search.assessments())
+
+  passes = all.filter(found => found.verdict() == :passes).sorted_by(found => found.cost())
+  expect tab.texts(css("#passes .venue-link")) == passes.map(found => found.venue.name)
+  expect tab.texts(css(".route")) == passes.map(route)
+  expect tab.texts(css("#passes .venue-link + .detail"))
+    == passes.map(found => "{found.venue.district.title} · {access(found.wet, found.day)}")
+  expect tab.texts(css(".call")) == passes.map(found => lead_time(found.notice()))
+  expect_figures(tab, passes)
+
+  // misses.tests checks their order.
+  names = tab.texts(css("#near-misses .venue-link"))
+  misses = all
+    .filter(found => found.verdict() == :near_miss)
+    .sorted_by(found => names.find(found.venue.name) else -1)
+  expect names == misses.map(found => found.venue.name)
+  expect tab.texts(css(".near-miss .detail"))
+    == misses.map(found => copy found.venue.district.title)
+  expect tab.texts(css(".obstacle")) == misses.flat_map(obstacles)
+  expect tab.texts(css(".remedy")) == misses.filter_map(remedy_for).map(explain.suggestion)
+
+  others = all.filter(found => found.verdict() == :ruled_out)
+  expect tab.texts(css("#ruled-out .venue-link")) == others.map(found => found.venue.name)
+  expect tab.texts(css(".tally")) == others.map(found => "{found.obstacles.size} obstacles")
+
+  headings = ["{misses.size} near misses", "{others.size} ruled out"]
+  expect tab.texts(css("#passes h2"))
+    == ["{passes.size} of 42 venues pass for {search.day.guests} guests"]
+  expect tab.texts(css("h2"))[1..] == headings and tab.texts(css("#passes header a")) == headings
+}
+
+test "the shortlist gives the same" {
+  set_time_limit(120s)
+  search = each(ordinary, hurried_and_fussy, married_in_church)
+  (tab, all) = (search.open("/shortlist"), search.assessments())
+
+  expect tab.texts(css(".venue-link")) == all.map(found => found.venue.name)
+  expect tab.texts(css(".verdict")) == all.map(verdict)
+  expect tab.texts(css(".obstacle")) == all.flat_map(obstacles)
+  expect tab.texts(css(".topic-access")) == all.map(found => access(found.wet, found.day))
+  expect tab.texts(css(".topic-call")) == all.map(found => lead_time(found.notice()))
+  expect tab.texts(css(".topic-finding")) == all.map(found => found.venue.finding)
+  expect_figures(tab, all)
+
+  expect tab.texts(css("tbody tr > :first-child"))
+    == ["Verdict", "Holds in rain", "Cost", "Weather call", "Access in rain"]
+      + search.day.stages().map(stage => copy stage.title)
+      + ["Our inspector"]
+  for stage in search.day.stages() {
+    expect tab.texts(css(".topic-{stage.name} .wet-space"))
+      == all.map(found => wet_room(found, stage))
+    spoiled =
+      all.filter(found => found.obstacles.any(one => one is :snag(snag) and snag.stage == stage))
+    expect tab.texts(css(".topic-{stage.name} .spoiled"))
+      == spoiled.map(found => wet_room(found, stage))
+    expect tab.texts(css(".topic-{stage.name} .detail")) == all.map(found => {
+      dry = found.dry().at(stage)
+      if dry == found.wet.at(stage) { "The same if dry" } else { "If dry: {dry.name}" }
+    })
+  }
+}
+
+fn wet_room(found: Assessment, stage: Stage) -> Text {
+  "{found.wet.at(stage).name}, holds {found.wet.at(stage).capacity.at(stage)}"
+}
+
+test "each entry gives the same" {
+  set_time_limit(5m)
+  search = each(ordinary, hurried_and_fussy, married_in_church)
+  (tab, day) = (search.open("/"), search.day)
+  for found in search.assessments() {
+    (venue, dry) = (found.venue, found.dry())
+    tab.visit("/venues/{venue.number}")
+    expect tab.texts(css("h1, .ruling h2"))
+      == [venue.name, "{verdict(found)} for {day.guests} guests"]
+    expect tab.texts(css(".ruling > p:not(.active)")) == ruling(found)
+
+    in_rain = wet_capacity(venue, day)
+    fees = found.wet_spaces()
+      .filter(space => space.fee > 0)
+      .map(space => "{space.name} {pounds(space.fee)}")
+    expect tab.texts(css(".figures dd"))
+      == [
+        "{in_rain} guests",
+        "With your timings and any of its rooms. The brochure says {brochure_capacity(venue, day)}.",
+        pounds(found.cost()),
+        "Hire {pounds(venue.hire)}",
+      ]
+        + fees
+        + [
+          lead_time(found.notice()),
+          "The latest that you can choose this wet day.",
+          access(found.wet, day),
+          "Dry day: {access(dry, day).lower_ascii()}",
+        ]
+
+    for (panel, plan) in [("dry", dry), ("wet", found.wet)] {
+      expect tab.texts(css(".{panel}-day .itinerary b"))
+        == day.stages().map(stage => "{stage.title}: {plan.at(stage).name}")
+    }
+  }
+}
+
+fn ruling(found: Assessment) -> List<Text> {
+  if found.verdict() == :passes {
+    return ["Every stage has a big enough covered space, and none is being reset at the time."]
+  }
+
+  var lines = obstacles(found)
+  if found.day.guests <= wet_capacity(found.venue, found.day) {
+    lines.insert(0, "It can work in the rain, but not within your filters.")
+  }
+
+  if remedy_for(found) is some(change) { lines.push("{explain.suggestion(change)} Try that") }
+  lines
+}
