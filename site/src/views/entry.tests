@@ -111,3 +111,65 @@ test "the pier head is somewhere to stand on the dry day, but not on the wet one
   expect tab.texts(css(".wet-day .stage-dinner .snag"))
     == ["{need}, and stands empty for only 20 min, leaving 200 guests with nowhere to stand."]
 }
+
+test "an entry says which words are the venue's, and is colored by its verdict" {
+  tab = open_tab("/venues/2")
+  expect tab.texts(css(".about dd")) == [
+    "“A room for every hour of the day.”",
+    "True, for once. The house is large enough that nothing has to be reset.",
+  ]
+  for (guests, verdict) in [(200, "passes"), (201, "near_miss"), (211, "ruled_out")] {
+    tab.type("Guests", "{guests}")
+    expect tab.is_visible(css(".ruling.verdict-{verdict}"))
+  }
+}
+
+test "the itinerary gives each stage's room, and every time follows the start" {
+  tab = open_tab("/venues/8")
+  tab.type("Starts at", "11:30")
+  expect tab.texts(css(".wet-day .times"))
+    == ["11:30–12:00", "12:00–13:30", "13:30–16:00", "16:00–19:30"]
+  expect tab.texts(css(".wet-day .itinerary .detail")) == [
+    "Roofed · holds 140",
+    "Roofed · holds 125 · 14 steps",
+    "Roofed · holds 130 · 1 h reset from 12:00",
+    "Roofed · holds 130 · 14 steps · 30 min reset from 13:30",
+  ]
+  expect tab.texts(css(".dry-day .itinerary .detail")) == [
+    "Open air · holds 150",
+    "Open air · holds 160",
+    "Roofed · holds 130",
+    "Roofed · holds 130 · 14 steps",
+  ]
+  expect tab.texts(css(".wet-day .hours span")) == ["11:30", "13:30", "15:30", "17:30", "19:30"]
+  expect tab.texts(css(".now")) == ["11:30"]
+  expect tab.attribute("Time of day", "aria-valuetext") == "11:30"
+}
+
+test "a missing roof spoils the wet day alone" {
+  tab = open_tab("/venues/13")
+  expect tab.texts(css(".wet-day .stage-dancing .snag"))
+    == ["The Poolside is needed for dancing, and has no roof."]
+  for mark in [".snag", ".spoiled.stage-dancing", ".rain"] {
+    expect (tab.count(css(".dry-day {mark}")), tab.count(css(".wet-day {mark}"))) == (0, 1)
+  }
+
+  expect tab.texts(css(".wet-day .lane.open-air .stay")) == ["Dancing"]
+}
+
+test "each of the schedule's columns sorts by its own figure" {
+  (green, church, pavilion, hall) = ("Village Green", "Church", "Cricket Pavilion", "Main Hall")
+  tab = open_tab("/venues/19")
+  for (column, order) in [
+    ("Ceremony", [pavilion, hall, church, green]),
+    ("Drinks", [church, pavilion, hall, green]),
+    ("Dinner", [green, church, pavilion, hall]),
+    ("Access", [green, pavilion, hall, church]),
+    ("Dancing", [green, church, pavilion, hall]),
+    ("Extra fee", [green, hall, pavilion, church]),
+    ("Own notice", [green, pavilion, hall, church]),
+  ] {
+    tab.click(css("th button", text: column))
+    expect tab.texts(css("#schedule td b")).join(", ") == order.join(", ")
+  }
+}

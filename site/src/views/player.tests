@@ -67,3 +67,24 @@ test "the clock stays inside a day that's cut short while it plays" {
   expect tab.texts(css(".now")) == ["18:29"] and tab.is_visible("Play the day")
   expect tab.texts(css(".wet-day figcaption")) == ["Dinner · Great Hall · 120 guests"]
 }
+
+test "an entry with two snags opens at the first" {
+  expect open_tab("/venues/21").texts(css(".wet-day figcaption"))
+    == ["Ceremony · East Kiln · 48 guests, and 72 left out"]
+}
+
+test "there's a button for each stage that's held, and the present one is pressed" {
+  tab = open_tab("/venues/2")
+  tab.type("Ceremony minutes", "0")
+  expect tab.texts(css(".segmented button")) == ["Drinks", "Dinner", "Dancing"]
+  expect tab.texts(css(".segmented [aria-pressed=true]")) == ["Drinks"]
+  tab.click(css(".player button", text: "Dinner"))
+  expect tab.texts(css(".segmented [aria-pressed=true]")) == ["Dinner"]
+}
+
+test "an open-air space is shown being reset too" {
+  tab = open_tab("/venues/13")
+  tab.click(css(".player button", text: "Dinner"))
+  expect tab.texts(css(".dry-day .being-reset .space-name")) == ["Poolside"]
+  expect tab.count(css(".wet-day .being-reset")) == 0
+}
