@@ -67,6 +67,23 @@ test "every screen fits a phone, with its timings in full" {
   expect not tab.overflows_horizontally("Dancing minutes")
 }
 
+test "the opening picture shows what its caption says" {
+  tab = open_tab("/")
+  expect tab.texts(css(".exhibit .being-reset .space-name")) == ["Tithe Barn"]
+  expect tab.count(css(".exhibit .stranded")) == 120
+}
+
+test "the results sort by the wet capacity and not the brochure's, and by the weather call" {
+  tab = open_tab("/")
+  tab.click(css(".choice", text: "Brackwater Coast"))
+  tab.click(css("th button", text: "Holds in rain"))
+  expect tab.texts(css("#passes .figures"))
+    == ["125 of 130", "170 of 230", "190 of 220", "220 of 220"]
+  tab.click(css("th button", text: "Weather call"))
+  expect tab.texts(css("#passes .call"))
+    == ["At the last minute", "1 hour ahead", "2 hours ahead", "4 hours ahead"]
+}
+
 test "the chosen order outlasts a visit to an entry" {
   tab = open_tab("/")
   tab.click(css("th button", text: "Venue and wet route"))

@@ -59,3 +59,16 @@ test "a capacity bar is drawn to the scale of the guest list" {
   expect tab.attribute(css(".bar .wet"), "style") == "width: 50%;"
   expect (tab.attribute(css(".bar .brochure"), "style") else "").starts_with("width: 86.66")
 }
+
+test "a shortlisted venue is colored by its verdict, leads to its entry, and is marked in the list" {
+  tab = open_tab("/shortlist")
+  tab.store(:local, "shortlist", `{"numbers":[1,3,21]}`)
+  expect tab.texts(css(".verdict-passes")) == ["Passes"]
+  expect tab.texts(css(".verdict-ruled_out")) == ["Ruled out"]
+  tab.click("Fenwick Walled Garden")
+  expect tab.texts(css("h1")) == ["Fenwick Walled Garden"]
+  expect tab.texts(css(".about button")) == ["Shortlisted"]
+  tab.click("All venues")
+  expect tab.attribute("Shortlist Fenwick Walled Garden", "aria-pressed") == "true"
+  expect tab.attribute("Shortlist Aldermere Hall", "aria-pressed") == "false"
+}

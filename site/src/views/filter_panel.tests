@@ -11,6 +11,7 @@ test "the counts take in the backup rooms" {
   expect counts[7..13] == ["4", "4", "3", "2", "1", "1"]
   expect counts[13..15] == ["4", "4"]
   expect counts[15..] == ["4", "4", "4", "3", "3", "1"]
+  expect tab.texts(css(".none-left .choice")) == ["Aldermere", "Corve Valley", "Minster Quarter"]
 }
 
 fn expect_every_count_to_be_kept(tab: BrowserTab) {
@@ -87,4 +88,18 @@ test "on a phone, the filters open in a sheet" {
   expect tab.texts(css("#passes .venue-link"))
     == ["Harcourt Manor", "Fenwick Walled Garden", "Aldermere Hall"]
   expect not tab.overflows_horizontally(css("html"))
+}
+
+test "every screen says which filters are on" {
+  tab = open_tab("/")
+  tab.click("Shortlist Harcourt Manor")
+  for option in ["6 hours ahead", "Step-free throughout", "Up to £6,000", "Aldermere"] {
+    tab.click(css(".choice", text: option))
+  }
+
+  for address in ["/", "/venues/4", "/shortlist"] {
+    tab.visit(address)
+    expect tab.texts(css(".active .badge"))
+      == ["Aldermere", "Up to £6,000", "Step-free throughout", "Weather call: 6 hours ahead"]
+  }
 }

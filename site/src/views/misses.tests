@@ -60,3 +60,22 @@ test "the rain's near misses come before the budget's, which start with the chea
   expect tab.texts(css("#near-misses .venue-link"))[..4]
     == ["The Regal Picture House", "Cooper’s Brewery", "The Old Dairy", "The Ropewalk"]
 }
+
+test "the filters' near misses go by steps, then the call from latest to earliest, then cost" {
+  tab = open_tab("/")
+  for option in ["Step-free throughout", "1 day ahead", "Up to £8,000"] {
+    tab.click(css(".choice", text: option))
+  }
+
+  (names, headings) =
+    (tab.texts(css("#near-misses .venue-link")), tab.texts(css(".obstacle-heading")))
+  expect headings[headings.size - 7] == "Steps"
+  expect names[names.size - 6..] == [
+    "Scarside Shooting Lodge",
+    "Botanic Garden",
+    "Fenwick Walled Garden",
+    "Hollow Oak Tipis",
+    "Aldermere Hall",
+    "Custom House Roof",
+  ]
+}
