@@ -34,7 +34,15 @@ Where the brief is silent, the register decides as follows.
 - **The cost** is the hire, plus one fee for each space in the wet plan. Canvas counts as cover.
 - **The weather call** is the longest notice that the venue or any space in the wet plan needs.
 - **An obstacle** is one thing wrong at one stage (too small, no roof or being reset), or one filter
-  that isn't met, including the district. A near miss has just one, with its best choice of rooms.
+  that isn't met, including the district. A near miss has just one, with its best choice of rooms. A
+  late reset counts once, against the stage that it's for, even if it outlasts that stage.
+- **The dry day** uses no space with a fee or a notice unless the wet day does. If you ask for step-free
+  access, it has no steps at a stage that the wet day keeps level, even if they'd avoid a snag.
+- **"Nowhere to stand"** means that a reset is late, and that no other space can take all the guests when
+  the stage is due. Any of the venue's spaces counts, whatever the filters, at its largest capacity. It
+  mustn't be partway through a reset of its own, and on the wet day it needs cover.
+- **A suggestion** is the least extra time for one stage that gets the venue through, or failing that,
+  the longest guest list that does. It never adds or drops a stage.
 - **"Holds in rain"** goes by your timings and all the venue's rooms, whatever the filters. If the
   quoted rooms hold fewer, the results and the comparison say so.
 
@@ -45,26 +53,44 @@ site/src/rules.
 
 - The results are just the venues at which some choice of rooms keeps rules 1 and 2, and the wet plan
   that's chosen for each is such a choice. No other such choice costs less.
-- Each option's count equals the number of results with that option chosen.
-- A near miss has one obstacle, and no choice of rooms has none. At a venue that's ruled out, every
-  choice has two or more. A space is never called too small, roofless or not ready unless it is.
-- A guest list passes the rain test exactly when it's no longer than "Holds in rain".
-- At a venue that passes, the dry day needs no paid room that the wet day lacks, and has no steps if
-  you asked for none.
-- A suggested change, such as "It would pass with 112 guests", does get the venue through. That's
-  because each suggestion is checked before it's made.
+- The cost and the weather call that are worked out for a wet plan are those in the rules above.
+- The stages run end to end, in order, each for the length that was entered.
+- An option changes its own filter and no other, and its count equals the number of results with it chosen.
+- A plan's obstacles are all listed, once each, and no space or filter is blamed unless it's at fault.
+- A venue is ruled out exactly when every choice of rooms has two different obstacles. Any other that
+  doesn't pass is a near miss, and is shown with one. Each venue is in its own verdict's list, once.
+- A guest list passes the rain test exactly when it's no longer than "Holds in rain". The brochure's
+  figure is the longest that fits if rain and resets are ignored.
+- Whatever the verdict, the dry day keeps to its rule above. It never costs more, needs an earlier call
+  or has more snags than the wet day. No choice of rooms within that rule has fewer snags, and none that
+  has no snags and meets the access filter spends more stages outdoors.
+- Guests are found to have nowhere to stand exactly when the rule above says so, and then the reset's
+  sentence says it. That last claim is in explain.stet.
+
+## What's checked at run time
+
+- Each suggestion, such as "It would pass with 112 guests", is tried before it's made. It's proved that
+  none is made which fails that check, and that it changes only the number that it names.
+- The limits on guests and minutes are checked as they're typed, or read from the browser's storage.
 
 ## What's only tested
 
-- When each stage starts and ends, which the claims share with the code. The rain test is also compared
-  with a model that plays through small generated venues a minute at a time.
-- That an option changes its own filter and no other.
-- That every obstacle is counted once, that the right filter is blamed, and that the mildest way to
-  miss is the one reported.
-- That the dry day fits and goes outdoors when it can, the brochure's capacity, and that a suggestion is
-  found when there is one.
-- The catalog, and all that the page draws, says or saves. Page tests read back the counts, the
-  figures, the sentences, the charts and the site plans.
+- That the claims' wording of the rain test matches a model that plays through small generated venues
+  a minute at a time.
+- How snags are weighed, as guests times minutes. It's proved that of the ways to miss by the fewest
+  obstacles, the lightest is reported, but that claim shares the weighing with the code.
+- That a suggestion is found when there is one, and is the smallest. It's compared with trying every
+  change, on generated venues and on the catalog.
+- That a reset's sentence doesn't end in "nowhere to stand" when there is somewhere, which is a
+  `tested claim`.
+- The catalog, and all that the page draws, says or saves. The proofs stop at the rules' answers, so they
+  don't cover which day, filters or weather a screen passes in, or what it does with the answer.
+  - agreement.tests holds the list, the shortlist and the entry to the same verdict, rooms, cost, access
+    and weather call, for all 42 venues in three searches.
+  - Each count is compared with the list that choosing it gives, on the opening day, with shorter
+    drinks, and with each stage dropped in turn.
+  - Other page tests read back the sentences, the itineraries, the charts and the site plans, for a
+    few venues each.
 
 ## The code
 
