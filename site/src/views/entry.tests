@@ -173,3 +173,13 @@ test "each of the schedule's columns sorts by its own figure" {
     expect tab.texts(css("#schedule td b")).join(", ") == order.join(", ")
   }
 }
+
+test "with an hour of drinks, the barn and the saloon are still blamed for their resets" {
+  tab = open_tab("/venues/1")
+  tab.type("Drinks minutes", "60")
+  expect tab.texts(css(".obstacle"))
+    == ["The Tithe Barn needs 1 h to reset for dinner, leaving 120 guests with nowhere to stand."]
+  tab.visit("/venues/7")
+  expect tab.texts(css(".obstacle"))
+    == ["The Saloon needs 1 h 45 min to reset for dinner, and stands empty for only 1 h."]
+}
