@@ -2,7 +2,7 @@
 import ./day { Day, Stage }
 import ./filters { Filters, has_steps, is_match }
 import ./obstacle {
-  Obstacle, Weather, has_two_obstacles, obstacles_to, snags_in, sunshine_adds_no_snags,
+  Obstacle, Snag, Weather, has_two_obstacles, obstacles_to, snags_in, sunshine_adds_no_snags,
 }
 import ./plan {
   Plan, bill, cost_of, fewer_rooms_cost_no_more, is_offered, is_used, notice_for, plans_at,
@@ -75,6 +75,10 @@ pub spec fn is_near_miss(venue: Venue, day: Day, filters: Filters) -> Bool {
   not is_match(venue, day, filters) and not is_ruled_out(venue, day, filters)
 }
 
+spec fn stages_outdoors(plan: Plan, day: Day) -> Int {
+  Stage.all.count(stage => day.holds(stage) and plan.at(stage).cover == :open_air)
+}
+
 // Finds the wet plan with the fewest obstacles. Of those, it takes the mildest and then the
 // cheapest.
 pub fn assess(venue: Venue, day: Day, filters: Filters) -> Assessment {
@@ -101,6 +105,22 @@ pub fn assess(venue: Venue, day: Day, filters: Filters) -> Assessment {
     }
   }
 
+  // The wet day spends no more stages in the rain than any other way to miss by as few obstacles.
+  claim every plan in plans_at(venue) {
+    if obstacles_to(plan, venue, day, filters).size == result.obstacles.size {
+      stages_outdoors(result.wet, day) <= stages_outdoors(plan, day)
+    }
+  }
+
+  // So a missing roof is never blamed at a venue that's within one obstacle of a day under cover.
+  claim every plan in plans_at(venue) {
+    if stages_outdoors(plan, day) == 0 and not has_two_obstacles(plan, venue, day, filters) {
+      every stage: Stage {
+        not result.obstacles.has(:snag(Snag { stage, fault: :no_cover }))
+      }
+    }
+  }
+
   // Of the ways to miss by as few obstacles, she's told the mildest.
   claim every plan in plans_at(venue) {
     if obstacles_to(plan, venue, day, filters).size == result.obstacles.size {
@@ -120,10 +140,6 @@ pub fn assess(venue: Venue, day: Day, filters: Filters) -> Assessment {
   prove best is not none  // So every venue gets a verdict.
   wet = best else panic("every venue offers a space for each stage")
   Assessment { venue, day, filters, wet, obstacles: obstacles_to(wet, venue, day, filters) }
-}
-
-spec fn stages_outdoors(plan: Plan, day: Day) -> Int {
-  Stage.all.count(stage => day.holds(stage) and plan.at(stage).cover == :open_air)
 }
 
 // Whether she could use a plan without paying for or calling for a space that the wet day lacks,
