@@ -64,6 +64,10 @@ fn disruption(plan: Plan, day: Day, weather: Weather) -> Int {
   snags_in(plan, day, weather).sum(snag => snag.disruption(plan, day))
 }
 
+fn uncovered_stages(plan: Plan, day: Day) -> Int {
+  Stage.all.count(stage => day.holds(stage) and not plan.at(stage).is_covered())
+}
+
 // The line between the two ways to fail, drawn without counting any list.
 pub spec fn is_ruled_out(venue: Venue, day: Day, filters: Filters) -> Bool {
   every plan: Plan {
@@ -79,8 +83,8 @@ spec fn stages_outdoors(plan: Plan, day: Day) -> Int {
   Stage.all.count(stage => day.holds(stage) and plan.at(stage).cover == :open_air)
 }
 
-// Finds the wet plan with the fewest obstacles. Of those, it takes the mildest and then the
-// cheapest.
+// Finds the wet plan with the fewest obstacles. Of those, it takes the one that's most under cover,
+// then the mildest and then the cheapest.
 pub fn assess(venue: Venue, day: Day, filters: Filters) -> Assessment {
   claim result.venue == venue and result.day == day and result.filters == filters
   claim result.obstacles.is_empty() == is_match(venue, day, filters)
@@ -121,9 +125,10 @@ pub fn assess(venue: Venue, day: Day, filters: Filters) -> Assessment {
     }
   }
 
-  // Of the ways to miss by as few obstacles, she's told the mildest.
+  // Of the ways to miss by as few obstacles with as much cover, she's told the mildest.
   claim every plan in plans_at(venue) {
-    if obstacles_to(plan, venue, day, filters).size == result.obstacles.size {
+    if obstacles_to(plan, venue, day, filters).size == result.obstacles.size
+        and stages_outdoors(plan, day) == stages_outdoors(result.wet, day) {
       disruption(result.wet, day, :wet) <= disruption(plan, day, :wet)
     }
   }
@@ -131,9 +136,9 @@ pub fn assess(venue: Venue, day: Day, filters: Filters) -> Assessment {
   best = plans_at(venue).min_by(
     plan => (
       obstacles_to(plan, venue, day, filters).size,
+      uncovered_stages(plan, day),
       disruption(plan, day, :wet),
-      cost_of(venue, plan, day),
-      (notice_for(venue, plan, day), has_steps(plan, day)),
+      (cost_of(venue, plan, day), notice_for(venue, plan, day), has_steps(plan, day)),
     )
   )
 
@@ -200,7 +205,7 @@ pub fn Assessment.dry(self) -> Plan {
     preference = (
       @filters.is_step_free and has_steps(plan, @day),
       disruption(plan, @day, :dry),
-      -Stage.all.count(stage => @day.holds(stage) and not plan.at(stage).is_covered()),
+      -uncovered_stages(plan, @day),
       stages.count(stage => plan.at(stage) != @wet.at(stage)),
     )
 

@@ -1,4 +1,5 @@
 import ../catalog/catalog
+import ../catalog/spaces { room }
 import ./assessment { assess }
 import ./filters { Filters }
 import ./samples { World, barn, day_for, lawn, porch, venue_of }
@@ -19,9 +20,10 @@ test "nothing is suggested if no change is needed, or if one isn't enough" {
   expect remedy(day_for(90), Filters { budget: 10 }) is none
 }
 
-test "a longer stage is suggested even if the plan that's shown goes outdoors to avoid the reset" {
-  found = assess(venue_of([barn, porch, lawn]), day_for(80, drinks: 20), Filters {})
-  expect found.wet.ceremony == lawn
+test "a longer stage is suggested even if the plan that's shown goes elsewhere to avoid the reset" {
+  chapel = room("Chapel", (70, 0, 0, 0))
+  found = assess(venue_of([barn, porch, lawn, chapel]), day_for(80, drinks: 20), Filters {})
+  expect found.wet.ceremony == chapel
   expect remedy_for(found) == some(:lengthen(:drinks, 60))
 }
 
