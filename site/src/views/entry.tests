@@ -183,3 +183,18 @@ test "with an hour of drinks, the barn and the saloon are still blamed for their
   expect tab.texts(css(".obstacle"))
     == ["The Saloon needs 1 h 45 min to reset for dinner, and stands empty for only 1 h."]
 }
+
+test "a room that her filters rule out isn't somewhere to stand" {
+  // The only other cover is the Sail Loft, the Cart Barn and the Awning Court.
+  (number, guests, drinks, option) = each(
+    (8, 120, 45, "Step-free throughout"),
+    (15, 150, 60, "Up to £4,000"),
+    (32, 120, 0, "2 hours ahead"),
+  )
+  tab = open_tab("/")
+  tab.type("Guests", "{guests}")
+  tab.type("Drinks minutes", "{drinks}")
+  tab.click(css(".choice", text: option))
+  tab.visit("/venues/{number}")
+  expect tab.texts(css(".obstacle"))[0].ends_with("leaving {guests} guests with nowhere to stand.")
+}
