@@ -1,12 +1,11 @@
 // Puts an obstacle into words.
 import ./rules/assessment { Assessment }
-import ./rules/day { Day, Stage }
+import ./rules/day { Stage }
 import ./rules/obstacle { Obstacle, Snag, Weather }
-import ./rules/plan { Plan, overrun }
+import ./rules/plan { overrun }
 import ./rules/remedy { Remedy }
 import ./rules/shelter { has_nowhere_to_stand }
 import ./rules/timetable { Scene }
-import ./rules/venue { Venue }
 import ./wording { duration, guests, lead_time, pounds }
 
 pub table heading(obstacle: Obstacle) -> Str {
@@ -21,7 +20,7 @@ pub table heading(obstacle: Obstacle) -> Str {
 
 pub fn sentence(obstacle: Obstacle, found: Assessment) -> Text {
   match obstacle {
-    :snag(snag) => snag_sentence(snag, found.venue, found.wet, found.day, :wet)
+    :snag(snag) => snag_sentence(snag, found, :wet)
     :steps => steps_sentence(found)
     :over_budget => budget_sentence(found)
     :early_call => notice_sentence(found)
@@ -29,13 +28,13 @@ pub fn sentence(obstacle: Obstacle, found: Assessment) -> Text {
   }
 }
 
-pub fn snag_sentence(snag: Snag, venue: Venue, plan: Plan, day: Day, weather: Weather) -> Text {
-  space = plan.at(snag.stage)
+pub fn snag_sentence(snag: Snag, found: Assessment, weather: Weather) -> Text {
+  space = found.plan(weather).at(snag.stage)
   capacity = space.capacity.at(snag.stage)
   match snag.fault {
-    :resetting => reset_sentence(snag.stage, venue, plan, day, weather)
+    :resetting => reset_sentence(snag.stage, found, weather)
     :too_small => "The {space.name} holds {capacity} for {noun(snag.stage)}, "
-      + "which leaves out {guests(day.guests - capacity)}."
+      + "which leaves out {guests(found.day.guests - capacity)}."
     :no_cover => "The {space.name} is needed for {noun(snag.stage)}, and has no roof."
   }
 }
@@ -44,20 +43,21 @@ fn noun(stage: Stage) -> Text {
   if stage == :ceremony { "the ceremony" } else { stage.name }
 }
 
-fn reset_sentence(stage: Stage, venue: Venue, plan: Plan, day: Day, weather: Weather) -> Text {
-  spec is_stranded = has_nowhere_to_stand(stage, venue, plan, day, weather)
+fn reset_sentence(stage: Stage, found: Assessment, weather: Weather) -> Text {
+  spec is_stranded = has_nowhere_to_stand(stage, found, weather)
   claim if is_stranded { result.ends_with("nowhere to stand.") }
   tested claim if not is_stranded { not result.ends_with("nowhere to stand.") }
 
+  plan = found.plan(weather)
   space = plan.at(stage)
-  (needed, late) = (space.reset.at(stage), overrun(plan, day, stage))
+  (needed, late) = (space.reset.at(stage), overrun(plan, found.day, stage))
   var need = "The {space.name} needs {duration(needed)} to reset for {noun(stage)}"
   if late < needed {
     need.add(", and stands empty for only {duration(needed - late)}")
   }
 
-  if has_nowhere_to_stand(stage, venue, plan, day, weather) {
-    return "{need}, leaving {guests(day.guests)} with nowhere to stand."
+  if has_nowhere_to_stand(stage, found, weather) {
+    return "{need}, leaving {guests(found.day.guests)} with nowhere to stand."
   }
 
   if late < needed { "{need}." } else { "{need}, and is in use until that’s due to start." }

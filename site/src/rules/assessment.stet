@@ -219,3 +219,7 @@ pub fn Assessment.dry(self) -> Plan {
   prove @covers(@wet) and plans_at(@venue).has(@wet)
   dry
 }
+
+pub fn Assessment.plan(self, weather: Weather) -> Plan {
+  if weather == :dry { @dry() } else { @wet }
+}

@@ -1,11 +1,12 @@
 // The finding that the brief asks for by name: a reset that leaves the guests nowhere to stand. It
 // doesn't change a verdict, since a late reset is an obstacle either way.
+import ./assessment { Assessment }
 import ./day { Day, Stage }
 import ./obstacle { Weather }
 import ./plan { Plan, overrun }
 import ./rain { is_late, keeps_everyone_dry }
 import ./timetable { is_being_reset, scene_at }
-import ./venue { Space, Venue }
+import ./venue { Space }
 
 // Whether all the guests could wait in a space when the stage is due. Whatever it holds for one
 // stage, it could hold standing. They can stay on in a room whose own reset is only about to start.
@@ -17,20 +18,32 @@ spec fn could_wait_in(space: Space, stage: Stage, plan: Plan, day: Day, weather:
     and any use: Stage { space.capacity.at(use) >= day.guests }
 }
 
-pub fn has_nowhere_to_stand(
-  stage: Stage,
-  venue: Venue,
-  plan: Plan,
-  day: Day,
-  weather: Weather,
-) -> Bool {
+// A space to wait in is a backup room too. It has to come with the cost and the weather call that
+// she's quoted, and have no steps if she asked for none.
+spec fn is_on_hand(space: Space, found: Assessment) -> Bool {
+  is_booked = any stage: Stage { found.day.holds(stage) and found.wet.at(stage) == space }
+  (is_booked or (space.fee == 0 and space.notice == 0))
+    and (space.steps == 0 or not found.filters.is_step_free)
+}
+
+pub fn has_nowhere_to_stand(stage: Stage, found: Assessment, weather: Weather) -> Bool {
+  spec plan = if weather == :wet { found.wet } else { found.dry() }
+  claim result
+    == (is_late(plan, found.day, stage) and every space in found.venue.spaces {
+      not (is_on_hand(space, found) and could_wait_in(space, stage, plan, found.day, weather))
+    })
+
+  are_stranded(stage, found.venue.spaces, found.plan(weather), found.day, weather)
+}
+
+fn are_stranded(stage: Stage, spaces: [Space], plan: Plan, day: Day, weather: Weather) -> Bool {
   claim result
     == (is_late(plan, day, stage)
-      and every space in venue.spaces { not could_wait_in(space, stage, plan, day, weather) })
+      and every space in spaces { not could_wait_in(space, stage, plan, day, weather) })
 
   // It's never said of a day that works, or while a space that would do stands idle.
   claim if keeps_everyone_dry(plan, day) { not result }
-  claim every space in venue.spaces {
+  claim every space in spaces {
     is_idle = every other: Stage { plan.at(other) != space }
     if is_idle and space.capacity.drinks >= day.guests and result {
       weather == :wet and space.cover == :open_air
@@ -39,14 +52,14 @@ pub fn has_nowhere_to_stand(
 
   // It's always said of the brief's barn, which is the only roof and isn't ready.
   claim if weather == :wet and is_late(plan, day, stage) and not result {
-    any space in venue.spaces { space != plan.at(stage) and space.cover != :open_air }
+    any space in spaces { space != plan.at(stage) and space.cover != :open_air }
   }
 
   if not day.holds(stage) or overrun(plan, day, stage) == 0 { return false }
 
   due = day.start(stage)
   (before, now) = (scene_at(due - 1, plan, day), scene_at(due, plan, day))
-  not venue.spaces.any(space => {
+  not spaces.any(space => {
     is_closed =
       space == plan.at(stage) or (before.being_reset.has(space) and now.being_reset.has(space))
     not is_closed

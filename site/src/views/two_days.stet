@@ -4,9 +4,7 @@ import ../explain
 import ../rules/assessment { Assessment }
 import ../rules/day { Day }
 import ../rules/obstacle { Weather, snags_in }
-import ../rules/plan { Plan }
 import ../rules/timetable { Slot, scene_at, slots }
-import ../rules/venue { Venue }
 import ../wording
 import ./player { Player }
 import ./site_plan { SitePlan }
@@ -17,10 +15,9 @@ pub view TwoDays(found: Assessment) {
   var is_playing = false
 
   live day = found.day
-  live dry = found.dry()
   live first_trouble = snags_in(found.wet, @day, :wet).first().map(snag => @day.start(snag.stage))
   live minute = min(@chosen_minute else @first_trouble else 0, @day.length() - 1)
-  live moves = (slots(@dry, @day) + slots(found.wet, @day))
+  live moves = (slots(found.dry(), @day) + slots(found.wet, @day))
     .flat_map(slot => [slot.wait.from, slot.stay.from])
     .sorted()
 
@@ -33,8 +30,8 @@ pub view TwoDays(found: Assessment) {
       on.seek={@chosen_minute = value}
     />
     <div class="two-days">
-      <OneDay weather={:dry} venue={found.venue} plan={@dry} day={@day} minute={@minute}/>
-      <OneDay weather={:wet} venue={found.venue} plan={found.wet} day={@day} minute={@minute}/>
+      <OneDay weather={:dry} found={found} minute={@minute}/>
+      <OneDay weather={:wet} found={found} minute={@minute}/>
     </div>
     <ul class="legend">
       <li class="key-reset">"Staff are resetting the space"</li>
@@ -43,8 +40,11 @@ pub view TwoDays(found: Assessment) {
   </div>
 }
 
-view OneDay(weather: Weather, venue: Venue, plan: Plan, day: Day, minute: Int) {
-  live scene = scene_at(minute, plan, day)
+view OneDay(weather: Weather, found: Assessment, minute: Int) {
+  live plan = found.plan(weather)
+  live scene = scene_at(minute, @plan, found.day)
+
+  (venue, day) = (found.venue, found.day)
 
   <section class="one-day {weather.name}-day">
     <div class="picture">
@@ -58,13 +58,15 @@ view OneDay(weather: Weather, venue: Venue, plan: Plan, day: Day, minute: Int) {
     </div>
     <div class="account">
       <h3>"{weather.title}, hour by hour"</h3>
-      <Timeline weather={weather} venue={venue} plan={plan} day={day} minute={minute}/>
-      <Itinerary weather={weather} venue={venue} plan={plan} day={day}/>
+      <Timeline weather={weather} venue={venue} plan={@plan} day={day} minute={minute}/>
+      <Itinerary weather={weather} found={found}/>
     </div>
   </section>
 }
 
-view Itinerary(weather: Weather, venue: Venue, plan: Plan, day: Day) {
+view Itinerary(weather: Weather, found: Assessment) {
+  (plan, day) = (found.plan(weather), found.day)
+
   <ol class="itinerary">
     for slot in slots(plan, day) {
       <li class="stage-{slot.stage.name}">
@@ -73,7 +75,7 @@ view Itinerary(weather: Weather, venue: Venue, plan: Plan, day: Day) {
           <b>"{slot.stage.title}: {slot.space.name}"</b>
           <small class="detail">{particulars(slot, day)}</small>
           for snag in snags_in(plan, day, weather) if snag.stage == slot.stage key snag.fault {
-            <p class="snag">{explain.snag_sentence(snag, venue, plan, day, weather)}</p>
+            <p class="snag">{explain.snag_sentence(snag, found, weather)}</p>
           }
         </div>
       </li>
