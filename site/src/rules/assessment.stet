@@ -161,14 +161,18 @@ spec fn Assessment.covers(self, plan: Plan) -> Bool {
   }
 }
 
+// Whether she'd have to pay for or call for the space, on top of what she's quoted.
+pub fn Assessment.needs_booking(self, space: Space) -> Bool {
+  (space.fee > 0 or space.notice > 0) and not is_used(space, @wet, @day)
+}
+
 fn Assessment.is_exceeded_by(self, plan: Plan) -> Bool {
   claim result == not @covers(plan)
 
   Stage.all.any(stage => {
     space = plan.at(stage)
-    needs_booking = (space.fee > 0 or space.notice > 0) and not is_used(space, @wet, @day)
     adds_steps = @filters.is_step_free and space.steps > 0 and @wet.at(stage).steps == 0
-    @day.holds(stage) and (needs_booking or adds_steps)
+    @day.holds(stage) and (@needs_booking(space) or adds_steps)
   })
 }
 

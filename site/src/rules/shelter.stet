@@ -33,7 +33,11 @@ pub fn has_nowhere_to_stand(stage: Stage, found: Assessment, weather: Weather) -
       not (is_on_hand(space, found) and could_wait_in(space, stage, plan, found.day, weather))
     })
 
-  are_stranded(stage, found.venue.spaces, found.plan(weather), found.day, weather)
+  spaces = found.venue.spaces.filter(space => {
+    not found.needs_booking(space) and not (found.filters.is_step_free and space.steps > 0)
+  })
+
+  are_stranded(stage, spaces, found.plan(weather), found.day, weather)
 }
 
 fn are_stranded(stage: Stage, spaces: [Space], plan: Plan, day: Day, weather: Weather) -> Bool {
