@@ -88,3 +88,12 @@ test "an open-air space is shown being reset too" {
   expect tab.texts(css(".dry-day .being-reset .space-name")) == ["Poolside"]
   expect tab.count(css(".wet-day .being-reset")) == 0
 }
+
+test "guests who can wait in the granary aren't said to have no room" {
+  tab = open_tab("/venues/16")
+  expect tab.texts(css(".no-room")) == []
+  expect tab.texts(css(".wet-day figcaption"))
+    == ["Dancing is due · Granary · 120 guests waiting for the Wheel Room"]
+  tab.visit("/venues/1")
+  expect tab.texts(css(".no-room")) == ["No room for 120"]
+}
