@@ -1,0 +1,65 @@
+import json
+import test_tabs { BrowserTab, css, open_blank_tab }
+import ../catalog/catalog
+import ../floor { Point }
+import ../rules/assessment { Assessment, assess }
+import ../rules/day { Stage }
+import ../rules/filters { Filters }
+import ../rules/obstacle { snags_in }
+import ../rules/samples { day_for }
+import ../rules/shelter { has_nowhere_to_stand }
+
+with test_tabs
+
+// The space that the last guest's dot is in, from a style such as "translate: 12px 34px".
+fn space_drawn(tab: BrowserTab, panel: Str, venue: Venue) -> Space? {
+  style = tab.attribute(css("{panel} .guest:last-child"), "style") else panic("a dot has a place")
+  numbers = style.replace("px", " ").words().list().filter_map(word => word.to_float())
+  dot = Point { x: numbers[0], y: numbers[1] }
+  venue.spaces.first_where(space => {
+    area = floor.area_of(space, venue)
+    area.x < dot.x < area.x + area.width and area.y < dot.y < area.y + area.height
+  })
+}
+
+fn expect_wait(tab: BrowserTab, stage: Stage, found: Assessment, weather: Weather) {
+  panel = ".{weather.name}-day"
+  tab.click(css(".player button", text: stage.title))
+  is_stranded = has_nowhere_to_stand(stage, found, weather)
+  drawn = space_drawn(tab, panel, found.venue)
+  expect (drawn is none) == is_stranded
+  expect (tab.count(css("{panel} .no-room")) == 1) == is_stranded
+  expect tab.has_text(css("{panel} li.stage-{stage.name}"), "nowhere to stand") == is_stranded
+
+  space = drawn else return
+  expect space.largest_capacity() >= found.day.guests and (weather == :dry or space.is_covered())
+  expect not found.needs_booking(space) and (space.steps == 0 or not found.filters.is_step_free)
+  expect not tab.texts(css("{panel} .being-reset .space-name")).has(space.name)
+  expect tab.has_text(css("{panel} figcaption"), " · {space.name} · ")
+}
+
+test "at every late reset, the guests are drawn where they can wait, or else on the verge" {
+  set_time_limit(5m)
+  (day, filters) = each(
+    (day_for(120, drinks: 45), Filters {}),
+    (day_for(150, drinks: 60), Filters { is_step_free: true, budget: 4000 }),
+  )
+  tab = open_blank_tab()
+  tab.store(:local, "day", json.encode(day))
+  tab.store(:local, "filters", json.encode(filters))
+
+  var outcomes = Set<Bool>()
+  for venue in catalog.venues {
+    found = assess(venue, day, filters)
+    for weather in Weather.all {
+      for snag in snags_in(found.plan(weather), day, weather) {
+        if snag.fault != :resetting { continue }
+        tab.visit("/venues/{venue.number}")
+        expect_wait(tab, snag.stage, found, weather)
+        outcomes.add(has_nowhere_to_stand(snag.stage, found, weather))
+      }
+    }
+  }
+
+  expect outcomes.size == 2
+}
