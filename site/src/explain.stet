@@ -6,6 +6,7 @@ import ./rules/plan { overrun }
 import ./rules/remedy { Remedy }
 import ./rules/shelter { has_nowhere_to_stand }
 import ./rules/timetable { Scene }
+import ./rules/venue { Space }
 import ./wording { duration, guests, lead_time, pounds }
 
 pub table heading(obstacle: Obstacle) -> Str {
@@ -87,10 +88,11 @@ fn notice_sentence(found: Assessment) -> Text {
 }
 
 // The caption of a site plan.
-pub fn scene(shown: Scene, guest_count: Int, weather: Weather) -> Text {
+pub fn scene(shown: Scene, waiting_in: Space?, guest_count: Int, weather: Weather) -> Text {
   (stage, space, outside) = (shown.slot.stage, shown.slot.space, guest_count - shown.inside)
   if shown.inside == 0 {
-    return "{stage.title} is due · {guests(outside)} waiting for the {space.name}"
+    place = waiting_in.map(shelter => " · {shelter.name}") else ""
+    return "{stage.title} is due{place} · {guests(outside)} waiting for the {space.name}"
   }
 
   var text = "{stage.title} · {space.name} · {guests(shown.inside)}"

@@ -33,11 +33,29 @@ pub fn has_nowhere_to_stand(stage: Stage, found: Assessment, weather: Weather) -
       not (is_on_hand(space, found) and could_wait_in(space, stage, plan, found.day, weather))
     })
 
-  spaces = found.venue.spaces.filter(space => {
+  are_stranded(stage, spaces_on_hand(found), found.plan(weather), found.day, weather)
+}
+
+// Where the guests go while the stage is held up.
+pub fn waiting_space(stage: Stage, found: Assessment, weather: Weather) -> Space? {
+  spec plan = if weather == :wet { found.wet } else { found.dry() }
+  claim if result is some(space) {
+    found.venue.spaces.has(space)
+      and is_on_hand(space, found)
+      and could_wait_in(space, stage, plan, found.day, weather)
+  }
+
+  claim if is_late(plan, found.day, stage) {
+    (result is none) == has_nowhere_to_stand(stage, found, weather)
+  }
+
+  first_shelter(stage, spaces_on_hand(found), found.plan(weather), found.day, weather)
+}
+
+fn spaces_on_hand(found: Assessment) -> List<Space> {
+  found.venue.spaces.filter(space => {
     not found.needs_booking(space) and not (found.filters.is_step_free and space.steps > 0)
   })
-
-  are_stranded(stage, spaces, found.plan(weather), found.day, weather)
 }
 
 fn are_stranded(stage: Stage, spaces: [Space], plan: Plan, day: Day, weather: Weather) -> Bool {
@@ -60,10 +78,13 @@ fn are_stranded(stage: Stage, spaces: [Space], plan: Plan, day: Day, weather: We
   }
 
   if not day.holds(stage) or overrun(plan, day, stage) == 0 { return false }
+  first_shelter(stage, spaces, plan, day, weather) is none
+}
 
+fn first_shelter(stage: Stage, spaces: [Space], plan: Plan, day: Day, weather: Weather) -> Space? {
   due = day.start(stage)
   (before, now) = (scene_at(due - 1, plan, day), scene_at(due, plan, day))
-  not spaces.any(space => {
+  spaces.first_where(space => {
     is_closed =
       space == plan.at(stage) or (before.being_reset.has(space) and now.being_reset.has(space))
     not is_closed

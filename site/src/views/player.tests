@@ -97,3 +97,12 @@ test "guests who can wait in the granary aren't said to have no room" {
   tab.visit("/venues/1")
   expect tab.texts(css(".no-room")) == ["No room for 120"]
 }
+
+test "guests stay on in the stable block until the saloon is ready" {
+  tab = open_tab("/venues/7")
+  tab.type("Time of day", "134")
+  expect tab.texts(css(".wet-day .being-reset .space-name")) == ["Saloon"]
+  tab.type("Time of day", "135")
+  expect tab.texts(css(".wet-day .being-reset .space-name")) == ["Stable Block"]
+  expect tab.texts(css(".wet-day figcaption")) == ["Dinner · Saloon · 120 guests"]
+}

@@ -4,10 +4,20 @@ import ../rules/obstacle { Weather }
 import ../rules/timetable { Scene }
 import ../rules/venue { Space, Venue }
 
-pub view SitePlan(venue: Venue, scene: Scene, guests: Size, weather: Weather) {
+pub view SitePlan(
+  venue: Venue,
+  scene: Scene,
+  guests: Size,
+  weather: Weather,
+  waiting_in: Space? = none,
+) {
   live inside =
     floor.arrange(scene.slot.stage, scene.inside, floor.area_of(scene.slot.space, venue).interior())
-  live places = @inside + floor.rows(guests - scene.inside, floor.verge)
+  live elsewhere = waiting_in.map(space => floor.area_of(space, venue).interior()) else floor.verge
+  live places = @inside + floor.rows(guests - scene.inside, @elsewhere)
+
+  // A room that the guests stay on in isn't drawn as closed, though its own reset is due.
+  live closed = scene.being_reset.filter(space => waiting_in != space)
   live radius = min(3.0, 25.0 / F64(guests).sqrt())
   live is_rained_on = weather == :wet and not scene.slot.space.is_covered()
 
@@ -18,7 +28,7 @@ pub view SitePlan(venue: Venue, scene: Scene, guests: Size, weather: Weather) {
         <Outline
           space={space}
           area={floor.area_of(space, venue)}
-          is_being_reset={scene.being_reset.has(space)}
+          is_being_reset={@closed.has(space)}
         />
       }
       if weather == :wet { <Rain/> }
@@ -26,10 +36,10 @@ pub view SitePlan(venue: Venue, scene: Scene, guests: Size, weather: Weather) {
         <Outline
           space={space}
           area={floor.area_of(space, venue)}
-          is_being_reset={scene.being_reset.has(space)}
+          is_being_reset={@closed.has(space)}
         />
       }
-      if scene.inside < guests {
+      if scene.inside < guests and waiting_in is none {
         <text class="no-room" x="10" y="260">"No room for {guests - scene.inside}"</text>
       }
       for i, place in @places key i {

@@ -4,6 +4,7 @@ import ../explain
 import ../rules/assessment { Assessment }
 import ../rules/day { Day }
 import ../rules/obstacle { Weather, snags_in }
+import ../rules/shelter { waiting_space }
 import ../rules/timetable { Slot, scene_at, slots }
 import ../wording
 import ./player { Player }
@@ -43,6 +44,11 @@ pub view TwoDays(found: Assessment) {
 view OneDay(weather: Weather, found: Assessment, minute: Int) {
   live plan = found.plan(weather)
   live scene = scene_at(minute, @plan, found.day)
+  live waiting_in = if @scene.slot.wait.has(minute) {
+    waiting_space(@scene.slot.stage, found, weather)
+  } else {
+    none
+  }
 
   (venue, day) = (found.venue, found.day)
 
@@ -52,8 +58,14 @@ view OneDay(weather: Weather, found: Assessment, minute: Int) {
         <Icon name={if weather == :dry { icons.sun } else { icons.cloud_rain }}/>{weather.title}
       </h2>
       <figure>
-        <SitePlan venue={venue} scene={@scene} guests={day.guests} weather={weather}/>
-        <figcaption>{explain.scene(@scene, day.guests, weather)}</figcaption>
+        <SitePlan
+          venue={venue}
+          scene={@scene}
+          waiting_in={@waiting_in}
+          guests={day.guests}
+          weather={weather}
+        />
+        <figcaption>{explain.scene(@scene, @waiting_in, day.guests, weather)}</figcaption>
       </figure>
     </div>
     <div class="account">
