@@ -119,3 +119,10 @@ test "the page survives someone pressing things at random" {
   set_time_limit(120s)
   open_tab(each("/", "/venues/28")).run_random_steps(40)
 }
+
+test "a list that the filters have emptied doesn't blame the rain" {
+  tab = open_tab("/")
+  for option in ["Aldermere", "Up to £3,000"] { tab.click(css(".choice", text: option)) }
+  expect tab.texts(css("#passes .empty"))
+    == ["23 venues can hold this day in the rain, but not within your filters."]
+}
