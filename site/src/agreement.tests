@@ -208,3 +208,17 @@ fn ruling(found: Assessment) -> List<Text> {
   if remedy_for(found) is some(change) { lines.push("{explain.suggestion(change)} Try that") }
   lines
 }
+
+test "an empty list says how many venues can hold the day in the rain" {
+  set_time_limit(120s)
+  day = day_for(each(120, 320, 321))
+  filters =
+    each(Filters { district: :aldermere, budget: 3000 }, Filters { budget: 3000, notice: 0 })
+  expected = match catalog.venues.count(venue => day.guests <= wet_capacity(venue, day)) {
+    0 => "No venue can hold this day in the rain. Try other timings or fewer guests."
+    1 => "1 venue can hold this day in the rain, but not within your filters."
+    count => "{count} venues can hold this day in the rain, but not within your filters."
+  }
+
+  expect Search { day, filters }.open("/").texts(css("#passes .empty")) == [expected]
+}
