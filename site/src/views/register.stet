@@ -1,5 +1,6 @@
 import ../catalog/catalog
 import ../planner
+import ../rules/rain
 import ../wording
 import ./capacity_bar { CapacityLegend }
 import ./day_form { DayForm }
@@ -47,12 +48,23 @@ view Passes() {
     </header>
     <ActiveFilters/>
     if @count == 0 {
-      <p class="empty">
-        "No venue can hold this day in the rain. Try other timings, fewer guests or fewer filters."
-      </p>
+      <NoPasses/>
     } else {
       <CapacityLegend/>
       <PassesTable passes={planner.results.passes}/>
     }
   </section>
+}
+
+view NoPasses() {
+  live unfiltered = catalog.venues.count(venue => rain.passes(venue, planner.day))
+
+  <p class="empty">
+    if @unfiltered == 0 {
+      "No venue can hold this day in the rain. Try other timings or fewer guests."
+    } else {
+      "{@unfiltered.with_noun("venue", "venues")} can hold this day in the rain, "
+      "but not within your filters."
+    }
+  </p>
 }
