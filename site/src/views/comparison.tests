@@ -72,3 +72,13 @@ test "a shortlisted venue is colored by its verdict, leads to its entry, and is 
   expect tab.attribute("Shortlist Fenwick Walled Garden", "aria-pressed") == "true"
   expect tab.attribute("Shortlist Aldermere Hall", "aria-pressed") == "false"
 }
+
+const paper_width = 718  // A4 with margins of 1 cm, in pixels.
+
+test "a shortlist of seven fits across the paper" {
+  tab = open_tab("/shortlist")
+  tab.store(:local, "shortlist", `{"numbers":[1,3,10,16,19,32,41]}`)
+  tab.resize(paper_width, 1000)
+  tab.set_printing(true)
+  expect not tab.overflows_horizontally(css("html"))
+}
