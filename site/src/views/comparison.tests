@@ -1,4 +1,6 @@
+import json
 import test_tabs { css, open_tab }
+import ../catalog/catalog
 
 with test_tabs
 
@@ -78,6 +80,27 @@ const paper_width = 718  // A4 with margins of 1 cm, in pixels.
 test "a shortlist of seven fits across the paper" {
   tab = open_tab("/shortlist")
   tab.store(:local, "shortlist", `{"numbers":[1,3,10,16,19,32,41]}`)
+  tab.resize(paper_width, 1000)
+  tab.set_printing(true)
+  expect not tab.overflows_horizontally(css("html"))
+}
+
+test "a shortlist of any length shows each venue once, and prints each within the paper" {
+  set_time_limit(120s)
+  venues = catalog.venues[..each(1, 4, 5, 42)]
+  tab = open_tab("/shortlist")
+  tab.store(:local, "shortlist", "\{\"numbers\":{json.encode(venues.map(venue => venue.number))}}")
+  tab.resize(paper_width, 1000)
+  for is_printing in [false, true] {
+    tab.set_printing(is_printing)
+    expect tab.texts(css(".venue-link")) == venues.map(venue => venue.name)
+    expect tab.texts(css(".topic-finding")) == venues.map(venue => venue.finding)
+    expect not tab.overflows_horizontally(css("html"))
+  }
+}
+
+test "the other screens fit across the paper too" {
+  tab = open_tab(each("/", "/venues/28", "/venues/34"))
   tab.resize(paper_width, 1000)
   tab.set_printing(true)
   expect not tab.overflows_horizontally(css("html"))
