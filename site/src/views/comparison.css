@@ -7,7 +7,12 @@ th:first-child { width: 8.5rem; }
 .spoiled { color: var(--trouble); font-weight: 600; }
 .obstacle { margin-top: 0.2rem; font-size: 0.85rem; }
 
+@media screen {
+  .paper-only { display: none; }
+}
+
 @media print {
-  button { display: none; }
+  button, .screen-only { display: none; }
+  .paper-only + .paper-only { break-before: page; }
   .heading { min-width: 0; }
 }

@@ -9,6 +9,7 @@ import ../rules/assessment { Assessment, assess }
 import ../rules/capacity { brochure_capacity, tightest_fit, wet_capacity }
 import ../rules/day { Stage }
 import ../rules/obstacle { snags_in }
+import ../rules/venue { Venue }
 import ../shortlist
 import ../wording
 import ./capacity_bar { CapacityBar, CapacityLegend }
@@ -53,8 +54,22 @@ view ShortlistScreen() at "/shortlist" in Layout {
   }
 }
 
+const venues_across_paper = 4
+
+// A screen scrolls sideways and paper doesn't, so a long shortlist is printed as several tables.
 view Comparison() {
-  live compared = shortlist.venues.map(venue => assess(venue, planner.day, planner.filters))
+  live is_long = shortlist.venues.size > venues_across_paper
+
+  <div class.screen-only={@is_long}><ComparisonTable venues={shortlist.venues}/></div>
+  if @is_long {
+    for i, part in shortlist.venues.chunks(venues_across_paper) key i {
+      <div class="paper-only"><ComparisonTable venues={part}/></div>
+    }
+  }
+}
+
+view ComparisonTable(venues: [Venue]) {
+  live compared = venues.map(venue => assess(venue, planner.day, planner.filters))
   live columns = [data_table.column("topic", "Venue", sortable: false)] + @compared.map(found => {
     data_table.column("{found.venue.number}", found.venue.name, cell_class: "wrap", has_data: false)
   })
