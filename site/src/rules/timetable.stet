@@ -80,6 +80,16 @@ pub fn scene_at(minute: Int, plan: Plan, day: Day) -> Scene {
   claim result.inside <= day.guests
     and result.inside <= result.slot.space.capacity.at(result.slot.stage)
   claim if works_in_rain(plan, day) and 0 <= minute < day.length() { result.inside == day.guests }
+
+  // It's the stage that's on, and nobody is drawn outside who's been let in and would fit.
+  claim every stage: Stage {
+    if day.start(stage) <= minute < day.end(stage) {
+      is_closed = is_being_reset_for(stage, minute, plan, day)
+      fit = min(day.guests, plan.at(stage).capacity.at(stage))
+      result.slot == slot_for(plan, day, stage) and result.inside == if is_closed { 0 } else { fit }
+    }
+  }
+
   claim every space: Space {
     result.being_reset.has(space) == is_being_reset(space, minute, plan, day)
   }
