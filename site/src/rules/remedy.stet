@@ -29,6 +29,10 @@ pub fn remedy_for(found: Assessment) -> Remedy? {
     is_match(found.venue, remedy.applied_to(found.day), found.filters)
   }
 
+  // It never gets a venue through by cutting a stage short, or by adding or dropping one.
+  claim if result is some(:lengthen(stage, minutes)) { 0 < found.day.lengths.at(stage) < minutes }
+  claim if result is some(:invite(guests)) { guests < found.day.guests }
+
   if found.obstacles.is_empty() { return none }
   ideas = longer_stages(found) + shorter_lists(found)
   ideas.first_where(idea => is_match(found.venue, idea.applied_to(found.day), found.filters))
@@ -37,6 +41,10 @@ pub fn remedy_for(found: Assessment) -> Remedy? {
 // The least extra time that helps has to let some reset finish exactly. That needn't be a reset in
 // the plan that she's shown, which may have gone outdoors to avoid it.
 fn longer_stages(found: Assessment) -> List<Remedy> {
+  claim every idea in result {
+    idea is :lengthen(stage, minutes) and 0 < found.day.lengths.at(stage) < minutes
+  }
+
   (day, stages) = (found.day, found.day.stages())
   var extras = List<(Int, Stage)>()
   for at, left in stages {
@@ -57,6 +65,8 @@ fn longer_stages(found: Assessment) -> List<Remedy> {
 
 // The longest list that passes has to fill some space exactly.
 fn shorter_lists(found: Assessment) -> List<Remedy> {
+  claim every idea in result { idea is :invite(guests) and guests < found.day.guests }
+
   sizes = found.venue.spaces.flat_map(
     space => Stage.all.filter_map(stage => Guests.of(space.capacity.at(stage)))
   )
