@@ -47,7 +47,7 @@ fn noun(stage: Stage) -> Text {
 fn reset_sentence(stage: Stage, found: Assessment, weather: Weather) -> Text {
   spec is_stranded = has_nowhere_to_stand(stage, found, weather)
   claim if is_stranded { result.ends_with("nowhere to stand.") }
-  tested claim if not is_stranded { not result.ends_with("nowhere to stand.") }
+  claim if not is_stranded { not result.ends_with("nowhere to stand.") }
 
   plan = found.plan(weather)
   space = plan.at(stage)
@@ -61,7 +61,9 @@ fn reset_sentence(stage: Stage, found: Assessment, weather: Weather) -> Text {
     return "{need}, leaving {guests(found.day.guests)} with nowhere to stand."
   }
 
-  if late < needed { "{need}." } else { "{need}, and is in use until that’s due to start." }
+  said = if late < needed { "{need}." } else { "{need}, and is in use until that’s due to start." }
+  prove said[said.size - 2] != 'd'  // So its last word isn't "stand".
+  said
 }
 
 fn steps_sentence(found: Assessment) -> Text {
