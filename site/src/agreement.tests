@@ -115,6 +115,8 @@ test "the list gives each venue's verdict, rooms, cost, access and weather call"
 
   others = all.filter(found => found.verdict() == :ruled_out)
   expect tab.texts(css("#ruled-out .venue-link")) == others.map(found => found.venue.name)
+  expect tab.texts(css("#ruled-out .detail"))
+    == others.map(found => copy found.venue.district.title)
   expect tab.texts(css(".tally")) == others.map(found => "{found.obstacles.size} obstacles")
 
   headings = ["{misses.size} near misses", "{others.size} ruled out"]
@@ -129,6 +131,7 @@ test "the shortlist gives the same" {
   (tab, all) = (search.open("/shortlist"), search.assessments())
 
   expect tab.texts(css(".venue-link")) == all.map(found => found.venue.name)
+  expect tab.texts(css(".heading .detail")) == all.map(found => copy found.venue.district.title)
   expect tab.texts(css(".verdict")) == all.map(verdict)
   expect tab.texts(css(".obstacle")) == all.flat_map(obstacles)
   expect tab.texts(css(".topic-access")) == all.map(found => access(found.wet, found.day))

@@ -126,3 +126,8 @@ test "a list that the filters have emptied doesn't blame the rain" {
   expect tab.texts(css("#passes .empty"))
     == ["23 venues can hold this day in the rain, but not within your filters."]
 }
+
+test "the masthead marks the screen that she's on" {
+  (address, link) = each(("/", "Venues"), ("/shortlist", "Shortlist (0)"))
+  expect open_tab(address).texts(css("nav [aria-current]")) == [link]
+}

@@ -198,3 +198,13 @@ test "a room that her filters rule out isn't somewhere to stand" {
   tab.visit("/venues/{number}")
   expect tab.texts(css(".obstacle"))[0].ends_with("leaving {guests} guests with nowhere to stand.")
 }
+
+test "an entry labels itself, its two days, its lanes and its kinds of cover" {
+  tab = open_tab("/venues/3")
+  expect tab.texts(css(".eyebrow"))[0].ends_with("Entry 3 · Aldermere")
+  expect (tab.texts(css(".dry-day h2")), tab.texts(css(".wet-day h2")))
+    == (["Dry day"], ["Wet day"])
+  expect tab.texts(css(".wet-day .lane-name"))
+    == ["Rose Garden", "Vinery", "Pavilion", "Apple Store"]
+  expect tab.texts(css("#schedule .detail")) == ["Open air", "Roofed", "Under canvas", "Roofed"]
+}

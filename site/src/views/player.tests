@@ -44,6 +44,7 @@ test "playing runs through the day, and stops at its end" {
   tab.click("Play the day")
   expect tab.texts(css(".now")) == ["14:00"]
   wait(3s)
+  expect tab.texts(css(".now")) == ["14:30"]  // It lingers while the guests move.
   expect tab.texts(css(".dry-day figcaption")) == ["Drinks · Orchard · 120 guests"]
   wait(20s)
   expect tab.texts(css(".now")) == ["21:59"] and tab.is_visible("Play the day")

@@ -1,5 +1,5 @@
 import json
-import test_tabs { BrowserTab, css, open_blank_tab }
+import test_tabs { BrowserTab, css, open_blank_tab, open_tab }
 import ../catalog/catalog
 import ../floor { Point }
 import ../rules/assessment { Assessment, assess }
@@ -11,11 +11,14 @@ import ../rules/shelter { has_nowhere_to_stand }
 
 with test_tabs
 
-// The space that the last guest's dot is in, from a style such as "translate: 12px 34px".
-fn space_drawn(tab: BrowserTab, panel: Str, venue: Venue) -> Space? {
+// Reads a style such as "translate: 12px 34px".
+fn last_dot(tab: BrowserTab, panel: Str) -> Point {
   style = tab.attribute(css("{panel} .guest:last-child"), "style") else panic("a dot has a place")
   numbers = style.replace("px", " ").words().list().filter_map(word => word.to_float())
-  dot = Point { x: numbers[0], y: numbers[1] }
+  Point { x: numbers[0], y: numbers[1] }
+}
+
+fn space_at(dot: Point, venue: Venue) -> Space? {
   venue.spaces.first_where(space => {
     area = floor.area_of(space, venue)
     area.x < dot.x < area.x + area.width and area.y < dot.y < area.y + area.height
@@ -26,7 +29,7 @@ fn expect_wait(tab: BrowserTab, stage: Stage, found: Assessment, weather: Weathe
   panel = ".{weather.name}-day"
   tab.click(css(".player button", text: stage.title))
   is_stranded = has_nowhere_to_stand(stage, found, weather)
-  drawn = space_drawn(tab, panel, found.venue)
+  drawn = space_at(last_dot(tab, panel), found.venue)
   expect (drawn is none) == is_stranded
   expect (tab.count(css("{panel} .no-room")) == 1) == is_stranded
   expect tab.has_text(css("{panel} li.stage-{stage.name}"), "nowhere to stand") == is_stranded
@@ -62,4 +65,17 @@ test "at every late reset, the guests are drawn where they can wait, or else on 
   }
 
   expect outcomes.size == 2
+}
+
+test "guests who stay in one room are rearranged for each stage" {
+  tab = open_tab("/venues/1")
+  var places = Set<Text>()
+  for minute in [0, 30, 180, 270] {
+    tab.type("Time of day", "{minute}")
+    dot = last_dot(tab, ".wet-day")
+    expect space_at(dot, catalog.venues[0])?.name == "Tithe Barn"
+    places.add("{dot.x}, {dot.y}")
+  }
+
+  expect places.size == 4
 }
