@@ -17,6 +17,27 @@ the day, the filters and the shortlist, and all its tabs share them.
 
 A host has to serve index.html for addresses such as /venues/1 and /shortlist.
 
+## Questions for the owner
+
+The brief doesn't settle these. Each says what's built, and then the alternative. Only the first two
+would change which venues pass.
+
+1. A late reset fails a venue even if the guests can wait somewhere dry, as at Corve Watermill. Should
+   a sheltered wait pass?
+2. A venue's notice applies even if rain would change nothing. Dinner and dancing alone at Scarside are
+   indoors either way, but fail "1 day ahead". Should such a day need no call?
+3. "Holds in rain" ignores the filters. With £5,000, Fort Clarence shows and sorts by 220, which takes a
+   room that's over budget, and "140 in these rooms" is in small print. Should it follow the filters?
+4. A wet day still goes outdoors if that leaves fewer obstacles. Without dancing, Tram Shed Studios is a
+   near miss with drinks in the rain. Should its two resets rule it out instead?
+5. The wrong district counts as one obstacle, so choosing a district makes near misses of all the
+   venues that would pass elsewhere. Should they be left out?
+6. Lateness isn't passed on. If guests stay on in a room, as at Thornbury Court, the chart still starts
+   its reset on time, and a reset that outlasts its stage is given up. Should later stages be put back?
+7. "Try that" replaces the saved guest count or timing, in every tab. Should it have an Undo?
+8. "The brochure says" is worked out for the stages that are held. Without dinner it's 150 at Withy Hop
+   Kilns, whose quoted words say 140. Should it always be for a whole day?
+
 ## The rules
 
 1. A venue passes exactly when every stage has a big enough covered space that isn't being reset at
@@ -35,12 +56,14 @@ Where the brief is silent, the register decides as follows.
 - **The weather call** is the longest notice that the venue or any space in the wet plan needs.
 - **An obstacle** is one thing wrong at one stage (too small, no roof or being reset), or one filter
   that isn't met, including the district. A near miss has just one, with its best choice of rooms. A
-  late reset counts once, against the stage that it's for, even if it outlasts that stage.
+  late reset counts once, against the stage that it's for, even if it outlasts that stage. Of the
+  ways to miss by the fewest obstacles, the one that's shown has the fewest stages in the rain.
 - **The dry day** uses no space with a fee or a notice unless the wet day does. If you ask for step-free
   access, it has no steps at a stage that the wet day keeps level, even if they'd avoid a snag.
 - **"Nowhere to stand"** means that a reset is late, and that no other space can take all the guests when
-  the stage is due. Any of the venue's spaces counts, whatever the filters, at its largest capacity. It
-  mustn't be partway through a reset of its own, and on the wet day it needs cover.
+  the stage is due. A space counts at its largest capacity. It mustn't be partway through a reset of its
+  own, have a fee or a notice unless the wet day uses it, or have steps if you asked for none. On the wet
+  day it needs cover. If there is such a space, the site plan shows the guests waiting in it.
 - **A suggestion** is the least extra time for one stage that gets the venue through, or failing that,
   the longest guest list that does. It never adds or drops a stage.
 - **"Holds in rain"** goes by your timings and all the venue's rooms, whatever the filters. If the
@@ -59,13 +82,17 @@ site/src/rules.
 - A plan's obstacles are all listed, once each, and no space or filter is blamed unless it's at fault.
 - A venue is ruled out exactly when every choice of rooms has two different obstacles. Any other that
   doesn't pass is a near miss, and is shown with one. Each venue is in its own verdict's list, once.
+- No choice of rooms with as few obstacles has fewer stages in the rain than the wet plan. So a missing
+  roof is never blamed at a venue that's within one obstacle of a day under cover.
 - A guest list passes the rain test exactly when it's no longer than "Holds in rain". The brochure's
   figure is the longest that fits if rain and resets are ignored.
 - Whatever the verdict, the dry day keeps to its rule above. It never costs more, needs an earlier call
   or has more snags than the wet day. No choice of rooms within that rule has fewer snags, and none that
   has no snags and meets the access filter spends more stages outdoors.
-- Guests are found to have nowhere to stand exactly when the rule above says so, and then the reset's
-  sentence says it. That last claim is in explain.stet.
+- Guests are found to have nowhere to stand exactly when the rule above says so. At any other late
+  reset, the space that's chosen for them to wait in keeps to that rule.
+- A reset's sentence ends in "nowhere to stand" exactly when that's found. This is in explain.stet.
+- A suggestion only lengthens a stage that's held, or shortens the guest list.
 
 ## What's checked at run time
 
@@ -78,17 +105,18 @@ site/src/rules.
 - That the claims' wording of the rain test matches a model that plays through small generated venues
   a minute at a time.
 - How snags are weighed, as guests times minutes. It's proved that of the ways to miss by the fewest
-  obstacles, the lightest is reported, but that claim shares the weighing with the code.
+  obstacles with the most cover, the lightest is reported, but that claim shares the weighing with the
+  code.
 - That a suggestion is found when there is one, and is the smallest. It's compared with trying every
   change, on generated venues and on the catalog.
-- That a reset's sentence doesn't end in "nowhere to stand" when there is somewhere, which is a
-  `tested claim`.
 - The catalog, and all that the page draws, says or saves. The proofs stop at the rules' answers, so they
   don't cover which day, filters or weather a screen passes in, or what it does with the answer.
   - agreement.tests holds the list, the shortlist and the entry to the same verdict, rooms, cost, access
     and weather call, for all 42 venues in three searches.
   - Each count is compared with the list that choosing it gives, on the opening day, with shorter
     drinks, and with each stage dropped in turn.
+  - site_plan.tests checks where the guests are drawn at every late reset, in two searches.
+  - Each screen's print styles fit the width of A4, with the shortlist in tables of four venues.
   - Other page tests read back the sentences, the itineraries, the charts and the site plans, for a
     few venues each.
 
