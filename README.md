@@ -19,13 +19,13 @@ A host has to serve index.html for addresses such as /venues/1 and /shortlist.
 
 ## Questions for the owner
 
-The brief doesn't settle these. Each says what's built, and then the alternative. Only the first two
+The brief doesn't settle these. Each says what's built, and then the alternative. Only the first
 would change which venues pass.
 
-1. A late reset fails a venue even if the guests can wait somewhere dry, as at Corve Watermill. Should
-   a sheltered wait pass?
-2. A venue's notice applies even if rain would change nothing. Dinner and dancing alone at Scarside are
+1. A venue's notice applies even if rain would change nothing. Dinner and dancing alone at Scarside are
    indoors either way, but fail "1 day ahead". Should such a day need no call?
+2. A step-free dry day avoids steps even at the cost of a snag, so Corve Watermill's shows a reset in
+   place of dancing on the island. Should it show the island, with a warning?
 3. "Holds in rain" ignores the filters. With £5,000, Fort Clarence shows and sorts by 220, which takes a
    room that's over budget, and "140 in these rooms" is in small print. Should it follow the filters?
 4. A wet day still goes outdoors if that leaves fewer obstacles. Without dancing, Tram Shed Studios is a
