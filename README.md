@@ -17,27 +17,6 @@ the day, the filters and the shortlist, and all its tabs share them.
 
 A host has to serve index.html for addresses such as /venues/1 and /shortlist.
 
-## Questions for the owner
-
-The brief doesn't settle these. Each says what's built, and then the alternative. Only the first
-would change which venues pass.
-
-1. A venue's notice applies even if rain would change nothing. Dinner and dancing alone at Scarside are
-   indoors either way, but fail "1 day ahead". Should such a day need no call?
-2. A step-free dry day avoids steps even at the cost of a snag, so Corve Watermill's shows a reset in
-   place of dancing on the island. Should it show the island, with a warning?
-3. "Holds in rain" ignores the filters. With £5,000, Fort Clarence shows and sorts by 220, which takes a
-   room that's over budget, and "140 in these rooms" is in small print. Should it follow the filters?
-4. A wet day still goes outdoors if that leaves fewer obstacles. Without dancing, Tram Shed Studios is a
-   near miss with drinks in the rain. Should its two resets rule it out instead?
-5. The wrong district counts as one obstacle, so choosing a district makes near misses of all the
-   venues that would pass elsewhere. Should they be left out?
-6. Lateness isn't passed on. If guests stay on in a room, as at Thornbury Court, the chart still starts
-   its reset on time, and a reset that outlasts its stage is given up. Should later stages be put back?
-7. "Try that" replaces the saved guest count or timing, in every tab. Should it have an Undo?
-8. "The brochure says" is worked out for the stages that are held. Without dinner it's 150 at Withy Hop
-   Kilns, whose quoted words say 140. Should it always be for a whole day?
-
 ## The rules
 
 1. A venue passes exactly when every stage has a big enough covered space that isn't being reset at
@@ -45,19 +24,32 @@ would change which venues pass.
 2. The access, cost and weather-call filters apply to the backup rooms too. One choice of rooms has to
    pass the rain test and meet all the filters at once.
 3. The count beside each filter's option is the number of results that choosing it gives.
+4. Each venue in the chosen district is in exactly one of the results, the near misses and the ruled
+   out, and no other venue is in any. Choosing a district never changes a venue's verdict.
 
-Where the brief is silent, the register decides as follows.
+In more detail:
 
 - **The day** has 1 to 999 guests, and stages of up to 12 hours with no gaps between them. A stage of
   0 minutes isn't held at the venue, as for a ceremony in church. At least one stage has to be.
 - **A reset** is needed only when an earlier stage has used the space, and starts as the guests leave
-  it. It has to be over when the stage is due, even if the guests could wait somewhere dry.
+  it. It has to be over when the stage is due, and is an obstacle if it isn't, even if the guests
+  could wait somewhere dry.
+- **Lateness** isn't passed on. Later stages and their resets keep their times, even if guests are still
+  waiting in the room, and a reset that outlasts its stage is given up.
 - **The cost** is the hire, plus one fee for each space in the wet plan. Canvas counts as cover.
-- **The weather call** is the longest notice that the venue or any space in the wet plan needs.
-- **An obstacle** is one thing wrong at one stage (too small, no roof or being reset), or one filter
-  that isn't met, including the district. A near miss has just one, with its best choice of rooms. A
-  late reset counts once, against the stage that it's for, even if it outlasts that stage. Of the
-  ways to miss by the fewest obstacles, the one that's shown has the fewest stages in the rain.
+- **The weather call** is the longest notice that the venue or any space in the wet plan needs. The
+  venue's own notice always applies, even if rain would move nobody, since its staff need it to set up
+  the covered rooms.
+- **A district** is where you're looking, and is never an obstacle. The three lists and their totals
+  have only its venues. One elsewhere can still be opened, and stays on the shortlist. There it has the
+  verdict, rooms, figures and suggestion that it would with no district chosen, and a note such as
+  "Outside Aldermere". If nothing passes, the message still counts the venues in every district that
+  can hold the day in the rain.
+- **An obstacle** is one thing wrong at one stage (too small, no roof or being reset), or a cost, access
+  or weather-call filter that isn't met. A near miss has just one, with its best choice of rooms. A
+  late reset counts once, against the stage that it's for, even if it outlasts that stage.
+- **The wet day** has the fewest obstacles, even if one is a missing roof. Of the ways to miss by that
+  few, it has the fewest stages in the rain.
 - **The dry day** uses no space with a fee or a notice unless the wet day does. If you ask for step-free
   access, it has no steps at a stage that the wet day keeps level, even if they'd avoid a snag.
 - **"Nowhere to stand"** means that a reset is late, and that no other space can take all the guests when
@@ -66,6 +58,9 @@ Where the brief is silent, the register decides as follows.
   day it needs cover. If there is such a space, the site plan shows the guests waiting in it.
 - **A suggestion** is the least extra time for one stage that gets the venue through, or failing that,
   the longest guest list that does. It never adds or drops a stage.
+- **"Try that"** makes the suggested change, says what went from what to what, and offers Undo for as
+  long as that notice shows. Undo puts back that one number, even if you've changed it again, and leaves
+  alone anything else that you've changed since.
 - **"Holds in rain"** goes by your timings and all the venue's rooms, whatever the filters. If the
   quoted rooms hold fewer, the results and the comparison say so.
 
