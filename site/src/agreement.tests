@@ -29,8 +29,9 @@ const married_in_church = Search {
   filters: Filters { district: :brackwater, is_step_free: true },
 }
 
+// Whatever the district, a screen has to say of a venue what it would with none chosen.
 fn Search.assessments(self) -> List<Assessment> {
-  catalog.venues.map(venue => assess(venue, @day, @filters))
+  catalog.venues.map(venue => assess(venue, @day, Filters { ..@filters, district: none }))
 }
 
 fn Search.open(self, address: Str) -> BrowserTab {
@@ -92,7 +93,8 @@ fn expect_figures(tab: BrowserTab, shown: [Assessment]) {
 test "the list gives each venue's verdict, rooms, cost, access and weather call" {
   set_time_limit(120s)
   search = each(ordinary, hurried_and_fussy, married_in_church)
-  (tab, all) = (search.open("/"), search.assessments())
+  (tab, district) = (search.open("/"), search.filters.district)
+  all = search.assessments().filter(found => district is none or district == found.venue.district)
 
   passes = all.filter(found => found.verdict() == :passes).sorted_by(found => found.cost())
   expect tab.texts(css("#passes .venue-link")) == passes.map(found => found.venue.name)
@@ -119,9 +121,10 @@ test "the list gives each venue's verdict, rooms, cost, access and weather call"
     == others.map(found => copy found.venue.district.title)
   expect tab.texts(css(".tally")) == others.map(found => "{found.obstacles.size} obstacles")
 
-  headings = ["{misses.size} near misses", "{others.size} ruled out"]
+  headings = [misses.size.with_noun("near miss", "near misses"), "{others.size} ruled out"]
+  venues = if district is some(chosen) { "7 venues in {chosen.title}" } else { "42 venues" }
   expect tab.texts(css("#passes h2"))
-    == ["{passes.size} of 42 venues pass for {search.day.guests} guests"]
+    == ["{passes.size} of {venues} pass for {search.day.guests} guests"]
   expect tab.texts(css("h2"))[1..] == headings and tab.texts(css("#passes header a")) == headings
 }
 

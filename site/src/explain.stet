@@ -16,7 +16,6 @@ pub table heading(obstacle: Obstacle) -> Str {
   :steps                                => "Steps"
   :over_budget                          => "Over budget"
   :early_call                           => "Early call"
-  :elsewhere                            => "Other district"
 }
 
 pub fn sentence(obstacle: Obstacle, found: Assessment) -> Text {
@@ -25,7 +24,6 @@ pub fn sentence(obstacle: Obstacle, found: Assessment) -> Text {
     :steps => steps_sentence(found)
     :over_budget => budget_sentence(found)
     :early_call => notice_sentence(found)
-    :elsewhere => "Its district is {found.venue.district.title}."
   }
 }
 

@@ -23,5 +23,4 @@ test "a filter's obstacle names the rooms that are to blame, and no others" {
     == "Over budget: With the Chapel and the Marquee it costs £4,700, which is £700 too much."
   expect explained(Filters { notice: 48 })
     == "Early call: The Marquee has to be called for 3 days ahead."
-  expect explained(Filters { district: :fells }) == "Other district: Its district is Corve Valley."
 }

@@ -18,8 +18,8 @@ test "of two ways to miss, the milder is reported" {
 }
 
 test "a snag and a filter together rule a venue out" {
-  found = assess(venue_of([lawn, barn]), day_for(100), Filters { district: :fells })
-  expect found.obstacles == [:snag(Snag { stage: :dinner, fault: :resetting }), :elsewhere]
+  found = assess(venue_of([lawn, barn]), day_for(100), Filters { budget: 2999 })
+  expect found.obstacles == [:snag(Snag { stage: :dinner, fault: :resetting }), :over_budget]
   expect found.verdict() == :ruled_out
 }
 

@@ -1,5 +1,6 @@
 // The planner's filters. They're applied to a plan and not just to its venue, so that they cover
 // the backup rooms, and so that the plan which meets them is also the one that works in the rain.
+// The district is the exception. It says which venues to list, and has no part in their verdicts.
 import json { Json }
 import ./day { Day, Stage }
 import ./plan { Plan, bill, cost_of, is_offered, notice_for, plans_at }
@@ -61,16 +62,15 @@ pub fn Filters.chosen(self) -> List<Choice> {
   all.filter(choice => not Filters {}.has(choice))
 }
 
-// What the filters promise, said without the code that checks them.
-pub spec fn Filters.are_met(self, venue: Venue, plan: Plan, day: Day) -> Bool {
-  @is_in_district(venue)
-    and @is_affordable(venue, plan, day)
-    and @is_accessible(plan, day)
-    and @is_in_time(venue, plan, day)
+pub fn Filters.is_in_district(self, venue: Venue) -> Bool {
+  claim result == (@has(:district(none)) or @has(:district(venue.district)))
+
+  @district.map(district => venue.district == district) else true
 }
 
-pub spec fn Filters.is_in_district(self, venue: Venue) -> Bool {
-  if @district is some(district) { venue.district == district }
+// What the filters promise of a plan, said without the code that checks them.
+pub spec fn Filters.are_met(self, venue: Venue, plan: Plan, day: Day) -> Bool {
+  @is_affordable(venue, plan, day) and @is_accessible(plan, day) and @is_in_time(venue, plan, day)
 }
 
 pub spec fn Filters.is_affordable(self, venue: Venue, plan: Plan, day: Day) -> Bool {
@@ -94,7 +94,6 @@ pub spec fn Filters.is_in_time(self, venue: Venue, plan: Plan, day: Day) -> Bool
 pub fn Filters.allow(self, venue: Venue, plan: Plan, day: Day) -> Bool {
   claim result == @are_met(venue, plan, day)
 
-  if @district is some(district) and venue.district != district { return false }
   if @is_step_free and has_steps(plan, day) { return false }
   if @notice is some(notice) and notice_for(venue, plan, day) > notice { return false }
   if @budget is some(budget) and cost_of(venue, plan, day) > budget { return false }
@@ -105,7 +104,7 @@ pub fn has_steps(plan: Plan, day: Day) -> Bool {
   Stage.all.any(stage => day.holds(stage) and plan.at(stage).steps > 0)
 }
 
-// Whether the venue belongs in the results.
+// Whether the venue passes, whichever district it's in.
 pub fn is_match(venue: Venue, day: Day, filters: Filters) -> Bool {
   claim result == any plan: Plan {
     is_offered(venue, plan) and keeps_everyone_dry(plan, day) and filters.are_met(venue, plan, day)

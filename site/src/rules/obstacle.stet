@@ -10,7 +10,7 @@ pub type Fault = resetting | too_small | no_cover
 // Something that goes wrong at one stage of the day.
 pub data Snag { stage: Stage, fault: Fault }
 
-pub type Obstacle = snag(Snag) | steps | over_budget | early_call | elsewhere
+pub type Obstacle = snag(Snag) | steps | over_budget | early_call
 
 pub table Weather | title: Str {
   dry             | "Dry day"
@@ -46,7 +46,6 @@ pub spec fn is_in_the_way(
     :steps => not filters.is_accessible(plan, day)
     :over_budget => not filters.is_affordable(venue, plan, day)
     :early_call => not filters.is_in_time(venue, plan, day)
-    :elsewhere => not filters.is_in_district(venue)
   }
 }
 
@@ -108,7 +107,7 @@ pub proof fn sunshine_adds_no_snags(plan: Plan, day: Day) {
   claim snags_in(plan, day, :dry).size <= snags_in(plan, day, :wet).size
 }
 
-// All that stands between a wet plan and the results.
+// All that stands between a wet plan and a pass.
 pub fn obstacles_to(plan: Plan, venue: Venue, day: Day, filters: Filters) -> List<Obstacle> {
   claim result.is_empty() == (works_in_rain(plan, day) and filters.allow(venue, plan, day))
 
@@ -130,7 +129,6 @@ pub fn obstacles_to(plan: Plan, venue: Venue, day: Day, filters: Filters) -> Lis
     found.push(:early_call)
   }
 
-  if filters.district is some(district) and venue.district != district { found.push(:elsewhere) }
   prove if found.size > 1 {
     found.has(found[0]) and found.has(found[1]) and found[0] != found[1]
   }

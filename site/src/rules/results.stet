@@ -10,30 +10,35 @@ pub data Results {
   ruled_out: List<Assessment> = [],
 }
 
+pub fn Results.total(self) -> Int { @passes.size + @near_misses.size + @ruled_out.size }
+
 pub fn search(venues: [Venue], day: Day, filters: Filters) -> Results {
+  spec in_district = venues.filter(venue => filters.is_in_district(venue))
   claim result.passes.map(found => found.venue)
-    == venues.filter(venue => is_match(venue, day, filters))
+    == in_district.filter(venue => is_match(venue, day, filters))
   claim every found in result.passes { found == assess(found.venue, day, filters) }
   claim every found in result.near_misses { found == assess(found.venue, day, filters) }
   claim every found in result.ruled_out { found == assess(found.venue, day, filters) }
   claim every found in result.near_misses { found.obstacles.size == 1 }
   claim every found in result.ruled_out { found.obstacles.size > 1 }
-  claim result.passes.size + result.near_misses.size + result.ruled_out.size == venues.size
+  claim result.total() == in_district.size
 
-  // Each venue is listed once, under its own verdict, and in the register's order.
+  // Each of the district's venues is listed once, under its own verdict, and in the register's
+  // order.
   claim result.near_misses.map(found => found.venue)
-    == venues.filter(venue => is_near_miss(venue, day, filters))
+    == in_district.filter(venue => is_near_miss(venue, day, filters))
   claim result.ruled_out.map(found => found.venue)
-    == venues.filter(venue => is_ruled_out(venue, day, filters))
+    == in_district.filter(venue => is_ruled_out(venue, day, filters))
 
+  listed = venues.filter(venue => filters.is_in_district(venue))
   var results = Results {}
-  for at, venue in venues {
+  for at, venue in listed {
     invariant results.passes.map(one => one.venue)
-      == venues[..at].filter(one => is_match(one, day, filters))
+      == listed[..at].filter(one => is_match(one, day, filters))
     invariant results.near_misses.map(one => one.venue)
-      == venues[..at].filter(one => is_near_miss(one, day, filters))
+      == listed[..at].filter(one => is_near_miss(one, day, filters))
     invariant results.ruled_out.map(one => one.venue)
-      == venues[..at].filter(one => is_ruled_out(one, day, filters))
+      == listed[..at].filter(one => is_ruled_out(one, day, filters))
 
     found = assess(venue, day, filters)
     match found.verdict() {
@@ -51,5 +56,5 @@ pub fn count_for(choice: Choice, venues: [Venue], day: Day, filters: Filters) ->
   claim result == search(venues, day, filters.choosing(choice)).passes.size
 
   chosen = filters.choosing(choice)
-  venues.count(venue => is_match(venue, day, chosen))
+  venues.count(venue => chosen.is_in_district(venue) and is_match(venue, day, chosen))
 }

@@ -23,3 +23,13 @@ test "an option's count keeps the other filters, and drops its own filter's pres
   expect count_for(:district(:fells), venues, day_for(80), filters) == 0
   expect count_for(:budget(5000), venues, day_for(80), filters) == 2
 }
+
+test "a district leaves the other districts' venues out of all three lists" {
+  fells = search(venues, day_for(80), Filters { district: :fells, budget: 4000 })
+  expect numbers(fells.near_misses) == [4] and fells.total() == 1
+  corve = search(venues, day_for(80), Filters { district: :corve })
+  expect numbers(corve.passes) == [2]
+  expect numbers(corve.near_misses) == [1]
+  expect numbers(corve.ruled_out) == [3]
+  expect search(venues, day_for(80), Filters { district: :minster }) == Results {}
+}

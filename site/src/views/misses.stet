@@ -5,14 +5,13 @@ import ../rules/assessment { Assessment }
 import ../rules/remedy { remedy_for }
 import ./shortlist_button { ShortlistButton }
 
-// The rain's obstacles come first, and the districts that she didn't ask for last.
+// The rain's obstacles come first, and then the filters'.
 fn order(found: Assessment) -> (Int, Int) {
   match found.obstacles[0] {
     :snag(_) => (0, 0)
     :steps => (1, 0)
     :early_call => (2, found.notice())
     :over_budget => (3, found.cost())
-    :elsewhere => (4, 0)
   }
 }
 

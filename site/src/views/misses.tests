@@ -34,11 +34,32 @@ test "a filter's near misses blame the backup room" {
   expect tab.is_visible("It costs £8,900, which is £900 too much.")
 }
 
-test "near misses in the chosen district come first" {
+test "the three lists and their totals have only the chosen district's venues" {
   tab = open_tab("/")
-  tab.click(css(".choice", text: "The Wharves"))
-  expect tab.texts(css("#near-misses .venue-link"))[..2] == ["Cooper’s Brewery", "Aldermere Hall"]
-  expect tab.texts(css(".obstacle"))[1] == "Its district is Aldermere."
+  tab.click(css(".choice", text: "Aldermere"))
+  expect tab.texts(css("h2"))
+    == ["3 of 7 venues in Aldermere pass for 120 guests", "3 near misses", "1 ruled out"]
+  expect tab.texts(css("#near-misses .venue-link"))
+    == ["Abbotsleigh Tithe Barn", "Lady Anne’s Folly", "Thornbury Court"]
+  expect tab.texts(css("#ruled-out .venue-link")) == ["The Dower House"]
+  (options, counts) = (tab.texts(css(".choice")), tab.texts(css(".count")))
+  expect [0, 4].map(at => "{options[at]} {counts[at]}") == ["Any district 23", "High Fells 4"]
+
+  tab.click(css(".choice", text: "High Fells"))
+  expect tab.texts(css("h2"))
+    == ["4 of 7 venues in High Fells pass for 120 guests", "0 near misses", "3 ruled out"]
+  tab.type("Guests", "300")
+  expect tab.texts(css("#passes h2")) == ["1 of 7 venues in High Fells passes for 300 guests"]
+}
+
+test "a district's venues can still miss by another filter" {
+  tab = open_tab("/")
+  for option in ["Aldermere", "Up to £3,000"] { tab.click(css(".choice", text: option)) }
+  expect tab.texts(css("h2"))
+    == ["0 of 7 venues in Aldermere pass for 120 guests", "3 near misses", "4 ruled out"]
+  expect tab.texts(css("#near-misses .venue-link"))
+    == ["Harcourt Manor", "Fenwick Walled Garden", "Aldermere Hall"]
+  expect tab.texts(css(".obstacle-heading")) == ["Over budget", "Over budget", "Over budget"]
 }
 
 test "a near miss suggests a change, which its entry can make" {

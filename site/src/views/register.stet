@@ -35,11 +35,14 @@ view Register() at "/" in Layout {
 
 view Passes() {
   live count = planner.results.passes.size
+  live place = planner.filters.district.map(district => " in {district.title}") else ""
+  live verb = if @count == 1 { "passes" } else { "pass" }
 
   <section id="passes">
     <header>
       <h2 aria-live="polite">
-        "{@count} of {catalog.venues.size} venues {if @count == 1 { "passes" } else { "pass" }} for {wording.guests(planner.day.guests)}"
+        "{@count} of {planner.results.total()} venues{@place} {@verb} "
+        "for {wording.guests(planner.day.guests)}"
       </h2>
       <a href="#near-misses">
         {planner.results.near_misses.size.with_noun("near miss", "near misses")}
