@@ -34,6 +34,11 @@ fn Search.assessments(self) -> List<Assessment> {
   catalog.venues.map(venue => assess(venue, @day, Filters { ..@filters, district: none }))
 }
 
+fn Search.outside_notes(self, found: Assessment) -> List<Text> {
+  district = @filters.district else return []
+  if found.venue.district == district { [] } else { ["Outside {district.title}"] }
+}
+
 fn Search.open(self, address: Str) -> BrowserTab {
   tab = open_blank_tab()
   tab.store(:local, "day", json.encode(@day))
@@ -136,6 +141,8 @@ test "the shortlist gives the same" {
   expect tab.texts(css(".venue-link")) == all.map(found => found.venue.name)
   expect tab.texts(css(".heading .detail")) == all.map(found => copy found.venue.district.title)
   expect tab.texts(css(".verdict")) == all.map(verdict)
+  expect tab.texts(css(".verdict, .outside"))
+    == all.flat_map(found => [verdict(found)] + search.outside_notes(found))
   expect tab.texts(css(".obstacle")) == all.flat_map(obstacles)
   expect tab.texts(css(".topic-access")) == all.map(found => access(found.wet, found.day))
   expect tab.texts(css(".topic-call")) == all.map(found => lead_time(found.notice()))
@@ -173,7 +180,7 @@ test "each entry gives the same" {
     tab.visit("/venues/{venue.number}")
     expect tab.texts(css("h1, .ruling h2"))
       == [venue.name, "{verdict(found)} for {day.guests} guests"]
-    expect tab.texts(css(".ruling > p:not(.active)")) == ruling(found)
+    expect tab.texts(css(".ruling > p:not(.active)")) == ruling(found) + search.outside_notes(found)
 
     in_rain = wet_capacity(venue, day)
     fees = found.wet_spaces()

@@ -17,6 +17,7 @@ import ./cost { Cost }
 import ./day_form { DayForm }
 import ./filter_panel { ActiveFilters }
 import ./layout { Layout }
+import ./outside_note { OutsideNote }
 
 table Topic | title: Str       | stage: Stage? {
   verdict   | "Verdict"        | none
@@ -158,6 +159,7 @@ view Ruling(found: Assessment) {
   for i, obstacle in found.obstacles key i {
     <p class="obstacle">{explain.sentence(obstacle, found)}</p>
   }
+  <OutsideNote found={found}/>
 }
 
 view Whereabouts(stage: Stage, found: Assessment) {

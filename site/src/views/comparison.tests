@@ -40,6 +40,22 @@ test "a shortlisted venue stays on the list when it stops passing" {
   expect tab.texts(css(".verdict")) == ["Passes"] and tab.count(css(".topic-dinner")) == 0
 }
 
+test "a venue outside the district keeps its verdict and its suggestion, and has a note" {
+  tab = open_tab("/")
+  tab.click("Shortlist Fort Clarence")
+  tab.click("Shortlist Gannet Point Lighthouse")
+  tab.click(css(".choice", text: "Aldermere"))
+  tab.click("Shortlist (2)")
+  expect tab.texts(css(".verdict, .outside"))
+    == ["Passes", "Outside Aldermere", "Near miss", "Outside Aldermere"]
+  tab.click("Fort Clarence")
+  expect tab.texts(css(".ruling h2, .outside")) == ["Passes for 120 guests", "Outside Aldermere"]
+  tab.back()
+  tab.click("Gannet Point Lighthouse")
+  expect tab.texts(css(".ruling h2, .outside")) == ["Near miss for 120 guests", "Outside Aldermere"]
+  expect tab.texts(css(".ruling .aside")) == ["It would pass with 112 guests. Try that"]
+}
+
 test "removing a venue can be undone, even if another tab has put it back" {
   tab = open_tab("/shortlist")
   other = open_tab("/venues/2")

@@ -11,6 +11,7 @@ import ../wording
 import ./day_form { DayForm }
 import ./filter_panel { ActiveFilters }
 import ./layout { Layout, NotFound }
+import ./outside_note { OutsideNote }
 import ./particulars { Figures, Schedule }
 import ./shortlist_button { ShortlistButton }
 import ./two_days { TwoDays }
@@ -67,6 +68,7 @@ view Ruling(found: Assessment) {
         </button>
       </p>
     }
+    <OutsideNote found={found}/>
     <ActiveFilters/>
   </section>
 }
