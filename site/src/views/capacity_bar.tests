@@ -1,0 +1,37 @@
+import test_tabs { css, open_tab }
+
+with test_tabs
+
+test "a room that's over budget doesn't count towards what a venue holds in rain" {
+  tab = open_tab("/")
+  tab.click(css(".choice", text: "Up to £5,000"))
+  for _ in 0..2 { tab.click(css("th button", text: "Holds in rain")) }
+  names = tab.texts(css("#passes .venue-link"))
+  expect names.size == 12 and names[6] == "Fort Clarence"
+  figures: List<Text> = ["140 of 220", "220 without your filters"]
+  expect tab.texts(css("tbody tr:nth-child(7) .capacity :is(.figures, .detail)")) == figures
+
+  tab.click("Shortlist Fort Clarence")
+  tab.click("Shortlist (1)")
+  expect tab.texts(css(".capacity :is(.figures, .detail)")) == figures
+
+  tab.click("Fort Clarence")
+  expect tab.texts(css(".figures dd"))[..2] == ["140 guests", "220 without your filters"]
+  tab.type("Guests", "140")
+  expect tab.texts(css(".ruling h2")) == ["Passes for 140 guests"]
+  tab.type("Guests", "141")
+  expect tab.texts(css(".ruling h2")) == ["Near miss for 141 guests"]
+}
+
+test "the figure without her filters is added only where it's larger" {
+  tab = open_tab("/")
+  fort = css("tr:has([href='/venues/10']) .capacity :is(.figures, .detail)")
+  expect tab.texts(fort) == ["220 of 220", "140 in these rooms"]
+  tab.click(css(".choice", text: "Step-free throughout"))
+  expect tab.texts(fort) == ["220 of 220"]
+
+  tab.click(css(".choice", text: "Up to £5,000"))
+  tab.click("Fort Clarence")
+  expect tab.texts(css(".ruling h2")) == ["Near miss for 120 guests"]
+  expect tab.texts(css(".figures dd"))[..2] == ["0 guests", "220 without your filters"]
+}
