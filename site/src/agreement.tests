@@ -235,3 +235,17 @@ test "an empty list says how many venues can hold the day in the rain" {
 
   expect Search { day, filters }.open("/").texts(css("#passes .empty")) == [expected]
 }
+
+// This takes nothing from the rules. It reads each figure, and tries it as she would.
+test "a venue passes with the guests that it's said to hold in rain, and not with one more" {
+  set_time_limit(5m)
+  tab = each(hurried_and_fussy, married_in_church).open("/shortlist")
+  figures = tab.texts(css(".figures b")).map(text => text.to_int() else panic("it's a number"))
+  expect figures.size == catalog.venues.size
+  for guests in Set.of(figures + figures.map(figure => figure + 1)) {
+    if guests == 0 { continue }
+    tab.type("Guests", "{guests}")
+    expect tab.texts(css(".verdict")).map(shown => shown == "Passes")
+      == figures.map(figure => guests <= figure)
+  }
+}

@@ -1,4 +1,5 @@
 // How many guests a venue says that it holds, and how many it does when it rains.
+import ./assessment { Assessment, assess }
 import ./day { Day, Guests, Stage }
 import ./plan { Plan, is_offered, plans_at }
 import ./rain { passes, works_in_rain }
@@ -44,4 +45,15 @@ pub fn wet_capacity(venue: Venue, day: Day) -> Capacity {
   claim every guests: Guests { passes(venue, Day { ..day, guests }) == (guests <= result) }
 
   plans_at(venue).map(plan => kept_dry(plan, day)).max() else 0
+}
+
+// The figure that every screen calls "Holds in rain".
+pub fn holds_in_rain(found: Assessment) -> Capacity {
+  // She can enter any guest list up to this and see the venue pass, and no longer one.
+  claim every guests: Guests {
+    verdict = assess(found.venue, Day { ..found.day, guests }, found.filters).verdict()
+    (verdict == :passes) == (guests <= result)
+  }
+
+  wet_capacity(found.venue, found.day)
 }

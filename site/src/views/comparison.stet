@@ -6,7 +6,7 @@ import widgets/toasts
 import ../explain
 import ../planner
 import ../rules/assessment { Assessment, assess }
-import ../rules/capacity { brochure_capacity, tightest_fit, wet_capacity }
+import ../rules/capacity { brochure_capacity, holds_in_rain, tightest_fit }
 import ../rules/day { Stage }
 import ../rules/obstacle { snags_in }
 import ../rules/venue { Venue }
@@ -142,7 +142,7 @@ view Answer(topic: Topic, found: Assessment) {
   match topic {
     :verdict => <Ruling found={found}/>
     :capacity => <CapacityBar
-      wet={wet_capacity(venue, day)}
+      wet={holds_in_rain(found)}
       brochure={brochure_capacity(venue, day)}
       on_route={tightest_fit(found.wet, day)}
     />

@@ -2,7 +2,7 @@
 import fields
 import extra/data_table
 import ../rules/assessment { Assessment }
-import ../rules/capacity { brochure_capacity, wet_capacity }
+import ../rules/capacity { brochure_capacity, holds_in_rain }
 import ../rules/day { Stage }
 import ../rules/venue { Space, Venue }
 import ../wording { lead_time, pounds }
@@ -13,7 +13,7 @@ pub view Figures(found: Assessment) {
   <dl class="figures">
     <div>
       <dt>"Holds in rain"</dt>
-      <dd class="figure">{wording.guests(wet_capacity(found.venue, found.day))}</dd>
+      <dd class="figure">{wording.guests(holds_in_rain(found))}</dd>
       <dd>
         "With your timings and any of its rooms. The brochure says {brochure_capacity(found.venue, found.day)}."
       </dd>

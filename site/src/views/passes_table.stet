@@ -1,7 +1,7 @@
 import fields
 import extra/data_table
 import ../rules/assessment { Assessment }
-import ../rules/capacity { brochure_capacity, tightest_fit, wet_capacity }
+import ../rules/capacity { brochure_capacity, holds_in_rain, tightest_fit }
 import ../wording
 import ./capacity_bar { CapacityBar }
 import ./cost { Cost }
@@ -30,7 +30,7 @@ fn line_for(found: Assessment) -> Line {
     name: venue.name,
     district: venue.district.title,
     route: wording.route(found.wet, day),
-    in_rain: wet_capacity(venue, day),
+    in_rain: holds_in_rain(found),
     in_brochure: brochure_capacity(venue, day),
     on_route: tightest_fit(found.wet, day),
     cost: found.cost(),
