@@ -26,6 +26,8 @@ A host has to serve index.html for addresses such as /venues/1 and /shortlist.
 3. The count beside each filter's option is the number of results that choosing it gives.
 4. Each venue in the chosen district is in exactly one of the results, the near misses and the ruled
    out, and no other venue is in any. Choosing a district never changes a venue's verdict.
+5. A venue passes for a guest list exactly when that list is no longer than the "Holds in rain" that's
+   shown for it.
 
 In more detail:
 
@@ -61,8 +63,10 @@ In more detail:
 - **"Try that"** makes the suggested change, says what went from what to what, and offers Undo for as
   long as that notice shows. Undo puts back that one number, even if you've changed it again, and leaves
   alone anything else that you've changed since.
-- **"Holds in rain"** goes by your timings and all the venue's rooms, whatever the filters. If the
-  quoted rooms hold fewer, the results and the comparison say so.
+- **"Holds in rain"** is the longest guest list with which the venue passes, given your timings and your
+  cost, access and weather-call filters, or 0 if there's none. Every screen and the sort use it. Where
+  the figure with no filters is larger, small print adds "220 without your filters". If the quoted rooms
+  hold fewer than the main figure, the results and the comparison add "140 in these rooms".
 
 ## What's proved
 

@@ -77,6 +77,13 @@ fn obstacles(found: Assessment) -> List<Text> {
   found.obstacles.map(obstacle => explain.sentence(obstacle, found))
 }
 
+fn in_rain(found: Assessment) -> Int { wet_capacity(found.venue, found.day, found.filters) }
+
+fn unfiltered_notes(found: Assessment) -> List<Text> {
+  most = wet_capacity(found.venue, found.day, Filters {})
+  if most == in_rain(found) { [] } else { ["{most} without your filters"] }
+}
+
 // The list and the shortlist draw costs and capacities alike.
 fn expect_figures(tab: BrowserTab, shown: [Assessment]) {
   expect tab.texts(css(".cost")) == shown.map(found => pounds(found.cost()))
@@ -86,11 +93,11 @@ fn expect_figures(tab: BrowserTab, shown: [Assessment]) {
       .filter(fees => fees > 0)
       .map(fees => "incl. {pounds(fees)} extras")
   expect tab.texts(css(".figures")) == shown.map(found => {
-    "{wet_capacity(found.venue, found.day)} of {brochure_capacity(found.venue, found.day)}"
+    "{in_rain(found)} of {brochure_capacity(found.venue, found.day)}"
   })
 
-  cramped =
-    shown.filter(found => tightest_fit(found.wet, found.day) < wet_capacity(found.venue, found.day))
+  expect tab.texts(css(".unfiltered")) == shown.flat_map(unfiltered_notes)
+  cramped = shown.filter(found => tightest_fit(found.wet, found.day) < in_rain(found))
   expect tab.texts(css(".on-route"))
     == cramped.map(found => "{tightest_fit(found.wet, found.day)} in these rooms")
 }
@@ -182,17 +189,17 @@ test "each entry gives the same" {
       == [venue.name, "{verdict(found)} for {day.guests} guests"]
     expect tab.texts(css(".ruling > p:not(.active)")) == ruling(found) + search.outside_notes(found)
 
-    in_rain = wet_capacity(venue, day)
     fees = found.wet_spaces()
       .filter(space => space.fee > 0)
       .map(space => "{space.name} {pounds(space.fee)}")
     expect tab.texts(css(".figures dd"))
-      == [
-        "{in_rain} guests",
-        "With your timings and any of its rooms. The brochure says {brochure_capacity(venue, day)}.",
-        pounds(found.cost()),
-        "Hire {pounds(venue.hire)}",
-      ]
+      == ["{in_rain(found)} guests"]
+        + unfiltered_notes(found)
+        + [
+          "With your timings and filters. The brochure says {brochure_capacity(venue, day)}.",
+          pounds(found.cost()),
+          "Hire {pounds(venue.hire)}",
+        ]
         + fees
         + [
           lead_time(found.notice()),
@@ -214,7 +221,7 @@ fn ruling(found: Assessment) -> List<Text> {
   }
 
   var lines = obstacles(found)
-  if found.day.guests <= wet_capacity(found.venue, found.day) {
+  if found.day.guests <= wet_capacity(found.venue, found.day, Filters {}) {
     lines.insert(0, "It can work in the rain, but not within your filters.")
   }
 
@@ -227,7 +234,9 @@ test "an empty list says how many venues can hold the day in the rain" {
   day = day_for(each(120, 320, 321))
   filters =
     each(Filters { district: :aldermere, budget: 3000 }, Filters { budget: 3000, notice: 0 })
-  expected = match catalog.venues.count(venue => day.guests <= wet_capacity(venue, day)) {
+  expected = match catalog.venues.count(
+    venue => day.guests <= wet_capacity(venue, day, Filters {})
+  ) {
     0 => "No venue can hold this day in the rain. Try other timings or fewer guests."
     1 => "1 venue can hold this day in the rain, but not within your filters."
     count => "{count} venues can hold this day in the rain, but not within your filters."

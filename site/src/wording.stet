@@ -30,6 +30,8 @@ pub fn lead_time(hours: Int) -> Text {
 
 pub fn guests(count: Int) -> Text { count.with_noun("guest", "guests") }
 
+pub fn unfiltered(capacity: Int) -> Text { "{capacity} without your filters" }
+
 pub fn choice(option: Choice) -> Text {
   match option {
     :district(none) => "Any district"

@@ -1,6 +1,7 @@
 // How many guests a venue says that it holds, and how many it does when it rains.
 import ./assessment { Assessment, assess }
 import ./day { Day, Guests, Stage }
+import ./filters { Filters, is_match }
 import ./plan { Plan, is_offered, plans_at }
 import ./rain { passes, works_in_rain }
 import ./venue { Capacity, Venue }
@@ -40,11 +41,14 @@ fn kept_dry(plan: Plan, day: Day) -> Capacity {
   if works_in_rain(plan, Day { ..day, guests: 1 }) { tightest_fit(plan, day) } else { 0 }
 }
 
-// The longest guest list for which a day with these timings passes the rain test.
-pub fn wet_capacity(venue: Venue, day: Day) -> Capacity {
-  claim every guests: Guests { passes(venue, Day { ..day, guests }) == (guests <= result) }
+// The longest guest list with which the venue passes, given these timings and filters.
+pub fn wet_capacity(venue: Venue, day: Day, filters: Filters) -> Capacity {
+  claim every guests: Guests {
+    is_match(venue, Day { ..day, guests }, filters) == (guests <= result)
+  }
 
-  plans_at(venue).map(plan => kept_dry(plan, day)).max() else 0
+  allowed = plans_at(venue).filter(plan => filters.allow(venue, plan, day))
+  allowed.map(plan => kept_dry(plan, day)).max() else 0
 }
 
 // The figure that every screen calls "Holds in rain".
@@ -55,5 +59,17 @@ pub fn holds_in_rain(found: Assessment) -> Capacity {
     (verdict == :passes) == (guests <= result)
   }
 
-  wet_capacity(found.venue, found.day)
+  wet_capacity(found.venue, found.day, found.filters)
+}
+
+// The same figure with no filters, if that's larger.
+pub fn holds_without_filters(found: Assessment) -> Capacity? {
+  claim if result is some(most) { most > holds_in_rain(found) }
+  claim every guests: Guests {
+    passes(found.venue, Day { ..found.day, guests })
+      == (guests <= (result else holds_in_rain(found)))
+  }
+
+  unfiltered = wet_capacity(found.venue, found.day, Filters {})
+  if unfiltered > holds_in_rain(found) { unfiltered } else { none }
 }

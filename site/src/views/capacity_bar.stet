@@ -1,9 +1,10 @@
 import ../planner
+import ../wording
 
 // A venue's capacity in rain, drawn inside the one in its brochure. The guest list is marked at the
 // same place on every bar, and anything over three times that runs off the end. `on_route` is
 // what the quoted rooms hold, which is less if the venue has larger ones at another price.
-pub view CapacityBar(wet: Int, brochure: Int, on_route: Int) {
+pub view CapacityBar(wet: Int, brochure: Int, on_route: Int, unfiltered: Int?) {
   <div class="capacity">
     <span class="figures"><b>"{wet}"</b><span class="muted">" of {brochure}"</span></span>
     <span class="bar" aria-hidden="true">
@@ -12,6 +13,9 @@ pub view CapacityBar(wet: Int, brochure: Int, on_route: Int) {
     </span>
     if on_route < wet {
       <small class="detail on-route">"{on_route} in these rooms"</small>
+    }
+    if unfiltered is some(most) {
+      <small class="detail unfiltered">{wording.unfiltered(most)}</small>
     }
   </div>
 }

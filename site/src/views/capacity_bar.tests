@@ -2,6 +2,8 @@ import test_tabs { css, open_tab }
 
 with test_tabs
 
+const fort_figures = "tr:has([href='/venues/10']) .capacity :is(.figures, .detail)"
+
 test "a room that's over budget doesn't count towards what a venue holds in rain" {
   tab = open_tab("/")
   tab.click(css(".choice", text: "Up to £5,000"))
@@ -9,7 +11,7 @@ test "a room that's over budget doesn't count towards what a venue holds in rain
   names = tab.texts(css("#passes .venue-link"))
   expect names.size == 12 and names[6] == "Fort Clarence"
   figures: List<Text> = ["140 of 220", "220 without your filters"]
-  expect tab.texts(css("tbody tr:nth-child(7) .capacity :is(.figures, .detail)")) == figures
+  expect tab.texts(css(fort_figures)) == figures
 
   tab.click("Shortlist Fort Clarence")
   tab.click("Shortlist (1)")
@@ -25,10 +27,9 @@ test "a room that's over budget doesn't count towards what a venue holds in rain
 
 test "the figure without her filters is added only where it's larger" {
   tab = open_tab("/")
-  fort = css("tr:has([href='/venues/10']) .capacity :is(.figures, .detail)")
-  expect tab.texts(fort) == ["220 of 220", "140 in these rooms"]
+  expect tab.texts(css(fort_figures)) == ["220 of 220", "140 in these rooms"]
   tab.click(css(".choice", text: "Step-free throughout"))
-  expect tab.texts(fort) == ["220 of 220"]
+  expect tab.texts(css(fort_figures)) == ["220 of 220"]
 
   tab.click(css(".choice", text: "Up to £5,000"))
   tab.click("Fort Clarence")

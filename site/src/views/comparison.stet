@@ -6,7 +6,7 @@ import widgets/toasts
 import ../explain
 import ../planner
 import ../rules/assessment { Assessment, assess }
-import ../rules/capacity { brochure_capacity, holds_in_rain, tightest_fit }
+import ../rules/capacity { brochure_capacity, holds_in_rain, holds_without_filters, tightest_fit }
 import ../rules/day { Stage }
 import ../rules/obstacle { snags_in }
 import ../rules/venue { Venue }
@@ -145,6 +145,7 @@ view Answer(topic: Topic, found: Assessment) {
       wet={holds_in_rain(found)}
       brochure={brochure_capacity(venue, day)}
       on_route={tightest_fit(found.wet, day)}
+      unfiltered={holds_without_filters(found)}
     />
     :cost => <Cost total={found.cost()} hire={venue.hire}/>
     :call => "{wording.lead_time(found.notice())}"

@@ -2,7 +2,7 @@
 import fields
 import extra/data_table
 import ../rules/assessment { Assessment }
-import ../rules/capacity { brochure_capacity, holds_in_rain }
+import ../rules/capacity { brochure_capacity, holds_in_rain, holds_without_filters }
 import ../rules/day { Stage }
 import ../rules/venue { Space, Venue }
 import ../wording { lead_time, pounds }
@@ -14,8 +14,9 @@ pub view Figures(found: Assessment) {
     <div>
       <dt>"Holds in rain"</dt>
       <dd class="figure">{wording.guests(holds_in_rain(found))}</dd>
+      if holds_without_filters(found) is some(most) { <dd>{wording.unfiltered(most)}</dd> }
       <dd>
-        "With your timings and any of its rooms. The brochure says {brochure_capacity(found.venue, found.day)}."
+        "With your timings and filters. The brochure says {brochure_capacity(found.venue, found.day)}."
       </dd>
     </div>
     <div>

@@ -1,7 +1,7 @@
 import fields
 import extra/data_table
 import ../rules/assessment { Assessment }
-import ../rules/capacity { brochure_capacity, holds_in_rain, tightest_fit }
+import ../rules/capacity { brochure_capacity, holds_in_rain, holds_without_filters, tightest_fit }
 import ../wording
 import ./capacity_bar { CapacityBar }
 import ./cost { Cost }
@@ -15,6 +15,7 @@ data Line {
   in_rain: Int,
   in_brochure: Int,
   on_route: Int,
+  unfiltered: Int?,
   cost: Int,
   hire: Int,
   notice: Int,
@@ -33,6 +34,7 @@ fn line_for(found: Assessment) -> Line {
     in_rain: holds_in_rain(found),
     in_brochure: brochure_capacity(venue, day),
     on_route: tightest_fit(found.wet, day),
+    unfiltered: holds_without_filters(found),
     cost: found.cost(),
     hire: venue.hire,
     notice: found.notice(),
@@ -74,6 +76,7 @@ pub view PassesTable(passes: List<Assessment>) {
           wet={line.in_rain}
           brochure={line.in_brochure}
           on_route={line.on_route}
+          unfiltered={line.unfiltered}
         />
         "cost" => <Cost total={line.cost} hire={line.hire}/>
         "notice" => <span class="call">{wording.lead_time(line.notice)}</span>
