@@ -208,3 +208,14 @@ test "an entry labels itself, its two days, its lanes and its kinds of cover" {
     == ["Rose Garden", "Vinery", "Pavilion", "Apple Store"]
   expect tab.texts(css("#schedule .detail")) == ["Open air", "Roofed", "Under canvas", "Roofed"]
 }
+
+test "the figure for her stages isn't credited to a brochure that gives another" {
+  tab = open_tab("/")
+  tab.type("Dinner minutes", "0")
+  tab.click("Withy Hop Kilns")
+  expect tab.texts(css("dd.brochure")) == ["“Round rooms, rustic charm and space for 140.”"]
+  expect not tab.has_text(css("main"), "The brochure says 150.")
+  expect tab.is_visible("On paper, ignoring rain and resets, it holds 150 for your stages.")
+  tab.type("Dinner minutes", "150")
+  expect tab.is_visible("On paper, ignoring rain and resets, it holds 140 for your stages.")
+}
