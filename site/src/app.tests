@@ -131,3 +131,17 @@ test "the masthead marks the screen that she's on" {
   (address, link) = each(("/", "Venues"), ("/shortlist", "Shortlist (0)"))
   expect open_tab(address).texts(css("nav [aria-current]")) == [link]
 }
+
+// Every figure is the register's own, so any new mention of a brochure has to be added here.
+test "no screen credits a brochure with anything but its own words" {
+  (address, mentions) = each(
+    ("/", "Brochures assume sunshine"),
+    ("/venues/10", "The brochure"),
+    ("/venues/21", "The brochure"),
+    ("/shortlist", ""),
+  )
+  tab = open_tab(address)
+  tab.store(:local, "shortlist", `{"numbers":[10,21]}`)
+  sentences = tab.screen().replace(". ", "\n").lines().map(line => Text(line))
+  expect sentences.filter(one => one.lower_ascii().contains("brochure")).join(" | ") == mentions
+}
