@@ -67,6 +67,8 @@ In more detail:
   cost, access and weather-call filters, or 0 if there's none. Every screen and the sort use it. Where
   the figure with no filters is larger, small print adds "220 without your filters". If the quoted rooms
   hold fewer than the main figure, the results and the comparison add "140 in these rooms".
+- **"Holds on paper"** is the longest guest list that fits the venue's spaces for your stages, ignoring
+  rain, resets and filters. It's the register's own figure, and is never credited to the brochure.
 
 ## What's proved
 

@@ -5,7 +5,7 @@ import test_tabs { BrowserTab, css, open_blank_tab }
 import ./catalog/catalog
 import ./explain
 import ./rules/assessment { Assessment, assess }
-import ./rules/capacity { brochure_capacity, tightest_fit, wet_capacity }
+import ./rules/capacity { paper_capacity, tightest_fit, wet_capacity }
 import ./rules/day { Day, Stage }
 import ./rules/filters { Filters }
 import ./rules/plan { Plan }
@@ -93,7 +93,7 @@ fn expect_figures(tab: BrowserTab, shown: [Assessment]) {
       .filter(fees => fees > 0)
       .map(fees => "incl. {pounds(fees)} extras")
   expect tab.texts(css(".figures")) == shown.map(found => {
-    "{in_rain(found)} of {brochure_capacity(found.venue, found.day)}"
+    "{in_rain(found)} of {paper_capacity(found.venue, found.day)}"
   })
 
   expect tab.texts(css(".unfiltered")) == shown.flat_map(unfiltered_notes)
@@ -189,14 +189,15 @@ test "each entry gives the same" {
       == [venue.name, "{verdict(found)} for {day.guests} guests"]
     expect tab.texts(css(".ruling > p:not(.active)")) == ruling(found) + search.outside_notes(found)
 
+    on_paper = paper_capacity(venue, day)
     fees = found.wet_spaces()
       .filter(space => space.fee > 0)
       .map(space => "{space.name} {pounds(space.fee)}")
     expect tab.texts(css(".figures dd"))
-      == ["{in_rain(found)} guests"]
+      == ["{in_rain(found)} guests", "With your timings and filters."]
         + unfiltered_notes(found)
         + [
-          "With your timings and filters. The brochure says {brochure_capacity(venue, day)}.",
+          "On paper, ignoring rain and resets, it holds {on_paper} for your stages.",
           pounds(found.cost()),
           "Hire {pounds(venue.hire)}",
         ]

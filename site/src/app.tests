@@ -9,7 +9,7 @@ test "the register opens on an ordinary wedding, with the cheapest venue first" 
   expect tab.texts(css("#passes .cost"))[..3] == ["£1,400", "£2,350", "£2,900"]
 }
 
-test "each line gives the wet day's figures, and not the brochure's" {
+test "each line gives the wet day's figures, and not those on paper" {
   tab = open_tab("/")
   tab.type("Guests", "215")
   expect tab.texts(css("#passes .venue-link"))
@@ -73,7 +73,7 @@ test "the opening picture shows what its caption says" {
   expect tab.count(css(".exhibit .stranded")) == 120
 }
 
-test "the results sort by the wet capacity and not the brochure's, and by the weather call" {
+test "the results sort by the wet capacity and not the one on paper, and by the weather call" {
   tab = open_tab("/")
   tab.click(css(".choice", text: "Brackwater Coast"))
   tab.click(css("th button", text: "Holds in rain"))
@@ -134,14 +134,19 @@ test "the masthead marks the screen that she's on" {
 
 // Every figure is the register's own, so any new mention of a brochure has to be added here.
 test "no screen credits a brochure with anything but its own words" {
-  (address, mentions) = each(
-    ("/", "Brochures assume sunshine"),
-    ("/venues/10", "The brochure"),
-    ("/venues/21", "The brochure"),
-    ("/shortlist", ""),
+  (address, allowed) = each(
+    ("/", some("Brochures assume sunshine.")),
+    ("/venues/10", some("The brochure “Built to withstand anything, including August.”")),
+    ("/venues/21", some("The brochure “Round rooms, rustic charm and space for 140.”")),
+    ("/shortlist", none),
   )
   tab = open_tab(address)
   tab.store(:local, "shortlist", `{"numbers":[10,21]}`)
-  sentences = tab.screen().replace(". ", "\n").lines().map(line => Text(line))
-  expect sentences.filter(one => one.lower_ascii().contains("brochure")).join(" | ") == mentions
+  var page = tab.texts(css("body"))[0]
+  if allowed is some(mention) {
+    expect page.contains(mention)
+    page = page.replace(mention, "")
+  }
+
+  expect not page.lower_ascii().contains("brochure")
 }

@@ -1,5 +1,5 @@
 import ../rules/assessment { assess }
-import ../rules/capacity { brochure_capacity }
+import ../rules/capacity { paper_capacity }
 import ../rules/filters { Filters }
 import ../rules/obstacle { snags_in }
 import ../rules/results { search }
@@ -15,7 +15,7 @@ test "entries are numbered in order, and no name is used twice" {
 
 test "every brochure is true on an ordinary dry day" {
   for venue in venues {
-    day = day_for(brochure_capacity(venue, day_for(1)))
+    day = day_for(paper_capacity(venue, day_for(1)))
     expect (venue.name, snags_in(assess(venue, day, Filters {}).dry(), day, :dry).size)
       == (venue.name, 0)
   }

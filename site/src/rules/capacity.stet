@@ -1,4 +1,4 @@
-// How many guests a venue says that it holds, and how many it does when it rains.
+// How many guests a venue holds on paper, and how many it does when it rains.
 import ./assessment { Assessment, assess }
 import ./day { Day, Guests, Stage }
 import ./filters { Filters, is_match }
@@ -24,8 +24,8 @@ pub fn tightest_fit(plan: Plan, day: Day) -> Capacity {
   most
 }
 
-// A brochure counts on sunshine, and doesn't mention resets.
-pub fn brochure_capacity(venue: Venue, day: Day) -> Capacity {
+// What the spaces hold for her stages, ignoring rain and resets. It isn't taken from the brochure.
+pub fn paper_capacity(venue: Venue, day: Day) -> Capacity {
   claim every guests: Guests {
     (guests <= result) == any plan: Plan { is_offered(venue, plan) and fits(guests, plan, day) }
   }

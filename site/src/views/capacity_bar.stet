@@ -1,14 +1,14 @@
 import ../planner
 import ../wording
 
-// A venue's capacity in rain, drawn inside the one in its brochure. The guest list is marked at the
+// A venue's capacity in rain, drawn inside the one on paper. The guest list is marked at the
 // same place on every bar, and anything over three times that runs off the end. `on_route` is
 // what the quoted rooms hold, which is less if the venue has larger ones at another price.
-pub view CapacityBar(wet: Int, brochure: Int, on_route: Int, unfiltered: Int?) {
+pub view CapacityBar(wet: Int, on_paper: Int, on_route: Int, unfiltered: Int?) {
   <div class="capacity">
-    <span class="figures"><b>"{wet}"</b><span class="muted">" of {brochure}"</span></span>
+    <span class="figures"><b>"{wet}"</b><span class="muted">" of {on_paper}"</span></span>
     <span class="bar" aria-hidden="true">
-      <span class="brochure" style.width="{percent(brochure)}%"></span>
+      <span class="on-paper" style.width="{percent(on_paper)}%"></span>
       <span class="wet" style.width="{percent(wet)}%"></span>
     </span>
     if on_route < wet {
@@ -27,7 +27,7 @@ fn percent(capacity: Int) -> F64 {
 pub view CapacityLegend() {
   <ul class="legend">
     <li class="key-rain">"Holds in rain"</li>
-    <li class="key-sun">"Holds in the brochure"</li>
+    <li class="key-sun">"Holds on paper"</li>
     <li class="key-mark">"Your guest list"</li>
   </ul>
 }

@@ -18,7 +18,8 @@ test "a room that's over budget doesn't count towards what a venue holds in rain
   expect tab.texts(css(".capacity :is(.figures, .detail)")) == figures
 
   tab.click("Fort Clarence")
-  expect tab.texts(css(".figures dd"))[..2] == ["140 guests", "220 without your filters"]
+  expect tab.texts(css(".figures dd"))[..3]
+    == ["140 guests", "With your timings and filters.", "220 without your filters"]
   tab.type("Guests", "140")
   expect tab.texts(css(".ruling h2")) == ["Passes for 140 guests"]
   tab.type("Guests", "141")
@@ -34,5 +35,12 @@ test "the figure without her filters is added only where it's larger" {
   tab.click(css(".choice", text: "Up to £5,000"))
   tab.click("Fort Clarence")
   expect tab.texts(css(".ruling h2")) == ["Near miss for 120 guests"]
-  expect tab.texts(css(".figures dd"))[..2] == ["0 guests", "220 without your filters"]
+  expect tab.texts(css(".figures dd"))[..3]
+    == ["0 guests", "With your timings and filters.", "220 without your filters"]
+}
+
+test "the legend names the two bars and the mark" {
+  tab = open_tab(each("/", "/shortlist"))
+  tab.store(:local, "shortlist", `{"numbers":[10]}`)
+  expect tab.texts(css(".legend li")) == ["Holds in rain", "Holds on paper", "Your guest list"]
 }

@@ -6,7 +6,7 @@ import widgets/toasts
 import ../explain
 import ../planner
 import ../rules/assessment { Assessment, assess }
-import ../rules/capacity { brochure_capacity, holds_in_rain, holds_without_filters, tightest_fit }
+import ../rules/capacity { holds_in_rain, holds_without_filters, paper_capacity, tightest_fit }
 import ../rules/day { Stage }
 import ../rules/obstacle { snags_in }
 import ../rules/venue { Venue }
@@ -143,7 +143,7 @@ view Answer(topic: Topic, found: Assessment) {
     :verdict => <Ruling found={found}/>
     :capacity => <CapacityBar
       wet={holds_in_rain(found)}
-      brochure={brochure_capacity(venue, day)}
+      on_paper={paper_capacity(venue, day)}
       on_route={tightest_fit(found.wet, day)}
       unfiltered={holds_without_filters(found)}
     />

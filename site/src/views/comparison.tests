@@ -75,7 +75,7 @@ test "a capacity bar is drawn to the scale of the guest list" {
   tab.type("Guests", "50")
   expect tab.texts(css(".figures")) == ["75 of 130"]
   expect tab.attribute(css(".bar .wet"), "style") == "width: 50%;"
-  expect (tab.attribute(css(".bar .brochure"), "style") else "").starts_with("width: 86.66")
+  expect (tab.attribute(css(".bar .on-paper"), "style") else "").starts_with("width: 86.66")
 }
 
 test "a shortlisted venue is colored by its verdict, leads to its entry, and is marked in the list" {

@@ -61,7 +61,7 @@ test "an entry's figures count the backup pavilion only when it's needed" {
 test "an entry sets the wet figures against the dry ones, and lists its spaces" {
   tab = open_tab("/venues/4")
   expect tab.texts(css(".figure")) == ["130 guests", "£5,400", "3 hours ahead", "22 steps"]
-  expect tab.has_text(css(".figures"), "The brochure says 150.")
+  expect tab.is_visible("On paper, ignoring rain and resets, it holds 150 for your stages.")
     and tab.is_visible("Dry day: step-free")
   expect tab.texts(css("#schedule .holds"))[4..12]
     == ["130", "–", "–", "–", "60", "140", "–", "150"]

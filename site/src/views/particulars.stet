@@ -2,7 +2,7 @@
 import fields
 import extra/data_table
 import ../rules/assessment { Assessment }
-import ../rules/capacity { brochure_capacity, holds_in_rain, holds_without_filters }
+import ../rules/capacity { holds_in_rain, holds_without_filters, paper_capacity }
 import ../rules/day { Stage }
 import ../rules/venue { Space, Venue }
 import ../wording { lead_time, pounds }
@@ -14,9 +14,11 @@ pub view Figures(found: Assessment) {
     <div>
       <dt>"Holds in rain"</dt>
       <dd class="figure">{wording.guests(holds_in_rain(found))}</dd>
+      <dd>"With your timings and filters."</dd>
       if holds_without_filters(found) is some(most) { <dd>{wording.unfiltered(most)}</dd> }
       <dd>
-        "With your timings and filters. The brochure says {brochure_capacity(found.venue, found.day)}."
+        "On paper, ignoring rain and resets, "
+        "it holds {paper_capacity(found.venue, found.day)} for your stages."
       </dd>
     </div>
     <div>

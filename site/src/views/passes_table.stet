@@ -1,7 +1,7 @@
 import fields
 import extra/data_table
 import ../rules/assessment { Assessment }
-import ../rules/capacity { brochure_capacity, holds_in_rain, holds_without_filters, tightest_fit }
+import ../rules/capacity { holds_in_rain, holds_without_filters, paper_capacity, tightest_fit }
 import ../wording
 import ./capacity_bar { CapacityBar }
 import ./cost { Cost }
@@ -13,7 +13,7 @@ data Line {
   district: Text,
   route: Text,
   in_rain: Int,
-  in_brochure: Int,
+  on_paper: Int,
   on_route: Int,
   unfiltered: Int?,
   cost: Int,
@@ -32,7 +32,7 @@ fn line_for(found: Assessment) -> Line {
     district: venue.district.title,
     route: wording.route(found.wet, day),
     in_rain: holds_in_rain(found),
-    in_brochure: brochure_capacity(venue, day),
+    on_paper: paper_capacity(venue, day),
     on_route: tightest_fit(found.wet, day),
     unfiltered: holds_without_filters(found),
     cost: found.cost(),
@@ -74,7 +74,7 @@ pub view PassesTable(passes: List<Assessment>) {
         </div>
         "in_rain" => <CapacityBar
           wet={line.in_rain}
-          brochure={line.in_brochure}
+          on_paper={line.on_paper}
           on_route={line.on_route}
           unfiltered={line.unfiltered}
         />
