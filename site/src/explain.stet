@@ -1,6 +1,6 @@
 // Puts an obstacle into words.
 import ./rules/assessment { Assessment }
-import ./rules/day { Stage }
+import ./rules/day { Day, Stage }
 import ./rules/obstacle { Obstacle, Snag, Weather }
 import ./rules/plan { overrun }
 import ./rules/remedy { Remedy }
@@ -105,5 +105,14 @@ pub fn suggestion(change: Remedy) -> Text {
   match change {
     :lengthen(stage, minutes) => "It would pass with {duration(minutes)} for {noun(stage)}."
     :invite(count) => "It would pass with {guests(count)}."
+  }
+}
+
+// A length is given in minutes, as it is in the field that has changed.
+pub fn change_made(change: Remedy, before: Day) -> Text {
+  match change {
+    :lengthen(stage, minutes) => "{stage.title} went from {before.lengths.at(stage)} "
+      + "to {minutes} minutes."
+    :invite(count) => "Guests went from {before.guests} to {count}."
   }
 }

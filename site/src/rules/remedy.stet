@@ -24,6 +24,25 @@ pub fn Remedy.applied_to(self, day: Day) -> Day {
   }
 }
 
+// Takes back a change that was made to the day `before`, which she may have edited since.
+pub fn Remedy.undone(self, before: Day, now: Day) -> Day {
+  // The one number goes back, and everything else stays as she has it now.
+  claim result.starts_at == now.starts_at
+  claim result.guests == if self is :invite(_) { before.guests } else { now.guests }
+  claim every stage: Stage {
+    was_changed = self is :lengthen(longer, _) and longer == stage
+    result.lengths.at(stage) == if was_changed { before.lengths.at(stage) } else { now.lengths.at(stage) }
+  }
+
+  // Trying a suggestion and undoing it loses nothing that she'd entered.
+  claim if now == @applied_to(before) { result == before }
+
+  match self {
+    :lengthen(stage, _) => now.with_length(stage, before.lengths.at(stage))
+    :invite(_) => Day { ..now, guests: before.guests }
+  }
+}
+
 pub fn remedy_for(found: Assessment) -> Remedy? {
   claim if result is some(remedy) {
     is_match(found.venue, remedy.applied_to(found.day), found.filters)

@@ -1,11 +1,12 @@
 // One venue's entry in the register.
 import icons { Icon }
+import widgets/toasts
 import ../catalog/catalog
 import ../explain
 import ../planner
 import ../rules/assessment { Assessment, assess }
 import ../rules/rain
-import ../rules/remedy { remedy_for }
+import ../rules/remedy { Remedy, remedy_for }
 import ../rules/venue { Venue }
 import ../wording
 import ./day_form { DayForm }
@@ -49,6 +50,16 @@ view Entry(venue: Venue) {
   <Schedule venue={venue}/>
 }
 
+action try_out(change: Remedy) {
+  overlap if running
+
+  before = planner.day
+  planner.set_day(change.applied_to(before))
+  if await toasts.show_with_button(explain.change_made(change, before), "Undo") {
+    planner.set_day(change.undone(before, planner.day))
+  }
+}
+
 view Ruling(found: Assessment) {
   <section class="ruling verdict-{found.verdict().name}" aria-live="polite" tabindex="-1">
     <h2>"{found.verdict().title} for {wording.guests(found.day.guests)}"</h2>
@@ -63,9 +74,7 @@ view Ruling(found: Assessment) {
     if remedy_for(found) is some(change) {
       <p class="aside">
         "{explain.suggestion(change)} "
-        <button class="link" on.click={planner.set_day(change.applied_to(found.day))}>
-          "Try that"
-        </button>
+        <button class="link" on.click={try_out(change)}>"Try that"</button>
       </p>
     }
     <OutsideNote found={found}/>

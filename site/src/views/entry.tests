@@ -219,3 +219,54 @@ test "the figure for her stages isn't credited to a brochure that gives another"
   tab.type("Dinner minutes", "150")
   expect tab.is_visible("On paper, ignoring rain and resets, it holds 140 for your stages.")
 }
+
+test "a suggested guest count can be undone, in every tab and for good" {
+  (tab, other) = (open_tab("/venues/12"), open_tab("/venues/2"))
+  tab.click("Try that")
+  expect tab.is_visible("Guests went from 120 to 112.")
+  expect tab.texts(css(".ruling h2")) == ["Passes for 112 guests"]
+  expect other.value("Guests") == "112"
+  tab.click("Undo")
+  expect tab.value("Guests") == "120" and other.value("Guests") == "120"
+  tab.reload()
+  expect tab.texts(css(".ruling h2")) == ["Near miss for 120 guests"]
+}
+
+test "Undo leaves alone what she has changed since, in either tab" {
+  (tab, other) = (open_tab("/venues/7"), open_tab("/venues/2"))
+  tab.click("Try that")
+  expect tab.is_visible("Drinks went from 90 to 105 minutes.")
+  expect tab.value("Drinks minutes") == "105"
+  editor = each(tab, other)
+  editor.type("Dinner minutes", "160")
+  editor.type("Guests", "110")
+  tab.click("Undo")
+  editor.press("tab")  // Leaving a field saves the form again.
+  for one in [tab, other] {
+    expect ["Guests", "Drinks minutes", "Dinner minutes"].map(field => one.value(field))
+      == ["110", "90", "160"]
+  }
+}
+
+test "Undo works from another screen, and after she has changed the same number again" {
+  tab = open_tab("/venues/12")
+  tab.click("Try that")
+  tab.click("All venues")
+  tab.click(css(".choice", text: "Aldermere"))
+  tab.type("Guests", "100")
+  tab.click("Undo")
+  expect tab.texts(css("#passes h2")) == ["3 of 7 venues in Aldermere pass for 120 guests"]
+}
+
+test "each suggestion has its own Undo, and stays made if that isn't pressed" {
+  tab = open_tab("/venues/7")
+  tab.click("Try that")
+  tab.click("All venues")
+  tab.click("Gannet Point Lighthouse")
+  tab.click("Try that")
+  expect tab.count("Undo") == 2
+  tab.press("F8")  // This goes to the newer one.
+  tab.press("enter")
+  tab.click("Dismiss")
+  expect (tab.value("Guests"), tab.value("Drinks minutes")) == ("120", "105")
+}
