@@ -33,11 +33,13 @@ pub fn paper_capacity(venue: Venue, day: Day) -> Capacity {
   plans_at(venue).map(plan => tightest_fit(plan, day)).max() else 0
 }
 
-fn kept_dry(plan: Plan, day: Day) -> Capacity {
+fn kept_dry(plan: Plan, venue: Venue, day: Day, filters: Filters) -> Capacity {
   claim every guests: Guests {
-    works_in_rain(plan, Day { ..day, guests }) == (guests <= result)
+    tried = Day { ..day, guests }
+    (works_in_rain(plan, tried) and filters.allow(venue, plan, tried)) == (guests <= result)
   }
 
+  if not filters.allow(venue, plan, day) { return 0 }
   if works_in_rain(plan, Day { ..day, guests: 1 }) { tightest_fit(plan, day) } else { 0 }
 }
 
@@ -47,8 +49,7 @@ pub fn wet_capacity(venue: Venue, day: Day, filters: Filters) -> Capacity {
     is_match(venue, Day { ..day, guests }, filters) == (guests <= result)
   }
 
-  allowed = plans_at(venue).filter(plan => filters.allow(venue, plan, day))
-  allowed.map(plan => kept_dry(plan, day)).max() else 0
+  plans_at(venue).map(plan => kept_dry(plan, venue, day, filters)).max() else 0
 }
 
 // The figure that every screen calls "Holds in rain".
