@@ -111,8 +111,8 @@ pub fn suggestion(change: Remedy) -> Text {
 // A length is given in minutes, as it is in the field that has changed.
 pub fn change_made(change: Remedy, before: Day) -> Text {
   match change {
-    :lengthen(stage, minutes) => "{stage.title} went from {before.lengths.at(stage)} "
-      + "to {minutes} minutes."
+    :lengthen(stage, minutes) =>
+      "{stage.title} went from {before.lengths.at(stage)} " + "to {minutes} minutes."
     :invite(count) => "Guests went from {before.guests} to {count}."
   }
 }

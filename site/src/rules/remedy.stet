@@ -31,7 +31,8 @@ pub fn Remedy.undone(self, before: Day, now: Day) -> Day {
   claim result.guests == if self is :invite(_) { before.guests } else { now.guests }
   claim every stage: Stage {
     was_changed = self is :lengthen(longer, _) and longer == stage
-    result.lengths.at(stage) == if was_changed { before.lengths.at(stage) } else { now.lengths.at(stage) }
+    result.lengths.at(stage)
+      == if was_changed { before.lengths.at(stage) } else { now.lengths.at(stage) }
   }
 
   // Trying a suggestion and undoing it loses nothing that she'd entered.
