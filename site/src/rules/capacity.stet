@@ -39,8 +39,8 @@ fn kept_dry(plan: Plan, venue: Venue, day: Day, filters: Filters) -> Capacity {
     (works_in_rain(plan, tried) and filters.allow(venue, plan, tried)) == (guests <= result)
   }
 
-  if not filters.allow(venue, plan, day) { return 0 }
-  if works_in_rain(plan, Day { ..day, guests: 1 }) { tightest_fit(plan, day) } else { 0 }
+  is_usable = works_in_rain(plan, Day { ..day, guests: 1 }) and filters.allow(venue, plan, day)
+  if is_usable { tightest_fit(plan, day) } else { 0 }
 }
 
 // The longest guest list with which the venue passes, given these timings and filters.
