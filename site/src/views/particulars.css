@@ -3,4 +3,5 @@
 dt { font-weight: 700; font-size: 0.9rem; color: var(--foreground); }
 dd { margin: 0; color: var(--muted-foreground); font-size: 0.85rem; }
 .figure { margin-block: 0.15rem; color: var(--foreground); font: 600 1.6rem var(--font-heading); }
+.on-paper { margin-top: 0.4rem; }
 #schedule p { margin-bottom: 0.75rem; }

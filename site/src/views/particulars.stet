@@ -16,7 +16,7 @@ pub view Figures(found: Assessment) {
       <dd class="figure">{wording.guests(holds_in_rain(found))}</dd>
       <dd>"With your timings and filters."</dd>
       if holds_without_filters(found) is some(most) { <dd>{wording.unfiltered(most)}</dd> }
-      <dd>
+      <dd class="on-paper">
         "On paper, ignoring rain and resets, "
         "it holds {paper_capacity(found.venue, found.day)} for your stages."
       </dd>
