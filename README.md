@@ -75,18 +75,23 @@ In more detail:
 These hold for any venue, day and filters, whenever the code returns an answer. The claims are in
 site/src/rules.
 
-- The results are just the venues at which some choice of rooms keeps rules 1 and 2, and the wet plan
-  that's chosen for each is such a choice. No other such choice costs less.
+- The results are just the chosen district's venues at which some choice of rooms keeps rules 1 and 2,
+  and the wet plan that's chosen for each is such a choice. No other such choice costs less.
 - The cost and the weather call that are worked out for a wet plan are those in the rules above.
 - The stages run end to end, in order, each for the length that was entered.
 - An option changes its own filter and no other, and its count equals the number of results with it chosen.
 - A plan's obstacles are all listed, once each, and no space or filter is blamed unless it's at fault.
 - A venue is ruled out exactly when every choice of rooms has two different obstacles. Any other that
-  doesn't pass is a near miss, and is shown with one. Each venue is in its own verdict's list, once.
+  doesn't pass is a near miss, and is shown with one.
+- Each venue in the chosen district is in its own verdict's list, once, and no other venue is in any.
+  The total is the number of venues in the district. With none chosen, every venue counts.
+- Choosing a district never changes a venue's verdict, obstacles, wet or dry rooms, suggestion or
+  "Holds in rain".
 - No choice of rooms with as few obstacles has fewer stages in the rain than the wet plan. So a missing
   roof is never blamed at a venue that's within one obstacle of a day under cover.
-- A guest list passes the rain test exactly when it's no longer than "Holds in rain". The brochure's
-  figure is the longest that fits if rain and resets are ignored.
+- A venue passes for a guest list exactly when that's no longer than "Holds in rain". The figure "without
+  your filters" is the longest list that passes rule 1 alone, and is given exactly when it's larger.
+  "Holds on paper" is the longest that fits if rain and resets are ignored.
 - Whatever the verdict, the dry day keeps to its rule above. It never costs more, needs an earlier call
   or has more snags than the wet day. No choice of rooms within that rule has fewer snags, and none that
   has no snags and meets the access filter spends more stages outdoors.
@@ -94,6 +99,8 @@ site/src/rules.
   reset, the space that's chosen for them to wait in keeps to that rule.
 - A reset's sentence ends in "nowhere to stand" exactly when that's found. This is in explain.stet.
 - A suggestion only lengthens a stage that's held, or shortens the guest list.
+- Given the day before a suggestion and the day now, Undo puts back the suggestion's one number and
+  changes no other. That the page gives it those two days, and saves the answer, is only tested.
 
 ## What's checked at run time
 
@@ -113,7 +120,9 @@ site/src/rules.
 - The catalog, and all that the page draws, says or saves. The proofs stop at the rules' answers, so they
   don't cover which day, filters or weather a screen passes in, or what it does with the answer.
   - agreement.tests holds the list, the shortlist and the entry to the same verdict, rooms, cost, access
-    and weather call, for all 42 venues in three searches.
+    and weather call, for all 42 venues in three searches. It also types in each "Holds in rain" that
+    the shortlist shows, and one guest more, and reads back the verdicts, in two searches with filters.
+  - Undo is tried after other edits, from another screen, and with a second tab open.
   - Each count is compared with the list that choosing it gives, on the opening day, with shorter
     drinks, and with each stage dropped in turn.
   - site_plan.tests checks where the guests are drawn at every late reset, in two searches.
