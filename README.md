@@ -23,21 +23,38 @@ A host has to serve index.html for addresses such as /venues/1 and /shortlist.
    the time.
 2. The access, cost and weather-call filters apply to the backup rooms too. One choice of rooms has to
    pass the rain test and meet all the filters at once.
-3. The count beside each filter's option is the number of results that choosing it gives.
+3. The count beside each option, of a filter or of the interval, is the number of results that choosing
+   it gives.
 4. Each venue in the chosen district is in exactly one of the results, the near misses and the ruled
    out, and no other venue is in any. Choosing a district never changes a venue's verdict.
 5. A venue passes for a guest list exactly when that list is no longer than the "Holds in rain" that's
    shown for it.
+6. At a venue that passes, at every minute of the wet day, interval included, all the guests are in a big
+   enough covered space that isn't being reset. Every such space is in the quote and meets the filters,
+   and no stage is cut short.
+7. Allowing a longer interval never takes a venue out of the results, or changes the wet rooms, times or
+   cost of one that already passed. With "None", no day has an interval.
 
 In more detail:
 
-- **The day** has 1 to 999 guests, and stages of up to 12 hours with no gaps between them. A stage of
-  0 minutes isn't held at the venue, as for a ceremony in church. At least one stage has to be.
-- **A reset** is needed only when an earlier stage has used the space, and starts as the guests leave
-  it. It has to be over when the stage is due, and is an obstacle if it isn't, even if the guests
-  could wait somewhere dry.
-- **Lateness** isn't passed on. Later stages and their resets keep their times, even if guests are still
-  waiting in the room, and a reset that outlasts its stage is given up.
+- **The day** has 1 to 999 guests, and stages of up to 12 hours with no gap between them but an interval.
+  A stage of 0 minutes isn't held at the venue, as for a ceremony in church. At least one stage has to be.
+- **A reset** is needed only when an earlier stage or the interval has used the space, and starts as the
+  guests leave it. It has to be over when the stage is due, and is an obstacle if it isn't, even if the
+  guests could wait somewhere dry.
+- **"Interval for a reset"** is "None", or up to 15, 30, 45, 60 or 90 minutes. It starts at "None", also in
+  a day that was saved before there were intervals. It's part of the day and isn't a filter, so "Clear
+  filters" and "without your filters" keep it. Verdicts, counts, "Holds in rain" and suggestions all
+  allow for it.
+- **An interval** comes just before a stage whose reset would be late, and lasts exactly until that reset
+  ends, which must be within your limit. A day has one at most, and it's no obstacle. That stage and the
+  later ones start that much later, and keep their lengths.
+- **The waiting space** is one other space that takes all the guests, at its largest capacity, and has
+  cover on the wet day. Without one there's no interval. Resets carry on everywhere else, but a later
+  stage there needs its whole reset, from the interval's end. It's a backup room, and may be booked just
+  for this, so its fee (once), notice, steps and capacity count in every figure and filter.
+- **Any other lateness** isn't passed on. Later stages and their resets keep their times, even if guests
+  are still waiting in the room, and a reset that outlasts its stage is given up.
 - **The cost** is the hire, plus one fee for each space in the wet plan. Canvas counts as cover.
 - **The weather call** is the longest notice that the venue or any space in the wet plan needs. The
   venue's own notice always applies, even if rain would move nobody, since its staff need it to set up
@@ -45,28 +62,36 @@ In more detail:
 - **A district** is where you're looking, and is never an obstacle. The three lists and their totals
   have only its venues. One elsewhere can still be opened, and stays on the shortlist. There it has the
   verdict, rooms, figures and suggestion that it would with no district chosen, and a note such as
-  "Outside Aldermere". If nothing passes, the message still counts the venues in every district that
-  can hold the day in the rain.
+  "Outside Aldermere". The message for each empty list names the district, and counts only its venues.
 - **An obstacle** is one thing wrong at one stage (too small, no roof or being reset), or a cost, access
   or weather-call filter that isn't met. A near miss has just one, with its best choice of rooms. A
   late reset counts once, against the stage that it's for, even if it outlasts that stage.
 - **The wet day** has the fewest obstacles, even if one is a missing roof. Of the ways to miss by that
-  few, it has the fewest stages in the rain.
+  few, it has the fewest stages in the rain, then the mildest snags, then the shortest interval, counting
+  none as 0 minutes, and then the lowest cost. Of waiting spaces that are as good as each other, it takes
+  the first in the venue's schedule.
 - **The dry day** uses no space with a fee or a notice unless the wet day does. If you ask for step-free
-  access, it has no steps at a stage that the wet day keeps level, even if they'd avoid a snag.
+  access, it has no steps at a stage that the wet day keeps level, even if they'd avoid a snag. Nor has
+  its waiting space, unless the wet day's has. It takes an interval only if that leaves fewer snags, and
+  then prefers more stages outdoors to a shorter interval.
+- **An entry's clock** is shared by the two days, and runs to the later finish. Each day shows its own
+  times, and says when it's over. The stage buttons follow the wet day. The times under the form's fields
+  are yours, with no interval.
 - **"Nowhere to stand"** means that a reset is late, and that no other space can take all the guests when
   the stage is due. A space counts at its largest capacity. It mustn't be partway through a reset of its
   own, have a fee or a notice unless the wet day uses it, or have steps if you asked for none. On the wet
   day it needs cover. If there is such a space, the site plan shows the guests waiting in it.
 - **A suggestion** is the least extra time for one stage that gets the venue through, or failing that,
-  the longest guest list that does. It never adds or drops a stage.
+  the shortest interval of up to 90 minutes that does, or failing that, the longest guest list. It never
+  adds or drops a stage.
 - **"Try that"** makes the suggested change, says what went from what to what, and offers Undo for as
   long as that notice shows. Undo puts back that one number, even if you've changed it again, and leaves
-  alone anything else that you've changed since.
-- **"Holds in rain"** is the longest guest list with which the venue passes, given your timings and your
-  cost, access and weather-call filters, or 0 if there's none. Every screen and the sort use it. Where
-  the figure with no filters is larger, small print adds "220 without your filters". If the quoted rooms
-  hold fewer than the main figure, the results and the comparison add "140 in these rooms".
+  alone anything else that you've changed since. For an interval, "Try that" chooses the smallest option
+  that allows it.
+- **"Holds in rain"** is the longest guest list with which the venue passes, given your timings, your
+  interval and your cost, access and weather-call filters, or 0 if there's none. Every screen and the sort
+  use it. Where the figure with no filters is larger, small print adds "220 without your filters". If the
+  quoted rooms hold fewer than the main figure, the results and the comparison add "140 in these rooms".
 - **"Holds on paper"** is the longest guest list that fits the venue's spaces for your stages, ignoring
   rain, resets and filters. It's the register's own figure, and is never credited to the brochure.
 
