@@ -232,15 +232,15 @@ fn ruling(found: Assessment) -> List<Text> {
 
 test "an empty list says how many venues can hold the day in the rain" {
   set_time_limit(120s)
-  day = day_for(each(120, 320, 321))
+  day = day_for(each(120, 200, 320, 321))
   filters =
     each(Filters { district: :aldermere, budget: 3000 }, Filters { budget: 3000, notice: 0 })
-  expected = match catalog.venues.count(
-    venue => day.guests <= wet_capacity(venue, day, Filters {})
-  ) {
-    0 => "No venue can hold this day in the rain. Try other timings or fewer guests."
-    1 => "1 venue can hold this day in the rain, but not within your filters."
-    count => "{count} venues can hold this day in the rain, but not within your filters."
+  place = if filters.district is none { "" } else { " in Aldermere" }
+  listed = catalog.venues.filter(venue => filters.district is none or venue.district == :aldermere)
+  expected = match listed.count(venue => day.guests <= wet_capacity(venue, day, Filters {})) {
+    0 => "No venue{place} can hold this day in the rain. Try other timings or fewer guests."
+    1 => "1 venue{place} can hold this day in the rain, but not within your filters."
+    count => "{count} venues{place} can hold this day in the rain, but not within your filters."
   }
 
   expect Search { day, filters }.open("/").texts(css("#passes .empty")) == [expected]

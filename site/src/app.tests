@@ -124,7 +124,7 @@ test "a list that the filters have emptied doesn't blame the rain" {
   tab = open_tab("/")
   for option in ["Aldermere", "Up to £3,000"] { tab.click(css(".choice", text: option)) }
   expect tab.texts(css("#passes .empty"))
-    == ["23 venues can hold this day in the rain, but not within your filters."]
+    == ["3 venues in Aldermere can hold this day in the rain, but not within your filters."]
 }
 
 test "the masthead marks the screen that she's on" {

@@ -2,6 +2,7 @@
 import ./rules/day { Day, Stage }
 import ./rules/filters { Choice }
 import ./rules/plan { Plan }
+import ./rules/venue { District }
 
 pub fn pounds(amount: Int) -> Text { "£{amount.with_commas()}" }
 
@@ -31,6 +32,11 @@ pub fn lead_time(hours: Int) -> Text {
 pub fn guests(count: Int) -> Text { count.with_noun("guest", "guests") }
 
 pub fn unfiltered(capacity: Int) -> Text { "{capacity} without your filters" }
+
+// What follows "venues" when she's looking in one district.
+pub fn in_district(chosen: District?) -> Text {
+  chosen.map(district => " in {district.title}") else ""
+}
 
 pub fn choice(option: Choice) -> Text {
   match option {

@@ -3,6 +3,7 @@ import ../explain
 import ../planner
 import ../rules/assessment { Assessment }
 import ../rules/remedy { remedy_for }
+import ../wording { in_district }
 import ./shortlist_button { ShortlistButton }
 
 // The rain's obstacles come first, and then the filters'.
@@ -22,7 +23,7 @@ pub view NearMisses() {
     <h2>{@misses.size.with_noun("near miss", "near misses")}</h2>
     <p class="muted">
       if @misses.is_empty() {
-        "No venue is just one obstacle away."
+        "No venue{in_district(planner.filters.district)} is just one obstacle away."
       } else {
         "Each has just one obstacle."
       }
@@ -53,7 +54,7 @@ pub view RuledOut() {
     <h2>"{@others.size} ruled out"</h2>
     <p class="muted">
       if @others.is_empty() {
-        "No venue has more than one obstacle."
+        "No venue{in_district(planner.filters.district)} has more than one obstacle."
       } else {
         "Each has two obstacles or more."
       }

@@ -100,3 +100,17 @@ test "the filters' near misses go by steps, then the call from latest to earlies
     "Custom House Roof",
   ]
 }
+
+test "an empty list of near misses, or of the ruled out, names the district if there is one" {
+  tab = open_tab("/")
+  for stage in ["Ceremony", "Drinks", "Dancing"] { tab.type("{stage} minutes", "0") }
+  tab.type("Guests", "10")
+  messages = css("#near-misses > p, #ruled-out > p")
+  expect tab.texts(messages)
+    == ["No venue is just one obstacle away.", "No venue has more than one obstacle."]
+  tab.click(css(".choice", text: "High Fells"))
+  expect tab.texts(messages) == [
+    "No venue in High Fells is just one obstacle away.",
+    "No venue in High Fells has more than one obstacle.",
+  ]
+}

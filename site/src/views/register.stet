@@ -35,7 +35,7 @@ view Register() at "/" in Layout {
 
 view Passes() {
   live count = planner.results.passes.size
-  live place = planner.filters.district.map(district => " in {district.title}") else ""
+  live place = wording.in_district(planner.filters.district)
   live verb = if @count == 1 { "passes" } else { "pass" }
 
   <section id="passes">
@@ -51,7 +51,7 @@ view Passes() {
     </header>
     <ActiveFilters/>
     if @count == 0 {
-      <NoPasses/>
+      <NoPasses place={@place}/>
     } else {
       <CapacityLegend/>
       <PassesTable passes={planner.results.passes}/>
@@ -59,14 +59,16 @@ view Passes() {
   </section>
 }
 
-view NoPasses() {
-  live unfiltered = catalog.venues.count(venue => rain.passes(venue, planner.day))
+view NoPasses(place: Str) {
+  live unfiltered = catalog.venues.count(
+    venue => planner.filters.is_in_district(venue) and rain.passes(venue, planner.day)
+  )
 
   <p class="empty">
     if @unfiltered == 0 {
-      "No venue can hold this day in the rain. Try other timings or fewer guests."
+      "No venue{place} can hold this day in the rain. Try other timings or fewer guests."
     } else {
-      "{@unfiltered.with_noun("venue", "venues")} can hold this day in the rain, "
+      "{@unfiltered.with_noun("venue", "venues")}{place} can hold this day in the rain, "
       "but not within your filters."
     }
   </p>
