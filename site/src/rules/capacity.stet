@@ -7,7 +7,12 @@ import ./rain { passes, works_in_rain }
 import ./venue { Capacity, Venue }
 
 spec fn fits(guests: Int, plan: Plan, day: Day) -> Bool {
-  every stage: Stage {
+  can_all_wait = match plan.interval {
+    some(interval) => any use: Stage { interval.space.capacity.at(use) >= guests }
+    none => true
+  }
+
+  can_all_wait and every stage: Stage {
     if day.holds(stage) { plan.at(stage).capacity.at(stage) >= guests }
   }
 }
@@ -17,6 +22,7 @@ pub fn tightest_fit(plan: Plan, day: Day) -> Capacity {
   claim every guests: Guests { fits(guests, plan, day) == (guests <= result) }
 
   var most: Capacity = 999
+  if plan.interval is some(interval) { most = interval.space.largest_capacity() }
   for stage in Stage.all {
     if day.holds(stage) { most = min(most, plan.at(stage).capacity.at(stage)) }
   }

@@ -78,16 +78,20 @@ pub spec fn Filters.is_affordable(self, venue: Venue, plan: Plan, day: Day) -> B
 }
 
 pub spec fn Filters.is_accessible(self, plan: Plan, day: Day) -> Bool {
-  every stage: Stage {
-    if @is_step_free and day.holds(stage) { plan.at(stage).steps == 0 }
+  if @is_step_free {
+    (plan.interval?.space.steps else 0) == 0 and every stage: Stage {
+      if day.holds(stage) { plan.at(stage).steps == 0 }
+    }
   }
 }
 
 pub spec fn Filters.is_in_time(self, venue: Venue, plan: Plan, day: Day) -> Bool {
   if @notice is some(notice) {
-    venue.notice <= notice and every stage: Stage {
-      if day.holds(stage) { plan.at(stage).notice <= notice }
-    }
+    venue.notice <= notice
+      and (plan.interval?.space.notice else 0) <= notice
+      and every stage: Stage {
+        if day.holds(stage) { plan.at(stage).notice <= notice }
+      }
   }
 }
 
@@ -101,6 +105,7 @@ pub fn Filters.allow(self, venue: Venue, plan: Plan, day: Day) -> Bool {
 }
 
 pub fn has_steps(plan: Plan, day: Day) -> Bool {
+  if plan.interval is some(interval) and interval.space.steps > 0 { return true }
   Stage.all.any(stage => day.holds(stage) and plan.at(stage).steps > 0)
 }
 

@@ -1,8 +1,65 @@
-// A plan gives each stage of the day one of a venue's spaces.
-import ./day { ByStage, Day, Stage }
+// A plan gives each stage of the day one of a venue's spaces, and may have an interval.
+import ./day { Day, Minutes, Stage }
 import ./venue { Hours, Pounds, Space, Venue }
 
-pub type Plan = ByStage<Space>
+// The guests wait in `space` for `minutes`, just before a stage.
+pub data Interval { before: Stage, minutes: Minutes, space: Space }
+
+pub data Plan {
+  ceremony: Space,
+  drinks: Space,
+  dinner: Space,
+  dancing: Space,
+  interval: Interval? = none,
+}
+
+pub fn Plan.at(self, stage: Stage) -> read Space {
+  match stage {
+    :ceremony => @ceremony
+    :drinks => @drinks
+    :dinner => @dinner
+    :dancing => @dancing
+  }
+}
+
+pub fn Plan.waits_in(self, space: Space) -> Bool {
+  @interval is some(interval) and interval.space == space
+}
+
+// How much later the day finishes than it would with no interval.
+pub fn Plan.delay(self) -> Minutes { @interval?.minutes else 0 }
+
+// These are the day's times as the interval leaves them.
+pub fn Plan.start(self, day: Day, stage: Stage) -> Int {
+  is_delayed = @interval is some(interval) and not stage.is_before(interval.before)
+  day.start(stage) + if is_delayed { @delay() } else { 0 }
+}
+
+pub fn Plan.end(self, day: Day, stage: Stage) -> Int { @start(day, stage) + day.lengths.at(stage) }
+
+pub fn Plan.length(self, day: Day) -> Int { @end(day, :dancing) }
+
+// The other rules' claims share those helpers with their code, so this lemma pins them down.
+pub proof fn an_interval_is_the_only_gap(plan: Plan, day: Day) {
+  claim plan.at(:ceremony) == plan.ceremony
+    and plan.at(:drinks) == plan.drinks
+    and plan.at(:dinner) == plan.dinner
+    and plan.at(:dancing) == plan.dancing
+  claim plan.start(day, :ceremony) == gap_before(:ceremony, plan)
+    and plan.start(day, :drinks) == plan.end(day, :ceremony) + gap_before(:drinks, plan)
+    and plan.start(day, :dinner) == plan.end(day, :drinks) + gap_before(:dinner, plan)
+    and plan.start(day, :dancing) == plan.end(day, :dinner) + gap_before(:dancing, plan)
+    and plan.length(day) == day.length() + plan.delay()
+
+  // No stage is cut short to make room for it.
+  claim every stage: Stage {
+    plan.end(day, stage) - plan.start(day, stage) == day.lengths.at(stage)
+  }
+}
+
+spec fn gap_before(stage: Stage, plan: Plan) -> Int {
+  if plan.interval is some(interval) and interval.before == stage { interval.minutes } else { 0 }
+}
 
 // Whether the venue offers each of the plan's spaces for its stage.
 pub spec fn is_offered(venue: Venue, plan: Plan) -> Bool {
@@ -24,7 +81,7 @@ fn pairs<A: Equal + Copy, B: Equal + Copy>(firsts: [A], seconds: [B]) -> List<(A
   found
 }
 
-// Every way to spend a day at the venue, whether it works or not.
+// Every way to spend a day at the venue with no interval, whether it works or not.
 pub fn plans_at(venue: Venue) -> List<Plan> {
   claim every plan in result { is_offered(venue, plan) }
   claim every plan: Plan {
@@ -48,27 +105,51 @@ pub fn plans_at(venue: Venue) -> List<Plan> {
 }
 
 // The last stage before this one to use the same space.
-pub fn previous_use(plan: Plan, day: Day, stage: Stage) -> Stage? {
+fn previous_use(plan: Plan, day: Day, stage: Stage) -> Stage? {
   Stage.all.last_where(earlier => {
     earlier.is_before(stage) and day.holds(earlier) and plan.at(earlier) == plan.at(stage)
   })
 }
 
+// When the guests last left the stage's space, after an earlier stage or the interval.
+pub fn last_left(plan: Plan, day: Day, stage: Stage) -> Int? {
+  after_stage = previous_use(plan, day, stage).map(earlier => plan.end(day, earlier))
+  interval = plan.interval else return after_stage
+  if stage.is_before(interval.before) or interval.space != plan.at(stage) { return after_stage }
+  max(plan.start(day, interval.before), after_stage else 0)
+}
+
 // How many minutes of resetting are still to do when the stage is due to start. A reset begins as
 // soon as the guests leave, and a space is laid out for its first use before they arrive.
 pub fn overrun(plan: Plan, day: Day, stage: Stage) -> Int {
-  earlier = previous_use(plan, day, stage) else return 0
-  ready_at = day.end(earlier) + plan.at(stage).reset.at(stage)
-  max(0, ready_at - day.start(stage))
+  left_at = last_left(plan, day, stage) else return 0
+  max(0, left_at + plan.at(stage).reset.at(stage) - plan.start(day, stage))
 }
 
 pub fn is_used(space: Space, plan: Plan, day: Day) -> Bool {
+  plan.waits_in(space) or has_a_stage(space, plan, day)
+}
+
+fn has_a_stage(space: Space, plan: Plan, day: Day) -> Bool {
   Stage.all.any(stage => day.holds(stage) and plan.at(stage) == space)
+}
+
+// The claims' own wording of is_used.
+pub spec fn goes_into(space: Space, plan: Plan, day: Day) -> Bool {
+  (plan.interval is some(interval) and interval.space == space)
+    or any stage: Stage { day.holds(stage) and plan.at(stage) == space }
 }
 
 // The hire, and one fee for each space that the plan uses.
 pub spec fn bill(venue: Venue, plan: Plan, day: Day) -> Int {
-  venue.hire + Stage.all.sum(stage => {
+  for_waiting = if plan.interval is some(interval)
+      and every stage: Stage { not day.holds(stage) or plan.at(stage) != interval.space } {
+    interval.space.fee
+  } else {
+    0
+  }
+
+  venue.hire + for_waiting + Stage.all.sum(stage => {
     is_paid_for = any earlier: Stage {
       Int(earlier) < Int(stage) and day.holds(earlier) and plan.at(earlier) == plan.at(stage)
     }
@@ -85,12 +166,18 @@ pub fn cost_of(venue: Venue, plan: Plan, day: Day) -> Int {
     if day.holds(stage) { result >= venue.hire + plan.at(stage).fee }
   }
 
-  venue.hire + Stage.all.sum(stage => fee_due(plan, day, stage))
+  claim if plan.interval is some(interval) { result >= venue.hire + interval.space.fee }
+
+  venue.hire + Stage.all.sum(stage => fee_due(plan, day, stage)) + waiting_fee(plan, day)
 }
 
 pub proof fn fewer_rooms_cost_no_more(venue: Venue, plan: Plan, booked: Plan, day: Day) {
   require every stage: Stage {
     if day.holds(stage) and plan.at(stage).fee > 0 { is_used(plan.at(stage), booked, day) }
+  }
+
+  require if plan.interval is some(interval) and interval.space.fee > 0 {
+    is_used(interval.space, booked, day)
   }
 
   claim bill(venue, plan, day) <= bill(venue, booked, day)
@@ -101,6 +188,12 @@ fn fee_due(plan: Plan, day: Day, stage: Stage) -> Pounds {
   if day.holds(stage) and previous_use(plan, day, stage) is none { plan.at(stage).fee } else { 0 }
 }
 
+// A waiting space adds its fee only if it's booked just for that.
+fn waiting_fee(plan: Plan, day: Day) -> Pounds {
+  interval = plan.interval else return 0
+  if has_a_stage(interval.space, plan, day) { 0 } else { interval.space.fee }
+}
+
 // The weather call has to be made in time for the venue, and for each space that the plan uses.
 pub fn notice_for(venue: Venue, plan: Plan, day: Day) -> Hours {
   claim result >= venue.notice
@@ -108,10 +201,13 @@ pub fn notice_for(venue: Venue, plan: Plan, day: Day) -> Hours {
     if day.holds(stage) { result >= plan.at(stage).notice }
   }
 
+  claim if plan.interval is some(interval) { result >= interval.space.notice }
   claim result == venue.notice
+    or (plan.interval is some(interval) and result == interval.space.notice)
     or any stage: Stage { day.holds(stage) and result == plan.at(stage).notice }
 
   var notice = venue.notice
+  if plan.interval is some(interval) { notice = max(notice, interval.space.notice) }
   for stage in Stage.all {
     if day.holds(stage) { notice = max(notice, plan.at(stage).notice) }
   }

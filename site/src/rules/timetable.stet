@@ -1,7 +1,7 @@
 // A plan laid out in time, for drawing. Times are in minutes from the start of the day.
 import ./day { Day, Stage }
-import ./plan { Plan, overrun, previous_use }
-import ./rain { is_late, is_return, works_in_rain }
+import ./plan { Plan, last_left, overrun }
+import ./rain { Visit, end_of, is_late, is_return, works_in_rain }
 import ./venue { Space }
 
 pub data Span { from: Int, to: Int }
@@ -10,15 +10,15 @@ pub fn Span.has(self, minute: Int) -> Bool { @from <= minute < @to }
 
 pub fn Span.is_empty(self) -> Bool { @from >= @to }
 
-// One stage's part of the day. The guests `wait` while a reset overruns, and then `stay`. The clock
-// isn't put back for them, so that the dry day and the wet day can be read against each other.
+// One stage's part of the day. The guests `wait` while a reset overruns, and then `stay`. Unlike an
+// interval, such a wait comes out of the stage's own time.
 pub data Slot { key stage: Stage, space: Space, reset: Span, wait: Span, stay: Span }
 
 // The staff give up on a reset once the stage that it's for is over.
 spec fn is_being_reset_for(stage: Stage, minute: Int, plan: Plan, day: Day) -> Bool {
-  minute < day.end(stage) and any left: Stage {
+  minute < plan.end(day, stage) and any left: Visit {
     is_return(plan, day, left, stage)
-      and 0 <= minute - day.end(left) < plan.at(stage).reset.at(stage)
+      and 0 <= minute - end_of(left, plan, day) < plan.at(stage).reset.at(stage)
   }
 }
 
@@ -29,9 +29,9 @@ pub spec fn is_being_reset(space: Space, minute: Int, plan: Plan, day: Day) -> B
 }
 
 pub fn slot_for(plan: Plan, day: Day, stage: Stage) -> Slot {
-  claim result.wait.from == day.start(stage)
+  claim result.wait.from == plan.start(day, stage)
     and result.wait.to == result.stay.from
-    and result.stay.to == day.end(stage)
+    and result.stay.to == plan.end(day, stage)
   claim result.reset.to <= result.stay.from
   claim if works_in_rain(plan, day) { result.wait.is_empty() }
   claim result.wait.is_empty() == not is_late(plan, day, stage)
@@ -42,13 +42,10 @@ pub fn slot_for(plan: Plan, day: Day, stage: Stage) -> Slot {
     }
   }
 
-  (start, end, space) = (day.start(stage), day.end(stage), plan.at(stage))
+  (start, end, space) = (plan.start(day, stage), plan.end(day, stage), plan.at(stage))
   let_in = min(start + overrun(plan, day, stage), end)
-  reset = match previous_use(plan, day, stage) {
-    some(earlier) => Span {
-      from: day.end(earlier),
-      to: min(day.end(earlier) + space.reset.at(stage), end),
-    }
+  reset = match last_left(plan, day, stage) {
+    some(from) => Span { from, to: min(from + space.reset.at(stage), end) }
     none => Span { from: 0, to: 0 }
   }
 
