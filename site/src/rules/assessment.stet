@@ -1,12 +1,11 @@
 // Chooses the plans that a venue's entry shows.
 import ./day { Day, Stage }
 import ./filters { Filters, has_steps, is_match }
+import ./interval { is_allowed, plans_for }
 import ./obstacle {
   Obstacle, Snag, Weather, has_two_obstacles, obstacles_to, snags_in, sunshine_adds_no_snags,
 }
-import ./plan {
-  Plan, bill, cost_of, fewer_rooms_cost_no_more, is_offered, is_used, notice_for, plans_at,
-}
+import ./plan { Plan, bill, cost_of, fewer_rooms_cost_no_more, goes_into, is_used, notice_for }
 import ./rain { keeps_everyone_dry }
 import ./venue { Hours, Space, Venue }
 
@@ -24,7 +23,7 @@ pub type Assessment {
   pub readonly wet: Plan,
   pub readonly obstacles: List<Obstacle>,
 }
-  claim is_offered(@venue, @wet)
+  claim is_allowed(@venue, @wet, @day, :wet)
 
 pub fn Assessment.verdict(self) -> Verdict {
   claim (result == :passes) == @obstacles.is_empty()
@@ -53,9 +52,7 @@ pub fn Assessment.notice(self) -> Hours {
 }
 
 pub fn Assessment.wet_spaces(self) -> List<Space> {
-  claim every space: Space {
-    result.has(space) == any stage: Stage { @day.holds(stage) and @wet.at(stage) == space }
-  }
+  claim every space: Space { result.has(space) == goes_into(space, @wet, @day) }
 
   @venue.spaces.filter(space => is_used(space, @wet, @day))
 }
@@ -71,7 +68,7 @@ fn uncovered_stages(plan: Plan, day: Day) -> Int {
 // The line between the two ways to fail, drawn without counting any list.
 pub spec fn is_ruled_out(venue: Venue, day: Day, filters: Filters) -> Bool {
   every plan: Plan {
-    if is_offered(venue, plan) { has_two_obstacles(plan, venue, day, filters) }
+    if is_allowed(venue, plan, day, :wet) { has_two_obstacles(plan, venue, day, filters) }
   }
 }
 
@@ -84,15 +81,15 @@ spec fn stages_outdoors(plan: Plan, day: Day) -> Int {
 }
 
 // Finds the wet plan with the fewest obstacles. Of those, it takes the one that's most under cover,
-// then the mildest and then the cheapest.
+// then the mildest, then the one with the shortest interval, and then the cheapest.
 pub fn assess(venue: Venue, day: Day, filters: Filters) -> Assessment {
   claim result.venue == venue and result.day == day and result.filters == filters
   claim result.obstacles.is_empty() == is_match(venue, day, filters)
   claim (result.verdict() == :near_miss) == is_near_miss(venue, day, filters)
   claim (result.verdict() == :ruled_out) == is_ruled_out(venue, day, filters)
-  claim is_offered(venue, result.wet)
+  claim is_allowed(venue, result.wet, day, :wet)
     and result.obstacles == obstacles_to(result.wet, venue, day, filters)
-  claim every plan in plans_at(venue) {
+  claim every plan in plans_for(venue, day, :wet) {
     obstacles_to(plan, venue, day, filters).size >= result.obstacles.size
   }
 
@@ -102,22 +99,27 @@ pub fn assess(venue: Venue, day: Day, filters: Filters) -> Assessment {
     keeps_everyone_dry(result.wet, day) and filters.are_met(venue, result.wet, day)
   }
 
-  // She's never quoted more than she has to pay.
-  claim every plan in plans_at(venue) {
-    if obstacles_to(plan, venue, day, filters).is_empty() {
+  // Her guests never wait longer than they have to.
+  claim every plan in plans_for(venue, day, :wet) {
+    if obstacles_to(plan, venue, day, filters).is_empty() { result.wet.delay() <= plan.delay() }
+  }
+
+  // She's never quoted more than she has to pay, unless paying less would take a longer interval.
+  claim every plan in plans_for(venue, day, :wet) {
+    if obstacles_to(plan, venue, day, filters).is_empty() and plan.delay() <= result.wet.delay() {
       cost_of(venue, result.wet, day) <= cost_of(venue, plan, day)
     }
   }
 
   // The wet day spends no more stages in the rain than any other way to miss by as few obstacles.
-  claim every plan in plans_at(venue) {
+  claim every plan in plans_for(venue, day, :wet) {
     if obstacles_to(plan, venue, day, filters).size == result.obstacles.size {
       stages_outdoors(result.wet, day) <= stages_outdoors(plan, day)
     }
   }
 
   // So a missing roof is never blamed at a venue that's within one obstacle of a day under cover.
-  claim every plan in plans_at(venue) {
+  claim every plan in plans_for(venue, day, :wet) {
     if stages_outdoors(plan, day) == 0 and not has_two_obstacles(plan, venue, day, filters) {
       every stage: Stage {
         not result.obstacles.has(:snag(Snag { stage, fault: :no_cover }))
@@ -126,19 +128,19 @@ pub fn assess(venue: Venue, day: Day, filters: Filters) -> Assessment {
   }
 
   // Of the ways to miss by as few obstacles with as much cover, she's told the mildest.
-  claim every plan in plans_at(venue) {
+  claim every plan in plans_for(venue, day, :wet) {
     if obstacles_to(plan, venue, day, filters).size == result.obstacles.size
         and stages_outdoors(plan, day) == stages_outdoors(result.wet, day) {
       disruption(result.wet, day, :wet) <= disruption(plan, day, :wet)
     }
   }
 
-  best = plans_at(venue).min_by(
+  best = plans_for(venue, day, :wet).min_by(
     plan => (
       obstacles_to(plan, venue, day, filters).size,
       uncovered_stages(plan, day),
       disruption(plan, day, :wet),
-      (cost_of(venue, plan, day), notice_for(venue, plan, day), has_steps(plan, day)),
+      (plan.delay(), cost_of(venue, plan, day), notice_for(venue, plan, day), has_steps(plan, day)),
     )
   )
 
@@ -149,16 +151,22 @@ pub fn assess(venue: Venue, day: Day, filters: Filters) -> Assessment {
 
 // Whether she could use a plan without paying for or calling for a space that the wet day lacks,
 // and, if she asked for no steps, without meeting any at a stage that the wet day keeps level.
+// Its interval is held to the wet day's in the same way, and having none counts as level.
 spec fn Assessment.covers(self, plan: Plan) -> Bool {
-  every stage: Stage {
-    space = plan.at(stage)
-    is_booked = any other: Stage { @day.holds(other) and @wet.at(other) == space }
-    must_be_level = @filters.is_step_free and @wet.at(stage).steps == 0
-    if @day.holds(stage) {
-      (is_booked or (space.fee == 0 and space.notice == 0))
-        and (space.steps == 0 or not must_be_level)
-    }
+  covers_the_wait = match plan.interval {
+    some(interval) => @covers_space(interval.space, @wet.interval?.space.steps else 0)
+    none => true
   }
+
+  covers_the_wait and every stage: Stage {
+    if @day.holds(stage) { @covers_space(plan.at(stage), @wet.at(stage).steps) }
+  }
+}
+
+spec fn Assessment.covers_space(self, space: Space, steps_if_wet: Int) -> Bool {
+  must_be_level = @filters.is_step_free and steps_if_wet == 0
+  (goes_into(space, @wet, @day) or (space.fee == 0 and space.notice == 0))
+    and (space.steps == 0 or not must_be_level)
 }
 
 // Whether she'd have to pay for or call for the space, on top of what she's quoted.
@@ -169,26 +177,42 @@ pub fn Assessment.needs_booking(self, space: Space) -> Bool {
 fn Assessment.is_exceeded_by(self, plan: Plan) -> Bool {
   claim result == not @covers(plan)
 
+  if plan.interval is some(interval)
+      and @is_out_of_bounds(interval.space, @wet.interval?.space.steps else 0) {
+    return true
+  }
+
   Stage.all.any(stage => {
-    space = plan.at(stage)
-    adds_steps = @filters.is_step_free and space.steps > 0 and @wet.at(stage).steps == 0
-    @day.holds(stage) and (@needs_booking(space) or adds_steps)
+    @day.holds(stage) and @is_out_of_bounds(plan.at(stage), @wet.at(stage).steps)
   })
 }
 
+fn Assessment.is_out_of_bounds(self, space: Space, steps_if_wet: Int) -> Bool {
+  @needs_booking(space) or (@filters.is_step_free and space.steps > 0 and steps_if_wet == 0)
+}
+
 // The dry day keeps to the wet day's booking and access, even if going beyond them would avoid a
-// snag. Within those, it takes the fewest and mildest snags, then the most stages outdoors, and
-// otherwise keeps close to the wet day.
+// snag. Within those, it takes the fewest snags, with no interval if it can. Then it takes the
+// mildest, the most stages outdoors and the shortest interval, and otherwise keeps close to the wet
+// day.
 pub fn Assessment.dry(self) -> Plan {
   spec snags = snags_in(result, @day, :dry).size
 
-  claim is_offered(@venue, result) and @covers(result)
-  claim every plan in plans_at(@venue) {
+  claim is_allowed(@venue, result, @day, :dry) and @covers(result)
+  claim every plan in plans_for(@venue, @day, :dry) {
     if @covers(plan) { snags <= snags_in(plan, @day, :dry).size }
   }
 
-  claim every plan in plans_at(@venue) {
+  // It takes an interval only if that leaves fewer snags.
+  claim every plan in plans_for(@venue, @day, :dry) {
+    if @covers(plan) and plan.interval is none and result.interval is not none {
+      snags < snags_in(plan, @day, :dry).size
+    }
+  }
+
+  claim every plan in plans_for(@venue, @day, :dry) {
     if @covers(plan)
+        and (plan.interval is none or result.interval is not none)
         and @filters.is_accessible(plan, @day)
         and snags_in(plan, @day, :dry).is_empty() {
       @filters.is_accessible(result, @day)
@@ -205,22 +229,23 @@ pub fn Assessment.dry(self) -> Plan {
   claim if keeps_everyone_dry(@wet, @day) { snags == 0 }
 
   stages = @day.stages()
-  best = plans_at(@venue).min_by(plan => {
+  best = plans_for(@venue, @day, :dry).min_by(plan => {
+    moved = stages.count(stage => plan.at(stage) != @wet.at(stage))
     preference = (
       @filters.is_step_free and has_steps(plan, @day),
       disruption(plan, @day, :dry),
       -uncovered_stages(plan, @day),
-      stages.count(stage => plan.at(stage) != @wet.at(stage)),
+      (plan.delay(), moved, plan.interval != @wet.interval),
     )
 
-    (@is_exceeded_by(plan), snags_in(plan, @day, :dry).size, preference)
+    (@is_exceeded_by(plan), snags_in(plan, @day, :dry).size, plan.interval is not none, preference)
   })
 
   prove best is not none  // So every venue gets a dry day.
   dry = best else panic("every venue offers a space for each stage")
   proof fewer_rooms_cost_no_more(@venue, dry, @wet, @day)
   proof sunshine_adds_no_snags(@wet, @day)
-  prove @covers(@wet) and plans_at(@venue).has(@wet)
+  prove @covers(@wet) and plans_for(@venue, @day, :dry).has(@wet)
   dry
 }
 

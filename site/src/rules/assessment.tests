@@ -1,5 +1,6 @@
 import ../catalog/spaces { outdoors, room, tent }
 import ./obstacle { Snag }
+import ./plan { Interval }
 import ./samples { barn, day_for, lawn, porch, venue_of }
 
 fn route(plan: Plan) -> Text { Stage.all.map(stage => plan.at(stage).name).join(", ") }
@@ -55,4 +56,52 @@ test "a near miss's dry day doesn't get round its snag by a space that isn't in 
 test "a dry day that can't fit everyone leaves out as few as it can, even if that's indoors" {
   venue = venue_of([barn, porch, outdoors("Yard", (0, 70, 0, 0))])
   expect assess(venue, day_for(82), Filters {}).dry().drinks == porch
+}
+
+test "an interval has to be within her limit, with a covered space that takes everyone" {
+  venue = venue_of([lawn, barn, porch])
+  found = assess(venue, day_for(80, drinks: 15, interval: 45), Filters {})
+  expect found.verdict() == :passes
+  expect found.wet.interval == Interval { before: :dinner, minutes: 45, space: porch }
+  for day in [day_for(80, drinks: 14, interval: 45), day_for(81, drinks: 0, interval: 90)] {
+    missed = assess(venue, day, Filters {})
+    expect missed.verdict() == :near_miss and missed.wet.interval is none
+  }
+}
+
+test "a shorter interval wins over a lower cost" {
+  marquee = tent("Marquee", (0, 100, 100, 0), reset: (0, 20, 0), fee: 1500)
+  hall = room("Hall", (100, 0, 100, 0), reset: (0, 50, 0))
+  venue = venue_of([hall, marquee, room("Cellar", (0, 0, 0, 100)), porch])
+  day = day_for(80, drinks: 10, interval: 90)
+  dear = assess(venue, day, Filters {})
+  expect (dear.wet.delay(), dear.cost()) == (0, 4500)
+  cheap = assess(venue, day, Filters { budget: 3000 })
+  expect (cheap.wet.delay(), cheap.cost()) == (40, 3000)
+}
+
+test "of two late resets, the interval mends the worse and the other is an obstacle" {
+  hall = room("Hall", (100, 0, 100, 100), reset: (0, 30, 50))
+  found = assess(venue_of([hall, porch]), day_for(80, drinks: 0, interval: 90), Filters {})
+  expect found.obstacles == [:snag(Snag { stage: :dinner, fault: :resetting })]
+  expect found.wet.interval == Interval { before: :dancing, minutes: 50, space: porch }
+}
+
+test "the dry day doesn't take an interval just to spend longer outdoors" {
+  garden = outdoors("Garden", (100, 0, 100, 0), reset: (0, 30, 0))
+  found = assess(venue_of([garden, barn, porch]), day_for(80, drinks: 0, interval: 60), Filters {})
+  expect found.wet.delay() == 60 and found.dry().interval is none
+}
+
+test "the dry day can wait outdoors, but not beyond the wet day's booking or access" {
+  yard = outdoors("Yard", (0, 100, 0, 0))
+  (space, minutes) = each(
+    (yard, 60),
+    (Space { ..yard, steps: 1 }, 0),
+    (Space { ..yard, fee: 1 }, 0),
+    (Space { ..yard, notice: 1 }, 0),
+  )
+  day = day_for(80, drinks: 0, interval: 60)
+  found = assess(venue_of([barn, space]), day, Filters { is_step_free: true })
+  expect found.wet.interval is none and found.dry().delay() == minutes
 }

@@ -2,6 +2,7 @@
 import ./assessment { Assessment, assess }
 import ./day { Day, Guests, Stage }
 import ./filters { Filters, is_match }
+import ./interval { plans_for }
 import ./plan { Plan, is_offered, plans_at }
 import ./rain { passes, works_in_rain }
 import ./venue { Capacity, Venue }
@@ -55,7 +56,9 @@ pub fn wet_capacity(venue: Venue, day: Day, filters: Filters) -> Capacity {
     is_match(venue, Day { ..day, guests }, filters) == (guests <= result)
   }
 
-  plans_at(venue).map(plan => kept_dry(plan, venue, day, filters)).max() else 0
+  // A space that's too small for her guests to wait in may still do for a shorter list.
+  plans = plans_for(venue, Day { ..day, guests: 1 }, :wet)
+  plans.map(plan => kept_dry(plan, venue, day, filters)).max() else 0
 }
 
 // The figure that every screen calls "Holds in rain".

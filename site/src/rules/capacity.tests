@@ -25,3 +25,8 @@ test "each filter but the district takes its rooms out of the count" {
   )
   expect wet_capacity(venue, day_for(120), filters) == most
 }
+
+test "a waiting space that's too small for her guests still counts for a shorter list" {
+  day = day_for(120, drinks: 0, interval: 60)
+  expect wet_capacity(venue_of([lawn, barn, porch]), day, Filters {}) == 80
+}

@@ -26,13 +26,24 @@ pub fn ByStage.at<T>(self, stage: Stage) -> edit T {
 pub type Guests = Int where 1 <= it <= 999, "Enter from 1 to 999 guests."
 pub type Minutes = Int where 0 <= it <= 720, "Enter from 0 to 720 minutes."
 pub type TimeOfDay = Int where 0 <= it < 1440  // Minutes since midnight.
+pub type IntervalLimit = Int where it is 0 | 15 | 30 | 45 | 60 | 90  // In minutes, and 0 is "None".
 
-// The stages follow each other with no gaps. One that lasts 0 minutes isn't held at the venue.
-pub data Day { guests: Guests, lengths: ByStage<Minutes>, starts_at: TimeOfDay = 840 }
+pub const interval_limits: List<IntervalLimit> = [0, 15, 30, 45, 60, 90]
+
+// The stages follow each other with no gaps, until a venue's plan adds an interval. One that lasts
+// 0 minutes isn't held at the venue.
+pub data Day {
+  guests: Guests,
+  lengths: ByStage<Minutes>,
+  starts_at: TimeOfDay = 840,
+  longest_interval: IntervalLimit = 0,
+}
+
 pub Day is Json
 
 pub fn Day.with_length(self, stage: Stage, minutes: Minutes) -> Day {
   claim result.guests == @guests and result.starts_at == @starts_at
+  claim result.longest_interval == @longest_interval
   claim every other: Stage {
     result.lengths.at(other) == if other == stage { minutes } else { @lengths.at(other) }
   }

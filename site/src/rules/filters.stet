@@ -3,7 +3,8 @@
 // The district is the exception. It says which venues to list, and has no part in their verdicts.
 import json { Json }
 import ./day { Day, Stage }
-import ./plan { Plan, bill, cost_of, is_offered, notice_for, plans_at }
+import ./interval { is_allowed, plans_for }
+import ./plan { Plan, bill, cost_of, notice_for }
 import ./rain { keeps_everyone_dry, works_in_rain }
 import ./venue { District, Hours, Pounds, Venue }
 
@@ -112,8 +113,11 @@ pub fn has_steps(plan: Plan, day: Day) -> Bool {
 // Whether the venue passes, whichever district it's in.
 pub fn is_match(venue: Venue, day: Day, filters: Filters) -> Bool {
   claim result == any plan: Plan {
-    is_offered(venue, plan) and keeps_everyone_dry(plan, day) and filters.are_met(venue, plan, day)
+    is_allowed(venue, plan, day, :wet)
+      and keeps_everyone_dry(plan, day)
+      and filters.are_met(venue, plan, day)
   }
 
-  plans_at(venue).any(plan => works_in_rain(plan, day) and filters.allow(venue, plan, day))
+  plans_for(venue, day, :wet)
+    .any(plan => works_in_rain(plan, day) and filters.allow(venue, plan, day))
 }

@@ -2,7 +2,7 @@
 import ./day { Day, Stage }
 import ./filters { Filters, has_steps }
 import ./plan { Plan, cost_of, notice_for, overrun }
-import ./rain { is_late, is_reset_during, works_in_rain }
+import ./rain { interval_works, is_late, is_reset_during, works_in_rain }
 import ./venue { Venue }
 
 pub type Fault = resetting | too_small | no_cover
@@ -91,7 +91,10 @@ fn snags_at(stage: Stage, plan: Plan, day: Day, weather: Weather) -> List<Snag> 
 }
 
 pub fn snags_in(plan: Plan, day: Day, weather: Weather) -> List<Snag> {
-  claim if weather == :wet { result.is_empty() == works_in_rain(plan, day) }
+  claim if weather == :wet {
+    (result.is_empty() and interval_works(plan, day)) == works_in_rain(plan, day)
+  }
+
   claim if works_in_rain(plan, day) { result.is_empty() }
 
   // No venue is blamed for something that doesn't happen.
@@ -109,7 +112,9 @@ pub proof fn sunshine_adds_no_snags(plan: Plan, day: Day) {
 
 // All that stands between a wet plan and a pass.
 pub fn obstacles_to(plan: Plan, venue: Venue, day: Day, filters: Filters) -> List<Obstacle> {
-  claim result.is_empty() == (works_in_rain(plan, day) and filters.allow(venue, plan, day))
+  // An interval is never an obstacle. Without a space to wait in, the plan isn't allowed at all.
+  claim (result.is_empty() and interval_works(plan, day))
+    == (works_in_rain(plan, day) and filters.allow(venue, plan, day))
 
   // The verdict goes by this list's length, so it has every obstacle, once, and nothing else.
   claim every obstacle: Obstacle {

@@ -83,9 +83,9 @@ fn pairs<A: Equal + Copy, B: Equal + Copy>(firsts: [A], seconds: [B]) -> List<(A
 
 // Every way to spend a day at the venue with no interval, whether it works or not.
 pub fn plans_at(venue: Venue) -> List<Plan> {
-  claim every plan in result { is_offered(venue, plan) }
+  claim every plan in result { is_offered(venue, plan) and plan.interval is none }
   claim every plan: Plan {
-    if is_offered(venue, plan) { result.has(plan) }
+    if is_offered(venue, plan) and plan.interval is none { result.has(plan) }
   }
 
   claim not result.is_empty()

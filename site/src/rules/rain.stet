@@ -1,7 +1,8 @@
 // The rain test: every stage has a big enough covered space that isn't being reset at the time.
 // So does the interval, if there is one.
 import ./day { Day, Stage }
-import ./plan { Plan, is_offered, overrun, plans_at }
+import ./interval { is_allowed, plans_for }
+import ./plan { Plan, overrun }
 import ./venue { Space, Venue }
 
 // What the guests can be in a space for.
@@ -101,9 +102,11 @@ fn stage_works(plan: Plan, day: Day, stage: Stage) -> Bool {
 }
 
 pub fn passes(venue: Venue, day: Day) -> Bool {
-  claim result == any plan: Plan { is_offered(venue, plan) and keeps_everyone_dry(plan, day) }
+  claim result == any plan: Plan {
+    is_allowed(venue, plan, day, :wet) and keeps_everyone_dry(plan, day)
+  }
 
-  plans_at(venue).any(plan => works_in_rain(plan, day))
+  plans_for(venue, day, :wet).any(plan => works_in_rain(plan, day))
 }
 
 // The brief's barn, in the planner's own numbers and with none of the helpers above: guests never
@@ -111,8 +114,17 @@ pub fn passes(venue: Venue, day: Day) -> Bool {
 pub proof fn dinner_is_laid_in_time(plan: Plan, day: Day) {
   require works_in_rain(plan, day) and day.lengths.dinner > 0
 
-  claim if day.lengths.drinks > 0 and plan.drinks == plan.dinner { plan.dinner.reset.dinner == 0 }
+  spec pause = if plan.interval is some(interval) and interval.before is :drinks | :dinner {
+    interval.minutes
+  } else {
+    0
+  }
+
+  claim if day.lengths.drinks > 0 and plan.drinks == plan.dinner {
+    plan.dinner.reset.dinner <= pause
+  }
+
   claim if day.lengths.ceremony > 0 and plan.ceremony == plan.dinner {
-    plan.dinner.reset.dinner <= day.lengths.drinks
+    plan.dinner.reset.dinner <= day.lengths.drinks + pause
   }
 }

@@ -1,6 +1,6 @@
 // Venues and days for the tests of the rules.
 import ../catalog/spaces { outdoors, room }
-import ./day { ByStage, Day, Guests, Minutes }
+import ./day { ByStage, Day, Guests, IntervalLimit, Minutes }
 import ./venue { Space, Venue }
 
 pub fn day_for(
@@ -9,8 +9,9 @@ pub fn day_for(
   drinks: Minutes = 90,
   dinner: Minutes = 120,
   dancing: Minutes = 180,
+  interval: IntervalLimit = 0,
 ) -> Day {
-  Day { guests, lengths: ByStage { ceremony, drinks, dinner, dancing } }
+  Day { guests, lengths: ByStage { ceremony, drinks, dinner, dancing }, longest_interval: interval }
 }
 
 pub fn venue_of(spaces: [Space]) -> Venue {

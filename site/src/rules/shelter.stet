@@ -3,7 +3,7 @@
 import ./assessment { Assessment }
 import ./day { Day, Stage }
 import ./obstacle { Weather }
-import ./plan { Plan, overrun }
+import ./plan { Plan, goes_into, overrun }
 import ./rain { is_late, keeps_everyone_dry }
 import ./timetable { is_being_reset, scene_at }
 import ./venue { Space }
@@ -11,7 +11,7 @@ import ./venue { Space }
 // Whether all the guests could wait in a space when the stage is due. Whatever it holds for one
 // stage, it could hold standing. They can stay on in a room whose own reset is only about to start.
 spec fn could_wait_in(space: Space, stage: Stage, plan: Plan, day: Day, weather: Weather) -> Bool {
-  due = day.start(stage)
+  due = plan.start(day, stage)
   space != plan.at(stage)
     and (weather == :dry or space.cover != :open_air)
     and not (is_being_reset(space, due - 1, plan, day) and is_being_reset(space, due, plan, day))
@@ -21,8 +21,7 @@ spec fn could_wait_in(space: Space, stage: Stage, plan: Plan, day: Day, weather:
 // A space to wait in is a backup room too. It has to come with the cost and the weather call that
 // she's quoted, and have no steps if she asked for none.
 spec fn is_on_hand(space: Space, found: Assessment) -> Bool {
-  is_booked = any stage: Stage { found.day.holds(stage) and found.wet.at(stage) == space }
-  (is_booked or (space.fee == 0 and space.notice == 0))
+  (goes_into(space, found.wet, found.day) or (space.fee == 0 and space.notice == 0))
     and (space.steps == 0 or not found.filters.is_step_free)
 }
 
@@ -82,7 +81,7 @@ fn are_stranded(stage: Stage, spaces: [Space], plan: Plan, day: Day, weather: We
 }
 
 fn first_shelter(stage: Stage, spaces: [Space], plan: Plan, day: Day, weather: Weather) -> Space? {
-  due = day.start(stage)
+  due = plan.start(day, stage)
   (before, now) = (scene_at(due - 1, plan, day), scene_at(due, plan, day))
   spaces.first_where(space => {
     is_closed =
