@@ -16,16 +16,17 @@ spec fn waits_out_a_reset(interval: Interval, plan: Plan, day: Day) -> Bool {
 
 // Whether the venue offers the plan's spaces, and any interval keeps to the rules and to her limit.
 pub spec fn is_allowed(venue: Venue, plan: Plan, day: Day, weather: Weather) -> Bool {
-  is_offered(venue, plan) and if plan.interval is some(interval) {
-    waits_out_a_reset(interval, plan, day)
-      and interval.minutes <= day.longest_interval
-      and venue.spaces.has(interval.space)
-      and interval.space != plan.at(interval.before)
-      and (weather == :dry or interval.space.cover != :open_air)
-      and any use: Stage { interval.space.capacity.at(use) >= day.guests }
-  } else {
-    true
-  }
+  is_offered(venue, plan)
+    and if plan.interval is some(interval) {
+      waits_out_a_reset(interval, plan, day)
+        and interval.minutes <= day.longest_interval
+        and venue.spaces.has(interval.space)
+        and interval.space != plan.at(interval.before)
+        and (weather == :dry or interval.space.cover != :open_air)
+        and any use: Stage { interval.space.capacity.at(use) >= day.guests }
+    } else {
+      true
+    }
 }
 
 // Every way to spend her day at the venue, with or without an interval, whether it works or not.

@@ -46,7 +46,7 @@ pub data Sketch {
 
 pub data World { spaces: (Sketch, Sketch, Sketch), guests: Few, lengths: ByStage<Few> }
 
-fn Sketch.space(self, name: Str) -> Space {
+fn Sketch.space(self, name: Str, unit: Int) -> Space {
   (less, reset) = (@shortfall, @reset)
   Space {
     name,
@@ -58,10 +58,10 @@ fn Sketch.space(self, name: Str) -> Space {
       dancing: 3 - less.dancing,
     },
     reset: ByStage {
-      ceremony: reset.ceremony,
-      drinks: reset.drinks,
-      dinner: reset.dinner,
-      dancing: reset.dancing,
+      ceremony: reset.ceremony * unit,
+      drinks: reset.drinks * unit,
+      dinner: reset.dinner * unit,
+      dancing: reset.dancing * unit,
     },
     steps: if @has_steps { 1 } else { 0 },
     fee: @fee * 1000,
@@ -69,11 +69,12 @@ fn Sketch.space(self, name: Str) -> Space {
   }
 }
 
-pub fn World.venue(self) -> Venue {
+// Resets and stages last a few times `unit` minutes.
+pub fn World.venue(self, unit: Int = 1) -> Venue {
   field = outdoors("Field", (3, 3, 3, 3))
-  venue_of([@spaces.0.space("A"), @spaces.1.space("B"), @spaces.2.space("C"), field])
+  venue_of([@spaces.0.space("A", unit), @spaces.1.space("B", unit), @spaces.2.space("C", unit), field])
 }
 
-pub fn World.day(self) -> Day {
-  day_for(@guests + 1, @lengths.ceremony, @lengths.drinks, @lengths.dinner, @lengths.dancing)
+pub fn World.day(self, unit: Int = 1, interval: IntervalLimit = 0) -> Day {
+  day_for(@guests + 1, @lengths.ceremony * unit, @lengths.drinks * unit, @lengths.dinner * unit, @lengths.dancing * unit, interval)
 }
