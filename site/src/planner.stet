@@ -1,9 +1,9 @@
 // What the planner has entered, which her browser keeps, and the results that follow from it.
 import storage
 import ./catalog/catalog
-import ./rules/day { ByStage, Day, Guests, Minutes, Stage, TimeOfDay }
+import ./rules/day { ByStage, Day, Guests, IntervalLimit, Minutes, Stage, TimeOfDay }
 import ./rules/filters { Choice, Filters }
-import ./rules/results { count_for, search }
+import ./rules/results { count_allowing, count_for, search }
 
 pub const usual_day = Day {
   guests: 120,
@@ -20,7 +20,13 @@ pub live results = search(catalog.venues, @day, @filters)
 
 pub fn count(choice: Choice) -> Int { count_for(choice, catalog.venues, @day, @filters) }
 
+pub fn count_with_interval(limit: IntervalLimit) -> Int {
+  count_allowing(limit, catalog.venues, @day, @filters)
+}
+
 pub fn set_day(new_day: Day) { @saved_day.set(new_day) }
+
+pub fn allow_interval(limit: IntervalLimit) { set_day(@day.allowing(limit)) }
 
 pub fn choose(choice: Choice) { @saved_filters.set(@filters.choosing(choice)) }
 

@@ -1,5 +1,5 @@
 // How the register writes its quantities.
-import ./rules/day { Day, Stage }
+import ./rules/day { Day, IntervalLimit, Stage }
 import ./rules/filters { Choice }
 import ./rules/plan { Plan }
 import ./rules/venue { District }
@@ -49,6 +49,10 @@ pub fn choice(option: Choice) -> Text {
     :notice(none) => "Any notice"
     :notice(some(hours)) => lead_time(hours)
   }
+}
+
+pub fn interval_limit(limit: IntervalLimit) -> Text {
+  if limit == 0 { "None" } else { "Up to {limit} min" }
 }
 
 // The spaces that the guests pass through, in order.

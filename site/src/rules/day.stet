@@ -53,6 +53,13 @@ pub fn Day.with_length(self, stage: Stage, minutes: Minutes) -> Day {
   changed
 }
 
+pub fn Day.allowing(self, limit: IntervalLimit) -> Day {
+  claim result.longest_interval == limit
+  claim result.guests == @guests and result.lengths == @lengths and result.starts_at == @starts_at
+
+  Day { ..self, longest_interval: limit }
+}
+
 pub fn Day.holds(self, stage: Stage) -> Bool { @lengths.at(stage) > 0 }
 
 pub fn Day.stages(self) -> List<Stage> { Stage.all.filter(stage => @holds(stage)) }

@@ -1,6 +1,6 @@
 // What the register shows for a day and its filters.
 import ./assessment { Assessment, assess, is_near_miss, is_ruled_out }
-import ./day { Day }
+import ./day { Day, IntervalLimit }
 import ./filters { Choice, Filters, is_match }
 import ./venue { Venue }
 
@@ -51,10 +51,21 @@ pub fn search(venues: [Venue], day: Day, filters: Filters) -> Results {
   results
 }
 
-// The number beside a filter's option. It skips the work of ranking each venue's plans.
+// The number beside a filter's option.
 pub fn count_for(choice: Choice, venues: [Venue], day: Day, filters: Filters) -> Int {
   claim result == search(venues, day, filters.choosing(choice)).passes.size
 
-  chosen = filters.choosing(choice)
-  venues.count(venue => chosen.is_in_district(venue) and is_match(venue, day, chosen))
+  count_passes(venues, day, filters.choosing(choice))
+}
+
+// The number beside an option for the interval.
+pub fn count_allowing(limit: IntervalLimit, venues: [Venue], day: Day, filters: Filters) -> Int {
+  claim result == search(venues, day.allowing(limit), filters).passes.size
+
+  count_passes(venues, day.allowing(limit), filters)
+}
+
+// This skips the work of ranking each venue's plans.
+fn count_passes(venues: [Venue], day: Day, filters: Filters) -> Int {
+  venues.count(venue => filters.is_in_district(venue) and is_match(venue, day, filters))
 }

@@ -15,7 +15,7 @@ import ../wording
 import ./capacity_bar { CapacityBar, CapacityLegend }
 import ./cost { Cost }
 import ./day_form { DayForm }
-import ./filter_panel { ActiveFilters }
+import ./filter_panel { ActiveFilters, AllowedInterval }
 import ./layout { Layout }
 import ./outside_note { OutsideNote }
 
@@ -51,7 +51,7 @@ view ShortlistScreen() at "/shortlist" in Layout {
     </div>
   } else {
     <DayForm/>
-    <section tabindex="-1"><ActiveFilters/><Comparison/><CapacityLegend/></section>
+    <section tabindex="-1"><AllowedInterval/><ActiveFilters/><Comparison/><CapacityLegend/></section>
   }
 }
 

@@ -10,7 +10,7 @@ import ../rules/remedy { Remedy, remedy_for }
 import ../rules/venue { Venue }
 import ../wording
 import ./day_form { DayForm }
-import ./filter_panel { ActiveFilters }
+import ./filter_panel { ActiveFilters, AllowedInterval }
 import ./layout { Layout, NotFound }
 import ./outside_note { OutsideNote }
 import ./particulars { Figures, Schedule }
@@ -78,6 +78,7 @@ view Ruling(found: Assessment) {
       </p>
     }
     <OutsideNote found={found}/>
+    <AllowedInterval/>
     <ActiveFilters/>
   </section>
 }

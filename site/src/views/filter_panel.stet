@@ -1,6 +1,7 @@
 import icons { Icon }
 import widgets/dialog
 import ../planner
+import ../rules/day { interval_limits }
 import ../rules/filters { Choice }
 import ../rules/venue { District, Hours, Pounds }
 import ../wording
@@ -37,29 +38,55 @@ view FilterForm() {
     <Group title="Cost, with backup rooms" choices={budgets.map(most => Choice.budget(most))}/>
     <Group title="Access, wet or dry" choices={[:step_free(false), :step_free(true)]}/>
     <Group title="Weather call, as late as" choices={notices.map(most => Choice.notice(most))}/>
+    <IntervalGroup/>
   </form>
 }
 
 view Group(title: Literal, choices: [Choice]) {
   <fieldset>
     <legend>{title}</legend>
-    for i, choice in choices key i { <Option group={title} choice={choice}/> }
+    for i, choice in choices key i {
+      <Option
+        group={title}
+        label={wording.choice(choice)}
+        count={planner.count(choice)}
+        is_chosen={planner.filters.has(choice)}
+        on.choose={planner.choose(choice)}
+      />
+    }
   </fieldset>
 }
 
-view Option(group: Literal, choice: Choice) {
-  live count = planner.count(choice)
+// It stands with the filters, but is part of her day.
+view IntervalGroup() {
+  <fieldset class="interval-limits">
+    <legend>"Interval for a reset"</legend>
+    for limit in interval_limits {
+      <Option
+        group="interval"
+        label={wording.interval_limit(limit)}
+        count={planner.count_with_interval(limit)}
+        is_chosen={planner.day.longest_interval == limit}
+        on.choose={planner.allow_interval(limit)}
+      />
+    }
+  </fieldset>
+}
 
-  <label class="option" class.none-left={@count == 0}>
-    <input
-      type="radio"
-      name={group}
-      checked={planner.filters.has(choice)}
-      on.change={planner.choose(choice)}
-    />
-    <span class="choice">{wording.choice(choice)}</span>
-    <span class="count">"{@count}"</span>
+view Option(group: Literal, label: Str, count: Int, is_chosen: Bool, on.choose) {
+  <label class="option" class.none-left={count == 0}>
+    <input type="radio" name={group} checked={is_chosen} on.change={on.choose()}/>
+    <span class="choice">{label}</span>
+    <span class="count">"{count}"</span>
   </label>
+}
+
+// Says what she has allowed, on the screens that don't have the options.
+pub view AllowedInterval() {
+  <p class="active allowed">
+    "Interval for a reset: "
+    <b>{wording.interval_limit(planner.day.longest_interval)}</b>
+  </p>
 }
 
 // Says which filters are on, since they change the plans on every screen.

@@ -10,17 +10,18 @@ test "the counts take in the backup rooms" {
   expect counts[..7] == ["4", "0", "1", "0", "1", "0", "2"]
   expect counts[7..13] == ["4", "4", "3", "2", "1", "1"]
   expect counts[13..15] == ["4", "4"]
-  expect counts[15..] == ["4", "4", "4", "3", "3", "1"]
+  expect counts[15..21] == ["4", "4", "4", "3", "3", "1"]
+  expect counts[21..] == ["4", "4", "4", "4", "4", "4"]
   expect tab.texts(css(".none-left .choice")) == ["Aldermere", "Corve Valley", "Minster Quarter"]
 }
 
 fn expect_every_count_to_be_kept(tab: BrowserTab) {
   names = tab.texts(css(".choice"))
-  expect names.size == 21
+  expect names.size == 27
 
   // A stride of 8 visits every option, with a different mix of the other filters each time.
-  for step in 1..=21 {
-    at = step * 8 % 21
+  for step in 1..=27 {
+    at = step * 8 % 27
     promised = tab.texts(css(".count"))[at]
     tab.click(css(".choice", text: names[at]))
     expect "{tab.count(css("#passes .venue-link"))}" == promised
@@ -54,7 +55,7 @@ test "the counts follow the day while filters are on, even if another tab change
     counts = tab.texts(css(".count"))
     listed = "{tab.count(css("#passes .venue-link"))}"
     expect counts != before
-    expect tab.texts(css(":checked ~ .count")) == [listed, listed, listed, listed]
+    expect tab.texts(css(":checked ~ .count")) == [listed, listed, listed, listed, listed]
 
     tab.click(css(".choice", text: "Step-free throughout"))
     expect "{tab.count(css("#passes .venue-link"))}" == counts[14]
@@ -76,7 +77,7 @@ test "asking for step-free access moves the guests to a dearer room" {
   tab.click("Clear filters")
   expect tab.count(css("#passes .venue-link")) == 23
   expect tab.texts(css(":checked + .choice"))
-    == ["Any district", "Any cost", "Steps allowed", "Any notice"]
+    == ["Any district", "Any cost", "Steps allowed", "Any notice", "None"]
 }
 
 test "on a phone, the filters open in a sheet" {
