@@ -21,6 +21,7 @@ h1 { font-size: clamp(1.75rem, 4vw, 2.5rem); line-height: 1.1; }
 h2 { font-size: 1.5rem; }
 h3 { font-size: 1.2rem; }
 .detail { display: block; color: var(--muted-foreground); font-size: 0.8rem; font-weight: 400; }
+.interval-note { color: var(--foreground); font-weight: 600; }
 .venue-link { font: 600 1.1rem var(--font-heading); }
 
 /* Each stage keeps its color wherever it's drawn. */

@@ -5,6 +5,21 @@ with test_tabs
 
 fn choose(tab: BrowserTab, option: Str) { tab.click(css(".choice", text: option)) }
 
+fn open_entry(number: Int, options: [Str]) -> BrowserTab {
+  tab = open_tab("/")
+  for option in options { choose(tab, option) }
+  tab.visit("/venues/{number}")
+  tab
+}
+
+fn ruling(tab: BrowserTab) -> List<Text> {
+  tab.texts(css(".ruling :is(h2, .obstacle, .interval-note)"))
+}
+
+const passes = "Passes for 120 guests"
+const near_miss = "Near miss for 120 guests"
+const in_the_granary = "40 min interval in the Granary. The wet day finishes at 22:40."
+
 test "each option for the interval has its count" {
   tab = open_tab("/")
   expect tab.texts(css(".interval-limits :is(legend, .choice)")) == [
@@ -60,4 +75,85 @@ test "an entry and the shortlist say what another tab has allowed, and their for
   expect other.texts(css(".allowed")) == ["Interval for a reset: Up to 45 min"]
   expect tab.texts(css(".interval-limits :checked + .choice")) == ["Up to 45 min"]
   expect (tab.value("Guests"), tab.value("Dinner minutes")) == ("110", "140")
+}
+
+test "the results, the shortlist and the entry give the watermill's interval" {
+  tab = open_tab("/")
+  choose(tab, "Up to 30 min")
+  expect tab.texts(css("#near-misses .venue-link")).has("Corve Watermill")
+  choose(tab, "Up to 45 min")
+  expect tab.texts(
+    css("tr:has([href='/venues/16']) :is(.route, .interval-note, .figures b, .cost)")
+  ) == ["Granary → Wheel Room → Granary → Wheel Room", in_the_granary, "130", "£3,800"]
+  expect tab.count(css("#passes .interval-note")) == 3
+
+  for name in ["Aldermere Hall", "Corve Watermill"] { tab.click("Shortlist {name}") }
+  tab.click("Shortlist (2)")
+  expect tab.texts(css(".topic-interval > *"))
+    == ["No interval", "The same if dry", in_the_granary, "If dry: No interval"]
+  tab.click("Corve Watermill")
+  expect ruling(tab) == [passes, in_the_granary]
+}
+
+test "the stable block needs its whole reset after the guests have waited in it" {
+  tab = open_entry(7, ["Up to 15 min"])
+  note = "15 min interval in the Stable Block. The wet day finishes at"
+  expect ruling(tab) == [passes, "{note} 22:15."]
+  tab.type("Drinks minutes", "89")
+  expect ruling(tab)[0] == near_miss
+  tab.type("Drinks minutes", "90")
+  tab.type("Dinner minutes", "40")
+  expect ruling(tab) == [passes, "{note} 20:25."]
+  tab.type("Dinner minutes", "39")
+  for option in ["Up to 15 min", "Up to 90 min"] {
+    expect ruling(open_entry(7, [option])) == [
+      near_miss,
+      "The Stable Block needs 40 min to reset for dancing, and stands empty for only 39 min.",
+      "{note} 20:24.",
+    ]
+  }
+}
+
+test "an awning that's booked just for the interval counts in the figures and the filters" {
+  tab = open_entry(32, ["Up to 90 min"])
+  tab.type("Drinks minutes", "0")
+  note = "1 h 25 min interval in the Awning Court. The wet day finishes at 21:55."
+  expect ruling(tab) == [passes, note]
+  expect tab.texts(css(".figure")) == ["135 guests", "£4,950", "3 hours ahead", "Step-free"]
+  expect tab.is_visible("Awning Court £850")
+
+  choose(open_tab("/"), "2 hours ahead")
+  expect ruling(tab) == [near_miss, "The Awning Court has to be called for 3 hours ahead.", note]
+  expect tab.texts(css(".figures dd"))[..3]
+    == ["0 guests", "With your timings and filters.", "135 without your filters"]
+}
+
+test "the steps to a waiting space count" {
+  tab = open_entry(8, ["Up to 60 min"])
+  for stage in ["Drinks", "Dancing"] { tab.type("{stage} minutes", "0") }
+  note = "1 h interval in the Sail Loft. The wet day finishes at 18:00."
+  expect ruling(tab) == [passes, note] and tab.texts(css(".figure"))[3] == "14 steps"
+  choose(open_tab("/"), "Step-free throughout")
+  expect ruling(tab) == [near_miss, "The wet day has 14 steps to the Sail Loft.", note]
+}
+
+test "the village hall takes its cheaper interval only when the church is ruled out" {
+  tab = open_tab("/")
+  line = css("tr:has([href='/venues/19']) :is(.route, .interval-note, .cost, .call)")
+  choose(tab, "Up to 15 min")
+  expect tab.texts(line) == ["Church → Cricket Pavilion → Main Hall", "£1,400", "1 day ahead"]
+  choose(tab, "Step-free throughout")
+  expect tab.texts(line) == [
+    "Main Hall → Cricket Pavilion → Main Hall",
+    "10 min interval in the Cricket Pavilion. The wet day finishes at 22:10.",
+    "£850",
+    "At the last minute",
+  ]
+}
+
+test "the tithe barn has no interval, since it has no other roof" {
+  expect ruling(open_entry(1, ["Up to 90 min"])) == [
+    near_miss,
+    "The Tithe Barn needs 1 h to reset for dinner, leaving 120 guests with nowhere to stand.",
+  ]
 }

@@ -55,10 +55,27 @@ pub fn interval_limit(limit: IntervalLimit) -> Text {
   if limit == 0 { "None" } else { "Up to {limit} min" }
 }
 
+pub fn finish(plan: Plan, day: Day) -> Text { clock(day.starts_at + plan.length(day)) }
+
+pub fn interval_in(plan: Plan) -> Text {
+  interval = plan.interval else return "No interval"
+  "{duration(interval.minutes)} interval in the {interval.space.name}"
+}
+
+// The wet day's interval, if it has one, and the finishing time that follows from it.
+pub fn interval_note(wet: Plan, day: Day) -> Text? {
+  if wet.interval is none { return none }
+  "{interval_in(wet)}. The wet day finishes at {finish(wet, day)}."
+}
+
 // The spaces that the guests pass through, in order.
 pub fn route(plan: Plan, day: Day) -> Text {
   var names = List<Text>()
   for stage in day.stages() {
+    if plan.interval_before(stage) is some(interval) and names.last() != interval.space.name {
+      names.push(interval.space.name)
+    }
+
     name = plan.at(stage).name
     if names.last() != name { names.push(name) }
   }
@@ -72,7 +89,8 @@ pub fn steps(count: Int) -> Text {
 
 // The longest flight of steps that the day involves.
 pub fn access(plan: Plan, day: Day) -> Text {
-  steps(day.stages().map(stage => plan.at(stage).steps).max() else 0)
+  to_a_stage = day.stages().map(stage => plan.at(stage).steps).max() else 0
+  steps(max(to_a_stage, plan.interval?.space.steps else 0))
 }
 
 expect [45, 60, 105].map(duration) == ["45 min", "1 h", "1 h 45 min"]

@@ -22,7 +22,11 @@ pub fn Plan.at(self, stage: Stage) -> read Space {
   }
 }
 
-pub fn Plan.waits_in(self, space: Space) -> Bool {
+pub fn Plan.interval_before(self, stage: Stage) -> Interval? {
+  if @interval?.before == stage { @interval } else { none }
+}
+
+fn Plan.waits_in(self, space: Space) -> Bool {
   @interval is some(interval) and interval.space == space
 }
 

@@ -29,6 +29,7 @@ table Topic | title: Str       | stage: Stage? {
   drinks    | "Drinks"         | :drinks
   dinner    | "Dinner"         | :dinner
   dancing   | "Dancing"        | :dancing
+  interval  | "Interval"       | none
   finding   | "Our inspector"  | none
 }
 
@@ -51,7 +52,9 @@ view ShortlistScreen() at "/shortlist" in Layout {
     </div>
   } else {
     <DayForm/>
-    <section tabindex="-1"><AllowedInterval/><ActiveFilters/><Comparison/><CapacityLegend/></section>
+    <section tabindex="-1">
+      <AllowedInterval/><ActiveFilters/><Comparison/><CapacityLegend/>
+    </section>
   }
 }
 
@@ -108,6 +111,7 @@ view ComparisonTable(venues: [Venue]) {
 }
 
 fn is_relevant(topic: Topic) -> Bool {
+  if topic == :interval { return planner.day.longest_interval > 0 }
   topic.stage.map(stage => planner.day.holds(stage)) else true
 }
 
@@ -150,6 +154,7 @@ view Answer(topic: Topic, found: Assessment) {
     :cost => <Cost total={found.cost()} hire={venue.hire}/>
     :call => "{wording.lead_time(found.notice())}"
     :access => "{wording.access(found.wet, day)}"
+    :interval => <Intervals found={found}/>
     :finding => "{venue.finding}"
     else => if topic.stage is some(stage) { <Whereabouts stage={stage} found={found}/> }
   }
@@ -172,5 +177,20 @@ view Whereabouts(stage: Stage, found: Assessment) {
   </span>
   <small class="detail">
     if dry == wet { "The same if dry" } else { "If dry: {dry.name}" }
+  </small>
+}
+
+view Intervals(found: Assessment) {
+  dry = found.dry()
+
+  <span class="wet-interval">
+    {wording.interval_note(found.wet, found.day) else wording.interval_in(found.wet)}
+  </span>
+  <small class="detail">
+    if dry.interval == found.wet.interval {
+      "The same if dry"
+    } else {
+      "If dry: {wording.interval_in(dry)}"
+    }
   </small>
 }

@@ -71,6 +71,9 @@ view Ruling(found: Assessment) {
     for i, obstacle in found.obstacles key i {
       <p class="obstacle">{explain.sentence(obstacle, found)}</p>
     }
+    if wording.interval_note(found.wet, found.day) is some(note) {
+      <p class="interval-note">{note}</p>
+    }
     if remedy_for(found) is some(change) {
       <p class="aside">
         "{explain.suggestion(change)} "

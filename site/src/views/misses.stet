@@ -3,7 +3,7 @@ import ../explain
 import ../planner
 import ../rules/assessment { Assessment }
 import ../rules/remedy { remedy_for }
-import ../wording { in_district }
+import ../wording { in_district, interval_note }
 import ./shortlist_button { ShortlistButton }
 
 // The rain's obstacles come first, and then the filters'.
@@ -38,6 +38,9 @@ pub view NearMisses() {
             <span class="obstacle">{explain.sentence(obstacle, found)}</span>
             if remedy_for(found) is some(change) {
               <span class="remedy muted">{explain.suggestion(change)}</span>
+            }
+            if interval_note(found.wet, found.day) is some(note) {
+              <small class="detail interval-note">{note}</small>
             }
           </p>
           <ShortlistButton number={found.venue.number} name={found.venue.name}/>

@@ -12,6 +12,7 @@ data Line {
   name: Text,
   district: Text,
   route: Text,
+  interval: Text?,
   in_rain: Int,
   on_paper: Int,
   on_route: Int,
@@ -31,6 +32,7 @@ fn line_for(found: Assessment) -> Line {
     name: venue.name,
     district: venue.district.title,
     route: wording.route(found.wet, day),
+    interval: wording.interval_note(found.wet, day),
     in_rain: holds_in_rain(found),
     on_paper: paper_capacity(venue, day),
     on_route: tightest_fit(found.wet, day),
@@ -71,6 +73,7 @@ pub view PassesTable(passes: List<Assessment>) {
           <a class="venue-link" href="/venues/{line.number}">{line.name}</a>
           <small class="detail">"{line.district} · {line.access}"</small>
           <small class="detail route">{line.route}</small>
+          if line.interval is some(note) { <small class="detail interval-note">{note}</small> }
         </div>
         "in_rain" => <CapacityBar
           wet={line.in_rain}
