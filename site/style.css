@@ -29,6 +29,7 @@ h3 { font-size: 1.2rem; }
 .stage-drinks { --stage: light-dark(#96680f, #e0b458); }
 .stage-dinner { --stage: light-dark(#2c7566, #6cc3b0); }
 .stage-dancing { --stage: light-dark(#2f5f9b, #85b2ee); }
+.stage-interval { --stage: light-dark(#4d5c69, #b4c2cd); }
 
 .legend { display: flex; flex-wrap: wrap; gap: 0.25rem 1.25rem; margin: 0.4rem 0 0.9rem; padding: 0; list-style: none; color: var(--muted-foreground); font-size: 0.8rem; }
 .legend li { display: flex; align-items: center; gap: 0.4rem; margin: 0; }
@@ -36,6 +37,7 @@ h3 { font-size: 1.2rem; }
 .key-rain::before { background: var(--rain); }
 .key-sun::before { background: var(--sun); }
 .key-reset::before { background: var(--hatching); outline: 1px solid var(--muted-foreground); }
+.key-interval::before { background: var(--stage); }
 .key-trouble::before { background: var(--trouble); }
 .legend .key-mark::before { width: 2px; height: 0.9rem; background: var(--foreground); }
 

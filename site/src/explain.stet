@@ -2,10 +2,10 @@
 import ./rules/assessment { Assessment }
 import ./rules/day { Day, Stage }
 import ./rules/obstacle { Obstacle, Snag, Weather }
-import ./rules/plan { overrun }
+import ./rules/plan { Interval, Plan, overrun }
 import ./rules/remedy { Remedy }
 import ./rules/shelter { has_nowhere_to_stand }
-import ./rules/timetable { Scene }
+import ./rules/timetable { Scene, Slot }
 import ./rules/venue { Space }
 import ./wording { duration, guests, lead_time, pounds }
 
@@ -87,15 +87,27 @@ fn notice_sentence(found: Assessment) -> Text {
   "The {slowest?.name else "wet plan"} has to be called for {lead_time(found.notice())}."
 }
 
+pub fn reason_for(interval: Interval, plan: Plan) -> Text {
+  "{duration(interval.minutes)}, while the {plan.at(interval.before).name} is reset " + "for {noun(interval.before)}."
+}
+
 // The caption of a site plan.
 pub fn scene(shown: Scene, waiting_in: Space?, guest_count: Int, weather: Weather) -> Text {
-  (stage, space, outside) = (shown.slot.stage, shown.slot.space, guest_count - shown.inside)
-  if shown.inside == 0 {
+  match shown.phase {
+    :stage(slot) => stage_scene(slot, shown.inside, waiting_in, guest_count, weather)
+    :interval(interval) => "Interval · {interval.space.name} · {guests(shown.inside)}"
+    :over => "The day is over"
+  }
+}
+
+fn stage_scene(slot: Slot, inside: Int, waiting_in: Space?, guest_count: Int, weather: Weather) -> Text {
+  (stage, space, outside) = (slot.stage, slot.space, guest_count - inside)
+  if inside == 0 {
     place = waiting_in.map(shelter => " · {shelter.name}") else ""
     return "{stage.title} is due{place} · {guests(outside)} waiting for the {space.name}"
   }
 
-  var text = "{stage.title} · {space.name} · {guests(shown.inside)}"
+  var text = "{stage.title} · {space.name} · {guests(inside)}"
   if weather == :wet and not space.is_covered() { text.add(" in the rain") }
   if outside > 0 { text.add(", and {outside} left out") }
   text

@@ -45,6 +45,9 @@ pub fn arrange(stage: Stage, guests: Size, area: Area) -> List<Point> {
   }
 }
 
+// In an interval, they stand about as they do for drinks.
+pub fn mingle(guests: Size, area: Area) -> List<Point> { arrange(:drinks, guests, area) }
+
 // The side of the largest square, up to `most`, of which `count` fit in the area.
 fn cell_size(count: Size, area: Area, most: F64) -> F64 {
   var size = most

@@ -1,5 +1,5 @@
 // Allowing an interval for a reset, on each screen.
-import test_tabs { BrowserTab, css, open_tab }
+import test_tabs { BrowserTab, css, open_tab, wait }
 
 with test_tabs
 
@@ -156,4 +156,111 @@ test "the tithe barn has no interval, since it has no other roof" {
     near_miss,
     "The Tithe Barn needs 1 h to reset for dinner, leaving 120 guests with nowhere to stand.",
   ]
+}
+
+fn itinerary(tab: BrowserTab, weather: Str) -> List<Text> {
+  (times, rooms) =
+    (tab.texts(css(".{weather}-day .times")), tab.texts(css(".{weather}-day .itinerary b")))
+  List.filled_by(times.size, at => "{times[at]} {rooms[at]}")
+}
+
+test "each day's itinerary has its own times" {
+  tab = open_entry(16, ["Up to 45 min"])
+  expect itinerary(tab, "wet")[2..] == [
+    "16:00–18:30 Dinner: Wheel Room",
+    "18:30–19:10 Interval: Granary",
+    "19:10–22:40 Dancing: Wheel Room",
+  ]
+  expect tab.texts(css(".itinerary .stage-interval :is(.detail, .reason)"))
+    == ["Roofed · holds 140", "40 min, while the Wheel Room is reset for dancing."]
+  expect itinerary(tab, "dry")[2..]
+    == ["16:00–18:30 Dinner: Wheel Room", "18:30–22:00 Dancing: Mill Island"]
+
+  choose(open_tab("/"), "Step-free throughout")
+  expect itinerary(tab, "dry") == itinerary(tab, "wet")
+  expect itinerary(tab, "dry")[3] == "18:30–19:10 Interval: Granary"
+}
+
+test "an interval can follow a stage that isn't held" {
+  tab = open_entry(32, ["Up to 90 min"])
+  tab.type("Drinks minutes", "0")
+  expect itinerary(tab, "wet") == [
+    "14:00–14:30 Ceremony: Livery Hall",
+    "14:30–15:55 Interval: Awning Court",
+    "15:55–18:25 Dinner: Livery Hall",
+    "18:25–21:55 Dancing: Livery Hall",
+  ]
+}
+
+test "the stable block's reset waits until the guests have left it" {
+  tab = open_entry(7, ["Up to 15 min"])
+  expect itinerary(tab, "wet")[2..4]
+    == ["16:00–16:15 Interval: Stable Block", "16:15–18:45 Dinner: Saloon"]
+  expect tab.texts(css(".wet-day .stage-dancing .detail"))
+    == ["Roofed · holds 190 · 40 min reset from 16:15"]
+  for (minute, closed) in [
+    (120, "Saloon"), (134, "Saloon"), (135, "Stable Block"), (174, "Stable Block"), (175, ""),
+  ] {
+    tab.type("Time of day", "{minute}")
+    expect tab.texts(css(".wet-day .being-reset .space-name")).join(", ") == closed
+  }
+}
+
+// The browser moves a property to the end of the style when it changes.
+fn properties(style: Str) -> List<Text> {
+  style.split(';').list().map(part => copy part.trim()).sorted()
+}
+
+test "the interval is drawn as planned, on charts that share a scale" {
+  // The wet day lasts 500 minutes, so each is 0.2%. The granary is the second lane.
+  tab = open_entry(16, ["Up to 45 min"])
+  tab.type("Dancing minutes", "190")
+  tab.type("Time of day", each("270", "309"))
+  expect tab.texts(css("figcaption"))
+    == ["Dancing · Mill Island · 120 guests", "Interval · Granary · 120 guests"]
+  expect tab.count(css(".wet-day svg.stage-interval .guest")) == 120
+  expect tab.count(css(".stranded, .no-room, .wait, .spoiled, .snag, .obstacle")) == 0
+  expect tab.is_visible("A planned interval")
+  for (bar, style) in [
+    (".wet-day .lane:nth-child(2) .stage-interval .stay", "left: 54%; width: 8%;"),
+    (".wet-day .stage-dancing .stay", "left: 62%; width: 38%;"),
+    (".dry-day .stage-dancing .stay", "left: 54%; width: 38%;"),
+    (".wet-day .move:nth-of-type(3)", "left: 54%; top: 39px; height: 26px;"),
+    (".wet-day .move:nth-of-type(4)", "left: 62%; top: 39px; height: 26px;"),
+  ] {
+    expect properties(tab.attribute(css(bar), "style") else "") == properties(style)
+  }
+}
+
+test "the clock runs to the later finish, and the stage buttons follow the wet day" {
+  tab = open_entry(16, ["Up to 45 min"])
+  pressed = css(".segmented [aria-pressed=true]")
+  tab.click(css(".player button", text: "Dancing"))
+  expect tab.texts(css(".now")) == ["19:10"]
+  tab.type("Time of day", "309")
+  expect tab.count(pressed) == 0
+  tab.type("Time of day", "500")
+  expect tab.texts(css(".now, figcaption"))
+    == ["22:20", "The day is over", "Dancing · Wheel Room · 120 guests"]
+  expect tab.texts(pressed) == ["Dancing"] and tab.count(css(".dry-day :is(.guest, .no-room)")) == 0
+  tab.click("Play the day")
+  wait(30s)
+  expect tab.texts(css(".now")) == ["22:39"] and tab.is_visible("Play the day")
+}
+
+test "the dry day finishes later if the only space to wait in has no roof" {
+  tab = open_entry(14, ["Up to 90 min"])
+  tab.type("Guests", "200")
+  tab.type("Drinks minutes", "0")
+  expect itinerary(tab, "dry")[1] == "14:30–15:45 Interval: Pier Head"
+  tab.type("Time of day", "464")
+  expect tab.texts(css(".now, figcaption"))
+    == ["21:44", "Dancing · Pavilion · 200 guests", "The day is over"]
+}
+
+test "a reset that's still late after the interval is shown at its new time" {
+  tab = open_entry(7, ["Up to 15 min"])
+  tab.type("Dinner minutes", "39")
+  expect tab.texts(css(".now, .wet-day figcaption"))
+    == ["16:54", "Dancing is due · Saloon · 120 guests waiting for the Stable Block"]
 }

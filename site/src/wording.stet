@@ -2,6 +2,7 @@
 import ./rules/day { Day, IntervalLimit, Stage }
 import ./rules/filters { Choice }
 import ./rules/plan { Plan }
+import ./rules/timetable { stops }
 import ./rules/venue { District }
 
 pub fn pounds(amount: Int) -> Text { "£{amount.with_commas()}" }
@@ -19,9 +20,12 @@ pub fn clock(minutes: Int) -> Text {
   "{(minutes / 60 % 24).zero_pad(2)}:{(minutes % 60).zero_pad(2)}"
 }
 
-pub fn stage_times(day: Day, stage: Stage) -> Text {
-  "{clock(day.starts_at + day.start(stage))}–{clock(day.starts_at + day.end(stage))}"
+// `from` and `to` are in minutes from the start of the day.
+pub fn times(day: Day, from: Int, to: Int) -> Text {
+  "{clock(day.starts_at + from)}–{clock(day.starts_at + to)}"
 }
+
+pub fn stage_times(day: Day, stage: Stage) -> Text { times(day, day.start(stage), day.end(stage)) }
 
 pub fn lead_time(hours: Int) -> Text {
   if hours == 0 { return "At the last minute" }
@@ -55,7 +59,7 @@ pub fn interval_limit(limit: IntervalLimit) -> Text {
   if limit == 0 { "None" } else { "Up to {limit} min" }
 }
 
-pub fn finish(plan: Plan, day: Day) -> Text { clock(day.starts_at + plan.length(day)) }
+fn finish(plan: Plan, day: Day) -> Text { clock(day.starts_at + plan.length(day)) }
 
 pub fn interval_in(plan: Plan) -> Text {
   interval = plan.interval else return "No interval"
@@ -71,12 +75,8 @@ pub fn interval_note(wet: Plan, day: Day) -> Text? {
 // The spaces that the guests pass through, in order.
 pub fn route(plan: Plan, day: Day) -> Text {
   var names = List<Text>()
-  for stage in day.stages() {
-    if plan.interval_before(stage) is some(interval) and names.last() != interval.space.name {
-      names.push(interval.space.name)
-    }
-
-    name = plan.at(stage).name
+  for stop in stops(plan, day) {
+    name = stop.space.name
     if names.last() != name { names.push(name) }
   }
 

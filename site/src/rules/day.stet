@@ -78,12 +78,6 @@ pub fn Day.end(self, stage: Stage) -> Int { @start(stage) + @lengths.at(stage) }
 
 pub fn Day.length(self) -> Int { @end(:dancing) }
 
-pub fn Day.stage_at(self, minute: Int) -> Stage {
-  claim if 0 <= minute < @length() { @start(result) <= minute < @end(result) }
-
-  Stage.all.first_where(stage => minute < @end(stage)) else :dancing
-}
-
 // The other rules' claims use this file's helpers just as their code does, so a slip in a helper
 // would change both. These two lemmas pin the helpers down.
 pub proof fn stages_run_end_to_end(day: Day) {

@@ -43,6 +43,13 @@ pub fn Plan.end(self, day: Day, stage: Stage) -> Int { @start(day, stage) + day.
 
 pub fn Plan.length(self, day: Day) -> Int { @end(day, :dancing) }
 
+// There's none during the interval, or once the day is over.
+pub fn Plan.stage_at(self, day: Day, minute: Int) -> Stage? {
+  claim every stage: Stage { (result == stage) == (@start(day, stage) <= minute < @end(day, stage)) }
+
+  Stage.all.first_where(stage => @start(day, stage) <= minute < @end(day, stage))
+}
+
 // The other rules' claims share those helpers with their code, so this lemma pins them down.
 pub proof fn an_interval_is_the_only_gap(plan: Plan, day: Day) {
   claim plan.at(:ceremony) == plan.ceremony

@@ -1,6 +1,6 @@
 // A plan laid out in time, for drawing. Times are in minutes from the start of the day.
 import ./day { Day, Stage }
-import ./plan { Plan, last_left, overrun }
+import ./plan { Interval, Plan, last_left, overrun }
 import ./rain { Visit, end_of, is_late, is_return, works_in_rain }
 import ./venue { Space }
 
@@ -70,37 +70,80 @@ pub fn slots(plan: Plan, day: Day) -> List<Slot> {
   day.stages().map(stage => slot_for(plan, day, stage))
 }
 
-// How things stand at one minute of the day. The guests who aren't `inside` have no space.
-pub data Scene { slot: Slot, inside: Size, being_reset: List<Space> }
+pub fn span_of(interval: Interval, day: Day) -> Span {
+  from = day.start(interval.before)
+  Span { from, to: from + interval.minutes }
+}
+
+// The guests are due in `space` at `minute`.
+pub data Stop { minute: Int, space: Space }
+
+// There's one for each stage and for the interval, in order.
+pub fn stops(plan: Plan, day: Day) -> List<Stop> {
+  var found = List<Stop>()
+  for stage in day.stages() {
+    if plan.interval_before(stage) is some(interval) {
+      found.push(Stop { minute: span_of(interval, day).from, space: interval.space })
+    }
+
+    found.push(Stop { minute: plan.start(day, stage), space: plan.at(stage) })
+  }
+
+  found
+}
+
+pub type Phase = stage(Slot) | interval(Interval) | over
+
+// How things stand at one minute. Until the day is over, guests who aren't `inside` have no space.
+pub data Scene { phase: Phase, inside: Size, being_reset: List<Space> }
+
+// Where the guests are meant to be.
+pub fn Scene.space(self) -> Space? {
+  match @phase {
+    :stage(slot) => slot.space
+    :interval(interval) => interval.space
+    :over => none
+  }
+}
 
 pub fn scene_at(minute: Int, plan: Plan, day: Day) -> Scene {
   claim result.inside <= day.guests
-    and result.inside <= result.slot.space.capacity.at(result.slot.stage)
-  claim if works_in_rain(plan, day) and 0 <= minute < day.length() { result.inside == day.guests }
+  claim if result.phase is :stage(slot) { result.inside <= slot.space.capacity.at(slot.stage) }
+  claim if works_in_rain(plan, day) and 0 <= minute < plan.length(day) {
+    result.inside == day.guests
+  }
 
   // It's the stage that's on, and nobody is drawn outside who's been let in and would fit.
   claim every stage: Stage {
-    if day.start(stage) <= minute < day.end(stage) {
+    if plan.start(day, stage) <= minute < plan.end(day, stage) {
       is_closed = is_being_reset_for(stage, minute, plan, day)
       fit = min(day.guests, plan.at(stage).capacity.at(stage))
-      result.slot == slot_for(plan, day, stage) and result.inside == if is_closed { 0 } else { fit }
+      result.phase == :stage(slot_for(plan, day, stage))
+        and result.inside == if is_closed { 0 } else { fit }
     }
+  }
+
+  claim if plan.interval is some(interval) {
+    (result.phase == :interval(interval))
+      == (0 <= minute - day.start(interval.before) < interval.minutes)
+  }
+
+  claim if minute >= 0 {
+    (result.phase == :over) == (minute >= day.length() + plan.delay())
   }
 
   claim every space: Space {
     result.being_reset.has(space) == is_being_reset(space, minute, plan, day)
   }
 
-  slot = slot_for(plan, day, day.stage_at(minute))
-  Scene {
-    slot,
-    inside: if slot.wait.has(minute) {
-      0
-    } else {
-      min(day.guests, slot.space.capacity.at(slot.stage))
-    },
-    being_reset: slots(plan, day)
-      .filter(other => other.reset.has(minute))
-      .map(other => other.space),
+  being_reset = slots(plan, day).filter(slot => slot.reset.has(minute)).map(slot => slot.space)
+  if plan.interval is some(interval) and span_of(interval, day).has(minute) {
+    inside = min(day.guests, interval.space.largest_capacity())
+    return Scene { phase: :interval(interval), inside, being_reset }
   }
+
+  stage = plan.stage_at(day, minute) else return Scene { phase: :over, inside: 0, being_reset }
+  slot = slot_for(plan, day, stage)
+  inside = if slot.wait.has(minute) { 0 } else { min(day.guests, slot.space.capacity.at(stage)) }
+  Scene { phase: :stage(slot), inside, being_reset }
 }

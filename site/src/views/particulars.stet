@@ -83,7 +83,8 @@ pub view Schedule(venue: Venue) {
   <section id="schedule">
     <h2>"Schedule of spaces"</h2>
     <p class="muted">
-      "How many each space holds for each stage. It needs a reset only if an earlier stage has used it."
+      "How many each space holds for each stage. "
+      "It needs a reset only if an earlier stage or an interval has used it."
     </p>
     <data_table.Table table={@table} label="Spaces" class="ledger">
       view cell(line, field) { <SpaceCell space={venue.spaces[line.at]} field={field}/> }

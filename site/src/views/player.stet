@@ -1,11 +1,21 @@
 // The clock that both days are shown at.
 import icons { Icon }
 import ../rules/day { Day }
+import ../rules/plan { Plan }
 import ../wording
 
 // Playing lingers at each of `moves`, which are in order, so that the guests have time to walk.
-pub view Player(day: Day, minute: Int, moves: List<Int>, edit is_playing: Bool, on.seek: Int) {
-  live last_minute = day.length() - 1
+// The clock runs for `length` minutes, and the stage buttons keep the `wet` plan's times.
+pub view Player(
+  day: Day,
+  wet: Plan,
+  length: Int,
+  minute: Int,
+  moves: List<Int>,
+  edit is_playing: Bool,
+  on.seek: Int,
+) {
+  live last_minute = length - 1
 
   task play {
     run while @is_playing
@@ -52,7 +62,10 @@ pub view Player(day: Day, minute: Int, moves: List<Int>, edit is_playing: Bool, 
     />
     <div class="segmented" role="group" aria-label="Go to a stage">
       for stage in day.stages() {
-        <button aria-pressed={day.stage_at(minute) == stage} on.click={seek(day.start(stage))}>
+        <button
+          aria-pressed={wet.stage_at(day, minute) == stage}
+          on.click={seek(wet.start(day, stage))}
+        >
           {stage.title}
         </button>
       }

@@ -1,5 +1,5 @@
 // The venue from above, with a dot for each guest. The style sheet makes the dots walk.
-import ../floor { Area }
+import ../floor { Area, Point }
 import ../rules/obstacle { Weather }
 import ../rules/timetable { Scene }
 import ../rules/venue { Space, Venue }
@@ -11,18 +11,16 @@ pub view SitePlan(
   weather: Weather,
   waiting_in: Space? = none,
 ) {
-  live inside =
-    floor.arrange(scene.slot.stage, scene.inside, floor.area_of(scene.slot.space, venue).interior())
-  live elsewhere = waiting_in.map(space => floor.area_of(space, venue).interior()) else floor.verge
-  live places = @inside + floor.rows(guests - scene.inside, @elsewhere)
+  live places = places_in(scene, venue, guests, waiting_in)
 
   // A room that the guests stay on in isn't drawn as closed, though its own reset is due.
   live closed = scene.being_reset.filter(space => waiting_in != space)
   live radius = min(3.0, 25.0 / F64(guests).sqrt())
-  live is_rained_on = weather == :wet and not scene.slot.space.is_covered()
+  live is_rained_on = weather == :wet and scene.space() is some(space) and not space.is_covered()
+  live phase: Literal = if scene.phase is :stage(slot) { slot.stage.name } else { "interval" }
 
   <div class="site-plan">
-    <svg viewBox="0 0 560 280" aria-hidden="true" class="stage-{scene.slot.stage.name}">
+    <svg viewBox="0 0 560 280" aria-hidden="true" class="stage-{@phase}">
       // The rain is drawn over the grounds and under the roofs.
       for space in venue.spaces if not space.is_covered() {
         <Outline
@@ -39,7 +37,7 @@ pub view SitePlan(
           is_being_reset={@closed.has(space)}
         />
       }
-      if scene.inside < guests and waiting_in is none {
+      if scene.inside < @places.size and waiting_in is none {
         <text class="no-room" x="10" y="260">"No room for {guests - scene.inside}"</text>
       }
       for i, place in @places key i {
@@ -53,6 +51,20 @@ pub view SitePlan(
       }
     </svg>
   </div>
+}
+
+// A place for each guest, starting with those inside. Once the day is over, they've all gone home.
+fn places_in(scene: Scene, venue: Venue, guests: Size, waiting_in: Space?) -> List<Point> {
+  space = scene.space() else return []
+  area = floor.area_of(space, venue).interior()
+  inside = if scene.phase is :stage(slot) {
+    floor.arrange(slot.stage, scene.inside, area)
+  } else {
+    floor.mingle(scene.inside, area)
+  }
+
+  elsewhere = waiting_in.map(other => floor.area_of(other, venue).interior()) else floor.verge
+  inside + floor.rows(guests - scene.inside, elsewhere)
 }
 
 view Outline(space: Space, area: Area, is_being_reset: Bool) {

@@ -79,3 +79,14 @@ test "guests who stay in one room are rearranged for each stage" {
 
   expect places.size == 4
 }
+
+test "in an interval, the guests are drawn in the waiting space" {
+  tab = open_tab("/venues/16")
+  tab.store(:local, "day", json.encode(day_for(120, interval: 45)))
+  for (minute, name) in [
+    (239, "Wheel Room"), (240, "Granary"), (279, "Granary"), (280, "Wheel Room"),
+  ] {
+    tab.type("Time of day", "{minute}")
+    expect space_at(last_dot(tab, ".wet-day"), catalog.venues[15])?.name == name
+  }
+}

@@ -19,6 +19,7 @@ figcaption { margin-top: 0.5rem; font-weight: 600; font-size: 0.93rem; }
 .itinerary { margin: 0; padding: 0; list-style: none; }
 .itinerary li { display: grid; grid-template-columns: 6.75rem minmax(0, 1fr); gap: 0.5rem; align-items: start; margin: 0; padding-block: 0.5rem; border-top: 1px solid var(--border); }
 .times { padding-left: 0.5rem; border-left: 0.3rem solid var(--stage); font-size: 0.9rem; font-variant-numeric: tabular-nums; }
+.reason { margin-top: 0.2rem; font-size: 0.9rem; }
 .snag { margin-top: 0.2rem; color: var(--trouble); font-size: 0.9rem; }
 
 /* A phone shows the two pictures together, so that both can be watched as the day plays. */

@@ -4,8 +4,10 @@ import ../explain
 import ../rules/assessment { Assessment }
 import ../rules/day { Day }
 import ../rules/obstacle { Weather, snags_in }
+import ../rules/plan { Interval, Plan }
 import ../rules/shelter { waiting_space }
-import ../rules/timetable { Slot, scene_at, slots }
+import ../rules/timetable { Slot, scene_at, slots, span_of, stops }
+import ../rules/venue { Space }
 import ../wording
 import ./player { Player }
 import ./site_plan { SitePlan }
@@ -16,36 +18,46 @@ pub view TwoDays(found: Assessment) {
   var is_playing = false
 
   live day = found.day
-  live first_trouble = snags_in(found.wet, @day, :wet).first().map(snag => @day.start(snag.stage))
-  live minute = min(@chosen_minute else @first_trouble else 0, @day.length() - 1)
-  live moves = (slots(found.dry(), @day) + slots(found.wet, @day))
-    .flat_map(slot => [slot.wait.from, slot.stay.from])
-    .sorted()
+  live dry = found.dry()
+  live length = max(@dry.length(@day), found.wet.length(@day))
+  live first_trouble = snags_in(found.wet, @day, :wet).first().map(snag => found.wet.start(@day, snag.stage))
+  live minute = min(@chosen_minute else @first_trouble else 0, @length - 1)
+  live moves = (moves_in(@dry, @day) + moves_in(found.wet, @day)).sorted()
 
   <div class.playing={@is_playing}>
     <Player
       day={@day}
+      wet={found.wet}
+      length={@length}
       minute={@minute}
       moves={@moves}
       is_playing={edit @is_playing}
       on.seek={@chosen_minute = value}
     />
     <div class="two-days">
-      <OneDay weather={:dry} found={found} minute={@minute}/>
-      <OneDay weather={:wet} found={found} minute={@minute}/>
+      <OneDay weather={:dry} found={found} length={@length} minute={@minute}/>
+      <OneDay weather={:wet} found={found} length={@length} minute={@minute}/>
     </div>
     <ul class="legend">
       <li class="key-reset">"Staff are resetting the space"</li>
+      if @dry.interval is not none or found.wet.interval is not none {
+        <li class="key-interval stage-interval">"A planned interval"</li>
+      }
       <li class="key-trouble">"Guests are kept waiting, left out or rained on"</li>
     </ul>
   </div>
 }
 
-view OneDay(weather: Weather, found: Assessment, minute: Int) {
+// The minutes at which the guests are due somewhere, or are let in late.
+fn moves_in(plan: Plan, day: Day) -> List<Int> {
+  stops(plan, day).map(stop => stop.minute) + slots(plan, day).map(slot => slot.stay.from)
+}
+
+view OneDay(weather: Weather, found: Assessment, length: Int, minute: Int) {
   live plan = found.plan(weather)
   live scene = scene_at(minute, @plan, found.day)
-  live waiting_in = if @scene.slot.wait.has(minute) {
-    waiting_space(@scene.slot.stage, found, weather)
+  live waiting_in = if @scene.phase is :stage(slot) and slot.wait.has(minute) {
+    waiting_space(slot.stage, found, weather)
   } else {
     none
   }
@@ -70,7 +82,7 @@ view OneDay(weather: Weather, found: Assessment, minute: Int) {
     </div>
     <div class="account">
       <h3>"{weather.title}, hour by hour"</h3>
-      <Timeline weather={weather} venue={venue} plan={@plan} day={day} minute={minute}/>
+      <Timeline weather={weather} venue={venue} plan={@plan} day={day} length={length} minute={minute}/>
       <Itinerary weather={weather} found={found}/>
     </div>
   </section>
@@ -81,8 +93,11 @@ view Itinerary(weather: Weather, found: Assessment) {
 
   <ol class="itinerary">
     for slot in slots(plan, day) {
+      if plan.interval_before(slot.stage) is some(interval) {
+        <IntervalItem interval={interval} plan={plan} day={day}/>
+      }
       <li class="stage-{slot.stage.name}">
-        <span class="times">{wording.stage_times(day, slot.stage)}</span>
+        <span class="times">{wording.times(day, slot.wait.from, slot.stay.to)}</span>
         <div>
           <b>"{slot.stage.title}: {slot.space.name}"</b>
           <small class="detail">{particulars(slot, day)}</small>
@@ -95,10 +110,28 @@ view Itinerary(weather: Weather, found: Assessment) {
   </ol>
 }
 
+view IntervalItem(interval: Interval, plan: Plan, day: Day) {
+  (span, space) = (span_of(interval, day), interval.space)
+
+  <li class="stage-interval">
+    <span class="times">{wording.times(day, span.from, span.to)}</span>
+    <div>
+      <b>"Interval: {space.name}"</b>
+      <small class="detail">{features(space, space.largest_capacity()).join(" · ")}</small>
+      <p class="reason">{explain.reason_for(interval, plan)}</p>
+    </div>
+  </li>
+}
+
+fn features(space: Space, capacity: Int) -> List<Text> {
+  var parts: List<Text> = [space.cover.title, "holds {capacity}"]
+  if space.steps > 0 { parts.push(wording.steps(space.steps)) }
+  parts
+}
+
 fn particulars(slot: Slot, day: Day) -> Text {
   space = slot.space
-  var parts: List<Text> = [space.cover.title, "holds {space.capacity.at(slot.stage)}"]
-  if space.steps > 0 { parts.push(wording.steps(space.steps)) }
+  var parts = features(space, space.capacity.at(slot.stage))
   if not slot.reset.is_empty() {
     parts.push(
       "{wording.duration(space.reset.at(slot.stage))} reset from {wording.clock(day.starts_at + slot.reset.from)}"
