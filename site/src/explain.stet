@@ -7,7 +7,7 @@ import ./rules/remedy { Remedy }
 import ./rules/shelter { has_nowhere_to_stand }
 import ./rules/timetable { Scene, Slot }
 import ./rules/venue { Space }
-import ./wording { duration, guests, lead_time, pounds }
+import ./wording { duration, guests, interval_limit, lead_time, pounds }
 
 pub table heading(obstacle: Obstacle) -> Str {
   :snag(Snag { fault: :resetting, .. }) => "Being reset"
@@ -116,6 +116,7 @@ fn stage_scene(slot: Slot, inside: Int, waiting_in: Space?, guest_count: Int, we
 pub fn suggestion(change: Remedy) -> Text {
   match change {
     :lengthen(stage, minutes) => "It would pass with {duration(minutes)} for {noun(stage)}."
+    :pause(minutes) => "It would pass with an interval of {duration(minutes)}."
     :invite(count) => "It would pass with {guests(count)}."
   }
 }
@@ -125,6 +126,8 @@ pub fn change_made(change: Remedy, before: Day) -> Text {
   match change {
     :lengthen(stage, minutes) =>
       "{stage.title} went from {before.lengths.at(stage)} " + "to {minutes} minutes."
+    :pause(_) => "Interval for a reset went from “{interval_limit(before.longest_interval)}” "
+      + "to “{interval_limit(change.applied_to(before).longest_interval)}”."
     :invite(count) => "Guests went from {before.guests} to {count}."
   }
 }

@@ -264,3 +264,31 @@ test "a reset that's still late after the interval is shown at its new time" {
   expect tab.texts(css(".now, .wet-day figcaption"))
     == ["16:54", "Dancing is due · Saloon · 120 guests waiting for the Stable Block"]
 }
+
+test "an interval is suggested after a longer stage, and before fewer guests" {
+  tab = open_tab("/")
+  expect [33, 16, 7].flat_map(number => tab.texts(css("li:has([href='/venues/{number}']) .remedy")))
+    == [
+      "It would pass with an interval of 45 min.",
+      "It would pass with an interval of 40 min.",
+      "It would pass with 1 h 45 min for drinks.",
+    ]
+  choose(tab, "Up to 15 min")
+  tab.type("Drinks minutes", "60")
+  expect tab.texts(css("li:has([href='/venues/7']) .remedy"))
+    == ["It would pass with 1 h 30 min for drinks."]
+}
+
+test "trying an interval chooses the smallest option that allows it, and can be undone" {
+  option = each("None", "Up to 30 min")
+  tab = open_entry(16, [option])
+  tab.click("Try that")
+  expect tab.is_visible("Interval for a reset went from “{option}” to “Up to 45 min”.")
+  expect tab.texts(css(".allowed")) == ["Interval for a reset: Up to 45 min"]
+  expect ruling(tab) == [passes, in_the_granary]
+  tab.type("Dinner minutes", "160")
+  tab.click("Undo")
+  tab.reload()
+  expect tab.texts(css(".allowed")) == ["Interval for a reset: {option}"]
+  expect ruling(tab)[0] == near_miss and tab.value("Dinner minutes") == "160"
+}

@@ -1,14 +1,27 @@
 // Looks for one change to the day that would get a venue through.
-import ./assessment { Assessment }
-import ./day { Day, Guests, Minutes, Stage }
+import ./assessment { Assessment, assess }
+import ./day { Day, Guests, IntervalLimit, Minutes, Stage, interval_limits }
 import ./filters { is_match }
+import ./interval { plans_for }
+import ./rain { works_in_rain }
+import ./venue { Space }
 
-pub type Remedy = lengthen(stage: Stage, to: Minutes) | invite(Guests)
+pub type IntervalLength = Int where 1 <= it <= 90
+pub type Remedy = lengthen(stage: Stage, to: Minutes) | pause(IntervalLength) | invite(Guests)
+
+pub fn smallest_limit_for(minutes: IntervalLength) -> IntervalLimit {
+  claim every limit: IntervalLimit { (limit >= minutes) == (limit >= result) }
+
+  interval_limits.first_where(limit => limit >= minutes)
+    else panic("the last option allows any interval")
+}
 
 pub fn Remedy.applied_to(self, day: Day) -> Day {
   // It changes the one number that the suggestion names.
   claim result.starts_at == day.starts_at
   claim result.guests == if self is :invite(guests) { guests } else { day.guests }
+  claim result.longest_interval
+    == if self is :pause(minutes) { smallest_limit_for(minutes) } else { day.longest_interval }
   claim every stage: Stage {
     result.lengths.at(stage)
       == if self is :lengthen(longer, minutes) and longer == stage {
@@ -20,6 +33,7 @@ pub fn Remedy.applied_to(self, day: Day) -> Day {
 
   match self {
     :lengthen(stage, minutes) => day.with_length(stage, minutes)
+    :pause(minutes) => day.allowing(smallest_limit_for(minutes))
     :invite(guests) => Day { ..day, guests }
   }
 }
@@ -29,6 +43,8 @@ pub fn Remedy.undone(self, before: Day, now: Day) -> Day {
   // The one number goes back, and everything else stays as she has it now.
   claim result.starts_at == now.starts_at
   claim result.guests == if self is :invite(_) { before.guests } else { now.guests }
+  claim result.longest_interval
+    == if self is :pause(_) { before.longest_interval } else { now.longest_interval }
   claim every stage: Stage {
     was_changed = self is :lengthen(longer, _) and longer == stage
     result.lengths.at(stage)
@@ -40,6 +56,7 @@ pub fn Remedy.undone(self, before: Day, now: Day) -> Day {
 
   match self {
     :lengthen(stage, _) => now.with_length(stage, before.lengths.at(stage))
+    :pause(_) => now.allowing(before.longest_interval)
     :invite(_) => Day { ..now, guests: before.guests }
   }
 }
@@ -53,8 +70,14 @@ pub fn remedy_for(found: Assessment) -> Remedy? {
   claim if result is some(:lengthen(stage, minutes)) { 0 < found.day.lengths.at(stage) < minutes }
   claim if result is some(:invite(guests)) { guests < found.day.guests }
 
+  // An interval is the very one that she gets by trying it.
+  claim if result is some(:pause(minutes)) {
+    tried = found.day.allowing(smallest_limit_for(minutes))
+    assess(found.venue, tried, found.filters).wet.delay() == minutes
+  }
+
   if found.obstacles.is_empty() { return none }
-  ideas = longer_stages(found) + shorter_lists(found)
+  ideas = longer_stages(found) + shortest_interval(found) + shorter_lists(found)
   ideas.first_where(idea => is_match(found.venue, idea.applied_to(found.day), found.filters))
 }
 
@@ -71,9 +94,9 @@ fn longer_stages(found: Assessment) -> List<Remedy> {
     for back in stages[at + 1..] {
       between = stages.filter(stage => left.is_before(stage) and stage.is_before(back))
       for space in found.venue.spaces {
-        extra = day.end(left) + space.reset.at(back) - day.start(back)
-        if extra <= 0 or not space.offers(left) { continue }
-        for stage in reverse between { extras.push((extra, stage)) }
+        for extra in time_wanted(space, left, back, day) {
+          for stage in reverse between { extras.push((extra, stage)) }
+        }
       }
     }
   }
@@ -81,6 +104,26 @@ fn longer_stages(found: Assessment) -> List<Remedy> {
   extras.sorted_by(((extra, _)) => extra).filter_map(((extra, stage)) => {
     some(Remedy.lengthen(stage, try Minutes.of(day.lengths.at(stage) + extra)))
   })
+}
+
+// How much longer the guests must stay away for the space's reset to finish exactly, with no
+// interval and with the longest that she allows.
+fn time_wanted(space: Space, left: Stage, back: Stage, day: Day) -> List<Int> {
+  late = day.end(left) + space.reset.at(back) - day.start(back)
+
+  // They may wait in a space that isn't offered for the stage before.
+  if late <= 0 or not (space.offers(left) or day.longest_interval > 0) { return [] }
+  if 0 < day.longest_interval < late { [late, late - day.longest_interval] } else { [late] }
+}
+
+// There's one idea at most.
+fn shortest_interval(found: Assessment) -> List<Remedy> {
+  (venue, day) = (found.venue, found.day.allowing(90))
+  working = plans_for(venue, day, :wet)
+    .filter(plan => works_in_rain(plan, day) and found.filters.allow(venue, plan, day))
+  best = working.min_by(plan => plan.delay()) else return []
+  minutes = IntervalLength.of(best.delay()) else return []
+  [:pause(minutes)]
 }
 
 // The longest list that passes has to fill some space exactly.

@@ -27,8 +27,9 @@ test "a longer stage is suggested even if the plan that's shown goes elsewhere t
   expect remedy_for(found) == some(:lengthen(:drinks, 60))
 }
 
-// Tries every change, from the smallest up, and returns the minutes added and the guests invited.
-fn smallest_change(venue: Venue, day: Day, filters: Filters) -> (Int, Int)? {
+// Tries every change, from the smallest up, and returns the minutes added, the interval that's
+// needed if that's the change, and the guests invited.
+fn smallest_change(venue: Venue, day: Day, filters: Filters) -> (Int, Int, Int)? {
   if is_match(venue, day, filters) { return none }
 
   longest_reset =
@@ -36,20 +37,27 @@ fn smallest_change(venue: Venue, day: Day, filters: Filters) -> (Int, Int)? {
   for extra in 1..=longest_reset {
     for stage in day.stages() {
       longer = day.with_length(stage, day.lengths.at(stage) + extra)
-      if is_match(venue, longer, filters) { return (extra, day.guests) }
+      if is_match(venue, longer, filters) { return (extra, 0, day.guests) }
     }
   }
 
+  for longest_interval in interval_limits {
+    found = assess(venue, Day { ..day, longest_interval }, filters)
+    if found.verdict() == :passes { return (0, found.wet.delay(), day.guests) }
+  }
+
   for guests in reverse 1..day.guests {
-    if is_match(venue, Day { ..day, guests }, filters) { return (0, guests) }
+    if is_match(venue, Day { ..day, guests }, filters) { return (0, 0, guests) }
   }
 
   none
 }
 
-fn suggested_change(venue: Venue, day: Day, filters: Filters) -> (Int, Int)? {
-  changed = (try remedy_for(assess(venue, day, filters))).applied_to(day)
-  (changed.length() - day.length(), changed.guests)
+fn suggested_change(venue: Venue, day: Day, filters: Filters) -> (Int, Int, Int)? {
+  change = try remedy_for(assess(venue, day, filters))
+  changed = change.applied_to(day)
+  interval = if change is :pause(minutes) { Int(minutes) } else { 0 }
+  (changed.length() - day.length(), interval, changed.guests)
 }
 
 test "the suggestion agrees with trying every change" (world: World, is_step_free: Bool) {
@@ -58,10 +66,30 @@ test "the suggestion agrees with trying every change" (world: World, is_step_fre
 }
 
 test "the suggestion for a hurried day agrees with trying every change, all through the register" {
-  day = each(day_for(120, drinks: 20), day_for(40, drinks: 10, dinner: 20), day_for(130, drinks: 0))
+  set_time_limit(120s)
+  hurried =
+    each(day_for(120, drinks: 20), day_for(40, drinks: 10, dinner: 20), day_for(130, drinks: 0))
+  day = hurried.allowing(each(0, 15, 45, 90))
   filters = each(Filters {}, Filters { is_step_free: true, budget: 5000 })
   for venue in catalog.venues {
     expect (venue.number, suggested_change(venue, day, filters))
       == (venue.number, smallest_change(venue, day, filters))
   }
+}
+
+test "the suggestion agrees with trying every change, whatever interval she allows" (world: World) {
+  set_time_limit(120s)
+  (venue, day) = (world.venue(35), world.day(11, interval: each(0, 15, 60)))
+  expect suggested_change(venue, day, Filters {}) == smallest_change(venue, day, Filters {})
+}
+
+test "a longer stage has only to make up what her interval can't" {
+  expect remedy(day_for(80, drinks: 10, interval: 15)) == some(:lengthen(:drinks, 45))
+}
+
+test "a longer stage makes time to reset a room that the guests have only waited in" {
+  hall = room("Hall", (80, 80, 80, 0), reset: (0, 20, 0))
+  venue = venue_of([hall, room("Loft", (0, 0, 0, 80), reset: (0, 0, 137))])
+  found = assess(venue, day_for(80, dinner: 100, interval: 30), Filters {})
+  expect remedy_for(found) == some(:lengthen(:dinner, 137))
 }
