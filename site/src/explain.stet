@@ -88,7 +88,8 @@ fn notice_sentence(found: Assessment) -> Text {
 }
 
 pub fn reason_for(interval: Interval, plan: Plan) -> Text {
-  "{duration(interval.minutes)}, while the {plan.at(interval.before).name} is reset " + "for {noun(interval.before)}."
+  "{duration(interval.minutes)}, while the {plan.at(interval.before).name} is reset "
+    + "for {noun(interval.before)}."
 }
 
 // The caption of a site plan.
@@ -100,7 +101,13 @@ pub fn scene(shown: Scene, waiting_in: Space?, guest_count: Int, weather: Weathe
   }
 }
 
-fn stage_scene(slot: Slot, inside: Int, waiting_in: Space?, guest_count: Int, weather: Weather) -> Text {
+fn stage_scene(
+  slot: Slot,
+  inside: Int,
+  waiting_in: Space?,
+  guest_count: Int,
+  weather: Weather,
+) -> Text {
   (stage, space, outside) = (slot.stage, slot.space, guest_count - inside)
   if inside == 0 {
     place = waiting_in.map(shelter => " · {shelter.name}") else ""

@@ -25,7 +25,7 @@ pub fn ByStage.at<T>(self, stage: Stage) -> edit T {
 
 pub type Guests = Int where 1 <= it <= 999, "Enter from 1 to 999 guests."
 pub type Minutes = Int where 0 <= it <= 720, "Enter from 0 to 720 minutes."
-pub type TimeOfDay = Int where 0 <= it < 1440  // Minutes since midnight.
+pub type TimeOfDay = Int where 0 <= it < 1440                        // Minutes since midnight.
 pub type IntervalLimit = Int where it is 0 | 15 | 30 | 45 | 60 | 90  // In minutes, and 0 is "None".
 
 pub const interval_limits: List<IntervalLimit> = [0, 15, 30, 45, 60, 90]

@@ -45,7 +45,9 @@ pub fn Plan.length(self, day: Day) -> Int { @end(day, :dancing) }
 
 // There's none during the interval, or once the day is over.
 pub fn Plan.stage_at(self, day: Day, minute: Int) -> Stage? {
-  claim every stage: Stage { (result == stage) == (@start(day, stage) <= minute < @end(day, stage)) }
+  claim every stage: Stage {
+    (result == stage) == (@start(day, stage) <= minute < @end(day, stage))
+  }
 
   Stage.all.first_where(stage => @start(day, stage) <= minute < @end(day, stage))
 }

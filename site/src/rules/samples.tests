@@ -72,9 +72,21 @@ fn Sketch.space(self, name: Str, unit: Int) -> Space {
 // Resets and stages last a few times `unit` minutes.
 pub fn World.venue(self, unit: Int = 1) -> Venue {
   field = outdoors("Field", (3, 3, 3, 3))
-  venue_of([@spaces.0.space("A", unit), @spaces.1.space("B", unit), @spaces.2.space("C", unit), field])
+  venue_of([
+    @spaces.0.space("A", unit),
+    @spaces.1.space("B", unit),
+    @spaces.2.space("C", unit),
+    field,
+  ])
 }
 
 pub fn World.day(self, unit: Int = 1, interval: IntervalLimit = 0) -> Day {
-  day_for(@guests + 1, @lengths.ceremony * unit, @lengths.drinks * unit, @lengths.dinner * unit, @lengths.dancing * unit, interval)
+  day_for(
+    @guests + 1,
+    @lengths.ceremony * unit,
+    @lengths.drinks * unit,
+    @lengths.dinner * unit,
+    @lengths.dancing * unit,
+    interval,
+  )
 }

@@ -20,7 +20,8 @@ pub view TwoDays(found: Assessment) {
   live day = found.day
   live dry = found.dry()
   live length = max(@dry.length(@day), found.wet.length(@day))
-  live first_trouble = snags_in(found.wet, @day, :wet).first().map(snag => found.wet.start(@day, snag.stage))
+  live first_trouble =
+    snags_in(found.wet, @day, :wet).first().map(snag => found.wet.start(@day, snag.stage))
   live minute = min(@chosen_minute else @first_trouble else 0, @length - 1)
   live moves = (moves_in(@dry, @day) + moves_in(found.wet, @day)).sorted()
 
@@ -82,7 +83,14 @@ view OneDay(weather: Weather, found: Assessment, length: Int, minute: Int) {
     </div>
     <div class="account">
       <h3>"{weather.title}, hour by hour"</h3>
-      <Timeline weather={weather} venue={venue} plan={@plan} day={day} length={length} minute={minute}/>
+      <Timeline
+        weather={weather}
+        venue={venue}
+        plan={@plan}
+        day={day}
+        length={length}
+        minute={minute}
+      />
       <Itinerary weather={weather} found={found}/>
     </div>
   </section>
