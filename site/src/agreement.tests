@@ -11,7 +11,7 @@ import ./rules/filters { Filters }
 import ./rules/plan { Plan }
 import ./rules/remedy { remedy_for }
 import ./rules/samples { day_for }
-import ./wording { lead_time, pounds }
+import ./wording { clock, duration, lead_time, pounds }
 
 with test_tabs
 
@@ -27,6 +27,11 @@ const hurried_and_fussy = Search {
 const married_in_church = Search {
   day: day_for(135, ceremony: 0),
   filters: Filters { district: :brackwater, is_step_free: true },
+}
+
+const willing_to_wait = Search {
+  day: day_for(110, drinks: 20, dinner: 35, interval: 60),
+  filters: Filters { budget: 6000 },
 }
 
 // Whatever the district, a screen has to say of a venue what it would with none chosen.
@@ -49,13 +54,13 @@ fn Search.open(self, address: Str) -> BrowserTab {
   tab
 }
 
-// The page's helpers for the next three have no claims, so they're written out again here.
+// The page's helpers for the next few have no claims, so they're written out again here.
 fn verdict(found: Assessment) -> Text {
   ["Passes", "Near miss", "Ruled out"][min(found.obstacles.size, 2)]
 }
 
 fn access(plan: Plan, day: Day) -> Text {
-  var most = 0
+  var most: Int = plan.interval?.space.steps else 0
   for stage in Stage.all {
     if day.holds(stage) { most = max(most, plan.at(stage).steps) }
   }
@@ -63,8 +68,29 @@ fn access(plan: Plan, day: Day) -> Text {
   if most == 0 { "Step-free" } else { most.with_noun("step", "steps") }
 }
 
+// What the guests are doing, and in which room.
+fn visits(plan: Plan, day: Day) -> List<(Text, Text)> {
+  var all = List<(Text, Text)>()
+  for stage in day.stages() {
+    if plan.interval is some(interval) and interval.before == stage {
+      all.push(("Interval", interval.space.name))
+    }
+
+    all.push((stage.title, plan.at(stage).name))
+  }
+
+  all
+}
+
+fn interval_notes(found: Assessment) -> List<Text> {
+  interval = found.wet.interval else return []
+  finish = clock(found.day.starts_at + found.day.length() + interval.minutes)
+  wait = "{duration(interval.minutes)} interval in the {interval.space.name}"
+  ["{wait}. The wet day finishes at {finish}."]
+}
+
 fn route(found: Assessment) -> Text {
-  rooms = found.day.stages().map(stage => found.wet.at(stage).name)
+  rooms = visits(found.wet, found.day).map(((_, room)) => room)
   var text = rooms[0]
   for at in 1..rooms.size {
     if rooms[at] != rooms[at - 1] { text.add(" → {rooms[at]}") }
@@ -104,7 +130,7 @@ fn expect_figures(tab: BrowserTab, shown: [Assessment]) {
 
 test "the list gives each venue's verdict, rooms, cost, access and weather call" {
   set_time_limit(120s)
-  search = each(ordinary, hurried_and_fussy, married_in_church)
+  search = each(ordinary, hurried_and_fussy, married_in_church, willing_to_wait)
   (tab, district) = (search.open("/"), search.filters.district)
   all = search.assessments().filter(found => district is none or district == found.venue.district)
 
@@ -114,6 +140,7 @@ test "the list gives each venue's verdict, rooms, cost, access and weather call"
   expect tab.texts(css("#passes .venue-link + .detail"))
     == passes.map(found => "{found.venue.district.title} · {access(found.wet, found.day)}")
   expect tab.texts(css(".call")) == passes.map(found => lead_time(found.notice()))
+  expect tab.texts(css("#passes .interval-note")) == passes.flat_map(interval_notes)
   expect_figures(tab, passes)
 
   // misses.tests checks their order.
@@ -122,9 +149,10 @@ test "the list gives each venue's verdict, rooms, cost, access and weather call"
     .filter(found => found.verdict() == :near_miss)
     .sorted_by(found => names.find(found.venue.name) else -1)
   expect names == misses.map(found => found.venue.name)
-  expect tab.texts(css(".near-miss .detail"))
+  expect tab.texts(css(".near-miss .detail:not(.interval-note)"))
     == misses.map(found => copy found.venue.district.title)
   expect tab.texts(css(".obstacle")) == misses.flat_map(obstacles)
+  expect tab.texts(css(".near-miss .interval-note")) == misses.flat_map(interval_notes)
   expect tab.texts(css(".remedy")) == misses.filter_map(remedy_for).map(explain.suggestion)
 
   others = all.filter(found => found.verdict() == :ruled_out)
@@ -142,7 +170,7 @@ test "the list gives each venue's verdict, rooms, cost, access and weather call"
 
 test "the shortlist gives the same" {
   set_time_limit(120s)
-  search = each(ordinary, hurried_and_fussy, married_in_church)
+  search = each(ordinary, hurried_and_fussy, married_in_church, willing_to_wait)
   (tab, all) = (search.open("/shortlist"), search.assessments())
 
   expect tab.texts(css(".venue-link")) == all.map(found => found.venue.name)
@@ -156,9 +184,14 @@ test "the shortlist gives the same" {
   expect tab.texts(css(".topic-finding")) == all.map(found => found.venue.finding)
   expect_figures(tab, all)
 
+  interval_row: List<Text> = if search.day.longest_interval > 0 { ["Interval"] } else { [] }
+  expect tab.texts(css(".wet-interval")).filter(text => text != "No interval")
+    == all.flat_map(interval_notes)
+
   expect tab.texts(css("tbody tr > :first-child"))
     == ["Verdict", "Holds in rain", "Cost", "Weather call", "Access in rain"]
       + search.day.stages().map(stage => copy stage.title)
+      + interval_row
       + ["Our inspector"]
   for stage in search.day.stages() {
     expect tab.texts(css(".topic-{stage.name} .wet-space"))
@@ -180,7 +213,7 @@ fn wet_room(found: Assessment, stage: Stage) -> Text {
 
 test "each entry gives the same" {
   set_time_limit(5m)
-  search = each(ordinary, hurried_and_fussy, married_in_church)
+  search = each(ordinary, hurried_and_fussy, married_in_church, willing_to_wait)
   (tab, day) = (search.open("/"), search.day)
   for found in search.assessments() {
     (venue, dry) = (found.venue, found.dry())
@@ -211,7 +244,7 @@ test "each entry gives the same" {
 
     for (panel, plan) in [("dry", dry), ("wet", found.wet)] {
       expect tab.texts(css(".{panel}-day .itinerary b"))
-        == day.stages().map(stage => "{stage.title}: {plan.at(stage).name}")
+        == visits(plan, day).map(((part, room)) => "{part}: {room}")
     }
   }
 }
@@ -219,9 +252,10 @@ test "each entry gives the same" {
 fn ruling(found: Assessment) -> List<Text> {
   if found.verdict() == :passes {
     return ["Every stage has a big enough covered space, and none is being reset at the time."]
+      + interval_notes(found)
   }
 
-  var lines = obstacles(found)
+  var lines = obstacles(found) + interval_notes(found)
   if found.day.guests <= wet_capacity(found.venue, found.day, Filters {}) {
     lines.insert(0, "It can work in the rain, but not within your filters.")
   }
@@ -249,7 +283,7 @@ test "an empty list says how many venues can hold the day in the rain" {
 // This takes nothing from the rules. It reads each figure, and tries it as she would.
 test "a venue passes with the guests that it's said to hold in rain, and not with one more" {
   set_time_limit(5m)
-  tab = each(hurried_and_fussy, married_in_church).open("/shortlist")
+  tab = each(hurried_and_fussy, married_in_church, willing_to_wait).open("/shortlist")
   figures = tab.texts(css(".figures b")).map(text => text.to_int() else panic("it's a number"))
   expect figures.size == catalog.venues.size
   for guests in Set.of(figures + figures.map(figure => figure + 1)) {

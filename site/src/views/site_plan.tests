@@ -28,6 +28,10 @@ fn space_at(dot: Point, venue: Venue) -> Space? {
 fn expect_wait(tab: BrowserTab, stage: Stage, found: Assessment, weather: Weather) {
   panel = ".{weather.name}-day"
   tab.click(css(".player button", text: stage.title))
+
+  // The buttons follow the wet day, whose interval the dry day may not share.
+  due = found.plan(weather).start(found.day, stage)
+  if due != found.wet.start(found.day, stage) { tab.type("Time of day", "{due}") }
   is_stranded = has_nowhere_to_stand(stage, found, weather)
   drawn = space_at(last_dot(tab, panel), found.venue)
   expect (drawn is none) == is_stranded
@@ -46,6 +50,7 @@ test "at every late reset, the guests are drawn where they can wait, or else on 
   (day, filters) = each(
     (day_for(120, drinks: 45), Filters {}),
     (day_for(150, drinks: 60), Filters { is_step_free: true, budget: 4000 }),
+    (day_for(120, drinks: 45, dinner: 20, interval: 60), Filters {}),
   )
   tab = open_blank_tab()
   tab.store(:local, "day", json.encode(day))
