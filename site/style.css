@@ -15,6 +15,11 @@
   --hatching: repeating-linear-gradient(135deg, var(--muted-foreground) 0 1px, transparent 1px 5px);
 }
 
+/* Stet makes this much room for a notice. Always keeping it stops the page from changing height. */
+@media screen {
+  body { padding-bottom: 6rem; }
+}
+
 h1, h2, h3, p { margin: 0; }
 h1, h2, h3 { font-family: var(--font-heading); letter-spacing: -0.01em; }
 h1 { font-size: clamp(1.75rem, 4vw, 2.5rem); line-height: 1.1; }

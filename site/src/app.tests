@@ -150,3 +150,16 @@ test "no screen credits a brochure with anything but its own words" {
 
   expect not page.lower_ascii().contains("brochure")
 }
+
+// Random presses found this. The page kept scrolling back to where the notice had let her get to.
+test "a reload at the foot of the page, while a notice shows, doesn't hold her there" {
+  tab = open_tab("/")
+  tab.type("Guests", "-1")
+  tab.press("tab")
+  tab.click(css(".choice", text: "Minster Quarter"))
+  tab.click(css("a", text: "1 ruled out"))
+  expect tab.is_visible(css("#notices"))
+  tab.reload()
+  tab.click("Shortlist (0)")
+  expect tab.address() == "/shortlist"
+}
