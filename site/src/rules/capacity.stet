@@ -2,7 +2,7 @@
 import ./assessment { Assessment, assess }
 import ./day { Day, Guests, Stage }
 import ./filters { Filters, is_match }
-import ./interval { plans_for }
+import ./interval { is_allowed, plans_for }
 import ./plan { Plan, is_offered, plans_at }
 import ./rain { passes, works_in_rain }
 import ./venue { Capacity, Venue }
@@ -34,7 +34,9 @@ pub fn tightest_fit(plan: Plan, day: Day) -> Capacity {
 // What the spaces hold for her stages, ignoring rain and resets. It isn't taken from the brochure.
 pub fn paper_capacity(venue: Venue, day: Day) -> Capacity {
   claim every guests: Guests {
-    (guests <= result) == any plan: Plan { is_offered(venue, plan) and fits(guests, plan, day) }
+    (guests <= result) == any plan: Plan {
+      is_offered(venue, plan) and plan.interval is none and fits(guests, plan, day)
+    }
   }
 
   plans_at(venue).map(plan => tightest_fit(plan, day)).max() else 0
@@ -58,6 +60,19 @@ pub fn wet_capacity(venue: Venue, day: Day, filters: Filters) -> Capacity {
 
   // A space that's too small for her guests to wait in may still do for a shorter list.
   plans = plans_for(venue, Day { ..day, guests: 1 }, :wet)
+  prove every guests: Guests {
+    every plan: Plan {
+      if is_allowed(venue, plan, Day { ..day, guests }, :wet) { plans.has(plan) }
+    }
+  }
+
+  prove every guests: Guests {
+    every plan in plans {
+      tried = Day { ..day, guests }
+      if works_in_rain(plan, tried) { is_allowed(venue, plan, tried, :wet) }
+    }
+  }
+
   plans.map(plan => kept_dry(plan, venue, day, filters)).max() else 0
 }
 

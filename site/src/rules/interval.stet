@@ -2,31 +2,33 @@
 import ./day { Day, Minutes, Stage }
 import ./obstacle { Weather }
 import ./plan { Interval, Plan, is_offered, overrun, plans_at }
-import ./rain { is_return }
+import ./rain { Visit, end_of, is_return }
 import ./venue { Venue }
 
 // The interval comes just before a stage whose reset would be late, and ends when that reset does.
 spec fn waits_out_a_reset(interval: Interval, plan: Plan, day: Day) -> Bool {
-  due = interval.before
-  interval.minutes > 0 and any left: Stage {
-    is_return(Plan { ..plan, interval: none }, day, :stage(left), due)
-      and day.end(left) + plan.at(due).reset.at(due) == day.start(due) + interval.minutes
+  (due, unbroken) = (interval.before, Plan { ..plan, interval: none })
+  interval.minutes > 0 and any left: Visit {
+    ready_at = end_of(left, unbroken, day) + plan.at(due).reset.at(due)
+    is_return(unbroken, day, left, due) and ready_at == day.start(due) + interval.minutes
   }
+}
+
+// Whether the plan has an interval that keeps to the rules, however long it is.
+spec fn has_fair_interval(venue: Venue, plan: Plan, day: Day, weather: Weather) -> Bool {
+  plan.interval is some(interval)
+    and waits_out_a_reset(interval, plan, day)
+    and venue.spaces.has(interval.space)
+    and interval.space != plan.at(interval.before)
+    and (weather == :dry or interval.space.cover != :open_air)
+    and any use: Stage { interval.space.capacity.at(use) >= day.guests }
 }
 
 // Whether the venue offers the plan's spaces, and any interval keeps to the rules and to her limit.
 pub spec fn is_allowed(venue: Venue, plan: Plan, day: Day, weather: Weather) -> Bool {
   is_offered(venue, plan)
-    and if plan.interval is some(interval) {
-      waits_out_a_reset(interval, plan, day)
-        and interval.minutes <= day.longest_interval
-        and venue.spaces.has(interval.space)
-        and interval.space != plan.at(interval.before)
-        and (weather == :dry or interval.space.cover != :open_air)
-        and any use: Stage { interval.space.capacity.at(use) >= day.guests }
-    } else {
-      true
-    }
+    and (plan.interval is none or has_fair_interval(venue, plan, day, weather))
+    and plan.delay() <= day.longest_interval
 }
 
 // Every way to spend her day at the venue, with or without an interval, whether it works or not.
@@ -42,11 +44,25 @@ pub fn plans_for(venue: Venue, day: Day, weather: Weather) -> List<Plan> {
   if day.longest_interval == 0 { return unbroken }
 
   paused = unbroken.flat_map(plan => with_intervals(plan, venue, day, weather))
+  prove every plan: Plan {
+    if is_allowed(venue, plan, day, weather) and plan.interval is not none { paused.has(plan) }
+  } by {
+    prove unbroken.has(Plan { ..plan, interval: none })
+    prove with_intervals(Plan { ..plan, interval: none }, venue, day, weather).has(plan)
+  }
+
   unbroken + paused.filter(plan => plan.delay() <= day.longest_interval)
 }
 
 // The same rooms, with an interval of any length before one stage or another.
 fn with_intervals(plan: Plan, venue: Venue, day: Day, weather: Weather) -> List<Plan> {
+  require plan.interval is none
+  claim every paused: Plan {
+    result.has(paused)
+      == (Plan { ..paused, interval: none } == plan
+        and has_fair_interval(venue, paused, day, weather))
+  }
+
   Stage.all.flat_map(stage => with_interval_before(stage, plan, venue, day, weather))
 }
 
@@ -57,6 +73,14 @@ fn with_interval_before(
   day: Day,
   weather: Weather,
 ) -> List<Plan> {
+  require plan.interval is none
+  claim every paused: Plan {
+    result.has(paused)
+      == (Plan { ..paused, interval: none } == plan
+        and paused.interval?.before == stage
+        and has_fair_interval(venue, paused, day, weather))
+  }
+
   minutes: Minutes = overrun(plan, day, stage)
   if minutes == 0 or not day.holds(stage) { return [] }
 

@@ -6,13 +6,19 @@ import ./plan { Plan, overrun }
 import ./venue { Space, Venue }
 
 // What the guests can be in a space for.
-pub type Visit = stage(Stage) | interval
+pub table Visit | stage: Stage? {
+  ceremony      | :ceremony
+  drinks        | :drinks
+  dinner        | :dinner
+  dancing       | :dancing
+  interval      | none
+}
 
 // The minute at which the guests leave.
 pub spec fn end_of(visit: Visit, plan: Plan, day: Day) -> Int {
-  match visit {
-    :stage(stage) => plan.end(day, stage)
-    :interval => if plan.interval is some(interval) {
+  match visit.stage {
+    some(stage) => plan.end(day, stage)
+    none => if plan.interval is some(interval) {
       day.start(interval.before) + interval.minutes
     } else {
       0
@@ -22,9 +28,9 @@ pub spec fn end_of(visit: Visit, plan: Plan, day: Day) -> Int {
 
 // Whether a visit comes before the stage, and is to the same space.
 spec fn is_earlier_visit(plan: Plan, day: Day, visit: Visit, back: Stage) -> Bool {
-  match visit {
-    :stage(stage) => stage.is_before(back) and day.holds(stage) and plan.at(stage) == plan.at(back)
-    :interval => plan.interval is some(interval)
+  match visit.stage {
+    some(stage) => stage.is_before(back) and day.holds(stage) and plan.at(stage) == plan.at(back)
+    none => plan.interval is some(interval)
       and not back.is_before(interval.before)
       and interval.space == plan.at(back)
   }

@@ -1,9 +1,10 @@
 // Looks for one change to the day that would get a venue through.
-import ./assessment { Assessment, assess }
+import ./assessment { Assessment }
 import ./day { Day, Guests, IntervalLimit, Minutes, Stage, interval_limits }
 import ./filters { is_match }
-import ./interval { plans_for }
-import ./rain { works_in_rain }
+import ./interval { is_allowed, plans_for }
+import ./plan { Plan }
+import ./rain { keeps_everyone_dry, works_in_rain }
 import ./venue { Space }
 
 pub type IntervalLength = Int where 1 <= it <= 90
@@ -61,6 +62,19 @@ pub fn Remedy.undone(self, before: Day, now: Day) -> Day {
   }
 }
 
+// Whether the plan would pass, if she allowed the longest interval that she can.
+spec fn could_pass(plan: Plan, found: Assessment) -> Bool {
+  day = Day { ..found.day, longest_interval: 90 }
+  is_allowed(found.venue, plan, day, :wet)
+    and keeps_everyone_dry(plan, day)
+    and found.filters.are_met(found.venue, plan, day)
+}
+
+spec fn is_shortest_interval(minutes: Int, found: Assessment) -> Bool {
+  (any plan: Plan { could_pass(plan, found) and plan.delay() == minutes })
+    and every plan: Plan { not could_pass(plan, found) or plan.delay() >= minutes }
+}
+
 pub fn remedy_for(found: Assessment) -> Remedy? {
   claim if result is some(remedy) {
     is_match(found.venue, remedy.applied_to(found.day), found.filters)
@@ -70,11 +84,8 @@ pub fn remedy_for(found: Assessment) -> Remedy? {
   claim if result is some(:lengthen(stage, minutes)) { 0 < found.day.lengths.at(stage) < minutes }
   claim if result is some(:invite(guests)) { guests < found.day.guests }
 
-  // An interval is the very one that she gets by trying it.
-  claim if result is some(:pause(minutes)) {
-    tried = found.day.allowing(smallest_limit_for(minutes))
-    assess(found.venue, tried, found.filters).wet.delay() == minutes
-  }
+  // An interval is the shortest that works.
+  claim if result is some(:pause(minutes)) { is_shortest_interval(minutes, found) }
 
   if found.obstacles.is_empty() { return none }
   ideas = longer_stages(found) + shortest_interval(found) + shorter_lists(found)
@@ -91,12 +102,16 @@ fn longer_stages(found: Assessment) -> List<Remedy> {
   (day, stages) = (found.day, found.day.stages())
   var extras = List<(Int, Stage)>()
   for at, left in stages {
+    invariant only_lengthen(extras, day)
+
     for back in stages[at + 1..] {
+      invariant only_lengthen(extras, day)
+
       between = stages.filter(stage => left.is_before(stage) and stage.is_before(back))
-      for space in found.venue.spaces {
-        for extra in time_wanted(space, left, back, day) {
-          for stage in reverse between { extras.push((extra, stage)) }
-        }
+      for extra in found.venue.spaces.flat_map(space => time_wanted(space, left, back, day)) {
+        invariant only_lengthen(extras, day)
+
+        for stage in reverse between { extras.push((extra, stage)) }
       }
     }
   }
@@ -106,9 +121,15 @@ fn longer_stages(found: Assessment) -> List<Remedy> {
   })
 }
 
+spec fn only_lengthen(extras: [(Int, Stage)], day: Day) -> Bool {
+  every extra in extras { extra.0 > 0 and day.holds(extra.1) }
+}
+
 // How much longer the guests must stay away for the space's reset to finish exactly, with no
 // interval and with the longest that she allows.
 fn time_wanted(space: Space, left: Stage, back: Stage, day: Day) -> List<Int> {
+  claim every extra in result { extra > 0 }
+
   late = day.end(left) + space.reset.at(back) - day.start(back)
 
   // They may wait in a space that isn't offered for the stage before.
@@ -118,6 +139,10 @@ fn time_wanted(space: Space, left: Stage, back: Stage, day: Day) -> List<Int> {
 
 // There's one idea at most.
 fn shortest_interval(found: Assessment) -> List<Remedy> {
+  claim every idea in result {
+    idea is :pause(minutes) and is_shortest_interval(minutes, found)
+  }
+
   (venue, day) = (found.venue, found.day.allowing(90))
   working = plans_for(venue, day, :wet)
     .filter(plan => works_in_rain(plan, day) and found.filters.allow(venue, plan, day))
