@@ -80,8 +80,37 @@ spec fn stages_outdoors(plan: Plan, day: Day) -> Int {
   Stage.all.count(stage => day.holds(stage) and plan.at(stage).cover == :open_air)
 }
 
-// Finds the wet plan with the fewest obstacles. Of those, it takes the one that's most under cover,
-// then the mildest, then the one with the shortest interval, and then the cheapest.
+pub type Rank = (Int, Int, Int, (Int, Int, Int, Bool))
+
+// The best wet plan has the fewest obstacles. Of those, it's the one that's most under cover, then
+// the mildest, then the one with the shortest interval, and then the cheapest.
+pub fn rank(plan: Plan, venue: Venue, day: Day, filters: Filters) -> Rank {
+  (
+    obstacles_to(plan, venue, day, filters).size,
+    uncovered_stages(plan, day),
+    disruption(plan, day, :wet),
+    (plan.delay(), cost_of(venue, plan, day), notice_for(venue, plan, day), has_steps(plan, day)),
+  )
+}
+
+pub proof fn no_longer_interval_outranks_a_pass(
+  plan: Plan,
+  passing: Plan,
+  venue: Venue,
+  day: Day,
+  filters: Filters,
+) {
+  require obstacles_to(passing, venue, day, filters).is_empty()
+  require rank(plan, venue, day, filters) <= rank(passing, venue, day, filters)
+
+  claim plan.delay() <= passing.delay()
+}
+
+// Of plans that rank the same, it's the first.
+pub fn best_plan(venue: Venue, day: Day, filters: Filters) -> Plan? {
+  plans_for(venue, day, :wet).min_by(plan => rank(plan, venue, day, filters))
+}
+
 pub fn assess(venue: Venue, day: Day, filters: Filters) -> Assessment {
   claim result.venue == venue and result.day == day and result.filters == filters
   claim result.obstacles.is_empty() == is_match(venue, day, filters)
@@ -135,17 +164,26 @@ pub fn assess(venue: Venue, day: Day, filters: Filters) -> Assessment {
     }
   }
 
-  best = plans_for(venue, day, :wet).min_by(
-    plan => (
-      obstacles_to(plan, venue, day, filters).size,
-      uncovered_stages(plan, day),
-      disruption(plan, day, :wet),
-      (plan.delay(), cost_of(venue, plan, day), notice_for(venue, plan, day), has_steps(plan, day)),
-    )
-  )
+  // Of those that are as mild, hers has the shortest interval.
+  claim every plan in plans_for(venue, day, :wet) {
+    if obstacles_to(plan, venue, day, filters).size == result.obstacles.size
+        and stages_outdoors(plan, day) == stages_outdoors(result.wet, day)
+        and disruption(plan, day, :wet) == disruption(result.wet, day, :wet) {
+      result.wet.delay() <= plan.delay()
+    }
+  }
 
+  claim best_plan(venue, day, filters) == result.wet
+
+  best = best_plan(venue, day, filters)
   prove best is not none  // So every venue gets a verdict.
   wet = best else panic("every venue offers a space for each stage")
+  prove every plan: Plan {
+    if obstacles_to(plan, venue, day, filters).is_empty() {
+      uncovered_stages(plan, day) == 0 and disruption(plan, day, :wet) == 0
+    }
+  }
+
   Assessment { venue, day, filters, wet, obstacles: obstacles_to(wet, venue, day, filters) }
 }
 

@@ -1,5 +1,5 @@
 // Which intervals a day may have, and so which plans there are to choose from.
-import ./day { Day, Minutes, Stage }
+import ./day { Day, IntervalLimit, Minutes, Stage }
 import ./obstacle { Weather }
 import ./plan { Interval, Plan, is_offered, overrun, plans_at }
 import ./rain { Visit, end_of, is_return }
@@ -24,6 +24,17 @@ spec fn has_fair_interval(venue: Venue, plan: Plan, day: Day, weather: Weather) 
     and any use: Stage { interval.space.capacity.at(use) >= day.guests }
 }
 
+proof fn the_limit_makes_no_interval_unfair(
+  venue: Venue,
+  plan: Plan,
+  day: Day,
+  weather: Weather,
+  limit: IntervalLimit,
+) {
+  claim has_fair_interval(venue, plan, day.allowing(limit), weather)
+    == has_fair_interval(venue, plan, day, weather)
+}
+
 // Whether the venue offers the plan's spaces, and any interval keeps to the rules and to her limit.
 pub spec fn is_allowed(venue: Venue, plan: Plan, day: Day, weather: Weather) -> Bool {
   is_offered(venue, plan)
@@ -39,19 +50,44 @@ pub fn plans_for(venue: Venue, day: Day, weather: Weather) -> List<Plan> {
   }
 
   claim not result.is_empty()
+  claim if day.longest_interval == 0 {
+    result == plans_at(venue)
+  } else {
+    paused = paused_plans(venue, day.allowing(0), weather)
+    result == plans_at(venue) + within(paused, day.longest_interval)
+  }
 
   unbroken = plans_at(venue)
   if day.longest_interval == 0 { return unbroken }
 
+  // Her limit only picks from these, so it has no part in their order, which settles any tie.
+  paused = paused_plans(venue, day.allowing(0), weather)
+  prove every plan: Plan {
+    has_fair_interval(venue, plan, day.allowing(0), weather)
+      == has_fair_interval(venue, plan, day, weather)
+  } by {
+    the_limit_makes_no_interval_unfair(venue, plan, day, weather, 0)
+  }
+
+  unbroken + paused.filter(plan => plan.delay() <= day.longest_interval)
+}
+
+// Every plan that has an interval, of any length.
+fn paused_plans(venue: Venue, day: Day, weather: Weather) -> List<Plan> {
+  claim every plan: Plan {
+    result.has(plan) == (is_offered(venue, plan) and has_fair_interval(venue, plan, day, weather))
+  }
+
+  unbroken = plans_at(venue)
   paused = unbroken.flat_map(plan => with_intervals(plan, venue, day, weather))
   prove every plan: Plan {
-    if is_allowed(venue, plan, day, weather) and plan.interval is not none { paused.has(plan) }
+    if is_offered(venue, plan) and has_fair_interval(venue, plan, day, weather) { paused.has(plan) }
   } by {
     prove unbroken.has(Plan { ..plan, interval: none })
     prove with_intervals(Plan { ..plan, interval: none }, venue, day, weather).has(plan)
   }
 
-  unbroken + paused.filter(plan => plan.delay() <= day.longest_interval)
+  paused
 }
 
 // The same rooms, with an interval of any length before one stage or another.
@@ -92,3 +128,51 @@ fn with_interval_before(
 
   shelters.map(space => Plan { ..plan, interval: Interval { before: stage, minutes, space } })
 }
+
+pub proof fn a_longer_limit_only_adds_plans(venue: Venue, day: Day, limit: IntervalLimit) {
+  require limit >= day.longest_interval
+  require plans_for(venue, day, :wet) returns _
+    and plans_for(venue, day.allowing(limit), :wet) returns _
+
+  claim plans_for(venue, day, :wet)
+    == within(plans_for(venue, day.allowing(limit), :wet), day.longest_interval)
+
+  if limit > 0 {
+    spec unbroken = plans_at(venue)
+    spec paused = paused_plans(venue, day.allowing(limit).allowing(0), :wet)
+    prove identical(day.allowing(limit).allowing(0), day.allowing(0))
+    a_shorter_limit_picks_from_a_longer(unbroken, paused, day.longest_interval, limit)
+    prove plans_for(venue, day.allowing(limit), :wet) == unbroken + within(paused, limit)
+    prove plans_for(venue, day, :wet) == unbroken + within(paused, day.longest_interval)
+  }
+}
+
+proof fn a_shorter_limit_picks_from_a_longer(
+  unbroken: [Plan],
+  paused: [Plan],
+  shorter: Int,
+  longer: Int,
+) {
+  require 0 <= shorter <= longer
+  require every plan in unbroken { plan.delay() == 0 }
+  require every plan in paused { plan.delay() > 0 }
+
+  claim within(unbroken + within(paused, longer), shorter) == unbroken + within(paused, shorter)
+  claim within(paused, 0).is_empty()
+
+  filter_all(unbroken, plan => plan.delay() <= shorter)
+  filter_join(unbroken, within(paused, longer), plan => plan.delay() <= shorter)
+  two_limits_come_to_the_shorter(paused, shorter, longer)
+}
+
+proof fn two_limits_come_to_the_shorter(plans: [Plan], shorter: Int, longer: Int) {
+  require shorter <= longer
+
+  claim within(within(plans, longer), shorter) == within(plans, shorter)
+
+  if plans.size > 0 {
+    two_limits_come_to_the_shorter(plans[..plans.size - 1], shorter, longer)
+  }
+}
+
+spec fn within(plans: [Plan], limit: Int) -> [Plan] { plans.filter(plan => plan.delay() <= limit) }

@@ -70,7 +70,7 @@ pub proof fn an_interval_is_the_only_gap(plan: Plan, day: Day) {
   }
 }
 
-spec fn gap_before(stage: Stage, plan: Plan) -> Int {
+pub spec fn gap_before(stage: Stage, plan: Plan) -> Int {
   if plan.interval is some(interval) and interval.before == stage { interval.minutes } else { 0 }
 }
 

@@ -2,7 +2,7 @@
 // So does the interval, if there is one.
 import ./day { Day, Stage }
 import ./interval { is_allowed, plans_for }
-import ./plan { Plan, overrun }
+import ./plan { Plan, gap_before, overrun }
 import ./venue { Space, Venue }
 
 // What the guests can be in a space for.
@@ -120,17 +120,12 @@ pub fn passes(venue: Venue, day: Day) -> Bool {
 pub proof fn dinner_is_laid_in_time(plan: Plan, day: Day) {
   require works_in_rain(plan, day) and day.lengths.dinner > 0
 
-  spec pause = if plan.interval is some(interval) and interval.before is :drinks | :dinner {
-    interval.minutes
-  } else {
-    0
-  }
-
   claim if day.lengths.drinks > 0 and plan.drinks == plan.dinner {
-    plan.dinner.reset.dinner <= pause
+    plan.dinner.reset.dinner <= gap_before(:dinner, plan)
   }
 
   claim if day.lengths.ceremony > 0 and plan.ceremony == plan.dinner {
-    plan.dinner.reset.dinner <= day.lengths.drinks + pause
+    plan.dinner.reset.dinner
+      <= gap_before(:drinks, plan) + day.lengths.drinks + gap_before(:dinner, plan)
   }
 }

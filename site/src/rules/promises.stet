@@ -1,0 +1,132 @@
+// What she can rely on, whatever interval she allows. These lemmas each span several of the rules.
+import ./assessment {
+  Assessment, Rank, assess, best_plan, no_longer_interval_outranks_a_pass, rank,
+}
+import ./day { Day, IntervalLimit, Stage }
+import ./filters { Filters }
+import ./interval { a_longer_limit_only_adds_plans, plans_for }
+import ./obstacle { obstacles_to }
+import ./plan { Plan }
+import ./timetable { is_being_reset, scene_at }
+import ./venue { Venue }
+
+pub proof fn the_guests_are_sheltered_at_every_minute(
+  venue: Venue,
+  day: Day,
+  filters: Filters,
+  minute: Int,
+) {
+  spec found = assess(venue, day, filters)
+
+  require found.verdict() == :passes and 0 <= minute < day.length() + found.wet.delay()
+
+  spec scene = scene_at(minute, found.wet, day)
+  claim match scene.phase {
+    :stage(slot) => slot.space.capacity.at(slot.stage) >= day.guests
+    :interval(interval) => any use: Stage { interval.space.capacity.at(use) >= day.guests }
+    :over => false
+  }
+
+  claim scene.space() is some(space)
+    and space.cover != :open_air
+    and not is_being_reset(space, minute, found.wet, day)
+
+  // The space is in the quote, and meets her filters.
+  claim scene.space() is some(space)
+    and found.wet_spaces().has(space)
+    and found.cost() >= venue.hire + space.fee
+    and found.notice() >= space.notice
+    and (space.steps == 0 or not filters.is_step_free)
+  claim if filters.budget is some(budget) { found.cost() <= budget }
+  claim if filters.notice is some(notice) { found.notice() <= notice }
+}
+
+// So with "None", neither day has an interval.
+pub proof fn no_interval_is_longer_than_she_allows(found: Assessment) {
+  claim if found.wet.interval is some(interval) {
+    0 < interval.minutes <= found.day.longest_interval
+  }
+
+  claim if found.dry().interval is some(interval) {
+    0 < interval.minutes <= found.day.longest_interval
+  }
+}
+
+pub proof fn a_longer_limit_keeps_a_pass_as_it_is(
+  venue: Venue,
+  day: Day,
+  filters: Filters,
+  limit: IntervalLimit,
+) {
+  spec before = assess(venue, day, filters)
+
+  require before.verdict() == :passes and limit >= day.longest_interval
+
+  spec longer = day.allowing(limit)
+  spec after = assess(venue, longer, filters)
+  claim after.verdict() == :passes
+  claim after.wet == before.wet and after.cost() == before.cost()
+  claim every stage: Stage {
+    after.wet.start(longer, stage) == before.wet.start(day, stage)
+      and after.wet.end(longer, stage) == before.wet.end(day, stage)
+  }
+
+  the_best_plan_stays_best(before.wet, after.wet, venue, day, filters, limit)
+}
+
+proof fn the_best_plan_stays_best(
+  before: Plan,
+  after: Plan,
+  venue: Venue,
+  day: Day,
+  filters: Filters,
+  limit: IntervalLimit,
+) {
+  spec longer = day.allowing(limit)
+
+  require limit >= day.longest_interval and obstacles_to(before, venue, day, filters).is_empty()
+  require best_plan(venue, day, filters) == before
+  require best_plan(venue, longer, filters) == after
+
+  claim after == before
+
+  spec plans = plans_for(venue, longer, :wet)
+  a_longer_limit_only_adds_plans(venue, day, limit)
+  prove every plan in plans {
+    rank(plan, venue, longer, filters) == rank(plan, venue, day, filters)
+  } by {
+    the_limit_changes_no_rank(plan, venue, day, filters, limit)
+  }
+
+  // The old plan still passes, so the new one's interval is no longer.
+  prove plans.has(before)
+  prove plans.min_by(plan => rank(plan, venue, day, filters)) == after
+  prove rank(after, venue, day, filters) <= rank(before, venue, day, filters)
+  no_longer_interval_outranks_a_pass(after, before, venue, day, filters)
+  prove after.delay() <= day.longest_interval
+  the_best_is_still_best_among_fewer(
+    plans,
+    plan => rank(plan, venue, day, filters),
+    plan => plan.delay() <= day.longest_interval,
+  )
+}
+
+proof fn the_limit_changes_no_rank(
+  plan: Plan,
+  venue: Venue,
+  day: Day,
+  filters: Filters,
+  limit: IntervalLimit,
+) {
+  claim rank(plan, venue, day.allowing(limit), filters) == rank(plan, venue, day, filters)
+}
+
+proof fn the_best_is_still_best_among_fewer(
+  plans: [Plan],
+  key: fn(Plan) -> Rank,
+  is_kept: fn(Plan) -> Bool,
+) {
+  claim if plans.min_by(key) is some(best) and is_kept(best) {
+    plans.filter(is_kept).min_by(key) == best
+  }
+}
