@@ -281,9 +281,10 @@ pub fn Assessment.dry(self) -> Plan {
 
   prove best is not none  // So every venue gets a dry day.
   dry = best else panic("every venue offers a space for each stage")
+  prove @covers(@wet) and plans_for(@venue, @day, :dry).has(@wet)
+  prove @covers(dry)  // The wet plan was among the choices, and keeps within itself.
   proof fewer_rooms_cost_no_more(@venue, dry, @wet, @day)
   proof sunshine_adds_no_snags(@wet, @day)
-  prove @covers(@wet) and plans_for(@venue, @day, :dry).has(@wet)
   dry
 }
 

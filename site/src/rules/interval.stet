@@ -24,17 +24,6 @@ spec fn has_fair_interval(venue: Venue, plan: Plan, day: Day, weather: Weather) 
     and any use: Stage { interval.space.capacity.at(use) >= day.guests }
 }
 
-proof fn the_limit_makes_no_interval_unfair(
-  venue: Venue,
-  plan: Plan,
-  day: Day,
-  weather: Weather,
-  limit: IntervalLimit,
-) {
-  claim has_fair_interval(venue, plan, day.allowing(limit), weather)
-    == has_fair_interval(venue, plan, day, weather)
-}
-
 // Whether the venue offers the plan's spaces, and any interval keeps to the rules and to her limit.
 pub spec fn is_allowed(venue: Venue, plan: Plan, day: Day, weather: Weather) -> Bool {
   is_offered(venue, plan)
@@ -65,8 +54,6 @@ pub fn plans_for(venue: Venue, day: Day, weather: Weather) -> List<Plan> {
   prove every plan: Plan {
     has_fair_interval(venue, plan, day.allowing(0), weather)
       == has_fair_interval(venue, plan, day, weather)
-  } by {
-    the_limit_makes_no_interval_unfair(venue, plan, day, weather, 0)
   }
 
   unbroken + paused.filter(plan => plan.delay() <= day.longest_interval)
@@ -140,10 +127,7 @@ pub proof fn a_longer_limit_only_adds_plans(venue: Venue, day: Day, limit: Inter
   if limit > 0 {
     spec unbroken = plans_at(venue)
     spec paused = paused_plans(venue, day.allowing(limit).allowing(0), :wet)
-    prove identical(day.allowing(limit).allowing(0), day.allowing(0))
     a_shorter_limit_picks_from_a_longer(unbroken, paused, day.longest_interval, limit)
-    prove plans_for(venue, day.allowing(limit), :wet) == unbroken + within(paused, limit)
-    prove plans_for(venue, day, :wet) == unbroken + within(paused, day.longest_interval)
   }
 }
 
@@ -160,8 +144,6 @@ proof fn a_shorter_limit_picks_from_a_longer(
   claim within(unbroken + within(paused, longer), shorter) == unbroken + within(paused, shorter)
   claim within(paused, 0).is_empty()
 
-  filter_all(unbroken, plan => plan.delay() <= shorter)
-  filter_join(unbroken, within(paused, longer), plan => plan.delay() <= shorter)
   two_limits_come_to_the_shorter(paused, shorter, longer)
 }
 
