@@ -5,7 +5,8 @@ It's a web page with no server, written in Stet. Stet's pages are experimental, 
 tried only in Chromium.
 
 Enter the guest count and the length of each stage, and then narrow by district, cost, access and how
-late the weather call can be made. Open a venue to see its dry day and its wet day side by side, and
+late the weather call can be made. You can also allow an interval, in which the guests wait next door
+while a room is reset. Open a venue to see its dry day and its wet day side by side, and
 press **Play the day** to watch the guests move from room to room. Near misses are below the results,
 each with its one obstacle. Bookmark venues to compare them under **Shortlist**. Your browser keeps
 the day, the filters and the shortlist, and all its tabs share them.
@@ -101,10 +102,18 @@ These hold for any venue, day and filters, whenever the code returns an answer. 
 site/src/rules.
 
 - The results are just the chosen district's venues at which some choice of rooms keeps rules 1 and 2,
-  and the wet plan that's chosen for each is such a choice. No other such choice costs less.
+  and the wet plan that's chosen for each is such a choice. No other has a shorter interval, and none
+  whose interval is as short costs less.
+- The choices of rooms, here and below, are just those with no interval, and those with one that keeps to
+  the rules for an interval and its waiting space. So with "None", neither day has one.
+- At a venue that passes, at every minute of the wet day, the guests are in a big enough covered space
+  that isn't being reset, is in the quote and meets the filters (rule 6).
+- A venue that passes still does with any longer limit, with the same wet rooms, interval, times and
+  cost (rule 7).
 - The cost and the weather call that are worked out for a wet plan are those in the rules above.
-- The stages run end to end, in order, each for the length that was entered.
-- An option changes its own filter and no other, and its count equals the number of results with it chosen.
+- The stages run end to end, in order, each for the length that was entered, with no gap but the interval.
+- An option changes its own filter, or the interval's limit, and nothing else. Its count equals the number
+  of results with it chosen.
 - A plan's obstacles are all listed, once each, and no space or filter is blamed unless it's at fault.
 - A venue is ruled out exactly when every choice of rooms has two different obstacles. Any other that
   doesn't pass is a near miss, and is shown with one.
@@ -118,12 +127,14 @@ site/src/rules.
   your filters" is the longest list that passes rule 1 alone, and is given exactly when it's larger.
   "Holds on paper" is the longest that fits if rain and resets are ignored.
 - Whatever the verdict, the dry day keeps to its rule above. It never costs more, needs an earlier call
-  or has more snags than the wet day. No choice of rooms within that rule has fewer snags, and none that
-  has no snags and meets the access filter spends more stages outdoors.
+  or has more snags than the wet day. No choice of rooms within that rule has fewer snags, and it has
+  an interval only if every such choice without one has more. None that has no snags and meets the access
+  filter spends more stages outdoors, unless it takes an interval and the dry day has none.
 - Guests are found to have nowhere to stand exactly when the rule above says so. At any other late
   reset, the space that's chosen for them to wait in keeps to that rule.
 - A reset's sentence ends in "nowhere to stand" exactly when that's found. This is in explain.stet.
-- A suggestion only lengthens a stage that's held, or shortens the guest list.
+- A suggestion only lengthens a stage that's held, allows an interval or shortens the guest list. A
+  suggested interval is the shortest that works, and is given the smallest option that allows it.
 - Given the day before a suggestion and the day now, Undo puts back the suggestion's one number and
   changes no other. That the page gives it those two days, and saves the answer, is only tested.
 
@@ -136,21 +147,24 @@ site/src/rules.
 ## What's only tested
 
 - That the claims' wording of the rain test matches a model that plays through small generated venues
-  a minute at a time.
+  a minute at a time. A second model plays every day with an interval too, there and on the catalog.
 - How snags are weighed, as guests times minutes. It's proved that of the ways to miss by the fewest
   obstacles with the most cover, the lightest is reported, but that claim shares the weighing with the
   code.
-- That a suggestion is found when there is one, and is the smallest. It's compared with trying every
-  change, on generated venues and on the catalog.
+- That a suggestion is found when there is one, that the kinds come in order, and that a longer stage or a
+  shorter list is the smallest change. It's compared with trying every change, on generated venues and on
+  the catalog, with and without an interval.
 - The catalog, and all that the page draws, says or saves. The proofs stop at the rules' answers, so they
   don't cover which day, filters or weather a screen passes in, or what it does with the answer.
-  - agreement.tests holds the list, the shortlist and the entry to the same verdict, rooms, cost, access
-    and weather call, for all 42 venues in three searches. It also types in each "Holds in rain" that
-    the shortlist shows, and one guest more, and reads back the verdicts, in two searches with filters.
+  - agreement.tests holds the list, the shortlist and the entry to the same verdict, rooms, interval,
+    cost, access and weather call, for all 42 venues in four searches. It also types in each "Holds in rain"
+    that the shortlist shows, and one guest more, and reads back the verdicts, in three searches with filters.
+  - interval.tests reads back an interval's times, its drawing and the shared clock, and that the limit is
+    saved and shared between tabs.
   - Undo is tried after other edits, from another screen, and with a second tab open.
   - Each count is compared with the list that choosing it gives, on the opening day, with shorter
     drinks, and with each stage dropped in turn.
-  - site_plan.tests checks where the guests are drawn at every late reset, in two searches.
+  - site_plan.tests checks where the guests are drawn at every late reset, in three searches.
   - Each screen's print styles fit the width of A4, with the shortlist in tables of four venues.
   - Other page tests read back the sentences, the itineraries, the charts and the site plans, for a
     few venues each.
@@ -159,7 +173,7 @@ site/src/rules.
 
 | In site/src | |
 |-|-|
-| rules/ | The rules and their claims, with no state or views. Start at rain.stet. |
+| rules/ | The rules and their claims, with no state or views. Start at rain.stet, and then interval.stet. |
 | catalog/ | The venues, in a file for each district. |
 | planner.stet, shortlist.stet | What the planner has entered. |
 | wording.stet, explain.stet, floor.stet | The sentences, and the geometry of the site plans. |
