@@ -4,9 +4,9 @@ A register of 42 made-up wedding venues, filtered by whether the whole day still
 It's a web page with no server, written in Stet. Stet's pages are experimental, and this one has been
 tried only in Chromium.
 
-Enter the guest count and the length of each stage, and then narrow by district, cost, access and how
-late the weather call can be made. You can also allow an interval, in which the guests wait next door
-while a room is reset. Open a venue to see its dry day and its wet day side by side, and
+Enter the guest count, any evening guests and the length of each stage, and then narrow by district, cost,
+access and how late the weather call can be made. You can also allow an interval, in which the guests wait
+next door while a room is reset. Open a venue to see its dry day and its wet day side by side, and
 press **Play the day** to watch the guests move from room to room. Near misses are below the results,
 each with its one obstacle. Bookmark venues to compare them under **Shortlist**. Your browser keeps
 the day, the filters and the shortlist, and all its tabs share them.
@@ -17,6 +17,13 @@ the day, the filters and the shortlist, and all its tabs share them.
     stet release        # writes the site to site/dist
 
 A host has to serve index.html for addresses such as /venues/1 and /shortlist.
+
+## An open question
+
+Where do the evening guests go when an interval has put the dancing back? Their invitations don't move, so
+they arrive during the interval or a stage that's running late, and rule 6 says that they need cover and
+room. For now they join the others, so that space has to hold both lists too. Letting them wait in a room
+of their own would pass more venues, but would need rules for a party that's in two places.
 
 ## The rules
 
@@ -31,15 +38,25 @@ A host has to serve index.html for addresses such as /venues/1 and /shortlist.
 5. A venue passes for a guest list exactly when that list is no longer than the "Holds in rain" that's
    shown for it.
 6. At a venue that passes, at every minute of the wet day, interval included, all the guests are in a big
-   enough covered space that isn't being reset. Every such space is in the quote and meets the filters,
-   and no stage is cut short.
+   enough covered space that isn't being reset. That includes the evening guests, once they've arrived.
+   Every such space is in the quote and meets the filters, and no stage is cut short.
 7. Allowing a longer interval never takes a venue out of the results, or changes the wet rooms, times or
    cost of one that already passed. With "None", no day has an interval.
+8. Inviting more evening guests never brings a venue into the results. If none are coming, they have no
+   part in any verdict, room or figure.
 
 In more detail:
 
 - **The day** has 1 to 999 guests, and stages of up to 12 hours with no gap between them but an interval.
   A stage of 0 minutes isn't held at the venue, as for a ceremony in church. At least one stage has to be.
+- **Evening guests** are 0 to 999 more, on top of "Guests". They start at 0, also in a day that was saved
+  before there were any, and "Clear filters" keeps them. They arrive at the time that's shown under the
+  Dancing field, wet or dry, and stay to the end. With dancing at 0 minutes they don't come, though the
+  field keeps its number. If any are coming, the results' heading and an entry's verdict name them.
+- **Both lists** have to fit in the space for dancing, on both days, or it's "Too small". An interval
+  doesn't move the invitations, so both also have to fit in the waiting space, or an earlier stage's space,
+  if it's still in use after the evening guests arrive. A stage's space counts at its capacity for that
+  stage. The site plans draw them from the minute that they arrive.
 - **A reset** is needed only when an earlier stage or the interval has used the space, and starts as the
   guests leave it. It has to be over when the stage is due, and is an obstacle if it isn't, even if the
   guests could wait somewhere dry.
@@ -50,10 +67,11 @@ In more detail:
 - **An interval** comes just before a stage whose reset would be late, and lasts exactly until that reset
   ends, which must be within your limit. A day has one at most, and it's no obstacle. That stage and the
   later ones start that much later, and keep their lengths.
-- **The waiting space** is one other space that takes all the guests, at its largest capacity, and has
-  cover on the wet day. Without one there's no interval. Resets carry on everywhere else, but a later
-  stage there needs its whole reset, from the interval's end. It's a backup room, and may be booked just
-  for this, so its fee (once), notice, steps and capacity count in every figure and filter.
+- **The waiting space** is one other space that takes all the guests who come before the interval ends, at
+  its largest capacity, and has cover on the wet day. Without one there's no interval. Resets carry on
+  everywhere else, but a later stage there needs its whole reset, from the interval's end. It's a backup
+  room, and may be booked just for this, so its fee (once), notice, steps and capacity count in every
+  figure and filter.
 - **Any other lateness** isn't passed on. Later stages and their resets keep their times, even if guests
   are still waiting in the room, and a reset that outlasts its stage is given up.
 - **The cost** is the hire, plus one fee for each space in the wet plan. Canvas counts as cover.
@@ -81,10 +99,11 @@ In more detail:
 - **"Nowhere to stand"** means that a reset is late, and that no other space can take all the guests when
   the stage is due. A space counts at its largest capacity. It mustn't be partway through a reset of its
   own, have a fee or a notice unless the wet day uses it, or have steps if you asked for none. On the wet
-  day it needs cover. If there is such a space, the site plan shows the guests waiting in it.
+  day it needs cover. If there is such a space, the site plan shows the guests waiting in it. Evening
+  guests count if they arrive before the wait is over.
 - **A suggestion** is the least extra time for one stage that gets the venue through, or failing that,
-  the shortest interval of up to 90 minutes that does, or failing that, the longest guest list. It never
-  adds or drops a stage.
+  the shortest interval of up to 90 minutes that does, or failing that, the longest day list. It never
+  adds or drops a stage, and neither it nor its Undo changes the evening guests.
 - **"Try that"** makes the suggested change, says what went from what to what, and offers Undo for as
   long as that notice shows. Undo puts back that one number, even if you've changed it again, and leaves
   alone anything else that you've changed since. For an interval, "Try that" chooses the smallest option
@@ -95,6 +114,8 @@ In more detail:
   quoted rooms hold fewer than the main figure, the results and the comparison add "140 in these rooms".
 - **"Holds on paper"** is the longest guest list that fits the venue's spaces for your stages, ignoring
   rain, resets and filters. It's the register's own figure, and is never credited to the brochure.
+- **Those four figures** are for the day list. Each leaves room for the evening guests who are coming, and
+  is never below 0. The mark on the bars is at "Guests".
 
 ## What's proved
 
