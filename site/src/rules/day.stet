@@ -24,6 +24,7 @@ pub fn ByStage.at<T>(self, stage: Stage) -> edit T {
 }
 
 pub type Guests = Int where 1 <= it <= 999, "Enter from 1 to 999 guests."
+pub type EveningGuests = Int where 0 <= it <= 999, "Enter from 0 to 999 evening guests."
 pub type Minutes = Int where 0 <= it <= 720, "Enter from 0 to 720 minutes."
 pub type TimeOfDay = Int where 0 <= it < 1440                        // Minutes since midnight.
 pub type IntervalLimit = Int where it is 0 | 15 | 30 | 45 | 60 | 90  // In minutes, and 0 is "None".
@@ -37,13 +38,15 @@ pub data Day {
   lengths: ByStage<Minutes>,
   starts_at: TimeOfDay = 840,
   longest_interval: IntervalLimit = 0,
+  // They're extra to `guests`, who come for the whole day.
+  evening_guests: EveningGuests = 0,
 }
 
 pub Day is Json
 
 pub fn Day.with_length(self, stage: Stage, minutes: Minutes) -> Day {
   claim result.guests == @guests and result.starts_at == @starts_at
-  claim result.longest_interval == @longest_interval
+  claim result.longest_interval == @longest_interval and result.evening_guests == @evening_guests
   claim every other: Stage {
     result.lengths.at(other) == if other == stage { minutes } else { @lengths.at(other) }
   }
@@ -54,7 +57,7 @@ pub fn Day.with_length(self, stage: Stage, minutes: Minutes) -> Day {
 }
 
 pub fn Day.allowing(self, limit: IntervalLimit) -> Day {
-  claim result.longest_interval == limit
+  claim result.longest_interval == limit and result.evening_guests == @evening_guests
   claim result.guests == @guests and result.lengths == @lengths and result.starts_at == @starts_at
 
   Day { ..self, longest_interval: limit }

@@ -1,6 +1,6 @@
 .day {
   display: grid;
-  grid-template-columns: repeat(6, minmax(0, 1fr));
+  grid-template-columns: repeat(7, minmax(0, 1fr));
   gap: 0.75rem 1.25rem;
   align-items: start;
   padding: 1rem 1.25rem 0.75rem;
@@ -22,9 +22,17 @@ input:invalid { color: var(--trouble); text-decoration: underline wavy; }
   background: var(--stage);
 }
 
-@media (max-width: 60rem) {
-  .day { grid-template-columns: repeat(3, minmax(0, 1fr)); gap: 0.5rem; padding: 0.75rem; }
+@media (max-width: 70rem) {
+  /* The guests and the start share one row, and the four stages share the next. */
+  .day { grid-template-columns: repeat(12, minmax(0, 1fr)); gap: 0.5rem; padding: 0.75rem; }
+  label { grid-column: span 4; }
+  .length { grid-column: span 3; }
   input { appearance: textfield; padding-right: 0; }
   input::-webkit-inner-spin-button { display: none; }
   .unit { padding-right: 0; font-size: 0.85rem; }
+}
+
+@media (max-width: 32rem) {
+  .guests, .length { grid-column: span 6; }
+  .start { grid-column: span 12; }
 }

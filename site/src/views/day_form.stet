@@ -3,7 +3,7 @@ import ../planner
 import ../rules/day { Minutes, Stage }
 import ../wording
 
-// The guest count and the timings, which head every screen.
+// The guest counts and the timings, which head every screen.
 pub view DayForm() {
   // The fields are tied to a draft, so that typing "1000" goes back to the count from before, and
   // doesn't leave her with the results for 100.
@@ -28,7 +28,11 @@ pub view DayForm() {
       "Guests"
       <input type="number" min="1" max="999" value={edit @draft.guests}/>
     </label>
-    <label>
+    <label class="guests">
+      "Evening guests"
+      <input type="number" min="0" max="999" value={edit @draft.evening_guests}/>
+    </label>
+    <label class="start">
       "Starts at"
       <select value={edit @draft.starts_at}>
         for time in 600..=1140 by 30 {
