@@ -81,6 +81,20 @@ pub fn Day.end(self, stage: Stage) -> Int { @start(stage) + @lengths.at(stage) }
 
 pub fn Day.length(self) -> Int { @end(:dancing) }
 
+pub fn Day.evening_guests_coming(self) -> EveningGuests {
+  if @holds(:dancing) { @evening_guests } else { 0 }
+}
+
+// The time on their invitations, which no venue's interval moves.
+pub fn Day.evening_arrival(self) -> Int { @start(:dancing) }
+
+// Nobody leaves early, so these are the most that a space sees if it's in use until that minute.
+pub fn Day.evening_guests_before(self, minute: Int) -> EveningGuests {
+  if @evening_arrival() < minute { @evening_guests_coming() } else { 0 }
+}
+
+pub fn Day.guests_before(self, minute: Int) -> Size { @guests + @evening_guests_before(minute) }
+
 // The other rules' claims use this file's helpers just as their code does, so a slip in a helper
 // would change both. These two lemmas pin the helpers down.
 pub proof fn stages_run_end_to_end(day: Day) {

@@ -21,7 +21,7 @@ spec fn has_fair_interval(venue: Venue, plan: Plan, day: Day, weather: Weather) 
     and venue.spaces.has(interval.space)
     and interval.space != plan.at(interval.before)
     and (weather == :dry or interval.space.cover != :open_air)
-    and any use: Stage { interval.space.capacity.at(use) >= day.guests }
+    and any use: Stage { interval.space.capacity.at(use) >= interval.guests(day) }
 }
 
 // Whether the venue offers the plan's spaces, and any interval keeps to the rules and to her limit.
@@ -107,9 +107,10 @@ fn with_interval_before(
   minutes: Minutes = overrun(plan, day, stage)
   if minutes == 0 or not day.holds(stage) { return [] }
 
+  waiting = day.guests_before(day.start(stage) + minutes)
   shelters = venue.spaces.filter(space => {
     space != plan.at(stage)
-      and space.largest_capacity() >= day.guests
+      and space.largest_capacity() >= waiting
       and (weather == :dry or space.is_covered())
   })
 

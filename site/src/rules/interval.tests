@@ -13,32 +13,41 @@ data Played { spaces: List<Space> = [], waited: Int = 0 }
 // Plays the day a minute at a time, keeping count of how long each space has stood empty. `pause`
 // has the stage that the guests wait for, and the space that they wait in.
 fn play(venue: Venue, day: Day, picks: [Int], pause: (Stage, Int)?) -> Played? {
-  var played = Played {}, empty_for = List.filled(venue.spaces.size, 10_000)
+  var played = Played {}, empty_for = List.filled(venue.spaces.size, 10_000), now = 0
   for i, stage in Stage.all {
     space = venue.spaces[picks[i]]
     if day.lengths.at(stage) == 0 { continue }
 
     if pause is some((due, pick)) and due == stage {
       shelter = venue.spaces[pick]
-      is_too_small = Stage.all.all(use => shelter.capacity.at(use) < day.guests)
-      if pick == picks[i] or shelter.cover == :open_air or is_too_small { return none }
+      if pick == picks[i] or shelter.cover == :open_air { return none }
       played.spaces.push(shelter)
       while empty_for[picks[i]] < space.reset.at(stage) {
-        spend_a_minute(pick, edit empty_for)
+        if Stage.all.all(use => shelter.capacity.at(use) < present_at(now, day)) { return none }
+        spend_a_minute(pick, edit empty_for, edit now)
         played.waited += 1
       }
     }
 
-    if space.cover == :open_air or space.capacity.at(stage) < day.guests { return none }
+    if space.cover == :open_air { return none }
     if empty_for[picks[i]] < space.reset.at(stage) { return none }
     played.spaces.push(space)
-    for _ in 0..day.lengths.at(stage) { spend_a_minute(picks[i], edit empty_for) }
+    for _ in 0..day.lengths.at(stage) {
+      if space.capacity.at(stage) < present_at(now, day) { return none }
+      spend_a_minute(picks[i], edit empty_for, edit now)
+    }
   }
 
   if pause is none or 1 <= played.waited <= day.longest_interval { played } else { none }
 }
 
-fn spend_a_minute(pick: Int, edit empty_for: List<Int>) {
+fn present_at(now: Int, day: Day) -> Int {
+  invited_for = day.lengths.ceremony + day.lengths.drinks + day.lengths.dinner
+  day.guests + if day.lengths.dancing > 0 and now >= invited_for { day.evening_guests } else { 0 }
+}
+
+fn spend_a_minute(pick: Int, edit empty_for: List<Int>, edit now: Int) {
+  now += 1
   for edit minutes in empty_for { minutes += 1 }
   empty_for[pick] = 0
 }
@@ -106,12 +115,21 @@ fn expect_agreement(venue: Venue, day: Day) {
 
 test "the days that work, and the best of them, agree with playing each one" (world: World) {
   set_time_limit(120s)
-  expect_agreement(world.venue(15), world.day(each(7, 15), interval: each(15, 30)))
+  expect_agreement(
+    world.venue(15),
+    world.day(each(7, 15), interval: each(15, 30), evening: each(0, 1)),
+  )
 }
 
 test "they agree all through the register" {
   set_time_limit(120s)
-  day = each(day_for(120), day_for(120, drinks: 0), day_for(40, drinks: 10, dinner: 20))
+  day = each(
+    day_for(120),
+    day_for(120, drinks: 0),
+    day_for(40, drinks: 10, dinner: 20),
+    day_for(120, evening: 40),
+    day_for(60, drinks: 10, dinner: 20, evening: 70),
+  )
   for venue in catalog.venues {
     for longest_interval in interval_limits {
       expect_agreement(venue, Day { ..day, longest_interval })

@@ -1,7 +1,7 @@
 // The reasons why a plan won't do.
 import ./day { Day, Stage }
 import ./filters { Filters, has_steps }
-import ./plan { Plan, cost_of, notice_for, overrun }
+import ./plan { Plan, cost_of, kept_waiting, notice_for, overrun }
 import ./rain { interval_works, is_late, is_reset_during, works_in_rain }
 import ./venue { Venue }
 
@@ -20,7 +20,7 @@ pub table Weather | title: Str {
 spec fn is_real(snag: Snag, plan: Plan, day: Day) -> Bool {
   day.holds(snag.stage) and match snag.fault {
     :resetting => is_reset_during(plan, day, snag.stage)
-    :too_small => plan.at(snag.stage).capacity.at(snag.stage) < day.guests
+    :too_small => plan.at(snag.stage).capacity.at(snag.stage) < plan.guests_for(day, snag.stage)
     :no_cover => plan.at(snag.stage).cover == :open_air
   }
 }
@@ -29,7 +29,7 @@ spec fn is_real(snag: Snag, plan: Plan, day: Day) -> Bool {
 pub spec fn happens(snag: Snag, plan: Plan, day: Day, weather: Weather) -> Bool {
   day.holds(snag.stage) and match snag.fault {
     :resetting => is_late(plan, day, snag.stage)
-    :too_small => plan.at(snag.stage).capacity.at(snag.stage) < day.guests
+    :too_small => plan.at(snag.stage).capacity.at(snag.stage) < plan.guests_for(day, snag.stage)
     :no_cover => weather == :wet and plan.at(snag.stage).cover == :open_air
   }
 }
@@ -69,7 +69,7 @@ fn snags_at(stage: Stage, plan: Plan, day: Day, weather: Weather) -> List<Snag> 
   claim result.is_empty()
     == (not day.holds(stage)
       or (overrun(plan, day, stage) == 0
-        and plan.at(stage).capacity.at(stage) >= day.guests
+        and plan.at(stage).capacity.at(stage) >= plan.guests_for(day, stage)
         and (weather == :dry or plan.at(stage).is_covered())))
 
   claim every snag in result { is_real(snag, plan, day) }
@@ -85,7 +85,10 @@ fn snags_at(stage: Stage, plan: Plan, day: Day, weather: Weather) -> List<Snag> 
 
   space = plan.at(stage)
   if overrun(plan, day, stage) > 0 { snags.push(Snag { stage, fault: :resetting }) }
-  if space.capacity.at(stage) < day.guests { snags.push(Snag { stage, fault: :too_small }) }
+  if space.capacity.at(stage) < plan.guests_for(day, stage) {
+    snags.push(Snag { stage, fault: :too_small })
+  }
+
   if weather == :wet and not space.is_covered() { snags.push(Snag { stage, fault: :no_cover }) }
   snags
 }
@@ -143,10 +146,13 @@ pub fn obstacles_to(plan: Plan, venue: Venue, day: Day, filters: Filters) -> Lis
 
 // How bad a snag is, as the guests that it affects times the minutes that it lasts.
 pub fn Snag.disruption(self, plan: Plan, day: Day) -> Int {
-  length = day.lengths.at(@stage)
-  match @fault {
-    :resetting => day.guests * overrun(plan, day, @stage)
-    :too_small => (day.guests - plan.at(@stage).capacity.at(@stage)) * length
-    :no_cover => day.guests * length
+  if @fault == :resetting {
+    return kept_waiting(plan, day, @stage) * overrun(plan, day, @stage)
   }
+
+  unaffected = if @fault == :too_small { plan.at(@stage).capacity.at(@stage) } else { 0 }
+  length = day.lengths.at(@stage)
+  with_both_lists = (plan.end(day, @stage) - day.evening_arrival()).clamp(0, length)
+  max(0, day.guests - unaffected) * (length - with_both_lists)
+    + (plan.guests_for(day, @stage) - unaffected) * with_both_lists
 }

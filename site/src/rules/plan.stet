@@ -5,6 +5,11 @@ import ./venue { Hours, Pounds, Space, Venue }
 // The guests wait in `space` for `minutes`, just before a stage.
 pub data Interval { before: Stage, minutes: Minutes, space: Space }
 
+pub fn Interval.end(self, day: Day) -> Int { day.start(@before) + @minutes }
+
+// How many its space has to hold.
+pub fn Interval.guests(self, day: Day) -> Size { day.guests_before(@end(day)) }
+
 pub data Plan {
   ceremony: Space,
   drinks: Space,
@@ -42,6 +47,9 @@ pub fn Plan.start(self, day: Day, stage: Stage) -> Int {
 pub fn Plan.end(self, day: Day, stage: Stage) -> Int { @start(day, stage) + day.lengths.at(stage) }
 
 pub fn Plan.length(self, day: Day) -> Int { @end(day, :dancing) }
+
+// How many the stage's space has to hold. An interval can make any stage run on into the evening.
+pub fn Plan.guests_for(self, day: Day, stage: Stage) -> Size { day.guests_before(@end(day, stage)) }
 
 // There's none during the interval, or once the day is over.
 pub fn Plan.stage_at(self, day: Day, minute: Int) -> Stage? {
@@ -137,6 +145,11 @@ pub fn last_left(plan: Plan, day: Day, stage: Stage) -> Int? {
 pub fn overrun(plan: Plan, day: Day, stage: Stage) -> Int {
   left_at = last_left(plan, day, stage) else return 0
   max(0, left_at + plan.at(stage).reset.at(stage) - plan.start(day, stage))
+}
+
+// How many guests a late reset holds up. Their wait ends with the stage, if not before.
+pub fn kept_waiting(plan: Plan, day: Day, stage: Stage) -> Size {
+  day.guests_before(min(plan.start(day, stage) + overrun(plan, day, stage), plan.end(day, stage)))
 }
 
 pub fn is_used(space: Space, plan: Plan, day: Day) -> Bool {

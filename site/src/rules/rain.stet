@@ -74,7 +74,7 @@ pub spec fn is_late(plan: Plan, day: Day, stage: Stage) -> Bool {
 pub spec fn keeps_everyone_dry(plan: Plan, day: Day) -> Bool {
   waits_in_the_dry(plan, day) and every stage: Stage {
     if day.holds(stage) {
-      plan.at(stage).capacity.at(stage) >= day.guests
+      plan.at(stage).capacity.at(stage) >= plan.guests_for(day, stage)
         and plan.at(stage).cover != :open_air
         and not is_reset_during(plan, day, stage)
     }
@@ -86,7 +86,7 @@ spec fn waits_in_the_dry(plan: Plan, day: Day) -> Bool {
     from = day.start(interval.before)
     interval.space.cover != :open_air
       and not is_reset_between(plan, day, interval.space, from, from + interval.minutes)
-      and any use: Stage { interval.space.capacity.at(use) >= day.guests }
+      and any use: Stage { interval.space.capacity.at(use) >= interval.guests(day) }
   }
 }
 
@@ -99,12 +99,14 @@ pub fn works_in_rain(plan: Plan, day: Day) -> Bool {
 
 pub fn interval_works(plan: Plan, day: Day) -> Bool {
   interval = plan.interval else return true
-  interval.space.is_covered() and interval.space.largest_capacity() >= day.guests
+  interval.space.is_covered() and interval.space.largest_capacity() >= interval.guests(day)
 }
 
 fn stage_works(plan: Plan, day: Day, stage: Stage) -> Bool {
   space = plan.at(stage)
-  space.is_covered() and space.capacity.at(stage) >= day.guests and overrun(plan, day, stage) == 0
+  space.is_covered()
+    and space.capacity.at(stage) >= plan.guests_for(day, stage)
+    and overrun(plan, day, stage) == 0
 }
 
 pub fn passes(venue: Venue, day: Day) -> Bool {

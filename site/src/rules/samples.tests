@@ -1,6 +1,6 @@
 // Venues and days for the tests of the rules.
 import ../catalog/spaces { outdoors, room }
-import ./day { ByStage, Day, Guests, IntervalLimit, Minutes }
+import ./day { ByStage, Day, EveningGuests, Guests, IntervalLimit, Minutes }
 import ./venue { Space, Venue }
 
 pub fn day_for(
@@ -10,8 +10,10 @@ pub fn day_for(
   dinner: Minutes = 120,
   dancing: Minutes = 180,
   interval: IntervalLimit = 0,
+  evening: EveningGuests = 0,
 ) -> Day {
-  Day { guests, lengths: ByStage { ceremony, drinks, dinner, dancing }, longest_interval: interval }
+  lengths = ByStage { ceremony, drinks, dinner, dancing }
+  Day { guests, lengths, longest_interval: interval, evening_guests: evening }
 }
 
 pub fn venue_of(spaces: [Space]) -> Venue {
@@ -80,7 +82,12 @@ pub fn World.venue(self, unit: Int = 1) -> Venue {
   ])
 }
 
-pub fn World.day(self, unit: Int = 1, interval: IntervalLimit = 0) -> Day {
+pub fn World.day(
+  self,
+  unit: Int = 1,
+  interval: IntervalLimit = 0,
+  evening: EveningGuests = 0,
+) -> Day {
   day_for(
     @guests + 1,
     @lengths.ceremony * unit,
@@ -88,5 +95,6 @@ pub fn World.day(self, unit: Int = 1, interval: IntervalLimit = 0) -> Day {
     @lengths.dinner * unit,
     @lengths.dancing * unit,
     interval,
+    evening,
   )
 }
