@@ -64,3 +64,86 @@ test "the form's fields are in level rows, with their numbers in full, at any wi
     expect tops[0] == tops[1] and tops[3] == tops[4] and tops[5] == tops[6]
   }
 }
+
+fn choose(tab: BrowserTab, option: Str) { tab.click(css(".choice", text: option)) }
+
+fn open_with(evening_guests: Int, address: Str = "/", options: [Str] = []) -> BrowserTab {
+  tab = open_tab("/")
+  for option in options { choose(tab, option) }
+  tab.type("Evening guests", "{evening_guests}")
+  tab.visit(address)
+  tab
+}
+
+fn count_beside(tab: BrowserTab, option: Str) -> Text {
+  at = tab.texts(css(".choice")).find(option) else panic("it's one of the options")
+  tab.texts(css(".count"))[at]
+}
+
+const totals_for_40: List<Text> = [
+  "19 of 42 venues pass for 120 guests and 40 evening guests",
+  "10 near misses",
+  "13 ruled out",
+]
+
+test "forty evening guests lose four venues, and outlast clearing the filters" {
+  set_time_limit(120s)
+  tab = open_tab("/")
+  before = tab.texts(css("#passes .venue-link"))
+  tab.type("Evening guests", "40")
+  expect before.size == 23 and tab.texts(css("h2")) == totals_for_40
+  after = tab.texts(css("#passes .venue-link"))
+  expect before.filter(name => not after.has(name)).sorted() == [
+    "Brackwater Lifeboat Station",
+    "Harcourt Manor",
+    "Nether Corve Village Hall",
+    "Scarside Shooting Lodge",
+  ]
+
+  options = ["Step-free throughout", "Up to £5,000"]
+  expect options.map(option => count_beside(tab, option)) == ["16", "9"]
+  for option in options {
+    count = count_beside(tab, option)
+    choose(tab, option)
+    expect "{tab.count(css("#passes .venue-link"))}" == count
+  }
+
+  tab.click("Clear filters")
+  tab.reload()
+  expect tab.value("Evening guests") == "40" and tab.texts(css("h2")) == totals_for_40
+}
+
+test "with no dancing they don't come, and the field keeps its number" {
+  tab = open_with(40)
+  tab.type("Dancing minutes", "0")
+  expect tab.texts(css("#passes h2")) == ["26 of 42 venues pass for 120 guests"]
+  expect tab.value("Evening guests") == "40"
+  tab.type("Dancing minutes", "210")
+  expect tab.texts(css("h2")) == totals_for_40
+}
+
+test "no venue has room for 999 evening guests" {
+  expect open_with(999).texts(css("h2")) == [
+    "0 of 42 venues pass for 120 guests and 999 evening guests",
+    "24 near misses",
+    "18 ruled out",
+  ]
+}
+
+test "one evening guest is named in the singular" {
+  expect open_with(1, "/venues/20").texts(css(".ruling h2"))
+    == ["Passes for 120 guests and 1 evening guest"]
+}
+
+test "the fort's figures leave room for them, in the results and on the shortlist" {
+  tab = open_with(40)
+  figures: List<Text> = ["200 of 200", "140 in these rooms", "£4,800"]
+  expect tab.texts(css("tr:has([href='/venues/10']) :is(.figures, .on-route, .cost)")) == figures
+  tab.click("Shortlist Fort Clarence")
+  tab.click("Shortlist (1)")
+  expect tab.texts(css(".verdict")) == ["Passes"]
+  expect tab.texts(css(".figures, .on-route, .cost")) == figures
+
+  // The mark is a third of the way along, and stands for the 120.
+  expect tab.attribute(css(".bar .wet"), "style")?.contains("width: 55.5") == true
+}

@@ -35,6 +35,13 @@ pub fn lead_time(hours: Int) -> Text {
 
 pub fn guests(count: Int) -> Text { count.with_noun("guest", "guests") }
 
+// Who's coming.
+pub fn guest_lists(day: Day) -> Text {
+  evening = day.evening_guests_coming()
+  if evening == 0 { return guests(day.guests) }
+  "{guests(day.guests)} and {evening.with_noun("evening guest", "evening guests")}"
+}
+
 pub fn unfiltered(capacity: Int) -> Text { "{capacity} without your filters" }
 
 // What follows "venues" when she's looking in one district.

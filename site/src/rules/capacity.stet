@@ -7,28 +7,42 @@ import ./plan { Plan, is_offered, plans_at }
 import ./rain { passes, works_in_rain }
 import ./venue { Capacity, Venue }
 
-spec fn fits(guests: Int, plan: Plan, day: Day) -> Bool {
+// Whether a day list fits, along with any evening guests who've arrived.
+spec fn fits(guests: Guests, plan: Plan, day: Day) -> Bool {
+  tried = Day { ..day, guests }
   can_all_wait = match plan.interval {
-    some(interval) => any use: Stage { interval.space.capacity.at(use) >= guests }
+    some(interval) => any use: Stage { interval.space.capacity.at(use) >= interval.guests(tried) }
     none => true
   }
 
   can_all_wait and every stage: Stage {
-    if day.holds(stage) { plan.at(stage).capacity.at(stage) >= guests }
+    if day.holds(stage) {
+      plan.at(stage).capacity.at(stage) >= plan.guests_for(tried, stage)
+    }
   }
 }
 
-// The most guests that fit in each of the plan's spaces.
+// The longest day list that fits in each of the plan's spaces.
 pub fn tightest_fit(plan: Plan, day: Day) -> Capacity {
   claim every guests: Guests { fits(guests, plan, day) == (guests <= result) }
 
   var most: Capacity = 999
-  if plan.interval is some(interval) { most = interval.space.largest_capacity() }
+  if plan.interval is some(interval) {
+    most = room_left(interval.space.largest_capacity(), interval.end(day), day)
+  }
+
   for stage in Stage.all {
-    if day.holds(stage) { most = min(most, plan.at(stage).capacity.at(stage)) }
+    if day.holds(stage) {
+      most = min(most, room_left(plan.at(stage).capacity.at(stage), plan.end(day, stage), day))
+    }
   }
 
   most
+}
+
+// What the evening guests leave for the day list, in a space that's in use until that minute.
+fn room_left(capacity: Capacity, until: Int, day: Day) -> Capacity {
+  max(0, capacity - day.evening_guests_before(until))
 }
 
 // What the spaces hold for her stages, ignoring rain and resets. It isn't taken from the brochure.
@@ -52,7 +66,7 @@ fn kept_dry(plan: Plan, venue: Venue, day: Day, filters: Filters) -> Capacity {
   if is_usable { tightest_fit(plan, day) } else { 0 }
 }
 
-// The longest guest list with which the venue passes, given these timings and filters.
+// The longest day list with which the venue passes, given these timings and filters.
 pub fn wet_capacity(venue: Venue, day: Day, filters: Filters) -> Capacity {
   claim every guests: Guests {
     is_match(venue, Day { ..day, guests }, filters) == (guests <= result)

@@ -30,3 +30,17 @@ test "a waiting space that's too small for her guests still counts for a shorter
   day = day_for(120, drinks: 0, interval: 60)
   expect wet_capacity(venue_of([lawn, barn, porch]), day, Filters {}) == 80
 }
+
+test "each figure leaves room for the evening guests, and is never below 0" {
+  (evening, on_paper, in_rain) =
+    each((20, 100, 80), (21, 99, 80), (41, 79, 79), (119, 1, 1), (120, 0, 0), (999, 0, 0))
+  (venue, day) = (venue_of([lawn, barn, porch]), day_for(120, evening: evening))
+  expect (paper_capacity(venue, day), wet_capacity(venue, day, Filters {})) == (on_paper, in_rain)
+}
+
+test "an interval takes room from each space that it keeps in use after they arrive" {
+  (dinner, most) = each((60, 100 - 30), (59, 80 - 30))
+  day = day_for(120, drinks: 0, dinner: dinner, interval: 60, evening: 30)
+  venue = venue_of([barn, porch])
+  expect (paper_capacity(venue, day), wet_capacity(venue, day, Filters {})) == (120 - 30, most)
+}

@@ -62,7 +62,7 @@ action try_out(change: Remedy) {
 
 view Ruling(found: Assessment) {
   <section class="ruling verdict-{found.verdict().name}" aria-live="polite" tabindex="-1">
-    <h2>"{found.verdict().title} for {wording.guests(found.day.guests)}"</h2>
+    <h2>"{found.verdict().title} for {wording.guest_lists(found.day)}"</h2>
     if found.obstacles.is_empty() {
       <p>"Every stage has a big enough covered space, and none is being reset at the time."</p>
     } else if rain.passes(found.venue, found.day) {

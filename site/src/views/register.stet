@@ -42,7 +42,7 @@ view Passes() {
     <header>
       <h2 aria-live="polite">
         "{@count} of {planner.results.total()} venues{@place} {@verb} "
-        "for {wording.guests(planner.day.guests)}"
+        "for {wording.guest_lists(planner.day)}"
       </h2>
       <a href="#near-misses">
         {planner.results.near_misses.size.with_noun("near miss", "near misses")}
