@@ -2,12 +2,12 @@
 import ./rules/assessment { Assessment }
 import ./rules/day { Day, Stage }
 import ./rules/obstacle { Obstacle, Snag, Weather }
-import ./rules/plan { Interval, Plan, overrun }
+import ./rules/plan { Interval, Plan, kept_waiting, overrun }
 import ./rules/remedy { Remedy }
 import ./rules/shelter { has_nowhere_to_stand }
 import ./rules/timetable { Scene, Slot }
 import ./rules/venue { Space }
-import ./wording { duration, guests, interval_limit, lead_time, pounds }
+import ./wording { clock, duration, guests, interval_limit, lead_time, pounds }
 
 pub table heading(obstacle: Obstacle) -> Str {
   :snag(Snag { fault: :resetting, .. }) => "Being reset"
@@ -28,14 +28,26 @@ pub fn sentence(obstacle: Obstacle, found: Assessment) -> Text {
 }
 
 pub fn snag_sentence(snag: Snag, found: Assessment, weather: Weather) -> Text {
-  space = found.plan(weather).at(snag.stage)
-  capacity = space.capacity.at(snag.stage)
+  plan = found.plan(weather)
   match snag.fault {
     :resetting => reset_sentence(snag.stage, found, weather)
-    :too_small => "The {space.name} holds {capacity} for {noun(snag.stage)}, "
-      + "which leaves out {guests(found.day.guests - capacity)}."
-    :no_cover => "The {space.name} is needed for {noun(snag.stage)}, and has no roof."
+    :too_small => size_sentence(snag.stage, plan, found.day)
+    :no_cover => "The {plan.at(snag.stage).name} is needed for {noun(snag.stage)}, and has no roof."
   }
+}
+
+fn size_sentence(stage: Stage, plan: Plan, day: Day) -> Text {
+  (space, present) = (plan.at(stage), plan.guests_for(day, stage))
+  capacity = space.capacity.at(stage)
+  var text = "The {space.name} holds {capacity} for {noun(stage)}, "
+    + "which leaves out {guests(present - capacity)}"
+
+  // She won't be expecting them before the dancing.
+  if stage != :dancing and present > day.guests {
+    text.add(" once the evening guests arrive at {clock(day.starts_at + day.evening_arrival())}")
+  }
+
+  "{text}."
 }
 
 fn noun(stage: Stage) -> Text {
@@ -56,7 +68,7 @@ fn reset_sentence(stage: Stage, found: Assessment, weather: Weather) -> Text {
   }
 
   if has_nowhere_to_stand(stage, found, weather) {
-    return "{need}, leaving {guests(found.day.guests)} with nowhere to stand."
+    return "{need}, leaving {guests(kept_waiting(plan, found.day, stage))} with nowhere to stand."
   }
 
   said = if late < needed { "{need}." } else { "{need}, and is in use until that’s due to start." }
@@ -93,9 +105,9 @@ pub fn reason_for(interval: Interval, plan: Plan) -> Text {
 }
 
 // The caption of a site plan.
-pub fn scene(shown: Scene, waiting_in: Space?, guest_count: Int, weather: Weather) -> Text {
+pub fn scene(shown: Scene, waiting_in: Space?, weather: Weather) -> Text {
   match shown.phase {
-    :stage(slot) => stage_scene(slot, shown.inside, waiting_in, guest_count, weather)
+    :stage(slot) => stage_scene(slot, shown.inside, waiting_in, shown.arrived, weather)
     :interval(interval) => "Interval · {interval.space.name} · {guests(shown.inside)}"
     :over => "The day is over"
   }

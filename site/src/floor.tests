@@ -19,6 +19,7 @@ test "every guest is drawn inside their own space and no other, however full it 
   }
 }
 
-test "the verge has room for the longest guest list" {
-  expect rows(999, verge).count(point => is_inside(point, verge)) == 999
+test "the verge has room for the longest guest list, and for both lists" {
+  guests = each(999, 999 + 999)
+  expect rows(guests, verge).count(point => is_inside(point, verge)) == guests
 }

@@ -144,6 +144,13 @@ pub fn obstacles_to(plan: Plan, venue: Venue, day: Day, filters: Filters) -> Lis
   found
 }
 
+// A space that holds the day list isn't too small until the evening guests arrive.
+pub fn Snag.start(self, plan: Plan, day: Day) -> Int {
+  due = plan.start(day, @stage)
+  fits_at_first = @fault == :too_small and plan.at(@stage).capacity.at(@stage) >= day.guests
+  if fits_at_first { max(due, day.evening_arrival()) } else { due }
+}
+
 // How bad a snag is, as the guests that it affects times the minutes that it lasts.
 pub fn Snag.disruption(self, plan: Plan, day: Day) -> Int {
   if @fault == :resetting {

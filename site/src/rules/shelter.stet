@@ -3,7 +3,7 @@
 import ./assessment { Assessment }
 import ./day { Day, Stage }
 import ./obstacle { Weather }
-import ./plan { Plan, goes_into, overrun }
+import ./plan { Plan, goes_into, kept_waiting, overrun }
 import ./rain { is_late, keeps_everyone_dry }
 import ./timetable { is_being_reset, scene_at }
 import ./venue { Space }
@@ -15,7 +15,7 @@ spec fn could_wait_in(space: Space, stage: Stage, plan: Plan, day: Day, weather:
   space != plan.at(stage)
     and (weather == :dry or space.cover != :open_air)
     and not (is_being_reset(space, due - 1, plan, day) and is_being_reset(space, due, plan, day))
-    and any use: Stage { space.capacity.at(use) >= day.guests }
+    and any use: Stage { space.capacity.at(use) >= kept_waiting(plan, day, stage) }
 }
 
 // A space to wait in is a backup room too. It has to come with the cost and the weather call that
@@ -66,7 +66,7 @@ fn are_stranded(stage: Stage, spaces: [Space], plan: Plan, day: Day, weather: We
   claim if keeps_everyone_dry(plan, day) { not result }
   claim every space in spaces {
     is_idle = every other: Stage { plan.at(other) != space }
-    if is_idle and space.capacity.drinks >= day.guests and result {
+    if is_idle and space.capacity.drinks >= kept_waiting(plan, day, stage) and result {
       weather == :wet and space.cover == :open_air
     }
   }
@@ -88,6 +88,6 @@ fn first_shelter(stage: Stage, spaces: [Space], plan: Plan, day: Day, weather: W
       space == plan.at(stage) or (before.being_reset.has(space) and now.being_reset.has(space))
     not is_closed
       and (weather == :dry or space.is_covered())
-      and space.largest_capacity() >= day.guests
+      and space.largest_capacity() >= kept_waiting(plan, day, stage)
   })
 }

@@ -1,4 +1,5 @@
 import ../catalog/spaces { room }
+import ./plan { Interval }
 import ./samples { barn, day_for, lawn, porch }
 
 const in_the_barn = Plan { ceremony: barn, drinks: barn, dinner: barn, dancing: barn }
@@ -29,4 +30,17 @@ test "guests can't wait in a room that's being reset, but can stay on in the one
   expect not are_stranded(:dinner, spaces, left_early, day_for(100, drinks: 90), :wet)
   still_there = Plan { ceremony: barn, drinks: hall, dinner: barn, dancing: hall }
   expect not are_stranded(:dinner, spaces, still_there, day_for(100, drinks: 45), :wet)
+}
+
+test "evening guests need somewhere to stand if they arrive before the wait is over" {
+  hall = room("Hall", (200, 200, 200, 200), reset: (30, 60, 30))
+  plan = Plan { ceremony: hall, drinks: hall, dinner: hall, dancing: hall }
+  spaces = [hall, porch]
+  expect not are_stranded(:dancing, spaces, plan, day_for(60, evening: 20), :wet)
+  expect are_stranded(:dancing, spaces, plan, day_for(60, evening: 21), :wet)
+  expect not are_stranded(:dinner, spaces, plan, day_for(60, dinner: 20, evening: 21), :wet)
+
+  delayed = Plan { ..plan, interval: Interval { before: :drinks, minutes: 30, space: porch } }
+  expect not are_stranded(:dinner, spaces, delayed, day_for(60, dinner: 90, evening: 21), :wet)
+  expect are_stranded(:dinner, spaces, delayed, day_for(60, dinner: 89, evening: 21), :wet)
 }

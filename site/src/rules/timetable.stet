@@ -94,8 +94,9 @@ pub fn stops(plan: Plan, day: Day) -> List<Stop> {
 
 pub type Phase = stage(Slot) | interval(Interval) | over
 
-// How things stand at one minute. Until the day is over, guests who aren't `inside` have no space.
-pub data Scene { phase: Phase, inside: Size, being_reset: List<Space> }
+// How things stand at one minute. Until the day is over, those who have `arrived` and aren't
+// `inside` have no space.
+pub data Scene { phase: Phase, arrived: Size, inside: Size, being_reset: List<Space> }
 
 // Where the guests are meant to be.
 pub fn Scene.space(self) -> Space? {
@@ -107,17 +108,17 @@ pub fn Scene.space(self) -> Space? {
 }
 
 pub fn scene_at(minute: Int, plan: Plan, day: Day) -> Scene {
-  claim result.inside <= day.guests
+  claim result.arrived == day.guests_before(minute + 1) and result.inside <= result.arrived
   claim if result.phase is :stage(slot) { result.inside <= slot.space.capacity.at(slot.stage) }
   claim if works_in_rain(plan, day) and 0 <= minute < plan.length(day) {
-    result.inside == day.guests
+    result.inside == result.arrived
   }
 
   // It's the stage that's on, and nobody is drawn outside who's been let in and would fit.
   claim every stage: Stage {
     if plan.start(day, stage) <= minute < plan.end(day, stage) {
       is_closed = is_being_reset_for(stage, minute, plan, day)
-      fit = min(day.guests, plan.at(stage).capacity.at(stage))
+      fit = min(result.arrived, plan.at(stage).capacity.at(stage))
       result.phase == :stage(slot_for(plan, day, stage))
         and result.inside == if is_closed { 0 } else { fit }
     }
@@ -136,14 +137,16 @@ pub fn scene_at(minute: Int, plan: Plan, day: Day) -> Scene {
     result.being_reset.has(space) == is_being_reset(space, minute, plan, day)
   }
 
+  arrived = day.guests_before(minute + 1)
   being_reset = slots(plan, day).filter(slot => slot.reset.has(minute)).map(slot => slot.space)
   if plan.interval is some(interval) and span_of(interval, day).has(minute) {
-    inside = min(day.guests, interval.space.largest_capacity())
-    return Scene { phase: :interval(interval), inside, being_reset }
+    inside = min(arrived, interval.space.largest_capacity())
+    return Scene { phase: :interval(interval), arrived, inside, being_reset }
   }
 
-  stage = plan.stage_at(day, minute) else return Scene { phase: :over, inside: 0, being_reset }
+  stage = plan.stage_at(day, minute)
+    else return Scene { phase: :over, arrived, inside: 0, being_reset }
   slot = slot_for(plan, day, stage)
-  inside = if slot.wait.has(minute) { 0 } else { min(day.guests, slot.space.capacity.at(stage)) }
-  Scene { phase: :stage(slot), inside, being_reset }
+  inside = if slot.wait.has(minute) { 0 } else { min(arrived, slot.space.capacity.at(stage)) }
+  Scene { phase: :stage(slot), arrived, inside, being_reset }
 }

@@ -13,7 +13,7 @@ pub view Exhibit() {
   live scene = scene_at(usual_day.start(:dinner), @plan, usual_day)
 
   <a class="exhibit" href="/venues/{barn.number}">
-    <SitePlan venue={barn} scene={@scene} guests={usual_day.guests} weather={:wet}/>
+    <SitePlan venue={barn} scene={@scene} weather={:wet}/>
     "An example: an hour with nowhere to stand"
   </a>
 }

@@ -4,18 +4,12 @@ import ../rules/obstacle { Weather }
 import ../rules/timetable { Scene }
 import ../rules/venue { Space, Venue }
 
-pub view SitePlan(
-  venue: Venue,
-  scene: Scene,
-  guests: Size,
-  weather: Weather,
-  waiting_in: Space? = none,
-) {
-  live places = places_in(scene, venue, guests, waiting_in)
+pub view SitePlan(venue: Venue, scene: Scene, weather: Weather, waiting_in: Space? = none) {
+  live places = places_in(scene, venue, waiting_in)
 
   // A room that the guests stay on in isn't drawn as closed, though its own reset is due.
   live closed = scene.being_reset.filter(space => waiting_in != space)
-  live radius = min(3.0, 25.0 / F64(guests).sqrt())
+  live radius = min(3.0, 25.0 / F64(scene.arrived).sqrt())
   live is_rained_on = weather == :wet and scene.space() is some(space) and not space.is_covered()
   live phase: Literal = if scene.phase is :stage(slot) { slot.stage.name } else { "interval" }
 
@@ -38,7 +32,7 @@ pub view SitePlan(
         />
       }
       if scene.inside < @places.size and waiting_in is none {
-        <text class="no-room" x="10" y="260">"No room for {guests - scene.inside}"</text>
+        <text class="no-room" x="10" y="260">"No room for {scene.arrived - scene.inside}"</text>
       }
       for i, place in @places key i {
         <circle
@@ -46,7 +40,7 @@ pub view SitePlan(
           class.stranded={i >= scene.inside or @is_rained_on}
           r={@radius}
           style.translate="{place.x}px {place.y}px"
-          style.transition-delay="{i * 450 / guests}ms"
+          style.transition-delay="{i * 450 / scene.arrived}ms"
         />
       }
     </svg>
@@ -54,7 +48,7 @@ pub view SitePlan(
 }
 
 // A place for each guest, starting with those inside. Once the day is over, they've all gone home.
-fn places_in(scene: Scene, venue: Venue, guests: Size, waiting_in: Space?) -> List<Point> {
+fn places_in(scene: Scene, venue: Venue, waiting_in: Space?) -> List<Point> {
   space = scene.space() else return []
   area = floor.area_of(space, venue).interior()
   inside = if scene.phase is :stage(slot) {
@@ -64,7 +58,7 @@ fn places_in(scene: Scene, venue: Venue, guests: Size, waiting_in: Space?) -> Li
   }
 
   elsewhere = waiting_in.map(other => floor.area_of(other, venue).interior()) else floor.verge
-  inside + floor.rows(guests - scene.inside, elsewhere)
+  inside + floor.rows(scene.arrived - scene.inside, elsewhere)
 }
 
 view Outline(space: Space, area: Area, is_being_reset: Bool) {

@@ -21,7 +21,7 @@ pub view TwoDays(found: Assessment) {
   live dry = found.dry()
   live length = max(@dry.length(@day), found.wet.length(@day))
   live first_trouble =
-    snags_in(found.wet, @day, :wet).first().map(snag => found.wet.start(@day, snag.stage))
+    snags_in(found.wet, @day, :wet).map(snag => snag.start(found.wet, @day)).min()
   live minute = min(@chosen_minute else @first_trouble else 0, @length - 1)
   live moves = (moves_in(@dry, @day) + moves_in(found.wet, @day)).sorted()
 
@@ -71,14 +71,8 @@ view OneDay(weather: Weather, found: Assessment, length: Int, minute: Int) {
         <Icon name={if weather == :dry { icons.sun } else { icons.cloud_rain }}/>{weather.title}
       </h2>
       <figure>
-        <SitePlan
-          venue={venue}
-          scene={@scene}
-          waiting_in={@waiting_in}
-          guests={day.guests}
-          weather={weather}
-        />
-        <figcaption>{explain.scene(@scene, @waiting_in, day.guests, weather)}</figcaption>
+        <SitePlan venue={venue} scene={@scene} waiting_in={@waiting_in} weather={weather}/>
+        <figcaption>{explain.scene(@scene, @waiting_in, weather)}</figcaption>
       </figure>
     </div>
     <div class="account">
