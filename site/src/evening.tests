@@ -237,3 +237,24 @@ test "the court's saloon has to take the evening guests for the end of a late di
     expect tab.texts(css(".wet-day figcaption")) == [caption]
   }
 }
+
+test "the lodge's suggestion and its Undo change only the day list" {
+  set_time_limit(120s)
+  tab = open_with(40)
+  expect tab.texts(css("li:has([href='/venues/27']) :is(.obstacle-heading, .remedy)"))
+    == ["Too small", "It would pass with 100 guests."]
+  tab.click("Scarside Shooting Lodge")
+  expect ruling(tab)[0] == "Near miss for 120 guests and 40 evening guests"
+  expect ruling(tab)[1].ends_with("for dancing, which leaves out 20 guests.")
+  tab.click("Try that")
+  expect ruling(tab) == ["Passes for 100 guests and 40 evening guests"]
+  tab.click("Undo")
+  expect (tab.value("Guests"), tab.value("Evening guests")) == ("120", "40")
+
+  tab.click("Try that")
+  tab.type("Evening guests", "140")
+  tab.click("Undo")
+  expect (tab.value("Guests"), tab.value("Evening guests")) == ("120", "140")
+  expect_capacities(tab, 0, 0)
+  expect not tab.is_visible("Try that")
+}

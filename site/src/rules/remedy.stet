@@ -1,5 +1,6 @@
 // Looks for one change to the day that would get a venue through.
 import ./assessment { Assessment }
+import ./capacity { holds_in_rain }
 import ./day { Day, Guests, IntervalLimit, Minutes, Stage, interval_limits }
 import ./filters { is_match }
 import ./interval { is_allowed, plans_for }
@@ -19,7 +20,7 @@ pub fn smallest_limit_for(minutes: IntervalLength) -> IntervalLimit {
 
 pub fn Remedy.applied_to(self, day: Day) -> Day {
   // It changes the one number that the suggestion names.
-  claim result.starts_at == day.starts_at
+  claim result.starts_at == day.starts_at and result.evening_guests == day.evening_guests
   claim result.guests == if self is :invite(guests) { guests } else { day.guests }
   claim result.longest_interval
     == if self is :pause(minutes) { smallest_limit_for(minutes) } else { day.longest_interval }
@@ -42,7 +43,7 @@ pub fn Remedy.applied_to(self, day: Day) -> Day {
 // Takes back a change that was made to the day `before`, which she may have edited since.
 pub fn Remedy.undone(self, before: Day, now: Day) -> Day {
   // The one number goes back, and everything else stays as she has it now.
-  claim result.starts_at == now.starts_at
+  claim result.starts_at == now.starts_at and result.evening_guests == now.evening_guests
   claim result.guests == if self is :invite(_) { before.guests } else { now.guests }
   claim result.longest_interval
     == if self is :pause(_) { before.longest_interval } else { now.longest_interval }
@@ -84,16 +85,20 @@ pub fn remedy_for(found: Assessment) -> Remedy? {
   claim if result is some(:lengthen(stage, minutes)) { 0 < found.day.lengths.at(stage) < minutes }
   claim if result is some(:invite(guests)) { guests < found.day.guests }
 
+  // A shorter list is the longest that works.
+  claim if result is some(:invite(guests)) { guests == holds_in_rain(found) }
+
   // An interval is the shortest that works.
   claim if result is some(:pause(minutes)) { is_shortest_interval(minutes, found) }
 
   if found.obstacles.is_empty() { return none }
-  ideas = longer_stages(found) + shortest_interval(found) + shorter_lists(found)
+  ideas = longer_stages(found) + shortest_interval(found) + shorter_list(found)
   ideas.first_where(idea => is_match(found.venue, idea.applied_to(found.day), found.filters))
 }
 
-// The least extra time that helps has to let some reset finish exactly. That needn't be a reset in
-// the plan that she's shown, which may have gone outdoors to avoid it.
+// The least extra time that helps has to let some reset finish exactly, or get the guests out of
+// some space just as the evening guests arrive. That needn't be in the plan that she's shown, which
+// may have gone outdoors to avoid a reset.
 fn longer_stages(found: Assessment) -> List<Remedy> {
   claim every idea in result {
     idea is :lengthen(stage, minutes) and 0 < found.day.lengths.at(stage) < minutes
@@ -113,6 +118,13 @@ fn longer_stages(found: Assessment) -> List<Remedy> {
 
         for stage in reverse between { extras.push((extra, stage)) }
       }
+
+      before_evening = stages.filter(stage => left.is_before(stage) and stage != :dancing)
+      for extra in found.venue.spaces.flat_map(space => time_to_move_on(space, left, back, day)) {
+        invariant only_lengthen(extras, day)
+
+        for stage in reverse before_evening { extras.push((extra, stage)) }
+      }
     }
   }
 
@@ -130,11 +142,27 @@ spec fn only_lengthen(extras: [(Int, Stage)], day: Day) -> Bool {
 fn time_wanted(space: Space, left: Stage, back: Stage, day: Day) -> List<Int> {
   claim every extra in result { extra > 0 }
 
-  late = day.end(left) + space.reset.at(back) - day.start(back)
+  late = lateness(space, left, back, day)
 
   // They may wait in a space that isn't offered for the stage before.
   if late <= 0 or not (space.offers(left) or day.longest_interval > 0) { return [] }
   if 0 < day.longest_interval < late { [late, late - day.longest_interval] } else { [late] }
+}
+
+// An interval for the space's reset puts back each later stage. This is how much more time would
+// have one of them start just as the evening guests arrive, so that they miss the space before it.
+fn time_to_move_on(space: Space, left: Stage, back: Stage, day: Day) -> List<Int> {
+  claim every extra in result { extra > 0 }
+
+  if day.evening_guests_coming() == 0 or day.longest_interval == 0 { return [] }
+  day.stages()
+    .filter(stage => not stage.is_before(back) and stage != :dancing)
+    .map(stage => day.start(stage) + lateness(space, left, back, day) - day.evening_arrival())
+    .filter(extra => extra > 0)
+}
+
+fn lateness(space: Space, left: Stage, back: Stage, day: Day) -> Int {
+  day.end(left) + space.reset.at(back) - day.start(back)
 }
 
 // There's one idea at most.
@@ -151,12 +179,12 @@ fn shortest_interval(found: Assessment) -> List<Remedy> {
   [:pause(minutes)]
 }
 
-// The longest list that passes has to fill some space exactly.
-fn shorter_lists(found: Assessment) -> List<Remedy> {
-  claim every idea in result { idea is :invite(guests) and guests < found.day.guests }
+// There's one idea at most.
+fn shorter_list(found: Assessment) -> List<Remedy> {
+  claim every idea in result {
+    idea is :invite(guests) and guests < found.day.guests and guests == holds_in_rain(found)
+  }
 
-  sizes = found.venue.spaces.flat_map(
-    space => Stage.all.filter_map(stage => Guests.of(space.capacity.at(stage)))
-  )
-  sizes.filter(size => size < found.day.guests).sorted().reversed().map(size => Remedy.invite(size))
+  guests = Guests.of(holds_in_rain(found)) else return []
+  if guests < found.day.guests { [:invite(guests)] } else { [] }
 }

@@ -61,14 +61,18 @@ fn suggested_change(venue: Venue, day: Day, filters: Filters) -> (Int, Int, Int)
 }
 
 test "the suggestion agrees with trying every change" (world: World, is_step_free: Bool) {
-  (venue, day, filters) = (world.venue(), world.day(), Filters { is_step_free })
+  (venue, day, filters) = (world.venue(), world.day(evening: each(0, 1)), Filters { is_step_free })
   expect suggested_change(venue, day, filters) == smallest_change(venue, day, filters)
 }
 
 test "the suggestion for a hurried day agrees with trying every change, all through the register" {
   set_time_limit(120s)
-  hurried =
-    each(day_for(120, drinks: 20), day_for(40, drinks: 10, dinner: 20), day_for(130, drinks: 0))
+  hurried = each(
+    day_for(120, drinks: 20),
+    day_for(40, drinks: 10, dinner: 20),
+    day_for(130, drinks: 0),
+    day_for(70, drinks: 10, dinner: 20, evening: 60),
+  )
   day = hurried.allowing(each(0, 15, 45, 90))
   filters = each(Filters {}, Filters { is_step_free: true, budget: 5000 })
   for venue in catalog.venues {
@@ -79,7 +83,7 @@ test "the suggestion for a hurried day agrees with trying every change, all thro
 
 test "the suggestion agrees with trying every change, whatever interval she allows" (world: World) {
   set_time_limit(120s)
-  (venue, day) = (world.venue(35), world.day(11, interval: each(0, 15, 60)))
+  (venue, day) = (world.venue(35), world.day(11, interval: each(0, 15, 60), evening: each(0, 1)))
   expect suggested_change(venue, day, Filters {}) == smallest_change(venue, day, Filters {})
 }
 
@@ -92,4 +96,20 @@ test "a longer stage makes time to reset a room that the guests have only waited
   venue = venue_of([hall, room("Loft", (0, 0, 0, 80), reset: (0, 0, 137))])
   found = assess(venue, day_for(80, dinner: 100, interval: 30), Filters {})
   expect remedy_for(found) == some(:lengthen(:dinner, 137))
+}
+
+test "a shorter list leaves room for the evening guests, and doesn't cut them" {
+  expect remedy(day_for(80, evening: 50)) == some(:invite(70))
+  expect remedy(day_for(80, evening: 120)) is none
+}
+
+// The porch has no room for the evening guests, so the interval has to be over when they arrive.
+test "a longer stage can keep the evening guests out of an interval" {
+  day = day_for(80, drinks: 0, dinner: 45, interval: 60, evening: 10)
+  expect remedy(day) == some(:lengthen(:dinner, 60))
+
+  hall = room("Hall", (100, 100, 100, 100), reset: (50, 0, 0))
+  venue = venue_of([hall, room("Lobby", (0, 0, 0, 80))])
+  hurried = day_for(80, drinks: 10, dinner: 15, interval: 60, evening: 10)
+  expect remedy_for(assess(venue, hurried, Filters {})) == some(:lengthen(:dinner, 40))
 }
