@@ -104,7 +104,8 @@ fn longer_stages(found: Assessment) -> List<Remedy> {
     idea is :lengthen(stage, minutes) and 0 < found.day.lengths.at(stage) < minutes
   }
 
-  (day, stages) = (found.day, found.day.stages())
+  (day, stages, spaces) = (found.day, found.day.stages(), found.venue.spaces[..])
+  waits = waits_to_try(found)
   var extras = List<(Int, Stage)>()
   for at, left in stages {
     invariant only_lengthen(extras, day)
@@ -113,14 +114,14 @@ fn longer_stages(found: Assessment) -> List<Remedy> {
       invariant only_lengthen(extras, day)
 
       between = stages.filter(stage => left.is_before(stage) and stage.is_before(back))
-      for extra in found.venue.spaces.flat_map(space => time_wanted(space, left, back, day)) {
+      for extra in spaces.flat_map(space => time_wanted(space, left, back, day, waits)) {
         invariant only_lengthen(extras, day)
 
         for stage in reverse between { extras.push((extra, stage)) }
       }
 
       before_evening = stages.filter(stage => left.is_before(stage) and stage != :dancing)
-      for extra in found.venue.spaces.flat_map(space => time_to_move_on(space, left, back, day)) {
+      for extra in spaces.flat_map(space => time_to_move_on(space, left, back, day)) {
         invariant only_lengthen(extras, day)
 
         for stage in reverse before_evening { extras.push((extra, stage)) }
@@ -137,16 +138,31 @@ spec fn only_lengthen(extras: [(Int, Stage)], day: Day) -> Bool {
   every extra in extras { extra.0 > 0 and day.holds(extra.1) }
 }
 
-// How much longer the guests must stay away for the space's reset to finish exactly, with no
-// interval and with the longest that she allows.
-fn time_wanted(space: Space, left: Stage, back: Stage, day: Day) -> List<Int> {
+// How much of a reset an interval might cover: none, or the most that she allows. Another room's
+// interval helps only if its waiting space can't just take over a stage, as when that space is too
+// small for the evening guests.
+fn waits_to_try(found: Assessment) -> List<Int> {
+  var waits: List<Int> = [0]
+  if found.day.longest_interval == 0 { return waits }
+
+  waits.push(found.day.longest_interval)
+  if found.day.evening_guests_coming() == 0 { return waits }
+
+  for plan in plans_for(found.venue, Day { ..found.day, evening_guests: 0 }, :wet) {
+    if not waits.has(plan.delay()) { waits.push(plan.delay()) }
+  }
+
+  waits
+}
+
+// How much longer the guests must stay away for the space's reset to finish exactly, after an
+// interval of each length.
+fn time_wanted(space: Space, left: Stage, back: Stage, day: Day, waits: [Int]) -> List<Int> {
   claim every extra in result { extra > 0 }
 
-  late = lateness(space, left, back, day)
-
   // They may wait in a space that isn't offered for the stage before.
-  if late <= 0 or not (space.offers(left) or day.longest_interval > 0) { return [] }
-  if 0 < day.longest_interval < late { [late, late - day.longest_interval] } else { [late] }
+  if not (space.offers(left) or day.longest_interval > 0) { return [] }
+  waits.map(wait => lateness(space, left, back, day) - wait).filter(extra => extra > 0)
 }
 
 // An interval for the space's reset puts back each later stage. This is how much more time would

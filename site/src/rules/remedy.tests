@@ -113,3 +113,14 @@ test "a longer stage can keep the evening guests out of an interval" {
   hurried = day_for(80, drinks: 10, dinner: 15, interval: 60, evening: 10)
   expect remedy_for(assess(venue, hurried, Filters {})) == some(:lengthen(:dinner, 40))
 }
+
+// The snug is too small for the dancing, but will do for 13 minutes while the hall is laid.
+test "a longer stage has only to make up what another room's interval doesn't" {
+  venue = venue_of([
+    room("Hall", (80, 0, 100, 0), reset: (0, 23, 0)),
+    room("Loft", (0, 80, 0, 100), reset: (0, 0, 58)),
+    room("Snug", (0, 0, 0, 80)),
+  ])
+  day = day_for(80, drinks: 10, dinner: 10, interval: 15, evening: 20)
+  expect remedy_for(assess(venue, day, Filters {})) == some(:lengthen(:dinner, 58 - 13))
+}
