@@ -34,6 +34,11 @@ const willing_to_wait = Search {
   filters: Filters { budget: 6000 },
 }
 
+const with_an_evening = Search {
+  day: day_for(100, drinks: 45, dinner: 40, interval: 60, evening: 55),
+  filters: Filters { budget: 6000 },
+}
+
 // Whatever the district, a screen has to say of a venue what it would with none chosen.
 fn Search.assessments(self) -> List<Assessment> {
   catalog.venues.map(venue => assess(venue, @day, Filters { ..@filters, district: none }))
@@ -57,6 +62,11 @@ fn Search.open(self, address: Str) -> BrowserTab {
 // The page's helpers for the next few have no claims, so they're written out again here.
 fn verdict(found: Assessment) -> Text {
   ["Passes", "Near miss", "Ruled out"][min(found.obstacles.size, 2)]
+}
+
+fn lists(day: Day) -> Text {
+  evening = if day.evening_guests > 0 { " and {day.evening_guests} evening guests" } else { "" }
+  "{day.guests} guests{evening}"
 }
 
 fn access(plan: Plan, day: Day) -> Text {
@@ -130,7 +140,7 @@ fn expect_figures(tab: BrowserTab, shown: [Assessment]) {
 
 test "the list gives each venue's verdict, rooms, cost, access and weather call" {
   set_time_limit(120s)
-  search = each(ordinary, hurried_and_fussy, married_in_church, willing_to_wait)
+  search = each(ordinary, hurried_and_fussy, married_in_church, willing_to_wait, with_an_evening)
   (tab, district) = (search.open("/"), search.filters.district)
   all = search.assessments().filter(found => district is none or district == found.venue.district)
 
@@ -163,14 +173,13 @@ test "the list gives each venue's verdict, rooms, cost, access and weather call"
 
   headings = [misses.size.with_noun("near miss", "near misses"), "{others.size} ruled out"]
   venues = if district is some(chosen) { "7 venues in {chosen.title}" } else { "42 venues" }
-  expect tab.texts(css("#passes h2"))
-    == ["{passes.size} of {venues} pass for {search.day.guests} guests"]
+  expect tab.texts(css("#passes h2")) == ["{passes.size} of {venues} pass for {lists(search.day)}"]
   expect tab.texts(css("h2"))[1..] == headings and tab.texts(css("#passes header a")) == headings
 }
 
 test "the shortlist gives the same" {
   set_time_limit(120s)
-  search = each(ordinary, hurried_and_fussy, married_in_church, willing_to_wait)
+  search = each(ordinary, hurried_and_fussy, married_in_church, willing_to_wait, with_an_evening)
   (tab, all) = (search.open("/shortlist"), search.assessments())
 
   expect tab.texts(css(".venue-link")) == all.map(found => found.venue.name)
@@ -213,13 +222,12 @@ fn wet_room(found: Assessment, stage: Stage) -> Text {
 
 test "each entry gives the same" {
   set_time_limit(5m)
-  search = each(ordinary, hurried_and_fussy, married_in_church, willing_to_wait)
+  search = each(ordinary, hurried_and_fussy, married_in_church, willing_to_wait, with_an_evening)
   (tab, day) = (search.open("/"), search.day)
   for found in search.assessments() {
     (venue, dry) = (found.venue, found.dry())
     tab.visit("/venues/{venue.number}")
-    expect tab.texts(css("h1, .ruling h2"))
-      == [venue.name, "{verdict(found)} for {day.guests} guests"]
+    expect tab.texts(css("h1, .ruling h2")) == [venue.name, "{verdict(found)} for {lists(day)}"]
     expect tab.texts(css(".ruling > p:not(.active)")) == ruling(found) + search.outside_notes(found)
 
     on_paper = paper_capacity(venue, day)
@@ -283,7 +291,8 @@ test "an empty list says how many venues can hold the day in the rain" {
 // This takes nothing from the rules. It reads each figure, and tries it as she would.
 test "a venue passes with the guests that it's said to hold in rain, and not with one more" {
   set_time_limit(5m)
-  tab = each(hurried_and_fussy, married_in_church, willing_to_wait).open("/shortlist")
+  tab = each(hurried_and_fussy, married_in_church, willing_to_wait, with_an_evening)
+    .open("/shortlist")
   figures = tab.texts(css(".figures b")).map(text => text.to_int() else panic("it's a number"))
   expect figures.size == catalog.venues.size
   for guests in Set.of(figures + figures.map(figure => figure + 1)) {

@@ -44,6 +44,16 @@ test "each count is still right after the timings change, or a stage is dropped"
   expect_every_count_to_be_kept(tab)
 }
 
+test "each count is still right with evening guests" {
+  set_time_limit(120s)
+  tab = open_tab("/")
+  tab.type("Drinks minutes", "45")
+  before = tab.texts(css(".count"))
+  tab.type("Evening guests", "40")
+  expect tab.texts(css(".count")) != before
+  expect_every_count_to_be_kept(tab)
+}
+
 test "the counts follow the day while filters are on, even if another tab changes it" {
   set_time_limit(120s)
   (tab, other) = (open_tab("/"), open_tab("/venues/1"))

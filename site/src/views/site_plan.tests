@@ -39,7 +39,9 @@ fn expect_wait(tab: BrowserTab, stage: Stage, found: Assessment, weather: Weathe
   expect tab.has_text(css("{panel} li.stage-{stage.name}"), "nowhere to stand") == is_stranded
 
   space = drawn else return
-  expect space.largest_capacity() >= found.day.guests and (weather == :dry or space.is_covered())
+  waiting = found.day.guests + if stage == :dancing { found.day.evening_guests } else { 0 }
+  expect tab.count(css("{panel} .stranded")) == waiting
+  expect space.largest_capacity() >= waiting and (weather == :dry or space.is_covered())
   expect not found.needs_booking(space) and (space.steps == 0 or not found.filters.is_step_free)
   expect not tab.texts(css("{panel} .being-reset .space-name")).has(space.name)
   expect tab.has_text(css("{panel} figcaption"), " · {space.name} · ")
@@ -51,6 +53,7 @@ test "at every late reset, the guests are drawn where they can wait, or else on 
     (day_for(120, drinks: 45), Filters {}),
     (day_for(150, drinks: 60), Filters { is_step_free: true, budget: 4000 }),
     (day_for(120, drinks: 45, dinner: 20, interval: 60), Filters {}),
+    (day_for(110, drinks: 45, dinner: 20, evening: 30), Filters {}),
   )
   tab = open_blank_tab()
   tab.store(:local, "day", json.encode(day))
