@@ -43,7 +43,8 @@ pub fn plans_for(venue: Venue, day: Day, weather: Weather) -> List<Plan> {
     result == plans_at(venue)
   } else {
     paused = paused_plans(venue, day.allowing(0), weather)
-    result == plans_at(venue) + within(paused, day.longest_interval)
+    paused_plans(venue, day.allowing(0), weather) returns _
+      and result == plans_at(venue) + within(paused, day.longest_interval)
   }
 
   unbroken = plans_at(venue)
@@ -64,6 +65,8 @@ fn paused_plans(venue: Venue, day: Day, weather: Weather) -> List<Plan> {
   claim every plan: Plan {
     result.has(plan) == (is_offered(venue, plan) and has_fair_interval(venue, plan, day, weather))
   }
+
+  claim result == plans_at(venue).flat_map(plan => with_intervals(plan, venue, day, weather))
 
   unbroken = plans_at(venue)
   paused = unbroken.flat_map(plan => with_intervals(plan, venue, day, weather))
@@ -115,6 +118,32 @@ fn with_interval_before(
   })
 
   shelters.map(space => Plan { ..plan, interval: Interval { before: stage, minutes, space } })
+}
+
+pub proof fn no_dancing_leaves_the_same_plans(venue: Venue, day: Day, weather: Weather) {
+  spec without = Day { ..day, evening_guests: 0 }
+
+  require day.lengths.dancing == 0
+  require plans_for(venue, day, weather) returns _ and plans_for(venue, without, weather) returns _
+
+  claim plans_for(venue, day, weather) == plans_for(venue, without, weather)
+
+  if day.longest_interval > 0 {
+    spec one = day.allowing(0)
+    spec other = without.allowing(0)
+    prove every plan in plans_at(venue) {
+      every stage: Stage {
+        with_interval_before(stage, plan, venue, one, weather)
+          == with_interval_before(stage, plan, venue, other, weather)
+      }
+    }
+
+    prove every plan in plans_at(venue) {
+      with_intervals(plan, venue, one, weather) == with_intervals(plan, venue, other, weather)
+    }
+
+    prove paused_plans(venue, one, weather) == paused_plans(venue, other, weather)
+  }
 }
 
 pub proof fn a_longer_limit_only_adds_plans(venue: Venue, day: Day, limit: IntervalLimit) {

@@ -113,6 +113,18 @@ pub proof fn sunshine_adds_no_snags(plan: Plan, day: Day) {
   claim snags_in(plan, day, :dry).size <= snags_in(plan, day, :wet).size
 }
 
+pub proof fn no_dancing_leaves_the_same_snags(plan: Plan, day: Day, weather: Weather) {
+  spec without = Day { ..day, evening_guests: 0 }
+
+  require day.lengths.dancing == 0
+
+  claim snags_in(plan, day, weather) == snags_in(plan, without, weather)
+
+  prove every stage: Stage {
+    snags_at(stage, plan, day, weather) == snags_at(stage, plan, without, weather)
+  }
+}
+
 // All that stands between a wet plan and a pass.
 pub fn obstacles_to(plan: Plan, venue: Venue, day: Day, filters: Filters) -> List<Obstacle> {
   // An interval is never an obstacle. Without a space to wait in, the plan isn't allowed at all.

@@ -3,6 +3,7 @@ import ./assessment {
   Assessment, Rank, assess, best_plan, no_longer_interval_outranks_a_pass, rank,
 }
 import ./day { Day, IntervalLimit, Stage }
+import ./evening { present_at }
 import ./filters { Filters }
 import ./interval { a_longer_limit_only_adds_plans, plans_for }
 import ./obstacle { obstacles_to }
@@ -21,9 +22,11 @@ pub proof fn the_guests_are_sheltered_at_every_minute(
   require found.verdict() == :passes and 0 <= minute < day.length() + found.wet.delay()
 
   spec scene = scene_at(minute, found.wet, day)
+  spec present = present_at(minute, day)
+  claim scene.arrived == present and scene.inside == present
   claim match scene.phase {
-    :stage(slot) => slot.space.capacity.at(slot.stage) >= day.guests
-    :interval(interval) => any use: Stage { interval.space.capacity.at(use) >= day.guests }
+    :stage(slot) => slot.space.capacity.at(slot.stage) >= present
+    :interval(interval) => any use: Stage { interval.space.capacity.at(use) >= present }
     :over => false
   }
 
