@@ -50,7 +50,6 @@ pub proof fn more_evening_guests_bring_no_venue_in(
 
   if after.verdict() == :passes {
     the_same_rooms_do_for_fewer(after.wet, venue, day, filters, more)
-    prove is_match(venue, day, filters)
   }
 }
 

@@ -141,8 +141,6 @@ pub proof fn no_dancing_leaves_the_same_plans(venue: Venue, day: Day, weather: W
     prove every plan in plans_at(venue) {
       with_intervals(plan, venue, one, weather) == with_intervals(plan, venue, other, weather)
     }
-
-    prove paused_plans(venue, one, weather) == paused_plans(venue, other, weather)
   }
 }
 
