@@ -258,3 +258,13 @@ test "the lodge's suggestion and its Undo change only the day list" {
   expect_capacities(tab, 0, 0)
   expect not tab.is_visible("Try that")
 }
+
+test "the longest two lists are drawn in full" {
+  set_time_limit(120s)
+  tab = open_with(999, "/venues/20")
+  tab.type("Guests", "999")
+  tab.type("Time of day", "270")
+  expect tab.count(css(".wet-day .guest")) == 1998
+  expect tab.texts(css(".wet-day :is(.no-room, figcaption)"))
+    == ["No room for 1,818", "Dancing · Dutch Barn · 180 guests, and 1,818 left out"]
+}

@@ -128,7 +128,7 @@ fn stage_scene(
 
   var text = "{stage.title} · {space.name} · {guests(inside)}"
   if weather == :wet and not space.is_covered() { text.add(" in the rain") }
-  if outside > 0 { text.add(", and {outside} left out") }
+  if outside > 0 { text.add(", and {outside.with_commas()} left out") }
   text
 }
 
