@@ -128,7 +128,12 @@ site/src/rules.
 - The choices of rooms, here and below, are just those with no interval, and those with one that keeps to
   the rules for an interval and its waiting space. So with "None", neither day has one.
 - At a venue that passes, at every minute of the wet day, the guests are in a big enough covered space
-  that isn't being reset, is in the quote and meets the filters (rule 6).
+  that isn't being reset, is in the quote and meets the filters (rule 6). The evening guests are counted
+  from the time on their invitations, whatever the interval.
+- The dancing needs room for both lists. Any other space needs it just if it's in use after the evening
+  guests arrive, so with no interval none does.
+- A venue that passes still does with fewer evening guests (rule 8). With no dancing, their number changes
+  no verdict, obstacle or wet room, nor "Holds on paper" or "in these rooms".
 - A venue that passes still does with any longer limit, with the same wet rooms, interval, times and
   cost (rule 7).
 - The cost and the weather call that are worked out for a wet plan are those in the rules above.
@@ -146,7 +151,8 @@ site/src/rules.
   roof is never blamed at a venue that's within one obstacle of a day under cover.
 - A venue passes for a guest list exactly when that's no longer than "Holds in rain". The figure "without
   your filters" is the longest list that passes rule 1 alone, and is given exactly when it's larger.
-  "Holds on paper" is the longest that fits if rain and resets are ignored.
+  "Holds on paper" is the longest that fits if rain and resets are ignored. Each is a day list, with her
+  evening guests as they are.
 - Whatever the verdict, the dry day keeps to its rule above. It never costs more, needs an earlier call
   or has more snags than the wet day. No choice of rooms within that rule has fewer snags, and it has
   an interval only if every such choice without one has more. None that has no snags and meets the access
@@ -154,8 +160,9 @@ site/src/rules.
 - Guests are found to have nowhere to stand exactly when the rule above says so. At any other late
   reset, the space that's chosen for them to wait in keeps to that rule.
 - A reset's sentence ends in "nowhere to stand" exactly when that's found. This is in explain.stet.
-- A suggestion only lengthens a stage that's held, allows an interval or shortens the guest list. A
-  suggested interval is the shortest that works, and is given the smallest option that allows it.
+- A suggestion only lengthens a stage that's held, allows an interval or shortens the day list, and
+  leaves the evening guests alone. A suggested interval is the shortest that works, and is given the
+  smallest option that allows it. A suggested list is the longest that works.
 - Given the day before a suggestion and the day now, Undo puts back the suggestion's one number and
   changes no other. That the page gives it those two days, and saves the answer, is only tested.
 
@@ -168,24 +175,28 @@ site/src/rules.
 ## What's only tested
 
 - That the claims' wording of the rain test matches a model that plays through small generated venues
-  a minute at a time. A second model plays every day with an interval too, there and on the catalog.
+  a minute at a time. A second model plays every day with an interval too, there and on the catalog. Both
+  are run with and without evening guests.
+- That with no dancing, evening guests change neither the dry day nor the suggestion.
 - How snags are weighed, as guests times minutes. It's proved that of the ways to miss by the fewest
   obstacles with the most cover, the lightest is reported, but that claim shares the weighing with the
   code.
-- That a suggestion is found when there is one, that the kinds come in order, and that a longer stage or a
-  shorter list is the smallest change. It's compared with trying every change, on generated venues and on
-  the catalog, with and without an interval.
+- That a suggestion is found when there is one, that the kinds come in order, and that a longer stage is
+  the smallest change. It's compared with trying every change, on generated venues and on the catalog,
+  with and without an interval or evening guests.
 - The catalog, and all that the page draws, says or saves. The proofs stop at the rules' answers, so they
   don't cover which day, filters or weather a screen passes in, or what it does with the answer.
   - agreement.tests holds the list, the shortlist and the entry to the same verdict, rooms, interval,
-    cost, access and weather call, for all 42 venues in four searches. It also types in each "Holds in rain"
-    that the shortlist shows, and one guest more, and reads back the verdicts, in three searches with filters.
+    cost, access and weather call, for all 42 venues in five searches. It also types in each "Holds in rain"
+    that the shortlist shows, and one guest more, and reads back the verdicts, in four searches with filters.
   - interval.tests reads back an interval's times, its drawing and the shared clock, and that the limit is
     saved and shared between tabs.
+  - evening.tests reads back the headings, sentences, figures and site plans with evening guests, that
+    their number is saved and shared between tabs, and the form's layout on a phone and on paper.
   - Undo is tried after other edits, from another screen, and with a second tab open.
   - Each count is compared with the list that choosing it gives, on the opening day, with shorter
-    drinks, and with each stage dropped in turn.
-  - site_plan.tests checks where the guests are drawn at every late reset, in three searches.
+    drinks, with evening guests, and with each stage dropped in turn.
+  - site_plan.tests checks where the guests are drawn at every late reset, in four searches.
   - Each screen's print styles fit the width of A4, with the shortlist in tables of four venues.
   - Other page tests read back the sentences, the itineraries, the charts and the site plans, for a
     few venues each.
