@@ -32,7 +32,9 @@ pub view SitePlan(venue: Venue, scene: Scene, weather: Weather, waiting_in: Spac
         />
       }
       if scene.inside < @places.size and waiting_in is none {
-        <text class="no-room" x="10" y="260">"No room for {(scene.arrived - scene.inside).with_commas()}"</text>
+        <text class="no-room" x="10" y="260">
+          "No room for {(scene.arrived - scene.inside).with_commas()}"
+        </text>
       }
       for i, place in @places key i {
         <circle
