@@ -119,52 +119,73 @@ In more detail:
 
 ## What's proved
 
-These hold for any venue, day and filters, whenever the code returns an answer. The claims are in
-site/src/rules.
+The proofs cover the answers that the rules work out, for any venue, day and filters. They don't rule out
+a crash. Nor do they cover the page: which day and filters a screen asks about, and what it then draws,
+says or saves, are only tested. The claims are in site/src/rules.
 
-- The results are just the chosen district's venues at which some choice of rooms keeps rules 1 and 2,
-  and the wet plan that's chosen for each is such a choice. No other has a shorter interval, and none
-  whose interval is as short costs less.
-- The choices of rooms, here and below, are just those with no interval, and those with one that keeps to
-  the rules for an interval and its waiting space. So with "None", neither day has one.
-- At a venue that passes, at every minute of the wet day, the guests are in a big enough covered space
-  that isn't being reset, is in the quote and meets the filters (rule 6). The evening guests are counted
-  from the time on their invitations, whatever the interval.
-- The dancing needs room for both lists. Any other space needs it just if it's in use after the evening
-  guests arrive, so with no interval none does.
-- A venue that passes still does with fewer evening guests (rule 8). With no dancing, their number changes
-  no verdict, obstacle or wet room, nor "Holds on paper" or "in these rooms".
-- A venue that passes still does with any longer limit, with the same wet rooms, interval, times and
-  cost (rule 7).
-- The cost and the weather call that are worked out for a wet plan are those in the rules above.
-- The stages run end to end, in order, each for the length that was entered, with no gap but the interval.
-- An option changes its own filter, or the interval's limit, and nothing else. Its count equals the number
-  of results with it chosen.
-- A plan's obstacles are all listed, once each, and no space or filter is blamed unless it's at fault.
-- A venue is ruled out exactly when every choice of rooms has two different obstacles. Any other that
-  doesn't pass is a near miss, and is shown with one.
-- Each venue in the chosen district is in its own verdict's list, once, and no other venue is in any.
-  The total is the number of venues in the district. With none chosen, every venue counts.
+A *plan* is a space for each stage, with no interval or with one that keeps the rules above. A *snag* is an
+obstacle at one stage: too small, no roof or being reset.
+
+**Which venues pass**
+
+- A venue passes exactly when some plan keeps rules 1 and 2, and its wet day is such a plan.
+- No other plan that passes has a shorter interval, or as short a one and a lower cost.
+- At a venue that passes, the guests are in a big enough covered space at every minute of the wet day. It
+  isn't being reset, is in the quote and meets the filters (rule 6).
+- The cost and the weather call follow the rules above.
+- The stages run in order, each for the length that you entered, with no gap but the interval.
+- No interval is longer than you allow, so with "None" neither day has one.
+- A venue that passes still does if you allow a longer interval, with the same wet rooms, interval, times
+  and cost (rule 7).
+
+**Evening guests**
+
+- They count from the time on their invitations, whatever the interval.
+- The dancing needs room for both lists. Any other space does just if it's in use after they arrive, so
+  with no interval none does.
+- A venue that passes still does with fewer of them (rule 8).
+- With no dancing, their number changes no verdict, obstacle, wet room or capacity.
+
+**The lists and figures**
+
+- Each venue in the chosen district is in its own verdict's list, once, and no other venue is in any. The
+  total counts just those venues. With no district chosen, it counts them all.
 - Choosing a district never changes a venue's verdict, obstacles, wet or dry rooms, suggestion or
   "Holds in rain".
-- No choice of rooms with as few obstacles has fewer stages in the rain than the wet plan. So a missing
-  roof is never blamed at a venue that's within one obstacle of a day under cover.
-- A venue passes for a guest list exactly when that's no longer than "Holds in rain". The figure "without
-  your filters" is the longest list that passes rule 1 alone, and is given exactly when it's larger.
-  "Holds on paper" is the longest that fits if rain and resets are ignored. Each is a day list, with her
-  evening guests as they are.
-- Whatever the verdict, the dry day keeps to its rule above. It never costs more, needs an earlier call
-  or has more snags than the wet day. No choice of rooms within that rule has fewer snags, and it has
-  an interval only if every such choice without one has more. None that has no snags and meets the access
-  filter spends more stages outdoors, unless it takes an interval and the dry day has none.
-- Guests are found to have nowhere to stand exactly when the rule above says so. At any other late
-  reset, the space that's chosen for them to wait in keeps to that rule.
-- A reset's sentence ends in "nowhere to stand" exactly when that's found. This is in explain.stet.
-- A suggestion only lengthens a stage that's held, allows an interval or shortens the day list, and
-  leaves the evening guests alone. A suggested interval is the shortest that works, and is given the
-  smallest option that allows it. A suggested list is the longest that works.
-- Given the day before a suggestion and the day now, Undo puts back the suggestion's one number and
-  changes no other. That the page gives it those two days, and saves the answer, is only tested.
+- An option changes its own filter, or the interval's limit, and nothing else. Its count is the number of
+  results with it chosen.
+- A venue passes exactly when "Guests" is no more than its "Holds in rain" (rule 5).
+- "Without your filters" is the longest day list that passes rule 1 alone, and is given exactly when it's
+  larger. "Holds on paper" is the longest that fits if rain and resets are ignored. All three figures
+  leave room for your evening guests.
+
+**Why a venue misses**
+
+- A venue is ruled out exactly when every plan has two obstacles or more. Any other that doesn't pass is a
+  near miss, and its wet day has just one.
+- Each of the wet day's obstacles is listed once, and no stage or filter is blamed unless it's at fault.
+  Which rooms a sentence names, as for steps or an early call, is only tested.
+- Of the plans with the fewest obstacles, the wet day has the fewest stages in the rain. So a missing roof
+  is never blamed if a day wholly under cover would miss by just one obstacle.
+- Guests have "nowhere to stand" exactly when the rule above says so, and a reset's sentence ends in those
+  words exactly then (this claim is in explain.stet). At any other late reset, the space that they wait in
+  keeps that rule.
+
+**The dry day, whatever the verdict**
+
+- It keeps to the limits above on fees, notice and steps. It never costs more, needs an earlier call or has
+  more snags than the wet day.
+- Within those limits it has the fewest snags, and takes an interval only if that leaves fewer.
+- If it can avoid every snag and meet the access filter without adding an interval, it does, with as many
+  stages outdoors as that allows. Its other preferences, such as for a shorter interval, aren't proved.
+
+**Suggestions**
+
+- A suggestion only lengthens a stage that's held, allows an interval or shortens the day list. It leaves
+  the evening guests alone.
+- A suggested interval is the shortest that works, and "Try that" takes the smallest option that allows
+  it. A suggested day list is the longest that works.
+- Undo puts back the suggestion's one number, and changes no other.
 
 ## What's checked at run time
 
@@ -184,8 +205,7 @@ site/src/rules.
 - That a suggestion is found when there is one, that the kinds come in order, and that a longer stage is
   the smallest change. It's compared with trying every change, on generated venues and on the catalog,
   with and without an interval or evening guests.
-- The catalog, and all that the page draws, says or saves. The proofs stop at the rules' answers, so they
-  don't cover which day, filters or weather a screen passes in, or what it does with the answer.
+- The catalog, and all that the page draws, says or saves.
   - agreement.tests holds the list, the shortlist and the entry to the same verdict, rooms, interval,
     cost, access and weather call, for all 42 venues in five searches. It also types in each "Holds in rain"
     that the shortlist shows, and one guest more, and reads back the verdicts, in four searches with filters.
