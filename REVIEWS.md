@@ -1,5 +1,47 @@
 # Reviews
 
+## 2027-01-08, of 1270e43 (issue 23)
+
+**No bug found.**
+
+### What was tried
+
+All of it was on the released page, in Chromium, and looked where the review below didn't.
+
+- About 890 random entries, at each minute when something changes (14,000 site plans). The clock, the caption,
+  the chart, the stage buttons, the closed rooms and the room that each dot is in were held to the itinerary.
+- About 900 random edits, sorts, bookmarks, suggestions and jumps through the history. After each, the page
+  was compared with a fresh load of the same saved day, and the results' order was checked.
+- "Try that" at every venue that offers it, on four days, and the inspector's findings against the catalog.
+- Entering 1:30, 2h30, 1,5, 80+40 and pasted text. Also the arrow keys, the mouse wheel, double clicks, and
+  leaving a refused number by Back, "Try that" or Undo.
+- Storage that's blocked, or cleared by another tab, and a screen whose script fails to load and then recovers.
+- Each screen printed to an A4 PDF, and an entry printed from dark mode. Nine screen sizes from 320 pixels wide,
+  and widening the screen with the filter sheet open.
+
+### For the owner to decide
+
+None of these breaks the README. Each starts from the opening day, as in the review below, whose four
+questions are still open.
+
+1. **The results say "Step-free" of a venue whose dry day has steps.** With no filter, the line for Glovers'
+   Hall reads "Minster Quarter · Step-free", but its dry drinks are on the Roof Walk, up 26 steps. The
+   shortlist has "Access in rain: Step-free" and "If dry: Roof Walk", and only the entry gives the steps.
+   Choosing "Step-free throughout" does avoid them. Should the results say "in rain", or give both days?
+2. **A much cheaper day that she has allowed isn't mentioned.** With "Up to 15 min", Nether Corve Village Hall
+   is quoted at £1,400, with 3 steps and a call "1 day ahead". A 10-minute interval makes it £850, step-free
+   and "At the last minute". The shortest interval wins over cost, so she sees that only if a filter such as
+   "Step-free throughout" forces it. Should the entry mention the cheaper day?
+3. **"Nowhere to stand" counts everyone, even if most could shelter.** With 40 evening guests, Corve Watermill
+   says "leaving 160 guests with nowhere to stand", and its wet site plan says "No room for 160". The Granary
+   is empty then, and holds 140. Should it say that no one space takes them all?
+4. **Hours are taken for minutes.** Typing "2h" or "2 hours" for Dinner saves a 2-minute dinner with no notice,
+   and 18 venues pass in place of 23. The field does show "2 min". "2h30" and "1:30" are refused with a notice.
+   Should these be too?
+
+One blemish: on a touch screen 320 pixels wide, an entry's "Dancing" button runs 23 pixels off the edge. It
+fits at 344.
+
 ## 2027-01-08, of 997622a (issue 20)
 
 **No bug found.**
