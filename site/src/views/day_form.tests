@@ -1,3 +1,4 @@
+import random
 import test_tabs { BrowserTab, css, open_tab }
 
 with test_tabs
@@ -54,4 +55,56 @@ test "digits are still taken after letters have been refused" {
   expect passes(tab) == 20
   tab.press_in("Guests", "up")
   expect tab.value("Guests") == "121"
+}
+
+table Field | label: Str         | least: Int | most: Int | opening: Int {
+  guests    | "Guests"           | 1          | 999       | 120
+  evening   | "Evening guests"   | 0          | 999       | 0
+  ceremony  | "Ceremony minutes" | 0          | 720       | 30
+  drinks    | "Drinks minutes"   | 0          | 720       | 90
+  dinner    | "Dinner minutes"   | 0          | 720       | 150
+  dancing   | "Dancing minutes"  | 0          | 720       | 210
+}
+
+fn shown(tab: BrowserTab) -> List<Int?> { Field.all.map(field => tab.value(field.label).to_int()) }
+
+fn opening_but(changed: Field, number: Int) -> List<Int?> {
+  Field.all.map(field => some(if field == changed { number } else { field.opening }))
+}
+
+// Some of these have a meaning in a number, as in 1e2 and 0x10.
+const letters: List<Text> = ["h", " mins", "e", "x", "O", "é", "ч", "分"]
+
+// Each of the letters, with random digits before it, after it or both, and two plain numbers.
+fn entries(seed: Int) -> List<Text> {
+  var rng = random.new(seed), all = List<Text>()
+  for middle in letters + ["", ""] {
+    (head, tail) = (rng.below(120), rng.below(10))
+    all.push(["{head}{middle}", "{middle}{tail}", "{head}{middle}{tail}"][rng.below(3)])
+  }
+
+  rng.shuffle(edit all)
+  all
+}
+
+test "a field takes a number in its range as it stands, and nothing from any other entry" {
+  set_time_limit(5m)
+  (field, how) = (each(Field.all), each(Entering.all))
+  tab = open_tab("/venues/2")
+  expect tab.count(css(".day input")) == Field.all.size
+
+  var expected = field.opening
+  for text in entries(Int(field) * 2 + Int(how)) {
+    number = text.parse_digits(10) else -1
+    is_taken = field.least <= number <= field.most
+    if is_taken { expected = number }
+    enter(tab, field.label, text, how)
+    tab.press("tab")
+    expect (text, shown(tab)) == (text, opening_but(field, expected))
+    expect (text, is_refused(tab, field.label)) == (text, not is_taken)
+    if not is_taken { tab.click("Dismiss") }
+  }
+
+  tab.reload()
+  expect shown(tab) == opening_but(field, expected)
 }
