@@ -49,6 +49,10 @@ In more detail:
 
 - **The day** has 1 to 999 guests, and stages of up to 12 hours with no gap between them but an interval.
   A stage of 0 minutes isn't held at the venue, as for a ceremony in church. At least one stage has to be.
+- **The six number fields** take whole numbers, in digits. Anything with a letter in it is refused, typed
+  or pasted, even "90 min", so two hours has to be entered as 120. As with a number that's out of range,
+  you get a notice that names the field, and keep the number from before. Digits update the results as
+  you type, and the arrow keys step by one.
 - **Evening guests** are 0 to 999 more, on top of "Guests". They start at 0, also in a day that was saved
   before there were any, and "Clear filters" keeps them. They arrive at the time that's shown under the
   Dancing field, wet or dry, and stay to the end. With dancing at 0 minutes they don't come, though the
@@ -191,7 +195,8 @@ obstacle at one stage: too small, no roof or being reset.
 
 - Each suggestion, such as "It would pass with 112 guests", is tried before it's made. It's proved that
   none is made which fails that check, and that it changes only the number that it names.
-- The limits on guests and minutes are checked as they're typed, or read from the browser's storage.
+- The limits on guests and minutes are checked as they're typed, stepped, or read from the browser's
+  storage.
 
 ## What's only tested
 
@@ -209,6 +214,8 @@ obstacle at one stage: too small, no roof or being reset.
   - agreement.tests holds the list, the shortlist and the entry to the same verdict, rooms, interval,
     cost, access and weather call, for all 42 venues in five searches. It also types in each "Holds in rain"
     that the shortlist shows, and one guest more, and reads back the verdicts, in four searches with filters.
+  - day_form.tests types and pastes mixes of digits and letters into each number field, and steps each one
+    to its ends.
   - interval.tests reads back an interval's times, its drawing and the shared clock, and that the limit is
     saved and shared between tabs.
   - evening.tests reads back the headings, sentences, figures and site plans with evening guests, that

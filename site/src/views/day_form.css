@@ -8,10 +8,8 @@
   border: 1px solid var(--border);
 }
 
-input, select { width: 100%; min-width: 0; font-size: 1.05rem; font-variant-numeric: tabular-nums; }
-input:invalid { color: var(--trouble); text-decoration: underline wavy; }
-.unit { padding-right: 0.5rem; color: var(--muted-foreground); }
-.guests input { font-weight: 700; }
+select { width: 100%; min-width: 0; font-size: 1.05rem; font-variant-numeric: tabular-nums; }
+.guests { --number-weight: 700; }
 
 .name::before {
   content: "";
@@ -27,9 +25,6 @@ input:invalid { color: var(--trouble); text-decoration: underline wavy; }
   .day { grid-template-columns: repeat(12, minmax(0, 1fr)); gap: 0.5rem; padding: 0.75rem; }
   label { grid-column: span 4; }
   .length { grid-column: span 3; }
-  input { appearance: textfield; padding-right: 0; }
-  input::-webkit-inner-spin-button { display: none; }
-  .unit { padding-right: 0; font-size: 0.85rem; }
 }
 
 @media (max-width: 32rem) {

@@ -108,3 +108,70 @@ test "a field takes a number in its range as it stands, and nothing from any oth
   tab.reload()
   expect shown(tab) == opening_but(field, expected)
 }
+
+test "a notice says what the field takes, and the field is marked until the entry is mended" {
+  set_time_limit(120s)
+  field = each(Field.guests, Field.evening, Field.dinner)
+  tab = open_tab("/venues/2")
+  reason = "Enter a number from {field.least} to {field.most}, in digits only."
+  for text in ["2h", "{field.most + 1}"] {
+    tab.type(field.label, text)
+    expect tab.count(css(":invalid")) == 1
+    tab.press("tab")
+    expect tab.texts(css("#notices")) == ["{field.label}: {reason} Dismiss"]
+    expect tab.count(css(":invalid")) == 0
+  }
+
+  tab.type(field.label, "45m")
+  tab.press("backspace")
+  expect tab.count(css(":invalid")) == 0
+  tab.reload()
+  expect shown(tab) == opening_but(field, 45)
+}
+
+test "Enter puts the number back, ready to be typed over" {
+  tab = open_tab("/venues/2")
+  tab.type("Dinner minutes", "2h")
+  for key in ["enter", "9", "5", "enter"] { tab.press(key) }
+  expect tab.is_focused("Dinner minutes") and shown(tab) == opening_but(:dinner, 95)
+}
+
+test "the arrow keys step each field by one, and stop at its ends" {
+  set_time_limit(120s)
+  for field in Field.all {
+    tab = open_tab("/venues/2", browser: field.name)
+    for (from, key, to) in [
+      (field.most - 1, "up", field.most),
+      (field.most, "up", field.most),
+      (field.least, "down", field.least),
+      (field.least + 1, "down", field.least),
+    ] {
+      tab.type(field.label, "{from}")
+      tab.press(key)
+      expect shown(tab) == opening_but(field, to)
+      expect tab.attribute(field.label, "aria-valuenow") == "{to}"
+    }
+
+    tab.reload()
+    expect shown(tab) == opening_but(field, field.least)
+  }
+}
+
+test "the mouse steps a field too, and letters then go back to the number that it stepped to" {
+  tab = open_tab("/venues/2")
+  tab.hover("Dinner minutes")
+  for arrow in ["up", "up", "up", "down"] { tab.click(css(".length.stage-dinner .{arrow}")) }
+  expect tab.texts(css(".length.stage-dinner small")) == ["16:00–18:32"]
+  tab.type("Dinner minutes", "2h")
+  tab.press("tab")
+  expect shown(tab) == opening_but(:dinner, 152)
+}
+
+test "the last stage can't be stepped away" {
+  tab = open_tab("/venues/2")
+  for stage in ["Ceremony", "Drinks", "Dancing"] { tab.type("{stage} minutes", "0") }
+  tab.type("Dinner minutes", "1")
+  tab.press("down")
+  expect tab.is_visible("A wedding needs at least one stage.")
+    and tab.value("Dinner minutes") == "1"
+}
