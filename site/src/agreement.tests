@@ -78,6 +78,21 @@ fn access(plan: Plan, day: Day) -> Text {
   if most == 0 { "Step-free" } else { most.with_noun("step", "steps") }
 }
 
+// Where no weather is named, what's said has to be true of both days.
+fn access_either_day(found: Assessment) -> Text {
+  (wet, dry) = (access(found.wet, found.day), access(found.dry(), found.day))
+  if wet == dry { wet } else { "{wet} in rain, {dry.lower_ascii()} if dry" }
+}
+
+fn access_if_dry(found: Assessment) -> Text {
+  dry = access(found.dry(), found.day)
+  if dry == access(found.wet, found.day) {
+    "The same if dry"
+  } else {
+    "If dry: {dry.lower_ascii()}"
+  }
+}
+
 // What the guests are doing, and in which room.
 fn visits(plan: Plan, day: Day) -> List<(Text, Text)> {
   var all = List<(Text, Text)>()
@@ -148,7 +163,7 @@ test "the list gives each venue's verdict, rooms, cost, access and weather call"
   expect tab.texts(css("#passes .venue-link")) == passes.map(found => found.venue.name)
   expect tab.texts(css(".route")) == passes.map(route)
   expect tab.texts(css("#passes .venue-link + .detail"))
-    == passes.map(found => "{found.venue.district.title} · {access(found.wet, found.day)}")
+    == passes.map(found => "{found.venue.district.title} · {access_either_day(found)}")
   expect tab.texts(css(".call")) == passes.map(found => lead_time(found.notice()))
   expect tab.texts(css("#passes .interval-note")) == passes.flat_map(interval_notes)
   expect_figures(tab, passes)
@@ -188,7 +203,8 @@ test "the shortlist gives the same" {
   expect tab.texts(css(".verdict, .outside"))
     == all.flat_map(found => [verdict(found)] + search.outside_notes(found))
   expect tab.texts(css(".obstacle")) == all.flat_map(obstacles)
-  expect tab.texts(css(".topic-access")) == all.map(found => access(found.wet, found.day))
+  expect tab.texts(css(".topic-access"))
+    == all.map(found => "{access(found.wet, found.day)} {access_if_dry(found)}")
   expect tab.texts(css(".topic-call")) == all.map(found => lead_time(found.notice()))
   expect tab.texts(css(".topic-finding")) == all.map(found => found.venue.finding)
   expect_figures(tab, all)

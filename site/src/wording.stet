@@ -1,6 +1,6 @@
 // How the register writes its quantities.
 import ./rules/day { Day, IntervalLimit, Stage }
-import ./rules/filters { Choice }
+import ./rules/filters { Choice, has_steps }
 import ./rules/plan { Plan }
 import ./rules/timetable { stops }
 import ./rules/venue { District }
@@ -96,8 +96,18 @@ pub fn steps(count: Int) -> Text {
 
 // The longest flight of steps that the day involves.
 pub fn access(plan: Plan, day: Day) -> Text {
+  claim (result == "Step-free") == not has_steps(plan, day)
+
   to_a_stage = day.stages().map(stage => plan.at(stage).steps).max() else 0
   steps(max(to_a_stage, plan.interval?.space.steps else 0))
+}
+
+// A venue's access, for a place where no heading names the weather.
+pub fn venue_access(wet: Plan, dry: Plan, day: Day) -> Text {
+  // She could promise a wheelchair user a level day on the strength of this word.
+  claim (result == "Step-free") == not (has_steps(wet, day) or has_steps(dry, day))
+
+  access(wet, day)
 }
 
 expect [45, 60, 105].map(duration) == ["45 min", "1 h", "1 h 45 min"]

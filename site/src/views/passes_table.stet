@@ -40,7 +40,7 @@ fn line_for(found: Assessment) -> Line {
     cost: found.cost(),
     hire: venue.hire,
     notice: found.notice(),
-    access: wording.access(found.wet, day),
+    access: wording.venue_access(found.wet, found.dry(), day),
   }
 }
 
