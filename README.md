@@ -44,6 +44,7 @@ of their own would pass more venues, but would need rules for a party that's in 
    cost of one that already passed. With "None", no day has an interval.
 8. Inviting more evening guests never brings a venue into the results. If none are coming, they have no
    part in any verdict, room or figure.
+9. No screen calls a venue just "Step-free", without naming the weather, if either of its days has steps.
 
 In more detail:
 
@@ -97,6 +98,9 @@ In more detail:
   access, it has no steps at a stage that the wet day keeps level, even if they'd avoid a snag. Nor has
   its waiting space, unless the wet day's has. It takes an interval only if that leaves fewer snags, and
   then prefers more stages outdoors to a shorter interval.
+- **A day's access** is its longest flight of steps, counting an interval's waiting space. Where the two
+  days differ, the results give both, as in "Step-free in rain, 26 steps if dry". The shortlist and the
+  entry have "Access in rain", with the dry day's in small print.
 - **An entry's clock** is shared by the two days, and runs to the later finish. Each day shows its own
   times, and says when it's over. The stage buttons follow the wet day. The times under the form's fields
   are yours, with no interval.
@@ -158,6 +162,9 @@ obstacle at one stage: too small, no roof or being reset.
   "Holds in rain".
 - An option changes its own filter, or the interval's limit, and nothing else. Its count is the number of
   results with it chosen.
+- The words for a venue's access in the results are just "Step-free" exactly when neither day has a step,
+  and one day's are exactly when it has none (rule 9, in wording.stet). The number of steps, and which day
+  is named with it, are only tested.
 - A venue passes exactly when "Guests" is no more than its "Holds in rain" (rule 5).
 - "Without your filters" is the longest day list that passes rule 1 alone, and is given exactly when it's
   larger. "Holds on paper" is the longest that fits if rain and resets are ignored. All three figures
@@ -212,8 +219,9 @@ obstacle at one stage: too small, no roof or being reset.
   with and without an interval or evening guests.
 - The catalog, and all that the page draws, says or saves.
   - agreement.tests holds the list, the shortlist and the entry to the same verdict, rooms, interval,
-    cost, access and weather call, for all 42 venues in five searches. It also types in each "Holds in rain"
-    that the shortlist shows, and one guest more, and reads back the verdicts, in four searches with filters.
+    cost, weather call and access on each day, for all 42 venues in five searches. It also types in each
+    "Holds in rain" that the shortlist shows, and one guest more, and reads back the verdicts, in four
+    searches with filters.
   - day_form.tests types and pastes mixes of digits and letters into each number field, and steps each one
     to its ends.
   - interval.tests reads back an interval's times, its drawing and the shared clock, and that the limit is

@@ -1,5 +1,10 @@
 // What the results and the shortlist say of each day's steps.
 import test_tabs { BrowserTab, css, open_tab }
+import ./catalog/spaces { outdoors, room }
+import ./rules/assessment { assess }
+import ./rules/filters { Filters }
+import ./rules/samples { day_for, venue_of }
+import ./wording
 
 with test_tabs
 
@@ -45,4 +50,11 @@ test "the shortlist has the dry day's access in small print" {
   expect tab.texts(css(".topic-access .detail"))
     == ["If dry: step-free", "The same if dry", "If dry: 26 steps"]
   expect tab.texts(css(".wet-access")) == ["31 steps", "112 steps", "Step-free"]
+}
+
+test "two flights of different lengths are both given" {
+  hall = room("Hall", (100, 100, 100, 100), steps: 1)
+  venue = venue_of([hall, outdoors("Roof", (0, 100, 0, 0), steps: 9)])
+  found = assess(venue, day_for(100), Filters {})
+  expect wording.venue_access(found.wet, found.dry(), found.day) == "1 step in rain, 9 steps if dry"
 }

@@ -107,7 +107,8 @@ pub fn venue_access(wet: Plan, dry: Plan, day: Day) -> Text {
   // She could promise a wheelchair user a level day on the strength of this word.
   claim (result == "Step-free") == not (has_steps(wet, day) or has_steps(dry, day))
 
-  access(wet, day)
+  (in_rain, if_dry) = (access(wet, day), access(dry, day))
+  if in_rain == if_dry { in_rain } else { "{in_rain} in rain, {if_dry.lower_ascii()} if dry" }
 }
 
 expect [45, 60, 105].map(duration) == ["45 min", "1 h", "1 h 45 min"]

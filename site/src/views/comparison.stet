@@ -153,7 +153,7 @@ view Answer(topic: Topic, found: Assessment) {
     />
     :cost => <Cost total={found.cost()} hire={venue.hire}/>
     :call => "{wording.lead_time(found.notice())}"
-    :access => "{wording.access(found.wet, day)}"
+    :access => <Access found={found}/>
     :interval => <Intervals found={found}/>
     :finding => "{venue.finding}"
     else => if topic.stage is some(stage) { <Whereabouts stage={stage} found={found}/> }
@@ -166,6 +166,15 @@ view Ruling(found: Assessment) {
     <p class="obstacle">{explain.sentence(obstacle, found)}</p>
   }
   <OutsideNote found={found}/>
+}
+
+view Access(found: Assessment) {
+  (dry, wet) = (wording.access(found.dry(), found.day), wording.access(found.wet, found.day))
+
+  <span class="wet-access">{wet}</span>
+  <small class="detail">
+    if dry == wet { "The same if dry" } else { "If dry: {dry.lower_ascii()}" }
+  </small>
 }
 
 view Whereabouts(stage: Stage, found: Assessment) {

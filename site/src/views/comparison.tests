@@ -21,7 +21,8 @@ test "venues from the results, the near misses and an entry are compared" {
     == ["East Kiln, holds 48", "West Kiln, holds 55", "Tithe Barn, holds 160"]
   expect tab.texts(css(".extras")) == ["incl. £1,900 extras"]
   expect tab.texts(css(".topic-call")) == ["2 hours ahead", "3 days ahead", "4 hours ahead"]
-  expect tab.texts(css(".topic-access")) == ["Step-free", "Step-free", "12 steps"]
+  expect tab.texts(css(".topic-access"))
+    == ["Step-free The same if dry", "Step-free The same if dry", "12 steps The same if dry"]
   expect tab.texts(css(".topic-drinks .wet-space"))
     == ["Tithe Barn, holds 200", "Pavilion, holds 180", "West Kiln, holds 55"]
   expect tab.texts(css(".topic-drinks .detail"))
