@@ -1,4 +1,4 @@
-import test_tabs { css, open_tab }
+import test_tabs { BrowserTab, css, open_tab }
 
 with test_tabs
 
@@ -43,4 +43,27 @@ test "the legend names the two bars and the mark" {
   tab = open_tab(each("/", "/shortlist"))
   tab.store(:local, "shortlist", `{"numbers":[10]}`)
   expect tab.texts(css(".legend li")) == ["Holds in rain", "Holds on paper", "Your guest list"]
+}
+
+test "an entry says what its quoted rooms hold, where that's less than the venue does" {
+  set_time_limit(120s)
+  tab = open_tab("/venues/10")
+  caption = "With your timings and filters."
+  expect entry_figures(tab) == ["220 guests", caption, "140 in these rooms", "£4,800"]
+  tab.type("Evening guests", "40")
+  expect entry_figures(tab) == ["200 guests", caption, "140 in these rooms", "£4,800"]
+  tab.type("Evening guests", "0")
+  tab.type("Guests", "141")
+  expect entry_figures(tab) == ["220 guests", caption, "£6,200"]
+
+  tab.type("Guests", "120")
+  tab.click("All venues")
+  tab.click(css(".choice", text: "Up to £5,000"))
+  tab.click("Fort Clarence")
+  expect entry_figures(tab) == ["140 guests", caption, "220 without your filters", "£4,800"]
+}
+
+// What's under "Holds in rain", but for the figure on paper, and then the cost.
+fn entry_figures(tab: BrowserTab) -> List<Text> {
+  tab.texts(css(".figures > :nth-child(1) dd:not(.on-paper), .figures > :nth-child(2) .figure"))
 }
