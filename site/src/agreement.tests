@@ -135,6 +135,11 @@ fn unfiltered_notes(found: Assessment) -> List<Text> {
   if most == in_rain(found) { [] } else { ["{most} without your filters"] }
 }
 
+fn room_notes(found: Assessment) -> List<Text> {
+  most = tightest_fit(found.wet, found.day)
+  if most < in_rain(found) { ["{most} in these rooms"] } else { [] }
+}
+
 // The list and the shortlist draw costs and capacities alike.
 fn expect_figures(tab: BrowserTab, shown: [Assessment]) {
   expect tab.texts(css(".cost")) == shown.map(found => pounds(found.cost()))
@@ -148,9 +153,7 @@ fn expect_figures(tab: BrowserTab, shown: [Assessment]) {
   })
 
   expect tab.texts(css(".unfiltered")) == shown.flat_map(unfiltered_notes)
-  cramped = shown.filter(found => tightest_fit(found.wet, found.day) < in_rain(found))
-  expect tab.texts(css(".on-route"))
-    == cramped.map(found => "{tightest_fit(found.wet, found.day)} in these rooms")
+  expect tab.texts(css(".on-route")) == shown.flat_map(room_notes)
 }
 
 test "the list gives each venue's verdict, rooms, cost, access and weather call" {
@@ -252,6 +255,7 @@ test "each entry gives the same" {
       .map(space => "{space.name} {pounds(space.fee)}")
     expect tab.texts(css(".figures dd"))
       == ["{in_rain(found)} guests", "With your timings and filters."]
+        + room_notes(found)
         + unfiltered_notes(found)
         + [
           "On paper, ignoring rain and resets, it holds {on_paper} for your stages.",
@@ -317,4 +321,38 @@ test "a venue passes with the guests that it's said to hold in rain, and not wit
     expect tab.texts(css(".verdict")).map(shown => shown == "Passes")
       == figures.map(figure => guests <= figure)
   }
+}
+
+// Nor does this. It reads the least capacity that's given beside a price, and asks for that many.
+test "a venue's price buys the capacity that's beside it, on every screen" {
+  set_time_limit(5m)
+  search = each(ordinary, with_an_evening)
+  (list, tab) = (search.open("/"), search.open("/shortlist"))
+  names = tab.texts(css(".venue-link"))
+  offers = list.texts(css("#passes .venue-link")).map(name => {
+    at = names.find(name) else panic("every venue is shortlisted")
+    (number, column) = (catalog.venues[at].number, "td:nth-child({at + 2})")
+    offer =
+      offer_in(list, "#passes tr:has([href='/venues/{number}']) :is(.figures b, .on-route, .cost)")
+    expect offer_in(tab, "{column} :is(.figures b, .on-route, .cost)") == offer
+    (number, offer)
+  })
+
+  list.close()
+  expect offers.size > 10
+  entry = ".figures > :nth-child(1) :is(.figure, .on-route), .figures > :nth-child(2) .figure"
+  for (number, (guests, price)) in offers {
+    tab.visit("/venues/{number}")
+    tab.type("Guests", "{search.day.guests}")
+    expect (number, offer_in(tab, entry)) == (number, (guests, price))
+    tab.type("Guests", "{guests}")
+    expect tab.is_visible(css(".ruling.verdict-passes")) and offer_in(tab, entry).1 == price
+  }
+}
+
+// The selector finds one or two capacities, and then a price.
+fn offer_in(tab: BrowserTab, selector: Str) -> (Int, Text) {
+  var texts = tab.texts(css(selector))
+  price = texts.pop() else panic("there's a price")
+  (texts.filter_map(text => text.cut(' ').0.to_int()).min() else panic("there's a capacity"), price)
 }
