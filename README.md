@@ -119,7 +119,8 @@ In more detail:
 - **"Holds in rain"** is the longest guest list with which the venue passes, given your timings, your
   interval and your cost, access and weather-call filters, or 0 if there's none. Every screen and the sort
   use it. Where the figure with no filters is larger, small print adds "220 without your filters". If the
-  quoted rooms hold fewer than the main figure, the results and the comparison add "140 in these rooms".
+  quoted rooms hold fewer than the main figure, the results, the shortlist and the entry add "140 in these
+  rooms".
 - **"Holds on paper"** is the longest guest list that fits the venue's spaces for your stages, ignoring
   rain, resets and filters. It's the register's own figure, and is never credited to the brochure.
 - **Those four figures** are for the day list. Each leaves room for the evening guests who are coming, and
@@ -169,6 +170,8 @@ obstacle at one stage: too small, no roof or being reset.
 - "Without your filters" is the longest day list that passes rule 1 alone, and is given exactly when it's
   larger. "Holds on paper" is the longest that fits if rain and resets are ignored. All three figures
   leave room for your evening guests.
+- "In these rooms" is the longest day list that fits the wet day's rooms, and is given exactly when "Holds
+  in rain" wouldn't fit them.
 
 **Why a venue misses**
 
@@ -221,7 +224,8 @@ obstacle at one stage: too small, no roof or being reset.
   - agreement.tests holds the list, the shortlist and the entry to the same verdict, rooms, interval,
     cost, weather call and access on each day, for all 42 venues in five searches. It also types in each
     "Holds in rain" that the shortlist shows, and one guest more, and reads back the verdicts, in four
-    searches with filters.
+    searches with filters. In two searches, it types in the least capacity that's beside each result's
+    price, and reads back a pass at that price.
   - day_form.tests types and pastes mixes of digits and letters into each number field, and steps each one
     to its ends.
   - interval.tests reads back an interval's times, its drawing and the shared clock, and that the limit is

@@ -42,6 +42,8 @@ pub fn guest_lists(day: Day) -> Text {
   "{guests(day.guests)} and {evening.with_noun("evening guest", "evening guests")}"
 }
 
+pub fn in_quoted_rooms(capacity: Int) -> Text { "{capacity} in these rooms" }
+
 pub fn unfiltered(capacity: Int) -> Text { "{capacity} without your filters" }
 
 // What follows "venues" when she's looking in one district.

@@ -101,7 +101,22 @@ pub fn holds_in_rain(found: Assessment) -> Capacity {
   wet_capacity(found.venue, found.day, found.filters)
 }
 
-// The same figure with no filters, if that's larger.
+// What the quoted rooms hold, if that's less, as when the venue has larger ones at another price.
+pub fn holds_in_quoted_rooms(found: Assessment) -> Capacity? {
+  // It's given exactly when "Holds in rain" would overfill those rooms.
+  claim (result is none) == every guests: Guests {
+    if guests <= holds_in_rain(found) { fits(guests, found.wet, found.day) }
+  }
+
+  claim if result is some(most) {
+    every guests: Guests { fits(guests, found.wet, found.day) == (guests <= most) }
+  }
+
+  quoted = tightest_fit(found.wet, found.day)
+  if quoted < holds_in_rain(found) { quoted } else { none }
+}
+
+// "Holds in rain" with no filters, if that's larger.
 pub fn holds_without_filters(found: Assessment) -> Capacity? {
   claim if result is some(most) { most > holds_in_rain(found) }
   claim every guests: Guests {

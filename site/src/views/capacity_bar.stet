@@ -3,16 +3,16 @@ import ../wording
 
 // A venue's capacity in rain, drawn inside the one on paper. The guest list is marked at the
 // same place on every bar, and anything over three times that runs off the end. `on_route` is
-// what the quoted rooms hold, which is less if the venue has larger ones at another price.
-pub view CapacityBar(wet: Int, on_paper: Int, on_route: Int, unfiltered: Int?) {
+// what the quoted rooms hold, if that's less.
+pub view CapacityBar(wet: Int, on_paper: Int, on_route: Int?, unfiltered: Int?) {
   <div class="capacity">
     <span class="figures"><b>"{wet}"</b><span class="muted">" of {on_paper}"</span></span>
     <span class="bar" aria-hidden="true">
       <span class="on-paper" style.width="{percent(on_paper)}%"></span>
       <span class="wet" style.width="{percent(wet)}%"></span>
     </span>
-    if on_route < wet {
-      <small class="detail on-route">"{on_route} in these rooms"</small>
+    if on_route is some(most) {
+      <small class="detail on-route">{wording.in_quoted_rooms(most)}</small>
     }
     if unfiltered is some(most) {
       <small class="detail unfiltered">{wording.unfiltered(most)}</small>

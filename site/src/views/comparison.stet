@@ -6,7 +6,9 @@ import widgets/toasts
 import ../explain
 import ../planner
 import ../rules/assessment { Assessment, assess }
-import ../rules/capacity { holds_in_rain, holds_without_filters, paper_capacity, tightest_fit }
+import ../rules/capacity {
+  holds_in_quoted_rooms, holds_in_rain, holds_without_filters, paper_capacity,
+}
 import ../rules/day { Stage }
 import ../rules/obstacle { snags_in }
 import ../rules/venue { Venue }
@@ -148,7 +150,7 @@ view Answer(topic: Topic, found: Assessment) {
     :capacity => <CapacityBar
       wet={holds_in_rain(found)}
       on_paper={paper_capacity(venue, day)}
-      on_route={tightest_fit(found.wet, day)}
+      on_route={holds_in_quoted_rooms(found)}
       unfiltered={holds_without_filters(found)}
     />
     :cost => <Cost total={found.cost()} hire={venue.hire}/>

@@ -2,7 +2,9 @@
 import fields
 import extra/data_table
 import ../rules/assessment { Assessment }
-import ../rules/capacity { holds_in_rain, holds_without_filters, paper_capacity }
+import ../rules/capacity {
+  holds_in_quoted_rooms, holds_in_rain, holds_without_filters, paper_capacity,
+}
 import ../rules/day { Stage }
 import ../rules/venue { Space, Venue }
 import ../wording { lead_time, pounds }
@@ -15,6 +17,9 @@ pub view Figures(found: Assessment) {
       <dt>"Holds in rain"</dt>
       <dd class="figure">{wording.guests(holds_in_rain(found))}</dd>
       <dd>"With your timings and filters."</dd>
+      if holds_in_quoted_rooms(found) is some(most) {
+        <dd class="on-route">{wording.in_quoted_rooms(most)}</dd>
+      }
       if holds_without_filters(found) is some(most) { <dd>{wording.unfiltered(most)}</dd> }
       <dd class="on-paper">
         "On paper, ignoring rain and resets, "

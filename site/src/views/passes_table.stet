@@ -1,7 +1,9 @@
 import fields
 import extra/data_table
 import ../rules/assessment { Assessment }
-import ../rules/capacity { holds_in_rain, holds_without_filters, paper_capacity, tightest_fit }
+import ../rules/capacity {
+  holds_in_quoted_rooms, holds_in_rain, holds_without_filters, paper_capacity,
+}
 import ../wording
 import ./capacity_bar { CapacityBar }
 import ./cost { Cost }
@@ -15,7 +17,7 @@ data Line {
   interval: Text?,
   in_rain: Int,
   on_paper: Int,
-  on_route: Int,
+  on_route: Int?,
   unfiltered: Int?,
   cost: Int,
   hire: Int,
@@ -35,7 +37,7 @@ fn line_for(found: Assessment) -> Line {
     interval: wording.interval_note(found.wet, day),
     in_rain: holds_in_rain(found),
     on_paper: paper_capacity(venue, day),
-    on_route: tightest_fit(found.wet, day),
+    on_route: holds_in_quoted_rooms(found),
     unfiltered: holds_without_filters(found),
     cost: found.cost(),
     hire: venue.hire,
