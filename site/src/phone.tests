@@ -1,5 +1,9 @@
 // The narrowest phone. A touch screen gets larger controls than a window of the same width does.
+import json
 import test_tabs { BrowserTab, css, open_blank_tab }
+import ./catalog/catalog
+import ./rules/filters { Filters }
+import ./rules/samples { day_for }
 
 with test_tabs
 
@@ -27,4 +31,52 @@ test "the results, the shortlist and an entry fit, with its four stage buttons" 
 
   expect tab.texts(css(".segmented button")) == ["Ceremony", "Drinks", "Dinner", "Dancing"]
   expect is_on_screen(tab, ".segmented button")
+}
+
+const searches = [
+  (day_for(120, 30, 90, 150, 210), Filters {}),
+  (day_for(100, drinks: 20, dinner: 35, interval: 90, evening: 55), Filters { budget: 6000 }),
+  (
+    day_for(999, 720, 720, 720, 720, interval: 90, evening: 999),
+    Filters { district: :brackwater, budget: 3000, is_step_free: true, notice: 0 },
+  ),
+]
+
+// A table's own controls may be scrolled to inside it.
+fn expect_to_fit(tab: BrowserTab) {
+  address = tab.address()
+  expect (address, tab.overflows_horizontally(css("html"))) == (address, false)
+  expect (address, is_on_screen(tab, ":is(a, button, input, select):not(table *)"))
+    == (address, true)
+}
+
+test "every screen fits, with each control on it and each button's words in full" {
+  set_time_limit(5m)
+  (day, filters) = each(searches)
+  numbers = catalog.venues.map(venue => venue.number)
+  tab = open_phone()
+  tab.store(:local, "day", json.encode(day))
+  tab.store(:local, "filters", json.encode(filters))
+  for address in ["/nowhere", "/shortlist"] {
+    tab.visit(address)
+    expect_to_fit(tab)
+  }
+
+  tab.store(:local, "shortlist", "\{\"numbers\":{json.encode(numbers)}}")
+  expect_to_fit(tab)
+  for number in numbers {
+    tab.visit("/venues/{number}")
+    expect_to_fit(tab)
+    expect not tab.overflows_horizontally(css("button:not(.link), .day input"))
+  }
+
+  tab.visit("/")
+  tab.type("Evening guests", "40ish")
+  tab.press("tab")
+  expect_to_fit(tab)
+  expect is_on_screen(tab, "#notices")
+  tab.click("Dismiss")
+  tab.tap(css(".opener"))
+  expect_to_fit(tab)
+  expect is_on_screen(tab, "dialog") and not tab.overflows_horizontally(css("dialog"))
 }
