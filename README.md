@@ -236,6 +236,8 @@ obstacle at one stage: too small, no roof or being reset.
   - Each count is compared with the list that choosing it gives, on the opening day, with shorter
     drinks, with evening guests, and with each stage dropped in turn.
   - site_plan.tests checks where the guests are drawn at every late reset, in four searches.
+  - phone.tests holds every screen, with all 42 entries, to a touch screen 320 pixels wide, in three searches.
+    The shortlist's table scrolls inside the page there.
   - Each screen's print styles fit the width of A4, with the shortlist in tables of four venues.
   - Other page tests read back the sentences, the itineraries, the charts and the site plans, for a
     few venues each.

@@ -5,7 +5,7 @@ input { flex: 1 1 5rem; width: auto; min-width: 0; }
 
 @media (max-width: 46rem) {
   .segmented { width: 100%; }
-  .segmented button { flex: 1; }
+  .segmented button { flex: 1; padding-inline: 0.25rem; }
 }
 
 @media print {
