@@ -18,13 +18,6 @@ the day, the filters and the shortlist, and all its tabs share them.
 
 A host has to serve index.html for addresses such as /venues/1 and /shortlist.
 
-## An open question
-
-Where do the evening guests go when an interval has put the dancing back? Their invitations don't move, so
-they arrive during the interval or a stage that's running late, and rule 6 says that they need cover and
-room. For now they join the others, so that space has to hold both lists too. Letting them wait in a room
-of their own would pass more venues, but would need rules for a party that's in two places.
-
 ## The rules
 
 1. A venue passes exactly when every stage has a big enough covered space that isn't being reset at
@@ -62,6 +55,8 @@ In more detail:
   doesn't move the invitations, so both also have to fit in the waiting space, or an earlier stage's space,
   if it's still in use after the evening guests arrive. A stage's space counts at its capacity for that
   stage. The site plans draw them from the minute that they arrive.
+- **The party is never split.** Evening guests who arrive before a delayed dancing join the others, even if
+  another room is ready for them. "Nowhere to stand" counts everyone, even if some could shelter.
 - **A reset** is needed only when an earlier stage or the interval has used the space, and starts as the
   guests leave it. It has to be over when the stage is due, and is an obstacle if it isn't, even if the
   guests could wait somewhere dry.
@@ -93,7 +88,7 @@ In more detail:
 - **The wet day** has the fewest obstacles, even if one is a missing roof. Of the ways to miss by that
   few, it has the fewest stages in the rain, then the mildest snags, then the shortest interval, counting
   none as 0 minutes, and then the lowest cost. Of waiting spaces that are as good as each other, it takes
-  the first in the venue's schedule.
+  the first in the venue's schedule. A cheaper day with a longer interval isn't mentioned.
 - **The dry day** uses no space with a fee or a notice unless the wet day does. If you ask for step-free
   access, it has no steps at a stage that the wet day keeps level, even if they'd avoid a snag. Nor has
   its waiting space, unless the wet day's has. It takes an interval only if that leaves fewer snags, and
@@ -130,7 +125,7 @@ In more detail:
 
 The proofs cover the answers that the rules work out, for any venue, day and filters. They don't rule out
 a crash. Nor do they cover the page: which day and filters a screen asks about, and what it then draws,
-says or saves, are only tested. The claims are in site/src/rules.
+says or saves, are only tested. The claims are in site/src/rules, unless another file is named.
 
 A *plan* is a space for each stage, with no interval or with one that keeps the rules above. A *snag* is an
 obstacle at one stage: too small, no roof or being reset.
@@ -163,15 +158,15 @@ obstacle at one stage: too small, no roof or being reset.
   "Holds in rain".
 - An option changes its own filter, or the interval's limit, and nothing else. Its count is the number of
   results with it chosen.
-- The words for a venue's access in the results are just "Step-free" exactly when neither day has a step,
-  and one day's are exactly when it has none (rule 9, in wording.stet). The number of steps, and which day
-  is named with it, are only tested.
 - A venue passes exactly when "Guests" is no more than its "Holds in rain" (rule 5).
 - "Without your filters" is the longest day list that passes rule 1 alone, and is given exactly when it's
   larger. "Holds on paper" is the longest that fits if rain and resets are ignored. All three figures
   leave room for your evening guests.
 - "In these rooms" is the longest day list that fits the wet day's rooms, and is given exactly when "Holds
   in rain" wouldn't fit them.
+- A day is called "Step-free" exactly when it has no steps, and a venue is called just that exactly when
+  neither of its days has (these claims are in wording.stet). The number of steps, which weather goes with
+  which figure, and that each screen uses those words (rule 9), are only tested.
 
 **Why a venue misses**
 
@@ -255,4 +250,5 @@ obstacle at one stage: too small, no roof or being reset.
 The page uses Stet's look, icons, data tables, sheet and toasts. It leaves out the data table's own
 filters, since a filter here changes which rooms a row is about, and the combobox's MultiSelect, since
 every option's count has to stay in view. The stage buttons aren't the tabs widget, since they only move
-a clock, and the shortlist isn't sortable, since it keeps the register's order.
+a clock, and the shortlist isn't sortable, since it keeps the register's order. The number fields are
+text fields with arrows of their own, since the browser's number field drops letters unseen.

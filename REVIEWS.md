@@ -1,5 +1,8 @@
 # Reviews
 
+The owner has settled every question below. Hours taken for minutes, the dry day's steps, the entry's capacity
+and the narrow phone are mended, and the rest stay as built. README.md has today's rules.
+
 ## 2027-01-08, of 1270e43 (issue 23)
 
 **No bug found.**
