@@ -78,7 +78,7 @@ test "asking for step-free access moves the guests to a dearer room" {
   tab.click(css(".choice", text: "Brackwater Coast"))
   expect tab.texts(css("#passes .cost")) == ["£2,900", "£4,500", "£4,800", "£7,450"]
   expect tab.texts(css(".on-route")) == ["140 in these rooms"]
-  expect tab.is_visible("Brackwater Coast · 31 steps")
+  expect tab.is_visible("Brackwater Coast · 31 steps in rain, step-free if dry")
   tab.click(css(".choice", text: "Step-free throughout"))
   tab.reload()
   expect tab.texts(css("#passes .cost")) == ["£4,500", "£6,200", "£7,450"]
