@@ -3,7 +3,7 @@ import test_tabs { BrowserTab, css, open_tab }
 import ./catalog/spaces { outdoors, room }
 import ./rules/assessment { assess }
 import ./rules/filters { Filters }
-import ./rules/samples { day_for, venue_of }
+import ./rules/samples { sample_day, venue_of }
 import ./wording
 
 with test_tabs
@@ -55,6 +55,6 @@ test "the shortlist has the dry day's access in small print" {
 test "two flights of different lengths are both given" {
   hall = room("Hall", (100, 100, 100, 100), steps: 1)
   venue = venue_of([hall, outdoors("Roof", (0, 100, 0, 0), steps: 9)])
-  found = assess(venue, day_for(100), Filters {})
+  found = assess(venue, sample_day(100), Filters {})
   expect wording.venue_access(found.wet, found.dry(), found.day) == "1 step in rain, 9 steps if dry"
 }

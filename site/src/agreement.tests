@@ -4,38 +4,39 @@ import json
 import test_tabs { BrowserTab, css, open_blank_tab }
 import ./catalog/catalog
 import ./explain
+import ./planner { opening_day }
 import ./rules/assessment { Assessment, assess }
 import ./rules/capacity { paper_capacity, tightest_fit, wet_capacity }
 import ./rules/day { Day, Stage }
 import ./rules/filters { Filters }
 import ./rules/plan { Plan }
 import ./rules/remedy { remedy_for }
-import ./rules/samples { day_for }
+import ./rules/samples { sample_day }
 import ./wording { clock, duration, lead_time, pounds }
 
 with test_tabs
 
 data Search { day: Day, filters: Filters }
 
-const ordinary = Search { day: day_for(120, 30, 90, 150, 210), filters: Filters {} }
+const ordinary = Search { day: opening_day, filters: Filters {} }
 
 const hurried_and_fussy = Search {
-  day: Day { ..day_for(70, drinks: 45), starts_at: 690 },
+  day: Day { ..sample_day(70, drinks: 45), starts_at: 690 },
   filters: Filters { budget: 6000, is_step_free: true, notice: 24 },
 }
 
 const married_in_church = Search {
-  day: day_for(135, ceremony: 0),
+  day: sample_day(135, ceremony: 0),
   filters: Filters { district: :brackwater, is_step_free: true },
 }
 
 const willing_to_wait = Search {
-  day: day_for(110, drinks: 20, dinner: 35, interval: 60),
+  day: sample_day(110, drinks: 20, dinner: 35, interval: 60),
   filters: Filters { budget: 6000 },
 }
 
 const with_an_evening = Search {
-  day: day_for(100, drinks: 45, dinner: 40, interval: 60, evening: 55),
+  day: sample_day(100, drinks: 45, dinner: 40, interval: 60, evening: 55),
   filters: Filters { budget: 6000 },
 }
 
@@ -294,7 +295,7 @@ fn ruling(found: Assessment) -> List<Text> {
 
 test "an empty list says how many venues can hold the day in the rain" {
   set_time_limit(120s)
-  day = day_for(each(120, 200, 320, 321))
+  day = sample_day(each(120, 200, 320, 321))
   filters =
     each(Filters { district: :aldermere, budget: 3000 }, Filters { budget: 3000, notice: 0 })
   place = if filters.district is none { "" } else { " in Aldermere" }

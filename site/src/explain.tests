@@ -1,7 +1,7 @@
 import ./catalog/spaces { room, tent }
 import ./rules/assessment { assess }
 import ./rules/filters { Filters }
-import ./rules/samples { day_for, venue_of }
+import ./rules/samples { sample_day, venue_of }
 
 // The attic is too small to be used, so no sentence should name it.
 const manor = venue_of([
@@ -12,7 +12,7 @@ const manor = venue_of([
 ])
 
 fn explained(filters: Filters) -> Text {
-  found = assess(manor, day_for(100), filters)
+  found = assess(manor, sample_day(100), filters)
   found.obstacles.map(obstacle => "{heading(obstacle)}: {sentence(obstacle, found)}").join(" ")
 }
 

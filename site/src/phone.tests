@@ -2,8 +2,9 @@
 import json
 import test_tabs { BrowserTab, css, open_blank_tab }
 import ./catalog/catalog
+import ./planner { opening_day }
 import ./rules/filters { Filters }
-import ./rules/samples { day_for }
+import ./rules/samples { sample_day }
 
 with test_tabs
 
@@ -34,10 +35,10 @@ test "the results, the shortlist and an entry fit, with its four stage buttons" 
 }
 
 const searches = [
-  (day_for(120, 30, 90, 150, 210), Filters {}),
-  (day_for(100, drinks: 20, dinner: 35, interval: 90, evening: 55), Filters { budget: 6000 }),
+  (opening_day, Filters {}),
+  (sample_day(100, drinks: 20, dinner: 35, interval: 90, evening: 55), Filters { budget: 6000 }),
   (
-    day_for(999, 720, 720, 720, 720, interval: 90, evening: 999),
+    sample_day(999, 720, 720, 720, 720, interval: 90, evening: 999),
     Filters { district: :brackwater, budget: 3000, is_step_free: true, notice: 0 },
   ),
 ]

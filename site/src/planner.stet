@@ -5,16 +5,17 @@ import ./rules/day { ByStage, Day, Guests, IntervalLimit, Minutes, Stage, TimeOf
 import ./rules/filters { Choice, Filters }
 import ./rules/results { count_allowing, count_for, search }
 
-pub const usual_day = Day {
+// What the page shows until she enters her own day.
+pub const opening_day = Day {
   guests: 120,
   lengths: ByStage { ceremony: 30, drinks: 90, dinner: 150, dancing: 210 },
 }
 
-live saved_day = storage.slot("day", usual_day)
+live saved_day = storage.slot("day", opening_day)
 live saved_filters = storage.slot("filters", Filters {})
 
 // The form never saves a day with no stages, but what is saved can be edited by hand.
-pub live day = if @saved_day.value.stages().is_empty() { usual_day } else { @saved_day.value }
+pub live day = if @saved_day.value.stages().is_empty() { opening_day } else { @saved_day.value }
 pub live filters = @saved_filters.value
 pub live results = search(catalog.venues, @day, @filters)
 

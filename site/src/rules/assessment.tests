@@ -1,12 +1,12 @@
 import ../catalog/spaces { outdoors, room, tent }
 import ./obstacle { Snag }
 import ./plan { Interval }
-import ./samples { barn, day_for, lawn, porch, venue_of }
+import ./samples { barn, sample_day, lawn, porch, venue_of }
 
 fn route(plan: Plan) -> Text { Stage.all.map(stage => plan.at(stage).name).join(", ") }
 
 test "the barn works in the sun, and its one obstacle in the rain is the reset" {
-  found = assess(venue_of([lawn, barn]), day_for(100), Filters {})
+  found = assess(venue_of([lawn, barn]), sample_day(100), Filters {})
   expect route(found.dry()) == "Lawn, Lawn, Barn, Barn"
   expect route(found.wet) == "Barn, Barn, Barn, Barn"
   expect found.obstacles == [:snag(Snag { stage: :dinner, fault: :resetting })]
@@ -14,12 +14,12 @@ test "the barn works in the sun, and its one obstacle in the rain is the reset" 
 }
 
 test "of two ways to miss, the milder is reported" {
-  found = assess(venue_of([lawn, barn, porch]), day_for(82), Filters {})
+  found = assess(venue_of([lawn, barn, porch]), sample_day(82), Filters {})
   expect found.obstacles == [:snag(Snag { stage: :drinks, fault: :too_small })]
 }
 
 test "a snag and a filter together rule a venue out" {
-  found = assess(venue_of([lawn, barn]), day_for(100), Filters { budget: 2999 })
+  found = assess(venue_of([lawn, barn]), sample_day(100), Filters { budget: 2999 })
   expect found.obstacles == [:snag(Snag { stage: :dinner, fault: :resetting }), :over_budget]
   expect found.verdict() == :ruled_out
 }
@@ -27,43 +27,43 @@ test "a snag and a filter together rule a venue out" {
 test "the cheapest backup that meets the filters is the one that's quoted" {
   marquee = tent("Marquee", (0, 100, 0, 0), fee: 1500, notice: 72)
   venue = venue_of([barn, marquee, room("Loft", (0, 100, 0, 0), steps: 12, fee: 200)])
-  cheap = assess(venue, day_for(100), Filters {})
+  cheap = assess(venue, sample_day(100), Filters {})
   expect (cheap.wet.drinks.name, cheap.cost(), cheap.notice()) == ("Loft", 3200, 2)
-  level = assess(venue, day_for(100), Filters { is_step_free: true })
+  level = assess(venue, sample_day(100), Filters { is_step_free: true })
   expect (level.wet.drinks.name, level.cost(), level.notice()) == ("Marquee", 4500, 72)
 }
 
 test "a step-free dry day stays off a terrace that has steps" {
   venue = venue_of([barn, porch, outdoors("Terrace", (0, 200, 0, 0), steps: 3)])
-  expect assess(venue, day_for(80), Filters {}).dry().drinks.name == "Terrace"
-  expect assess(venue, day_for(80), Filters { is_step_free: true }).dry().drinks.name == "Porch"
+  expect assess(venue, sample_day(80), Filters {}).dry().drinks.name == "Terrace"
+  expect assess(venue, sample_day(80), Filters { is_step_free: true }).dry().drinks.name == "Porch"
 }
 
 test "a near miss's dry day doesn't get round its snag by steps that she ruled out" {
   venue = venue_of([barn, outdoors("Terrace", (200, 200, 0, 0), steps: 3)])
-  expect route(assess(venue, day_for(80), Filters {}).dry()) == "Terrace, Terrace, Barn, Barn"
-  level = assess(venue, day_for(80), Filters { is_step_free: true })
+  expect route(assess(venue, sample_day(80), Filters {}).dry()) == "Terrace, Terrace, Barn, Barn"
+  level = assess(venue, sample_day(80), Filters { is_step_free: true })
   expect (level.verdict(), route(level.dry())) == (:near_miss, "Barn, Barn, Barn, Barn")
 }
 
 test "a near miss's dry day doesn't get round its snag by a space that isn't in the quote" {
   garden = each(Space { ..lawn, fee: 500 }, Space { ..lawn, notice: 48 })
-  found = assess(venue_of([barn, garden]), day_for(80), Filters { budget: 3000, notice: 2 })
+  found = assess(venue_of([barn, garden]), sample_day(80), Filters { budget: 3000, notice: 2 })
   expect (found.verdict(), found.cost(), found.notice()) == (:near_miss, 3000, 2)
   expect route(found.dry()) == "Barn, Barn, Barn, Barn"
 }
 
 test "a dry day that can't fit everyone leaves out as few as it can, even if that's indoors" {
   venue = venue_of([barn, porch, outdoors("Yard", (0, 70, 0, 0))])
-  expect assess(venue, day_for(82), Filters {}).dry().drinks == porch
+  expect assess(venue, sample_day(82), Filters {}).dry().drinks == porch
 }
 
 test "an interval has to be within her limit, with a covered space that takes everyone" {
   venue = venue_of([lawn, barn, porch])
-  found = assess(venue, day_for(80, drinks: 15, interval: 45), Filters {})
+  found = assess(venue, sample_day(80, drinks: 15, interval: 45), Filters {})
   expect found.verdict() == :passes
   expect found.wet.interval == Interval { before: :dinner, minutes: 45, space: porch }
-  for day in [day_for(80, drinks: 14, interval: 45), day_for(81, drinks: 0, interval: 90)] {
+  for day in [sample_day(80, drinks: 14, interval: 45), sample_day(81, drinks: 0, interval: 90)] {
     missed = assess(venue, day, Filters {})
     expect missed.verdict() == :near_miss and missed.wet.interval is none
   }
@@ -73,7 +73,7 @@ test "a shorter interval wins over a lower cost" {
   marquee = tent("Marquee", (0, 100, 100, 0), reset: (0, 20, 0), fee: 1500)
   hall = room("Hall", (100, 0, 100, 0), reset: (0, 50, 0))
   venue = venue_of([hall, marquee, room("Cellar", (0, 0, 0, 100)), porch])
-  day = day_for(80, drinks: 10, interval: 90)
+  day = sample_day(80, drinks: 10, interval: 90)
   dear = assess(venue, day, Filters {})
   expect (dear.wet.delay(), dear.cost()) == (0, 4500)
   cheap = assess(venue, day, Filters { budget: 3000 })
@@ -82,14 +82,15 @@ test "a shorter interval wins over a lower cost" {
 
 test "of two late resets, the interval mends the worse and the other is an obstacle" {
   hall = room("Hall", (100, 0, 100, 100), reset: (0, 30, 50))
-  found = assess(venue_of([hall, porch]), day_for(80, drinks: 0, interval: 90), Filters {})
+  found = assess(venue_of([hall, porch]), sample_day(80, drinks: 0, interval: 90), Filters {})
   expect found.obstacles == [:snag(Snag { stage: :dinner, fault: :resetting })]
   expect found.wet.interval == Interval { before: :dancing, minutes: 50, space: porch }
 }
 
 test "the dry day doesn't take an interval just to spend longer outdoors" {
   garden = outdoors("Garden", (100, 0, 100, 0), reset: (0, 30, 0))
-  found = assess(venue_of([garden, barn, porch]), day_for(80, drinks: 0, interval: 60), Filters {})
+  found =
+    assess(venue_of([garden, barn, porch]), sample_day(80, drinks: 0, interval: 60), Filters {})
   expect found.wet.delay() == 60 and found.dry().interval is none
 }
 
@@ -101,7 +102,7 @@ test "the dry day can wait outdoors, but not beyond the wet day's booking or acc
     (Space { ..yard, fee: 1 }, 0),
     (Space { ..yard, notice: 1 }, 0),
   )
-  day = day_for(80, drinks: 0, interval: 60)
+  day = sample_day(80, drinks: 0, interval: 60)
   found = assess(venue_of([barn, space]), day, Filters { is_step_free: true })
   expect found.wet.interval is none and found.dry().delay() == minutes
 }

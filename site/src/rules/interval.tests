@@ -4,7 +4,7 @@ import ./assessment { assess }
 import ./day { interval_limits }
 import ./filters { Filters }
 import ./rain { works_in_rain }
-import ./samples { World, day_for }
+import ./samples { World, sample_day }
 import ./venue { Space }
 
 // A day that works in the rain, with its spaces in the order that the guests go to them.
@@ -124,11 +124,11 @@ test "the days that work, and the best of them, agree with playing each one" (wo
 test "they agree all through the register" {
   set_time_limit(120s)
   day = each(
-    day_for(120),
-    day_for(120, drinks: 0),
-    day_for(40, drinks: 10, dinner: 20),
-    day_for(120, evening: 40),
-    day_for(60, drinks: 10, dinner: 20, evening: 70),
+    sample_day(120),
+    sample_day(120, drinks: 0),
+    sample_day(40, drinks: 10, dinner: 20),
+    sample_day(120, evening: 40),
+    sample_day(60, drinks: 10, dinner: 20, evening: 70),
   )
   for venue in catalog.venues {
     for longest_interval in interval_limits {

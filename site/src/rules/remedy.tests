@@ -2,7 +2,7 @@ import ../catalog/catalog
 import ../catalog/spaces { room }
 import ./assessment { assess }
 import ./filters { Filters }
-import ./samples { World, barn, day_for, lawn, porch, venue_of }
+import ./samples { World, barn, sample_day, lawn, porch, venue_of }
 import ./venue { Venue }
 
 fn remedy(day: Day, filters: Filters = Filters {}) -> Remedy? {
@@ -10,19 +10,19 @@ fn remedy(day: Day, filters: Filters = Filters {}) -> Remedy? {
 }
 
 test "the smallest change that works is suggested" {
-  expect remedy(day_for(80, drinks: 45)) == some(:lengthen(:drinks, 60))
-  expect remedy(day_for(130)) == some(:invite(80))
+  expect remedy(sample_day(80, drinks: 45)) == some(:lengthen(:drinks, 60))
+  expect remedy(sample_day(130)) == some(:invite(80))
 }
 
 test "nothing is suggested if no change is needed, or if one isn't enough" {
-  expect remedy(day_for(80)) is none
-  expect remedy(day_for(90, drinks: 45)) is none
-  expect remedy(day_for(90), Filters { budget: 10 }) is none
+  expect remedy(sample_day(80)) is none
+  expect remedy(sample_day(90, drinks: 45)) is none
+  expect remedy(sample_day(90), Filters { budget: 10 }) is none
 }
 
 test "a longer stage is suggested even if the plan that's shown goes elsewhere to avoid the reset" {
   chapel = room("Chapel", (70, 0, 0, 0))
-  found = assess(venue_of([barn, porch, lawn, chapel]), day_for(80, drinks: 20), Filters {})
+  found = assess(venue_of([barn, porch, lawn, chapel]), sample_day(80, drinks: 20), Filters {})
   expect found.wet.ceremony == chapel
   expect remedy_for(found) == some(:lengthen(:drinks, 60))
 }
@@ -68,10 +68,10 @@ test "the suggestion agrees with trying every change" (world: World, is_step_fre
 test "the suggestion for a hurried day agrees with trying every change, all through the register" {
   set_time_limit(120s)
   hurried = each(
-    day_for(120, drinks: 20),
-    day_for(40, drinks: 10, dinner: 20),
-    day_for(130, drinks: 0),
-    day_for(70, drinks: 10, dinner: 20, evening: 60),
+    sample_day(120, drinks: 20),
+    sample_day(40, drinks: 10, dinner: 20),
+    sample_day(130, drinks: 0),
+    sample_day(70, drinks: 10, dinner: 20, evening: 60),
   )
   day = hurried.allowing(each(0, 15, 45, 90))
   filters = each(Filters {}, Filters { is_step_free: true, budget: 5000 })
@@ -88,29 +88,29 @@ test "the suggestion agrees with trying every change, whatever interval she allo
 }
 
 test "a longer stage has only to make up what her interval can't" {
-  expect remedy(day_for(80, drinks: 10, interval: 15)) == some(:lengthen(:drinks, 45))
+  expect remedy(sample_day(80, drinks: 10, interval: 15)) == some(:lengthen(:drinks, 45))
 }
 
 test "a longer stage makes time to reset a room that the guests have only waited in" {
   hall = room("Hall", (80, 80, 80, 0), reset: (0, 20, 0))
   venue = venue_of([hall, room("Loft", (0, 0, 0, 80), reset: (0, 0, 137))])
-  found = assess(venue, day_for(80, dinner: 100, interval: 30), Filters {})
+  found = assess(venue, sample_day(80, dinner: 100, interval: 30), Filters {})
   expect remedy_for(found) == some(:lengthen(:dinner, 137))
 }
 
 test "a shorter list leaves room for the evening guests, and doesn't cut them" {
-  expect remedy(day_for(80, evening: 50)) == some(:invite(70))
-  expect remedy(day_for(80, evening: 120)) is none
+  expect remedy(sample_day(80, evening: 50)) == some(:invite(70))
+  expect remedy(sample_day(80, evening: 120)) is none
 }
 
 // The porch has no room for the evening guests, so the interval has to be over when they arrive.
 test "a longer stage can keep the evening guests out of an interval" {
-  day = day_for(80, drinks: 0, dinner: 45, interval: 60, evening: 10)
+  day = sample_day(80, drinks: 0, dinner: 45, interval: 60, evening: 10)
   expect remedy(day) == some(:lengthen(:dinner, 60))
 
   hall = room("Hall", (100, 100, 100, 100), reset: (50, 0, 0))
   venue = venue_of([hall, room("Lobby", (0, 0, 0, 80))])
-  hurried = day_for(80, drinks: 10, dinner: 15, interval: 60, evening: 10)
+  hurried = sample_day(80, drinks: 10, dinner: 15, interval: 60, evening: 10)
   expect remedy_for(assess(venue, hurried, Filters {})) == some(:lengthen(:dinner, 40))
 }
 
@@ -121,6 +121,6 @@ test "a longer stage has only to make up what another room's interval doesn't" {
     room("Loft", (0, 80, 0, 100), reset: (0, 0, 58)),
     room("Snug", (0, 0, 0, 80)),
   ])
-  day = day_for(80, drinks: 10, dinner: 10, interval: 15, evening: 20)
+  day = sample_day(80, drinks: 10, dinner: 10, interval: 15, evening: 20)
   expect remedy_for(assess(venue, day, Filters {})) == some(:lengthen(:dinner, 58 - 13))
 }

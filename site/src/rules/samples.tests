@@ -3,7 +3,9 @@ import ../catalog/spaces { outdoors, room }
 import ./day { ByStage, Day, EveningGuests, Guests, IntervalLimit, Minutes }
 import ./venue { Space, Venue }
 
-pub fn day_for(
+// A day to try the rules on. Its dinner and dancing are shorter than those of the day that the page
+// opens on, which is planner.opening_day.
+pub fn sample_day(
   guests: Guests,
   ceremony: Minutes = 30,
   drinks: Minutes = 90,
@@ -88,7 +90,7 @@ pub fn World.day(
   interval: IntervalLimit = 0,
   evening: EveningGuests = 0,
 ) -> Day {
-  day_for(
+  sample_day(
     @guests + 1,
     @lengths.ceremony * unit,
     @lengths.drinks * unit,

@@ -1,6 +1,6 @@
 // The picture at the head of the register, of the barn in Entry 1 on a wet day.
 import ../catalog/catalog
-import ../planner { usual_day }
+import ../planner { opening_day }
 import ../rules/assessment { assess }
 import ../rules/filters { Filters }
 import ../rules/timetable { scene_at }
@@ -9,8 +9,8 @@ import ./site_plan { SitePlan }
 const barn = catalog.venues[0]
 
 pub view Exhibit() {
-  live plan = assess(barn, usual_day, Filters {}).wet
-  live scene = scene_at(usual_day.start(:dinner), @plan, usual_day)
+  live plan = assess(barn, opening_day, Filters {}).wet
+  live scene = scene_at(opening_day.start(:dinner), @plan, opening_day)
 
   <a class="exhibit" href="/venues/{barn.number}">
     <SitePlan venue={barn} scene={@scene} weather={:wet}/>

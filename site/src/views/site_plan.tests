@@ -6,7 +6,7 @@ import ../rules/assessment { Assessment, assess }
 import ../rules/day { Stage }
 import ../rules/filters { Filters }
 import ../rules/obstacle { snags_in }
-import ../rules/samples { day_for }
+import ../rules/samples { sample_day }
 import ../rules/shelter { has_nowhere_to_stand }
 
 with test_tabs
@@ -50,10 +50,10 @@ fn expect_wait(tab: BrowserTab, stage: Stage, found: Assessment, weather: Weathe
 test "at every late reset, the guests are drawn where they can wait, or else on the verge" {
   set_time_limit(5m)
   (day, filters) = each(
-    (day_for(120, drinks: 45), Filters {}),
-    (day_for(150, drinks: 60), Filters { is_step_free: true, budget: 4000 }),
-    (day_for(120, drinks: 45, dinner: 20, interval: 60), Filters {}),
-    (day_for(110, drinks: 45, dinner: 20, evening: 30), Filters {}),
+    (sample_day(120, drinks: 45), Filters {}),
+    (sample_day(150, drinks: 60), Filters { is_step_free: true, budget: 4000 }),
+    (sample_day(120, drinks: 45, dinner: 20, interval: 60), Filters {}),
+    (sample_day(110, drinks: 45, dinner: 20, evening: 30), Filters {}),
   )
   tab = open_blank_tab()
   tab.store(:local, "day", json.encode(day))
@@ -90,7 +90,7 @@ test "guests who stay in one room are rearranged for each stage" {
 
 test "in an interval, the guests are drawn in the waiting space" {
   tab = open_tab("/venues/16")
-  tab.store(:local, "day", json.encode(day_for(120, interval: 45)))
+  tab.store(:local, "day", json.encode(sample_day(120, interval: 45)))
   for (minute, name) in [
     (239, "Wheel Room"), (240, "Granary"), (279, "Granary"), (280, "Wheel Room"),
   ] {
