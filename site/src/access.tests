@@ -1,5 +1,6 @@
 // What the results and the shortlist say of each day's steps.
 import test_tabs { BrowserTab, css, open_tab }
+import ./browsing { choose }
 import ./catalog/spaces { outdoors, room }
 import ./rules/assessment { assess }
 import ./rules/filters { Filters }
@@ -35,7 +36,7 @@ test "the results give both days' access where they differ" {
 
 test "a step-free search has only results that are level on both days" {
   tab = open_tab("/")
-  tab.click(css(".choice", text: "Step-free throughout"))
+  choose(tab, "Step-free throughout")
   lines = access_lines(tab)
   expect lines.size == 17 and lines.has("Glovers’ Hall")
   expect lines.all((_, access) => access == "Step-free")

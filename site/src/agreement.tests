@@ -1,10 +1,9 @@
 // The list, the shortlist and the entries each work out a venue's figures for themselves. These
 // tests hold all three to the one proved assessment, for every venue on the register.
-import json
-import test_tabs { BrowserTab, css, open_blank_tab }
+import test_tabs { BrowserTab, css, wait }
+import ./browsing { Search, choose, every_venue }
 import ./catalog/catalog
 import ./explain
-import ./planner { opening_day }
 import ./rules/assessment { Assessment, assess }
 import ./rules/capacity { paper_capacity, tightest_fit, wet_capacity }
 import ./rules/day { Day, Stage }
@@ -16,28 +15,30 @@ import ./wording { clock, duration, lead_time, pounds }
 
 with test_tabs
 
-data Search { day: Day, filters: Filters }
-
-const ordinary = Search { day: opening_day, filters: Filters {} }
+const ordinary = Search { shortlist: every_venue }
 
 const hurried_and_fussy = Search {
   day: Day { ..sample_day(70, drinks: 45), starts_at: 690 },
   filters: Filters { budget: 6000, is_step_free: true, notice: 24 },
+  shortlist: every_venue,
 }
 
 const married_in_church = Search {
   day: sample_day(135, ceremony: 0),
   filters: Filters { district: :brackwater, is_step_free: true },
+  shortlist: every_venue,
 }
 
 const willing_to_wait = Search {
   day: sample_day(110, drinks: 20, dinner: 35, interval: 60),
   filters: Filters { budget: 6000 },
+  shortlist: every_venue,
 }
 
 const with_an_evening = Search {
   day: sample_day(100, drinks: 45, dinner: 40, interval: 60, evening: 55),
   filters: Filters { budget: 6000 },
+  shortlist: every_venue,
 }
 
 // Whatever the district, a screen has to say of a venue what it would with none chosen.
@@ -48,16 +49,6 @@ fn Search.assessments(self) -> List<Assessment> {
 fn Search.outside_notes(self, found: Assessment) -> List<Text> {
   district = @filters.district else return []
   if found.venue.district == district { [] } else { ["Outside {district.title}"] }
-}
-
-fn Search.open(self, address: Str) -> BrowserTab {
-  tab = open_blank_tab()
-  tab.store(:local, "day", json.encode(@day))
-  tab.store(:local, "filters", json.encode(@filters))
-  numbers = json.encode(catalog.venues.map(venue => venue.number))
-  tab.store(:local, "shortlist", "\{\"numbers\":{numbers}}")
-  tab.visit(address)
-  tab
 }
 
 // The page's helpers for the next few have no claims, so they're written out again here.
@@ -248,7 +239,8 @@ test "each entry gives the same" {
     (venue, dry) = (found.venue, found.dry())
     tab.visit("/venues/{venue.number}")
     expect tab.texts(css("h1, .ruling h2")) == [venue.name, "{verdict(found)} for {lists(day)}"]
-    expect tab.texts(css(".ruling > p:not(.active)")) == ruling(found) + search.outside_notes(found)
+    expect tab.texts(css(".ruling > p:not(.active)"))
+      == reasons(found) + search.outside_notes(found)
 
     on_paper = paper_capacity(venue, day)
     fees = found.wet_spaces()
@@ -278,7 +270,8 @@ test "each entry gives the same" {
   }
 }
 
-fn ruling(found: Assessment) -> List<Text> {
+// What an entry says under its verdict.
+fn reasons(found: Assessment) -> List<Text> {
   if found.verdict() == :passes {
     return ["Every stage has a big enough covered space, and none is being reset at the time."]
       + interval_notes(found)

@@ -1,11 +1,12 @@
 import test_tabs { css, open_tab }
+import ./browsing { Search, choose, count_results }
 
 with test_tabs
 
 test "the register opens on an ordinary wedding, with the cheapest venue first" {
   tab = open_tab("/")
   expect tab.texts(css("#passes h2")) == ["23 of 42 venues pass for 120 guests"]
-  expect tab.count(css("#passes .venue-link")) == 23
+  expect count_results(tab) == 23
   expect tab.texts(css("#passes .cost"))[..3] == ["£1,400", "£2,350", "£2,900"]
 }
 
@@ -60,8 +61,7 @@ test "the last stage can't be taken away" {
 }
 
 test "every screen fits a phone, with its timings in full" {
-  tab = open_tab(each("/", "/venues/34", "/shortlist"))
-  tab.store(:local, "shortlist", `{"numbers":[1,3,10]}`)
+  tab = Search { shortlist: [1, 3, 10] }.open(each("/", "/venues/34", "/shortlist"))
   tab.resize(360, 740)
   expect not tab.overflows_horizontally(css("html"))
   expect not tab.overflows_horizontally("Dancing minutes")
@@ -75,7 +75,7 @@ test "the opening picture shows what its caption says" {
 
 test "the results sort by the wet capacity and not the one on paper, and by the weather call" {
   tab = open_tab("/")
-  tab.click(css(".choice", text: "Brackwater Coast"))
+  choose(tab, "Brackwater Coast")
   tab.click(css("th button", text: "Holds in rain"))
   expect tab.texts(css("#passes .figures"))
     == ["125 of 130", "170 of 230", "190 of 220", "220 of 220"]
@@ -122,7 +122,7 @@ test "the page survives someone pressing things at random" {
 
 test "a list that the filters have emptied doesn't blame the rain" {
   tab = open_tab("/")
-  for option in ["Aldermere", "Up to £3,000"] { tab.click(css(".choice", text: option)) }
+  for option in ["Aldermere", "Up to £3,000"] { choose(tab, option) }
   expect tab.texts(css("#passes .empty"))
     == ["3 venues in Aldermere can hold this day in the rain, but not within your filters."]
 }
@@ -140,8 +140,7 @@ test "no screen credits a brochure with anything but its own words" {
     ("/venues/21", some("The brochure “Round rooms, rustic charm and space for 140.”")),
     ("/shortlist", none),
   )
-  tab = open_tab(address)
-  tab.store(:local, "shortlist", `{"numbers":[10,21]}`)
+  tab = Search { shortlist: [10, 21] }.open(address)
   var page = tab.texts(css("body"))[0]
   if allowed is some(mention) {
     expect page.contains(mention)
@@ -156,7 +155,7 @@ test "a reload at the foot of the page, while a notice shows, doesn't hold her t
   tab = open_tab("/")
   tab.type("Guests", "-1")
   tab.press("tab")
-  tab.click(css(".choice", text: "Minster Quarter"))
+  choose(tab, "Minster Quarter")
   tab.click(css("a", text: "1 ruled out"))
   expect tab.is_visible(css("#notices"))
   tab.reload()

@@ -1,5 +1,6 @@
 // Inviting more guests for the evening, on each screen.
 import test_tabs { BrowserTab, css, open_tab }
+import ./browsing { Search, choose, count_results, opening_day_with, ruling }
 
 with test_tabs
 
@@ -66,16 +67,6 @@ test "the form's fields are in level rows, with their numbers in full, at any wi
   }
 }
 
-fn choose(tab: BrowserTab, option: Str) { tab.click(css(".choice", text: option)) }
-
-fn open_with(evening_guests: Int, address: Str = "/", options: [Str] = []) -> BrowserTab {
-  tab = open_tab("/")
-  for option in options { choose(tab, option) }
-  tab.type("Evening guests", "{evening_guests}")
-  tab.visit(address)
-  tab
-}
-
 fn count_beside(tab: BrowserTab, option: Str) -> Text {
   at = tab.texts(css(".choice")).find(option) else panic("it's one of the options")
   tab.texts(css(".count"))[at]
@@ -106,7 +97,7 @@ test "forty evening guests lose four venues, and outlast clearing the filters" {
   for option in options {
     count = count_beside(tab, option)
     choose(tab, option)
-    expect "{tab.count(css("#passes .venue-link"))}" == count
+    expect "{count_results(tab)}" == count
   }
 
   tab.click("Clear filters")
@@ -115,7 +106,7 @@ test "forty evening guests lose four venues, and outlast clearing the filters" {
 }
 
 test "with no dancing they don't come, and the field keeps its number" {
-  tab = open_with(40)
+  tab = Search { day: opening_day_with(evening: 40) }.open("/")
   tab.type("Dancing minutes", "0")
   expect tab.texts(css("#passes h2")) == ["26 of 42 venues pass for 120 guests"]
   expect tab.value("Evening guests") == "40"
@@ -124,7 +115,8 @@ test "with no dancing they don't come, and the field keeps its number" {
 }
 
 test "no venue has room for 999 evening guests" {
-  expect open_with(999).texts(css("h2")) == [
+  tab = Search { day: opening_day_with(evening: 999) }.open("/")
+  expect tab.texts(css("h2")) == [
     "0 of 42 venues pass for 120 guests and 999 evening guests",
     "24 near misses",
     "18 ruled out",
@@ -132,12 +124,12 @@ test "no venue has room for 999 evening guests" {
 }
 
 test "one evening guest is named in the singular" {
-  expect open_with(1, "/venues/20").texts(css(".ruling h2"))
-    == ["Passes for 120 guests and 1 evening guest"]
+  tab = Search { day: opening_day_with(evening: 1) }.open("/venues/20")
+  expect tab.texts(css(".ruling h2")) == ["Passes for 120 guests and 1 evening guest"]
 }
 
 test "the fort's figures leave room for them, in the results and on the shortlist" {
-  tab = open_with(40)
+  tab = Search { day: opening_day_with(evening: 40) }.open("/")
   figures: List<Text> = ["200 of 200", "140 in these rooms", "£4,800"]
   expect tab.texts(css("tr:has([href='/venues/10']) :is(.figures, .on-route, .cost)")) == figures
   tab.click("Shortlist Fort Clarence")
@@ -149,8 +141,6 @@ test "the fort's figures leave room for them, in the results and on the shortlis
   expect tab.attribute(css(".bar .wet"), "style")?.contains("width: 55.5") == true
 }
 
-fn ruling(tab: BrowserTab) -> List<Text> { tab.texts(css(".ruling :is(h2, .obstacle)")) }
-
 fn expect_capacities(tab: BrowserTab, in_rain: Int, on_paper: Int) {
   expect tab.texts(css(".figure"))[0] == "{in_rain} guests"
   expect tab.texts(css("dd.on-paper"))
@@ -158,7 +148,7 @@ fn expect_capacities(tab: BrowserTab, in_rain: Int, on_paper: Int) {
 }
 
 test "the dairy's barn takes 60 evening guests at 18:30, and not 61" {
-  tab = open_with(60, "/venues/20")
+  tab = Search { day: opening_day_with(evening: 60) }.open("/venues/20")
   expect ruling(tab) == ["Passes for 120 guests and 60 evening guests"]
   expect_capacities(tab, 120, 120)
   for (minute, time, stage, guests) in [
@@ -182,7 +172,7 @@ test "the dairy's barn takes 60 evening guests at 18:30, and not 61" {
 }
 
 test "the lido's poolside is too small on the dry day too" {
-  tab = open_with(100, "/venues/13")
+  tab = Search { day: opening_day_with(evening: 100) }.open("/venues/13")
   no_roof = "The Poolside is needed for dancing, and has no roof."
   expect ruling(tab) == ["Near miss for 120 guests and 100 evening guests", no_roof]
   expect tab.count(css(".dry-day .snag")) == 0
@@ -197,8 +187,11 @@ test "the lido's poolside is too small on the dry day too" {
 // The dance floor holds 240, and the circle 210.
 test "the picture house's circle has to take the evening guests while they wait for the dancing" {
   set_time_limit(120s)
-  tab = open_with(90, "/venues/33", ["Up to 45 min"])
-  expect ruling(tab) == ["Passes for 120 guests and 90 evening guests"]
+  tab = Search { day: opening_day_with(interval: 45, evening: 90) }.open("/venues/33")
+  expect ruling(tab) == [
+    "Passes for 120 guests and 90 evening guests",
+    "45 min interval in the Circle. The wet day finishes at 22:45.",
+  ]
   tab.type("Time of day", "270")
   expect tab.texts(css(".now, figcaption"))
     == ["18:30", "Interval · Circle · 210 guests", "Interval · Circle · 210 guests"]
@@ -216,18 +209,20 @@ test "the picture house's circle has to take the evening guests while they wait 
 // The interval makes dinner run until 18:45. The dance floor holds 190, and the saloon 170.
 test "the court's saloon has to take the evening guests for the end of a late dinner" {
   set_time_limit(120s)
-  tab = open_with(51, "/venues/7", ["Up to 15 min"])
+  tab = Search { day: opening_day_with(interval: 15, evening: 51) }.open("/venues/7")
+  note = "15 min interval in the Stable Block. The wet day finishes at 22:15."
   expect ruling(tab) == [
     "Near miss for 120 guests and 51 evening guests",
     "The Saloon holds 170 for dinner, which leaves out 1 guest "
       + "once the evening guests arrive at 18:30.",
+    note,
   ]
   expect tab.texts(css(".now, .wet-day figcaption"))
     == ["18:30", "Dinner · Saloon · 170 guests, and 1 left out"]
   expect_capacities(tab, 119, 139)
 
   tab.type("Evening guests", "50")
-  expect ruling(tab) == ["Passes for 120 guests and 50 evening guests"]
+  expect ruling(tab) == ["Passes for 120 guests and 50 evening guests", note]
   for (minute, caption) in [
     (269, "Dinner · Saloon · 120 guests"),
     (270, "Dinner · Saloon · 170 guests"),
@@ -240,7 +235,7 @@ test "the court's saloon has to take the evening guests for the end of a late di
 
 test "the lodge's suggestion and its Undo change only the day list" {
   set_time_limit(120s)
-  tab = open_with(40)
+  tab = Search { day: opening_day_with(evening: 40) }.open("/")
   expect tab.texts(css("li:has([href='/venues/27']) :is(.obstacle-heading, .remedy)"))
     == ["Too small", "It would pass with 100 guests."]
   tab.click("Scarside Shooting Lodge")
@@ -261,7 +256,7 @@ test "the lodge's suggestion and its Undo change only the day list" {
 
 test "the longest two lists are drawn in full" {
   set_time_limit(120s)
-  tab = open_with(999, "/venues/20")
+  tab = Search { day: opening_day_with(evening: 999) }.open("/venues/20")
   tab.type("Guests", "999")
   tab.type("Time of day", "270")
   expect tab.count(css(".wet-day .guest")) == 1998

@@ -1,20 +1,8 @@
 // Allowing an interval for a reset, on each screen.
 import test_tabs { BrowserTab, css, open_tab, wait }
+import ./browsing { Search, choose, opening_day_with, ruling }
 
 with test_tabs
-
-fn choose(tab: BrowserTab, option: Str) { tab.click(css(".choice", text: option)) }
-
-fn open_entry(number: Int, options: [Str]) -> BrowserTab {
-  tab = open_tab("/")
-  for option in options { choose(tab, option) }
-  tab.visit("/venues/{number}")
-  tab
-}
-
-fn ruling(tab: BrowserTab) -> List<Text> {
-  tab.texts(css(".ruling :is(h2, .obstacle, .interval-note)"))
-}
 
 const passes = "Passes for 120 guests"
 const near_miss = "Near miss for 120 guests"
@@ -96,7 +84,7 @@ test "the results, the shortlist and the entry give the watermill's interval" {
 }
 
 test "the stable block needs its whole reset after the guests have waited in it" {
-  tab = open_entry(7, ["Up to 15 min"])
+  tab = Search { day: opening_day_with(interval: 15) }.open("/venues/7")
   note = "15 min interval in the Stable Block. The wet day finishes at"
   expect ruling(tab) == [passes, "{note} 22:15."]
   tab.type("Drinks minutes", "89")
@@ -106,7 +94,8 @@ test "the stable block needs its whole reset after the guests have waited in it"
   expect ruling(tab) == [passes, "{note} 20:25."]
   tab.type("Dinner minutes", "39")
   for option in ["Up to 15 min", "Up to 90 min"] {
-    expect ruling(open_entry(7, [option])) == [
+    choose(open_tab("/"), option)
+    expect ruling(tab) == [
       near_miss,
       "The Stable Block needs 40 min to reset for dancing, and stands empty for only 39 min.",
       "{note} 20:24.",
@@ -115,7 +104,7 @@ test "the stable block needs its whole reset after the guests have waited in it"
 }
 
 test "an awning that's booked just for the interval counts in the figures and the filters" {
-  tab = open_entry(32, ["Up to 90 min"])
+  tab = Search { day: opening_day_with(interval: 90) }.open("/venues/32")
   tab.type("Drinks minutes", "0")
   note = "1 h 25 min interval in the Awning Court. The wet day finishes at 21:55."
   expect ruling(tab) == [passes, note]
@@ -129,7 +118,7 @@ test "an awning that's booked just for the interval counts in the figures and th
 }
 
 test "the steps to a waiting space count" {
-  tab = open_entry(8, ["Up to 60 min"])
+  tab = Search { day: opening_day_with(interval: 60) }.open("/venues/8")
   for stage in ["Drinks", "Dancing"] { tab.type("{stage} minutes", "0") }
   note = "1 h interval in the Sail Loft. The wet day finishes at 18:00."
   expect ruling(tab) == [passes, note] and tab.texts(css(".figure"))[3] == "14 steps"
@@ -152,7 +141,8 @@ test "the village hall takes its cheaper interval only when the church is ruled 
 }
 
 test "the tithe barn has no interval, since it has no other roof" {
-  expect ruling(open_entry(1, ["Up to 90 min"])) == [
+  tab = Search { day: opening_day_with(interval: 90) }.open("/venues/1")
+  expect ruling(tab) == [
     near_miss,
     "The Tithe Barn needs 1 h to reset for dinner, leaving 120 guests with nowhere to stand.",
   ]
@@ -165,7 +155,7 @@ fn itinerary(tab: BrowserTab, weather: Str) -> List<Text> {
 }
 
 test "each day's itinerary has its own times" {
-  tab = open_entry(16, ["Up to 45 min"])
+  tab = Search { day: opening_day_with(interval: 45) }.open("/venues/16")
   expect itinerary(tab, "wet")[2..] == [
     "16:00–18:30 Dinner: Wheel Room",
     "18:30–19:10 Interval: Granary",
@@ -182,7 +172,7 @@ test "each day's itinerary has its own times" {
 }
 
 test "an interval can follow a stage that isn't held" {
-  tab = open_entry(32, ["Up to 90 min"])
+  tab = Search { day: opening_day_with(interval: 90) }.open("/venues/32")
   tab.type("Drinks minutes", "0")
   expect itinerary(tab, "wet") == [
     "14:00–14:30 Ceremony: Livery Hall",
@@ -193,7 +183,7 @@ test "an interval can follow a stage that isn't held" {
 }
 
 test "the stable block's reset waits until the guests have left it" {
-  tab = open_entry(7, ["Up to 15 min"])
+  tab = Search { day: opening_day_with(interval: 15) }.open("/venues/7")
   expect itinerary(tab, "wet")[2..4]
     == ["16:00–16:15 Interval: Stable Block", "16:15–18:45 Dinner: Saloon"]
   expect tab.texts(css(".wet-day .stage-dancing .detail"))
@@ -213,7 +203,7 @@ fn properties(style: Str) -> List<Text> {
 
 test "the interval is drawn as planned, on charts that share a scale" {
   // The wet day lasts 500 minutes, so each is 0.2%. The granary is the second lane.
-  tab = open_entry(16, ["Up to 45 min"])
+  tab = Search { day: opening_day_with(interval: 45) }.open("/venues/16")
   tab.type("Dancing minutes", "190")
   tab.type("Time of day", each("270", "309"))
   expect tab.texts(css("figcaption"))
@@ -233,7 +223,7 @@ test "the interval is drawn as planned, on charts that share a scale" {
 }
 
 test "the clock runs to the later finish, and the stage buttons follow the wet day" {
-  tab = open_entry(16, ["Up to 45 min"])
+  tab = Search { day: opening_day_with(interval: 45) }.open("/venues/16")
   pressed = css(".segmented [aria-pressed=true]")
   tab.click(css(".player button", text: "Dancing"))
   expect tab.texts(css(".now")) == ["19:10"]
@@ -249,7 +239,7 @@ test "the clock runs to the later finish, and the stage buttons follow the wet d
 }
 
 test "the dry day finishes later if the only space to wait in has no roof" {
-  tab = open_entry(14, ["Up to 90 min"])
+  tab = Search { day: opening_day_with(interval: 90) }.open("/venues/14")
   tab.type("Guests", "200")
   tab.type("Drinks minutes", "0")
   expect itinerary(tab, "dry")[1] == "14:30–15:45 Interval: Pier Head"
@@ -259,7 +249,7 @@ test "the dry day finishes later if the only space to wait in has no roof" {
 }
 
 test "a reset that's still late after the interval is shown at its new time" {
-  tab = open_entry(7, ["Up to 15 min"])
+  tab = Search { day: opening_day_with(interval: 15) }.open("/venues/7")
   tab.type("Dinner minutes", "39")
   expect tab.texts(css(".now, .wet-day figcaption"))
     == ["16:54", "Dancing is due · Saloon · 120 guests waiting for the Stable Block"]
@@ -280,8 +270,8 @@ test "an interval is suggested after a longer stage, and before fewer guests" {
 }
 
 test "trying an interval chooses the smallest option that allows it, and can be undone" {
-  option = each("None", "Up to 30 min")
-  tab = open_entry(16, [option])
+  (limit, option) = each((0, "None"), (30, "Up to 30 min"))
+  tab = Search { day: opening_day_with(interval: limit) }.open("/venues/16")
   tab.click("Try that")
   expect tab.is_visible("Interval for a reset went from “{option}” to “Up to 45 min”.")
   expect tab.texts(css(".allowed")) == ["Interval for a reset: Up to 45 min"]
@@ -295,9 +285,8 @@ test "trying an interval chooses the smallest option that allows it, and can be 
 
 test "every screen still fits a phone, and the paper, with intervals on it" {
   set_time_limit(120s)
-  tab = open_entry(16, ["Up to 90 min"])
-  tab.store(:local, "shortlist", `{"numbers":[7,16,19,33]}`)
-  tab.visit(each("/", "/venues/16", "/shortlist"))
+  search = Search { day: opening_day_with(interval: 90), shortlist: [7, 16, 19, 33] }
+  tab = search.open(each("/", "/venues/16", "/shortlist"))
   for (width, is_printing) in [(360, false), (718, true)] {
     tab.resize(width, 740)
     tab.set_printing(is_printing)

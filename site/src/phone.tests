@@ -1,8 +1,6 @@
 // The narrowest phone. A touch screen gets larger controls than a window of the same width does.
-import json
 import test_tabs { BrowserTab, css, open_blank_tab }
-import ./catalog/catalog
-import ./planner { opening_day }
+import ./browsing { Search, every_venue }
 import ./rules/filters { Filters }
 import ./rules/samples { sample_day }
 
@@ -24,7 +22,7 @@ fn is_on_screen(tab: BrowserTab, selector: Str) -> Bool {
 test "the results, the shortlist and an entry fit, with its four stage buttons" {
   set_time_limit(120s)
   tab = open_phone()
-  tab.store(:local, "shortlist", `{"numbers":[10,25,32]}`)
+  Search { shortlist: [10, 25, 32] }.save_in(tab)
   for address in ["/", "/shortlist", "/venues/1"] {
     tab.visit(address)
     expect (address, tab.overflows_horizontally(css("html"))) == (address, false)
@@ -35,12 +33,15 @@ test "the results, the shortlist and an entry fit, with its four stage buttons" 
 }
 
 const searches = [
-  (opening_day, Filters {}),
-  (sample_day(100, drinks: 20, dinner: 35, interval: 90, evening: 55), Filters { budget: 6000 }),
-  (
-    sample_day(999, 720, 720, 720, 720, interval: 90, evening: 999),
-    Filters { district: :brackwater, budget: 3000, is_step_free: true, notice: 0 },
-  ),
+  Search {},
+  Search {
+    day: sample_day(100, drinks: 20, dinner: 35, interval: 90, evening: 55),
+    filters: Filters { budget: 6000 },
+  },
+  Search {
+    day: sample_day(999, 720, 720, 720, 720, interval: 90, evening: 999),
+    filters: Filters { district: :brackwater, budget: 3000, is_step_free: true, notice: 0 },
+  },
 ]
 
 // A table's own controls may be scrolled to inside it.
@@ -53,19 +54,16 @@ fn expect_to_fit(tab: BrowserTab) {
 
 test "every screen fits, with each control on it and each button's words in full" {
   set_time_limit(5m)
-  (day, filters) = each(searches)
-  numbers = catalog.venues.map(venue => venue.number)
-  tab = open_phone()
-  tab.store(:local, "day", json.encode(day))
-  tab.store(:local, "filters", json.encode(filters))
+  (search, tab) = (each(searches), open_phone())
+  search.save_in(tab)
   for address in ["/nowhere", "/shortlist"] {
     tab.visit(address)
     expect_to_fit(tab)
   }
 
-  tab.store(:local, "shortlist", "\{\"numbers\":{json.encode(numbers)}}")
+  Search { ..search, shortlist: every_venue }.save_in(tab)
   expect_to_fit(tab)
-  for number in numbers {
+  for number in every_venue {
     tab.visit("/venues/{number}")
     expect_to_fit(tab)
     expect not tab.overflows_horizontally(css("button:not(.link), .day input"))

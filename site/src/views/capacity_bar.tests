@@ -1,4 +1,5 @@
 import test_tabs { BrowserTab, css, open_tab }
+import ../browsing { Search, choose }
 
 with test_tabs
 
@@ -6,7 +7,7 @@ const fort_figures = "tr:has([href='/venues/10']) .capacity :is(.figures, .detai
 
 test "a room that's over budget doesn't count towards what a venue holds in rain" {
   tab = open_tab("/")
-  tab.click(css(".choice", text: "Up to £5,000"))
+  choose(tab, "Up to £5,000")
   for _ in 0..2 { tab.click(css("th button", text: "Holds in rain")) }
   names = tab.texts(css("#passes .venue-link"))
   expect names.size == 12 and names[6] == "Fort Clarence"
@@ -29,10 +30,10 @@ test "a room that's over budget doesn't count towards what a venue holds in rain
 test "the figure without her filters is added only where it's larger" {
   tab = open_tab("/")
   expect tab.texts(css(fort_figures)) == ["220 of 220", "140 in these rooms"]
-  tab.click(css(".choice", text: "Step-free throughout"))
+  choose(tab, "Step-free throughout")
   expect tab.texts(css(fort_figures)) == ["220 of 220"]
 
-  tab.click(css(".choice", text: "Up to £5,000"))
+  choose(tab, "Up to £5,000")
   tab.click("Fort Clarence")
   expect tab.texts(css(".ruling h2")) == ["Near miss for 120 guests"]
   expect tab.texts(css(".figures dd"))[..3]
@@ -40,8 +41,7 @@ test "the figure without her filters is added only where it's larger" {
 }
 
 test "the legend names the two bars and the mark" {
-  tab = open_tab(each("/", "/shortlist"))
-  tab.store(:local, "shortlist", `{"numbers":[10]}`)
+  tab = Search { shortlist: [10] }.open(each("/", "/shortlist"))
   expect tab.texts(css(".legend li")) == ["Holds in rain", "Holds on paper", "Your guest list"]
 }
 
@@ -58,7 +58,7 @@ test "an entry says what its quoted rooms hold, where that's less than the venue
 
   tab.type("Guests", "120")
   tab.click("All venues")
-  tab.click(css(".choice", text: "Up to £5,000"))
+  choose(tab, "Up to £5,000")
   tab.click("Fort Clarence")
   expect entry_figures(tab) == ["140 guests", caption, "220 without your filters", "£4,800"]
 }

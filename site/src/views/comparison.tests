@@ -1,5 +1,5 @@
-import json
 import test_tabs { css, open_tab }
+import ../browsing { Search, choose }
 import ../catalog/catalog
 
 with test_tabs
@@ -45,7 +45,7 @@ test "a venue outside the district keeps its verdict and its suggestion, and has
   tab = open_tab("/")
   tab.click("Shortlist Fort Clarence")
   tab.click("Shortlist Gannet Point Lighthouse")
-  tab.click(css(".choice", text: "Aldermere"))
+  choose(tab, "Aldermere")
   tab.click("Shortlist (2)")
   expect tab.texts(css(".verdict, .outside"))
     == ["Passes", "Outside Aldermere", "Near miss", "Outside Aldermere"]
@@ -71,8 +71,7 @@ test "removing a venue can be undone, even if another tab has put it back" {
 }
 
 test "a capacity bar is drawn to the scale of the guest list" {
-  tab = open_tab("/shortlist")
-  tab.store(:local, "shortlist", `{"numbers":[31]}`)
+  tab = Search { shortlist: [31] }.open("/shortlist")
   tab.type("Guests", "50")
   expect tab.texts(css(".figures")) == ["75 of 130"]
   expect tab.attribute(css(".bar .wet"), "style") == "width: 50%;"
@@ -80,8 +79,7 @@ test "a capacity bar is drawn to the scale of the guest list" {
 }
 
 test "a shortlisted venue is colored by its verdict, leads to its entry, and is marked in the list" {
-  tab = open_tab("/shortlist")
-  tab.store(:local, "shortlist", `{"numbers":[1,3,21]}`)
+  tab = Search { shortlist: [1, 3, 21] }.open("/shortlist")
   expect tab.texts(css(".verdict-passes")) == ["Passes"]
   expect tab.texts(css(".verdict-ruled_out")) == ["Ruled out"]
   tab.click("Fenwick Walled Garden")
@@ -95,8 +93,7 @@ test "a shortlisted venue is colored by its verdict, leads to its entry, and is 
 const paper_width = 718  // A4 with margins of 1 cm, in pixels.
 
 test "a shortlist of seven fits across the paper" {
-  tab = open_tab("/shortlist")
-  tab.store(:local, "shortlist", `{"numbers":[1,3,10,16,19,32,41]}`)
+  tab = Search { shortlist: [1, 3, 10, 16, 19, 32, 41] }.open("/shortlist")
   tab.resize(paper_width, 1000)
   tab.set_printing(true)
   expect not tab.overflows_horizontally(css("html"))
@@ -105,8 +102,7 @@ test "a shortlist of seven fits across the paper" {
 test "a shortlist of any length shows each venue once, and prints each within the paper" {
   set_time_limit(120s)
   venues = catalog.venues[..each(1, 4, 5, 42)]
-  tab = open_tab("/shortlist")
-  tab.store(:local, "shortlist", "\{\"numbers\":{json.encode(venues.map(venue => venue.number))}}")
+  tab = Search { shortlist: venues.map(venue => venue.number) }.open("/shortlist")
   tab.resize(paper_width, 1000)
   for is_printing in [false, true] {
     tab.set_printing(is_printing)

@@ -1,5 +1,6 @@
 import random
 import test_tabs { BrowserTab, css, open_tab }
+import ../browsing { count_results }
 
 with test_tabs
 
@@ -16,8 +17,6 @@ fn is_refused(tab: BrowserTab, field: Str) -> Bool {
   tab.texts(css("#notices [role=alert]")).any(notice => notice.starts_with("{field}: "))
 }
 
-fn passes(tab: BrowserTab) -> Int { tab.count(css("#passes .venue-link")) }
-
 test "hours aren't taken for minutes, however she enters them and leaves" {
   set_time_limit(5m)
   (how, exit) = (each(Entering.typed, Entering.pasted), each("tab", "enter", "link"))
@@ -31,7 +30,7 @@ test "hours aren't taken for minutes, however she enters them and leaves" {
       tab.click("All venues")
     }
 
-    expect passes(tab) == 23
+    expect count_results(tab) == 23
     tab.reload()
     expect tab.value("Dinner minutes") == "150"
   }
@@ -48,11 +47,11 @@ test "digits are still taken after letters have been refused" {
   ] {
     tab.type(field, text)
     tab.press("tab")
-    expect is_refused(tab, field) and tab.value(field) == before and passes(tab) == 23
+    expect is_refused(tab, field) and tab.value(field) == before and count_results(tab) == 23
   }
 
   tab.type("Drinks minutes", "60")
-  expect passes(tab) == 20
+  expect count_results(tab) == 20
   tab.press_in("Guests", "up")
   expect tab.value("Guests") == "121"
 }

@@ -1,4 +1,5 @@
 import test_tabs { css, open_tab }
+import ../browsing { choose }
 
 with test_tabs
 
@@ -37,7 +38,7 @@ test "the chart draws the reset, the wait and the stay to scale" {
 
 test "an entry says when it's only the filters that stand in the way" {
   tab = open_tab("/")
-  tab.click(css(".choice", text: "Step-free throughout"))
+  choose(tab, "Step-free throughout")
   tab.click("Harcourt Manor")
   expect tab.is_visible("It can work in the rain, but not within your filters.")
   expect tab.texts(css(".obstacle")) == ["The wet day has 22 steps to the Music Room."]
@@ -88,7 +89,7 @@ test "the schedule gives each space's steps, fee and notice" {
 
 test "a step-free search keeps a near miss's dry day off the island and its steps" {
   tab = open_tab("/")
-  tab.click(css(".choice", text: "Step-free throughout"))
+  choose(tab, "Step-free throughout")
   tab.click("Corve Watermill")
   expect tab.texts(css(".dry-day .itinerary b"))
     == ["Ceremony: Granary", "Drinks: Granary", "Dinner: Wheel Room", "Dancing: Wheel Room"]
@@ -194,7 +195,7 @@ test "a room that her filters rule out isn't somewhere to stand" {
   tab = open_tab("/")
   tab.type("Guests", "{guests}")
   tab.type("Drinks minutes", "{drinks}")
-  tab.click(css(".choice", text: option))
+  choose(tab, option)
   tab.visit("/venues/{number}")
   expect tab.texts(css(".obstacle"))[0].ends_with("leaving {guests} guests with nowhere to stand.")
 }
@@ -252,7 +253,7 @@ test "Undo works from another screen, and after she has changed the same number 
   tab = open_tab("/venues/12")
   tab.click("Try that")
   tab.click("All venues")
-  tab.click(css(".choice", text: "Aldermere"))
+  choose(tab, "Aldermere")
   tab.type("Guests", "100")
   tab.click("Undo")
   expect tab.texts(css("#passes h2")) == ["3 of 7 venues in Aldermere pass for 120 guests"]

@@ -1,4 +1,5 @@
 import test_tabs { BrowserTab, css, open_tab }
+import ../browsing { choose, count_results }
 
 with test_tabs
 
@@ -23,8 +24,8 @@ fn expect_every_count_to_be_kept(tab: BrowserTab) {
   for step in 1..=27 {
     at = step * 8 % 27
     promised = tab.texts(css(".count"))[at]
-    tab.click(css(".choice", text: names[at]))
-    expect "{tab.count(css("#passes .venue-link"))}" == promised
+    choose(tab, names[at])
+    expect "{count_results(tab)}" == promised
   }
 }
 
@@ -57,35 +58,35 @@ test "each count is still right with evening guests" {
 test "the counts follow the day while filters are on, even if another tab changes it" {
   set_time_limit(120s)
   (tab, other) = (open_tab("/"), open_tab("/venues/1"))
-  tab.click(css(".choice", text: "Up to £5,000"))
+  choose(tab, "Up to £5,000")
   editor = each(tab, other)
   for (field, typed) in [("Guests", "40"), ("Drinks minutes", "0"), ("Ceremony minutes", "0")] {
     before = tab.texts(css(".count"))
     editor.type(field, typed)
     counts = tab.texts(css(".count"))
-    listed = "{tab.count(css("#passes .venue-link"))}"
+    listed = "{count_results(tab)}"
     expect counts != before
     expect tab.texts(css(":checked ~ .count")) == [listed, listed, listed, listed, listed]
 
-    tab.click(css(".choice", text: "Step-free throughout"))
-    expect "{tab.count(css("#passes .venue-link"))}" == counts[14]
-    tab.click(css(".choice", text: "Steps allowed"))
+    choose(tab, "Step-free throughout")
+    expect "{count_results(tab)}" == counts[14]
+    choose(tab, "Steps allowed")
   }
 }
 
 test "asking for step-free access moves the guests to a dearer room" {
   tab = open_tab("/")
-  tab.click(css(".choice", text: "Brackwater Coast"))
+  choose(tab, "Brackwater Coast")
   expect tab.texts(css("#passes .cost")) == ["£2,900", "£4,500", "£4,800", "£7,450"]
   expect tab.texts(css(".on-route")) == ["140 in these rooms"]
   expect tab.is_visible("Brackwater Coast · 31 steps in rain, step-free if dry")
-  tab.click(css(".choice", text: "Step-free throughout"))
+  choose(tab, "Step-free throughout")
   tab.reload()
   expect tab.texts(css("#passes .cost")) == ["£4,500", "£6,200", "£7,450"]
   expect tab.count(css(".on-route")) == 0
   expect tab.texts(css(".active .badge")) == ["Brackwater Coast", "Step-free throughout"]
   tab.click("Clear filters")
-  expect tab.count(css("#passes .venue-link")) == 23
+  expect count_results(tab) == 23
   expect tab.texts(css(":checked + .choice"))
     == ["Any district", "Any cost", "Steps allowed", "Any notice", "None"]
 }
@@ -105,7 +106,7 @@ test "every screen says which filters are on" {
   tab = open_tab("/")
   tab.click("Shortlist Harcourt Manor")
   for option in ["6 hours ahead", "Step-free throughout", "Up to £6,000", "Aldermere"] {
-    tab.click(css(".choice", text: option))
+    choose(tab, option)
   }
 
   for address in ["/", "/venues/4", "/shortlist"] {

@@ -1,4 +1,5 @@
 import test_tabs { css, open_tab }
+import ../browsing { choose }
 
 with test_tabs
 
@@ -22,12 +23,12 @@ test "each near miss names its one obstacle" {
 
 test "a filter's near misses blame the backup room" {
   tab = open_tab("/")
-  tab.click(css(".choice", text: "Step-free throughout"))
+  choose(tab, "Step-free throughout")
   expect tab.is_visible("The wet day has 22 steps to the Music Room.")
-  tab.click(css(".choice", text: "1 day ahead"))
+  choose(tab, "1 day ahead")
   expect tab.is_visible("The Pavilion has to be called for 3 days ahead.")
   expect tab.is_visible("The wet plan has to be called for 36 hours ahead.")
-  tab.click(css(".choice", text: "Up to £8,000"))
+  choose(tab, "Up to £8,000")
   expect tab.is_visible(
     "With the Long Room and the Queen’s Store it costs £10,500, which is £2,500 too much."
   )
@@ -36,7 +37,7 @@ test "a filter's near misses blame the backup room" {
 
 test "the three lists and their totals have only the chosen district's venues" {
   tab = open_tab("/")
-  tab.click(css(".choice", text: "Aldermere"))
+  choose(tab, "Aldermere")
   expect tab.texts(css("h2"))
     == ["3 of 7 venues in Aldermere pass for 120 guests", "3 near misses", "1 ruled out"]
   expect tab.texts(css("#near-misses .venue-link"))
@@ -45,7 +46,7 @@ test "the three lists and their totals have only the chosen district's venues" {
   (options, counts) = (tab.texts(css(".choice")), tab.texts(css(".count")))
   expect [0, 4].map(at => "{options[at]} {counts[at]}") == ["Any district 23", "High Fells 4"]
 
-  tab.click(css(".choice", text: "High Fells"))
+  choose(tab, "High Fells")
   expect tab.texts(css("h2"))
     == ["4 of 7 venues in High Fells pass for 120 guests", "0 near misses", "3 ruled out"]
   tab.type("Guests", "300")
@@ -54,7 +55,7 @@ test "the three lists and their totals have only the chosen district's venues" {
 
 test "a district's venues can still miss by another filter" {
   tab = open_tab("/")
-  for option in ["Aldermere", "Up to £3,000"] { tab.click(css(".choice", text: option)) }
+  for option in ["Aldermere", "Up to £3,000"] { choose(tab, option) }
   expect tab.texts(css("h2"))
     == ["0 of 7 venues in Aldermere pass for 120 guests", "3 near misses", "4 ruled out"]
   expect tab.texts(css("#near-misses .venue-link"))
@@ -77,16 +78,14 @@ test "a near miss suggests a change, which its entry can make" {
 
 test "the rain's near misses come before the budget's, which start with the cheapest" {
   tab = open_tab("/")
-  tab.click(css(".choice", text: "Up to £3,000"))
+  choose(tab, "Up to £3,000")
   expect tab.texts(css("#near-misses .venue-link"))[..4]
     == ["The Regal Picture House", "Cooper’s Brewery", "The Old Dairy", "The Ropewalk"]
 }
 
 test "the filters' near misses go by steps, then the call from latest to earliest, then cost" {
   tab = open_tab("/")
-  for option in ["Step-free throughout", "1 day ahead", "Up to £8,000"] {
-    tab.click(css(".choice", text: option))
-  }
+  for option in ["Step-free throughout", "1 day ahead", "Up to £8,000"] { choose(tab, option) }
 
   (names, headings) =
     (tab.texts(css("#near-misses .venue-link")), tab.texts(css(".obstacle-heading")))
@@ -108,7 +107,7 @@ test "an empty list of near misses, or of the ruled out, names the district if t
   messages = css("#near-misses > p, #ruled-out > p")
   expect tab.texts(messages)
     == ["No venue is just one obstacle away.", "No venue has more than one obstacle."]
-  tab.click(css(".choice", text: "High Fells"))
+  choose(tab, "High Fells")
   expect tab.texts(messages) == [
     "No venue in High Fells is just one obstacle away.",
     "No venue in High Fells has more than one obstacle.",

@@ -1,5 +1,5 @@
-import json
-import test_tabs { BrowserTab, css, open_blank_tab, open_tab }
+import test_tabs { BrowserTab, css, open_tab }
+import ../browsing { Search }
 import ../catalog/catalog
 import ../floor { Point }
 import ../rules/assessment { Assessment, assess }
@@ -55,9 +55,7 @@ test "at every late reset, the guests are drawn where they can wait, or else on 
     (sample_day(120, drinks: 45, dinner: 20, interval: 60), Filters {}),
     (sample_day(110, drinks: 45, dinner: 20, evening: 30), Filters {}),
   )
-  tab = open_blank_tab()
-  tab.store(:local, "day", json.encode(day))
-  tab.store(:local, "filters", json.encode(filters))
+  tab = Search { day, filters }.open("/")
 
   var outcomes = Set<Bool>()
   for venue in catalog.venues {
@@ -89,8 +87,7 @@ test "guests who stay in one room are rearranged for each stage" {
 }
 
 test "in an interval, the guests are drawn in the waiting space" {
-  tab = open_tab("/venues/16")
-  tab.store(:local, "day", json.encode(sample_day(120, interval: 45)))
+  tab = Search { day: sample_day(120, interval: 45) }.open("/venues/16")
   for (minute, name) in [
     (239, "Wheel Room"), (240, "Granary"), (279, "Granary"), (280, "Wheel Room"),
   ] {
