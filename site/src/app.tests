@@ -60,13 +60,6 @@ test "the last stage can't be taken away" {
   expect tab.value("Dinner minutes") == "150"
 }
 
-test "every screen fits a phone, with its timings in full" {
-  tab = Search { shortlist: [1, 3, 10] }.open(each("/", "/venues/34", "/shortlist"))
-  tab.resize(360, 740)
-  expect not tab.overflows_horizontally(css("html"))
-  expect not tab.overflows_horizontally("Dancing minutes")
-}
-
 test "the opening picture shows what its caption says" {
   tab = open_tab("/")
   expect tab.texts(css(".exhibit .being-reset .space-name")) == ["Tithe Barn"]

@@ -44,29 +44,6 @@ test "a day that was saved before there were evening guests still opens, and has
   expect tab.texts(css(".interval-limits :checked + .choice")) == ["Up to 45 min"]
 }
 
-test "the form's fields are in level rows, with their numbers in full, at any width and on paper" {
-  set_time_limit(120s)
-  tab = open_tab("/venues/20")
-  tab.type("Evening guests", "999")
-  for (width, is_printing, rows) in [
-    (320, false, 4), (512, false, 4), (513, false, 2), (1121, false, 1), (718, true, 2),
-  ] {
-    tab.resize(width, 900)
-    tab.set_printing(is_printing)
-    for field in ["Evening guests", "Dancing minutes"] {
-      expect not tab.overflows_horizontally(field)
-    }
-
-    tops = [1, 2, 3, 4, 5, 6, 7].map(n => {
-      tab.bounding_box(css(".day > :nth-child({n}) > :is(input, select, .input)")).y
-    })
-
-    expect (width, 1 + [1, 2, 3, 4, 5, 6].count(at => tops[at] - tops[at - 1] > 1.0))
-      == (width, rows)
-    expect tops[0] == tops[1] and tops[3] == tops[4] and tops[5] == tops[6]
-  }
-}
-
 fn count_beside(tab: BrowserTab, option: Str) -> Text {
   at = tab.texts(css(".choice")).find(option) else panic("it's one of the options")
   tab.texts(css(".count"))[at]

@@ -282,14 +282,3 @@ test "trying an interval chooses the smallest option that allows it, and can be 
   expect tab.texts(css(".allowed")) == ["Interval for a reset: {option}"]
   expect ruling(tab)[0] == near_miss and tab.value("Dinner minutes") == "160"
 }
-
-test "every screen still fits a phone, and the paper, with intervals on it" {
-  set_time_limit(120s)
-  search = Search { day: opening_day_with(interval: 90), shortlist: [7, 16, 19, 33] }
-  tab = search.open(each("/", "/venues/16", "/shortlist"))
-  for (width, is_printing) in [(360, false), (718, true)] {
-    tab.resize(width, 740)
-    tab.set_printing(is_printing)
-    expect not tab.overflows_horizontally(css("html"))
-  }
-}

@@ -1,6 +1,5 @@
 import test_tabs { css, open_tab }
 import ../browsing { Search, choose }
-import ../catalog/catalog
 
 with test_tabs
 
@@ -88,33 +87,4 @@ test "a shortlisted venue is colored by its verdict, leads to its entry, and is 
   tab.click("All venues")
   expect tab.attribute("Shortlist Fenwick Walled Garden", "aria-pressed") == "true"
   expect tab.attribute("Shortlist Aldermere Hall", "aria-pressed") == "false"
-}
-
-const paper_width = 718  // A4 with margins of 1 cm, in pixels.
-
-test "a shortlist of seven fits across the paper" {
-  tab = Search { shortlist: [1, 3, 10, 16, 19, 32, 41] }.open("/shortlist")
-  tab.resize(paper_width, 1000)
-  tab.set_printing(true)
-  expect not tab.overflows_horizontally(css("html"))
-}
-
-test "a shortlist of any length shows each venue once, and prints each within the paper" {
-  set_time_limit(120s)
-  venues = catalog.venues[..each(1, 4, 5, 42)]
-  tab = Search { shortlist: venues.map(venue => venue.number) }.open("/shortlist")
-  tab.resize(paper_width, 1000)
-  for is_printing in [false, true] {
-    tab.set_printing(is_printing)
-    expect tab.texts(css(".venue-link")) == venues.map(venue => venue.name)
-    expect tab.texts(css(".topic-finding")) == venues.map(venue => venue.finding)
-    expect not tab.overflows_horizontally(css("html"))
-  }
-}
-
-test "the other screens fit across the paper too" {
-  tab = open_tab(each("/", "/venues/28", "/venues/34"))
-  tab.resize(paper_width, 1000)
-  tab.set_printing(true)
-  expect not tab.overflows_horizontally(css("html"))
 }

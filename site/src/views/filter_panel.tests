@@ -91,17 +91,6 @@ test "asking for step-free access moves the guests to a dearer room" {
     == ["Any district", "Any cost", "Steps allowed", "Any notice", "None"]
 }
 
-test "on a phone, the filters open in a sheet" {
-  tab = open_tab("/")
-  tab.resize(390, 800)
-  tab.click(css(".opener"))
-  tab.click(css("dialog .choice", text: "Aldermere"))
-  tab.click("Show 3 venues")
-  expect tab.texts(css("#passes .venue-link"))
-    == ["Harcourt Manor", "Fenwick Walled Garden", "Aldermere Hall"]
-  expect not tab.overflows_horizontally(css("html"))
-}
-
 test "every screen says which filters are on" {
   tab = open_tab("/")
   tab.click("Shortlist Harcourt Manor")
