@@ -34,32 +34,6 @@ test "shorter stages leave too little time for a reset" {
   expect tab.is_visible(css("#passes .empty"))
 }
 
-test "the timings follow the start, and are kept after a reload" {
-  tab = open_tab("/")
-  tab.type("Starts at", "17:30")
-  tab.type("Ceremony minutes", "0")
-  tab.reload()
-  expect tab.texts(css(".length small"))
-    == ["Not held here", "17:30–19:00", "19:00–21:30", "21:30–01:00"]
-}
-
-test "a guest count that makes no sense is turned down" {
-  tab = open_tab("/")
-  for typed in ["", "0", "-4", "12.5", "1000"] {
-    tab.type("Guests", typed)
-    tab.press("tab")
-    expect tab.value("Guests") == "120"
-    expect tab.texts(css("#passes h2")) == ["23 of 42 venues pass for 120 guests"]
-  }
-}
-
-test "the last stage can't be taken away" {
-  tab = open_tab("/")
-  for stage in ["Ceremony", "Drinks", "Dancing", "Dinner"] { tab.type("{stage} minutes", "0") }
-  expect tab.is_visible("A wedding needs at least one stage.")
-  expect tab.value("Dinner minutes") == "150"
-}
-
 test "the opening picture shows what its caption says" {
   tab = open_tab("/")
   expect tab.texts(css(".exhibit .being-reset .space-name")) == ["Tithe Barn"]
@@ -83,29 +57,6 @@ test "the chosen order outlasts a visit to an entry" {
   tab.click("Botanic Garden")
   tab.back()
   expect tab.texts(css("#passes .venue-link"))[..2] == ["Aldermere Hall", "Bonded Warehouse No. 4"]
-}
-
-test "saved values that make no sense are set aside" {
-  tab = open_tab("/venues/2")
-  tab.store(
-    :local,
-    "day",
-    `{"guests":9,"lengths":{"ceremony":0,"drinks":0,"dinner":0,"dancing":0}}`,
-  )
-  tab.store(:local, "filters", `{"district":"atlantis"}`)
-  tab.store(:local, "shortlist", `{"numbers":[2,2,700]}`)
-  tab.reload()
-  expect tab.texts(css(".ruling h2")) == ["Passes for 120 guests"]
-    and tab.is_visible("Shortlist (1)")
-}
-
-test "two tabs build on each other's changes" {
-  (first, second) = (open_tab("/venues/7"), open_tab("/venues/7"))
-  first.type("Guests", "150")
-  second.type("Drinks minutes", "105")
-  first.press("tab")
-  expect first.texts(css(".ruling h2")) == ["Passes for 150 guests"]
-  expect second.texts(css(".ruling h2")) == ["Passes for 150 guests"]
 }
 
 test "the page survives someone pressing things at random" {

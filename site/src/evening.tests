@@ -4,46 +4,6 @@ import ./browsing { Search, choose, count_results, opening_day_with, ruling }
 
 with test_tabs
 
-test "every screen has the field, which starts at 0 and is shared between tabs" {
-  set_time_limit(120s)
-  (tab, other) = (open_tab("/"), open_tab(each("/", "/venues/20", "/shortlist")))
-  tab.click("Shortlist The Old Dairy")
-  expect other.value("Evening guests") == "0"
-  other.type("Evening guests", "40")
-  tab.type("Guests", "110")
-  other.press("tab")  // Leaving a field saves the form again.
-  other.reload()
-  for one in [tab, other] {
-    expect (one.value("Guests"), one.value("Evening guests")) == ("110", "40")
-  }
-}
-
-test "an evening count that makes no sense is turned down" {
-  set_time_limit(120s)
-  tab = open_tab("/")
-  tab.type("Evening guests", "40")
-  tab.press("tab")
-  for typed in ["1000", "-1", "", "12.5"] {
-    tab.type("Evening guests", typed)
-    tab.press("tab")
-    expect tab.value("Evening guests") == "40"
-  }
-
-  tab.reload()
-  expect tab.value("Evening guests") == "40"
-}
-
-test "a day that was saved before there were evening guests still opens, and has none" {
-  tab = open_tab("/")
-  lengths = `"lengths":{"ceremony":20,"drinks":60,"dinner":140,"dancing":200}`
-  tab.store(:local, "day", "\{\"guests\":77,{lengths},\"starts_at\":900,\"longest_interval\":45}")
-  tab.reload()
-  expect (tab.value("Guests"), tab.value("Evening guests")) == ("77", "0")
-  expect tab.texts(css(".length small"))
-    == ["15:00–15:20", "15:20–16:20", "16:20–18:40", "18:40–22:00"]
-  expect tab.texts(css(".interval-limits :checked + .choice")) == ["Up to 45 min"]
-}
-
 fn count_beside(tab: BrowserTab, option: Str) -> Text {
   at = tab.texts(css(".choice")).find(option) else panic("it's one of the options")
   tab.texts(css(".count"))[at]

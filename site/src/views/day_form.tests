@@ -174,3 +174,44 @@ test "the last stage can't be stepped away" {
   expect tab.is_visible("A wedding needs at least one stage.")
     and tab.value("Dinner minutes") == "1"
 }
+
+test "the last stage can't be taken away" {
+  tab = open_tab("/")
+  for stage in ["Ceremony", "Drinks", "Dancing", "Dinner"] { tab.type("{stage} minutes", "0") }
+  expect tab.is_visible("A wedding needs at least one stage.")
+  expect tab.value("Dinner minutes") == "150"
+}
+
+test "a guest count that makes no sense is turned down" {
+  tab = open_tab("/")
+  for typed in ["", "0", "-4", "12.5", "1000"] {
+    tab.type("Guests", typed)
+    tab.press("tab")
+    expect tab.value("Guests") == "120"
+    expect tab.texts(css("#passes h2")) == ["23 of 42 venues pass for 120 guests"]
+  }
+}
+
+test "an evening count that makes no sense is turned down" {
+  set_time_limit(120s)
+  tab = open_tab("/")
+  tab.type("Evening guests", "40")
+  tab.press("tab")
+  for typed in ["1000", "-1", "", "12.5"] {
+    tab.type("Evening guests", typed)
+    tab.press("tab")
+    expect tab.value("Evening guests") == "40"
+  }
+
+  tab.reload()
+  expect tab.value("Evening guests") == "40"
+}
+
+test "the timings follow the start, and are kept after a reload" {
+  tab = open_tab("/")
+  tab.type("Starts at", "17:30")
+  tab.type("Ceremony minutes", "0")
+  tab.reload()
+  expect tab.texts(css(".length small"))
+    == ["Not held here", "17:30–19:00", "19:00–21:30", "21:30–01:00"]
+}
