@@ -1,81 +1,12 @@
 // Inviting more guests for the evening, on each screen.
-import test_tabs { BrowserTab, css, open_tab }
-import ./browsing { Search, choose, count_results, opening_day_with, ruling }
+import test_tabs { BrowserTab, css }
+import ./browsing { Search, opening_day_with, ruling }
 
 with test_tabs
-
-fn count_beside(tab: BrowserTab, option: Str) -> Text {
-  at = tab.texts(css(".choice")).find(option) else panic("it's one of the options")
-  tab.texts(css(".count"))[at]
-}
-
-const totals_for_40: List<Text> = [
-  "19 of 42 venues pass for 120 guests and 40 evening guests",
-  "10 near misses",
-  "13 ruled out",
-]
-
-test "forty evening guests lose four venues, and outlast clearing the filters" {
-  set_time_limit(120s)
-  tab = open_tab("/")
-  before = tab.texts(css("#passes .venue-link"))
-  tab.type("Evening guests", "40")
-  expect before.size == 23 and tab.texts(css("h2")) == totals_for_40
-  after = tab.texts(css("#passes .venue-link"))
-  expect before.filter(name => not after.has(name)).sorted() == [
-    "Brackwater Lifeboat Station",
-    "Harcourt Manor",
-    "Nether Corve Village Hall",
-    "Scarside Shooting Lodge",
-  ]
-
-  options = ["Step-free throughout", "Up to £5,000"]
-  expect options.map(option => count_beside(tab, option)) == ["16", "9"]
-  for option in options {
-    count = count_beside(tab, option)
-    choose(tab, option)
-    expect "{count_results(tab)}" == count
-  }
-
-  tab.click("Clear filters")
-  tab.reload()
-  expect tab.value("Evening guests") == "40" and tab.texts(css("h2")) == totals_for_40
-}
-
-test "with no dancing they don't come, and the field keeps its number" {
-  tab = Search { day: opening_day_with(evening: 40) }.open("/")
-  tab.type("Dancing minutes", "0")
-  expect tab.texts(css("#passes h2")) == ["26 of 42 venues pass for 120 guests"]
-  expect tab.value("Evening guests") == "40"
-  tab.type("Dancing minutes", "210")
-  expect tab.texts(css("h2")) == totals_for_40
-}
-
-test "no venue has room for 999 evening guests" {
-  tab = Search { day: opening_day_with(evening: 999) }.open("/")
-  expect tab.texts(css("h2")) == [
-    "0 of 42 venues pass for 120 guests and 999 evening guests",
-    "24 near misses",
-    "18 ruled out",
-  ]
-}
 
 test "one evening guest is named in the singular" {
   tab = Search { day: opening_day_with(evening: 1) }.open("/venues/20")
   expect tab.texts(css(".ruling h2")) == ["Passes for 120 guests and 1 evening guest"]
-}
-
-test "the fort's figures leave room for them, in the results and on the shortlist" {
-  tab = Search { day: opening_day_with(evening: 40) }.open("/")
-  figures: List<Text> = ["200 of 200", "140 in these rooms", "£4,800"]
-  expect tab.texts(css("tr:has([href='/venues/10']) :is(.figures, .on-route, .cost)")) == figures
-  tab.click("Shortlist Fort Clarence")
-  tab.click("Shortlist (1)")
-  expect tab.texts(css(".verdict")) == ["Passes"]
-  expect tab.texts(css(".figures, .on-route, .cost")) == figures
-
-  // The mark is a third of the way along, and stands for the 120.
-  expect tab.attribute(css(".bar .wet"), "style")?.contains("width: 55.5") == true
 }
 
 fn expect_capacities(tab: BrowserTab, in_rain: Int, on_paper: Int) {

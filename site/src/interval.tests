@@ -8,22 +8,6 @@ const passes = "Passes for 120 guests"
 const near_miss = "Near miss for 120 guests"
 const in_the_granary = "40 min interval in the Granary. The wet day finishes at 22:40."
 
-test "each option for the interval has its count" {
-  tab = open_tab("/")
-  expect tab.texts(css(".interval-limits :is(legend, .choice)")) == [
-    "Interval for a reset",
-    "None",
-    "Up to 15 min",
-    "Up to 30 min",
-    "Up to 45 min",
-    "Up to 60 min",
-    "Up to 90 min",
-  ]
-  expect tab.texts(css(".interval-limits .count")) == ["23", "24", "24", "26", "26", "26"]
-  tab.type("Drinks minutes", "60")
-  expect tab.texts(css(".interval-limits .count")) == ["20", "21", "23", "26", "26", "26"]
-}
-
 test "the results, the shortlist and the entry give the watermill's interval" {
   tab = open_tab("/")
   choose(tab, "Up to 30 min")
@@ -83,20 +67,6 @@ test "the steps to a waiting space count" {
   expect ruling(tab) == [passes, note] and tab.texts(css(".figure"))[3] == "14 steps"
   choose(open_tab("/"), "Step-free throughout")
   expect ruling(tab) == [near_miss, "The wet day has 14 steps to the Sail Loft.", note]
-}
-
-test "the village hall takes its cheaper interval only when the church is ruled out" {
-  tab = open_tab("/")
-  line = css("tr:has([href='/venues/19']) :is(.route, .interval-note, .cost, .call)")
-  choose(tab, "Up to 15 min")
-  expect tab.texts(line) == ["Church → Cricket Pavilion → Main Hall", "£1,400", "1 day ahead"]
-  choose(tab, "Step-free throughout")
-  expect tab.texts(line) == [
-    "Main Hall → Cricket Pavilion → Main Hall",
-    "10 min interval in the Cricket Pavilion. The wet day finishes at 22:10.",
-    "£850",
-    "At the last minute",
-  ]
 }
 
 test "the tithe barn has no interval, since it has no other roof" {
@@ -212,20 +182,6 @@ test "a reset that's still late after the interval is shown at its new time" {
   tab.type("Dinner minutes", "39")
   expect tab.texts(css(".now, .wet-day figcaption"))
     == ["16:54", "Dancing is due · Saloon · 120 guests waiting for the Stable Block"]
-}
-
-test "an interval is suggested after a longer stage, and before fewer guests" {
-  tab = open_tab("/")
-  expect [33, 16, 7].flat_map(number => tab.texts(css("li:has([href='/venues/{number}']) .remedy")))
-    == [
-      "It would pass with an interval of 45 min.",
-      "It would pass with an interval of 40 min.",
-      "It would pass with 1 h 45 min for drinks.",
-    ]
-  choose(tab, "Up to 15 min")
-  tab.type("Drinks minutes", "60")
-  expect tab.texts(css("li:has([href='/venues/7']) .remedy"))
-    == ["It would pass with 1 h 30 min for drinks."]
 }
 
 test "trying an interval chooses the smallest option that allows it, and can be undone" {

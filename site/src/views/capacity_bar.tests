@@ -1,5 +1,5 @@
 import test_tabs { BrowserTab, css, open_tab }
-import ../browsing { Search, choose }
+import ../browsing { Search, choose, opening_day_with }
 
 with test_tabs
 
@@ -66,4 +66,25 @@ test "an entry says what its quoted rooms hold, where that's less than the venue
 // What's under "Holds in rain", but for the figure on paper, and then the cost.
 fn entry_figures(tab: BrowserTab) -> List<Text> {
   tab.texts(css(".figures > :nth-child(1) dd:not(.on-paper), .figures > :nth-child(2) .figure"))
+}
+
+test "the fort's figures leave room for them, in the results and on the shortlist" {
+  tab = Search { day: opening_day_with(evening: 40) }.open("/")
+  figures: List<Text> = ["200 of 200", "140 in these rooms", "£4,800"]
+  expect tab.texts(css("tr:has([href='/venues/10']) :is(.figures, .on-route, .cost)")) == figures
+  tab.click("Shortlist Fort Clarence")
+  tab.click("Shortlist (1)")
+  expect tab.texts(css(".verdict")) == ["Passes"]
+  expect tab.texts(css(".figures, .on-route, .cost")) == figures
+
+  // The mark is a third of the way along, and stands for the 120.
+  expect tab.attribute(css(".bar .wet"), "style")?.contains("width: 55.5") == true
+}
+
+test "a capacity bar is drawn to the scale of the guest list" {
+  tab = Search { shortlist: [31] }.open("/shortlist")
+  tab.type("Guests", "50")
+  expect tab.texts(css(".figures")) == ["75 of 130"]
+  expect tab.attribute(css(".bar .wet"), "style") == "width: 50%;"
+  expect (tab.attribute(css(".bar .on-paper"), "style") else "").starts_with("width: 86.66")
 }

@@ -69,14 +69,6 @@ test "removing a venue can be undone, even if another tab has put it back" {
   expect tab.is_visible("Shortlist (0)")
 }
 
-test "a capacity bar is drawn to the scale of the guest list" {
-  tab = Search { shortlist: [31] }.open("/shortlist")
-  tab.type("Guests", "50")
-  expect tab.texts(css(".figures")) == ["75 of 130"]
-  expect tab.attribute(css(".bar .wet"), "style") == "width: 50%;"
-  expect (tab.attribute(css(".bar .on-paper"), "style") else "").starts_with("width: 86.66")
-}
-
 test "a shortlisted venue is colored by its verdict, leads to its entry, and is marked in the list" {
   tab = Search { shortlist: [1, 3, 21] }.open("/shortlist")
   expect tab.texts(css(".verdict-passes")) == ["Passes"]
@@ -87,4 +79,15 @@ test "a shortlisted venue is colored by its verdict, leads to its entry, and is 
   tab.click("All venues")
   expect tab.attribute("Shortlist Fenwick Walled Garden", "aria-pressed") == "true"
   expect tab.attribute("Shortlist Aldermere Hall", "aria-pressed") == "false"
+}
+
+test "the shortlist has the dry day's access in small print" {
+  tab = open_tab("/")
+  names: List<Text> = ["Fort Clarence", "Hagg Fell Slate Cavern", "Glovers’ Hall"]
+  for name in names { tab.click("Shortlist {name}") }
+  tab.click("Shortlist (3)")
+  expect tab.texts(css(".venue-link")) == names
+  expect tab.texts(css(".topic-access .detail"))
+    == ["If dry: step-free", "The same if dry", "If dry: 26 steps"]
+  expect tab.texts(css(".wet-access")) == ["31 steps", "112 steps", "Step-free"]
 }

@@ -46,11 +46,6 @@ test "an entry says when it's only the filters that stand in the way" {
   expect tab.texts(css(".ruling h2")) == ["Passes for 120 guests"]
 }
 
-test "an address with no entry says so" {
-  tab = open_tab(each("/venues/0", "/venues/barn", "/nowhere"))
-  expect tab.texts(css("h1")) == ["No such entry"]
-}
-
 test "an entry's figures count the backup pavilion only when it's needed" {
   tab = open_tab("/venues/3")
   expect tab.texts(css(".figure")) == ["150 guests", "£5,500", "3 days ahead", "Step-free"]

@@ -104,3 +104,19 @@ test "every screen says which filters are on" {
       == ["Aldermere", "Up to £6,000", "Step-free throughout", "Weather call: 6 hours ahead"]
   }
 }
+
+test "each option for the interval has its count" {
+  tab = open_tab("/")
+  expect tab.texts(css(".interval-limits :is(legend, .choice)")) == [
+    "Interval for a reset",
+    "None",
+    "Up to 15 min",
+    "Up to 30 min",
+    "Up to 45 min",
+    "Up to 60 min",
+    "Up to 90 min",
+  ]
+  expect tab.texts(css(".interval-limits .count")) == ["23", "24", "24", "26", "26", "26"]
+  tab.type("Drinks minutes", "60")
+  expect tab.texts(css(".interval-limits .count")) == ["20", "21", "23", "26", "26", "26"]
+}

@@ -113,3 +113,17 @@ test "an empty list of near misses, or of the ruled out, names the district if t
     "No venue in High Fells has more than one obstacle.",
   ]
 }
+
+test "an interval is suggested after a longer stage, and before fewer guests" {
+  tab = open_tab("/")
+  expect [33, 16, 7].flat_map(number => tab.texts(css("li:has([href='/venues/{number}']) .remedy")))
+    == [
+      "It would pass with an interval of 45 min.",
+      "It would pass with an interval of 40 min.",
+      "It would pass with 1 h 45 min for drinks.",
+    ]
+  choose(tab, "Up to 15 min")
+  tab.type("Drinks minutes", "60")
+  expect tab.texts(css("li:has([href='/venues/7']) .remedy"))
+    == ["It would pass with 1 h 30 min for drinks."]
+}
