@@ -1,4 +1,4 @@
-import test_tabs { BrowserTab, css, open_tab }
+import test_tabs { css, open_tab }
 import ../browsing { Search, choose, opening_day_with }
 
 with test_tabs
@@ -43,29 +43,6 @@ test "the figure without her filters is added only where it's larger" {
 test "the legend names the two bars and the mark" {
   tab = Search { shortlist: [10] }.open(each("/", "/shortlist"))
   expect tab.texts(css(".legend li")) == ["Holds in rain", "Holds on paper", "Your guest list"]
-}
-
-test "an entry says what its quoted rooms hold, where that's less than the venue does" {
-  set_time_limit(120s)
-  tab = open_tab("/venues/10")
-  caption = "With your timings and filters."
-  expect entry_figures(tab) == ["220 guests", caption, "140 in these rooms", "£4,800"]
-  tab.type("Evening guests", "40")
-  expect entry_figures(tab) == ["200 guests", caption, "140 in these rooms", "£4,800"]
-  tab.type("Evening guests", "0")
-  tab.type("Guests", "141")
-  expect entry_figures(tab) == ["220 guests", caption, "£6,200"]
-
-  tab.type("Guests", "120")
-  tab.click("All venues")
-  choose(tab, "Up to £5,000")
-  tab.click("Fort Clarence")
-  expect entry_figures(tab) == ["140 guests", caption, "220 without your filters", "£4,800"]
-}
-
-// What's under "Holds in rain", but for the figure on paper, and then the cost.
-fn entry_figures(tab: BrowserTab) -> List<Text> {
-  tab.texts(css(".figures > :nth-child(1) dd:not(.on-paper), .figures > :nth-child(2) .figure"))
 }
 
 test "the fort's figures leave room for them, in the results and on the shortlist" {

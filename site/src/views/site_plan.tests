@@ -1,4 +1,4 @@
-import test_tabs { BrowserTab, css, open_tab }
+import test_tabs { BrowserTab, css, open_tab, wait }
 import ../browsing { Search }
 import ../catalog/catalog
 import ../floor { Point }
@@ -94,4 +94,52 @@ test "in an interval, the guests are drawn in the waiting space" {
     tab.type("Time of day", "{minute}")
     expect space_at(last_dot(tab, ".wet-day"), catalog.venues[15])?.name == name
   }
+}
+
+test "the guests who don't fit, or have no roof, are marked" {
+  tab = open_tab("/venues/12")
+  expect tab.texts(css(".wet-day figcaption"))
+    == ["Drinks · Engine House · 112 guests, and 8 left out"]
+  expect tab.count(css(".stranded")) == 8 and tab.texts(css(".no-room")) == ["No room for 8"]
+  expect tab.count(css(".spoiled")) == 1 and tab.count(css(".wet-day .spoiled.stage-drinks")) == 1
+  tab.visit("/venues/13")
+  expect tab.texts(css("figcaption"))
+    == ["Dancing · Poolside · 120 guests", "Dancing · Poolside · 120 guests in the rain"]
+  expect tab.count(css(".stranded")) == 120
+}
+
+test "the guests are drawn in the orchard when it's dry, and in the barn when it's wet" {
+  tab = open_tab("/venues/1")
+  tab.click(css(".player button", text: "Ceremony"))
+  wait(2s)
+  for (panel, cover) in [("dry", "open_air"), ("wet", "roof")] {
+    guest = tab.bounding_box(css(".{panel}-day .guest:last-child"))
+    space = tab.bounding_box(css(".{panel}-day .cover-{cover} rect"))
+    expect space.x < guest.x < space.x + space.width and space.y < guest.y < space.y + space.height
+  }
+}
+
+test "an open-air space is shown being reset too" {
+  tab = open_tab("/venues/13")
+  tab.click(css(".player button", text: "Dinner"))
+  expect tab.texts(css(".dry-day .being-reset .space-name")) == ["Poolside"]
+  expect tab.count(css(".wet-day .being-reset")) == 0
+}
+
+test "guests who can wait in the granary aren't said to have no room" {
+  tab = open_tab("/venues/16")
+  expect tab.texts(css(".no-room")) == []
+  expect tab.texts(css(".wet-day figcaption"))
+    == ["Dancing is due · Granary · 120 guests waiting for the Wheel Room"]
+  tab.visit("/venues/1")
+  expect tab.texts(css(".no-room")) == ["No room for 120"]
+}
+
+test "guests stay on in the stable block until the saloon is ready" {
+  tab = open_tab("/venues/7")
+  tab.type("Time of day", "134")
+  expect tab.texts(css(".wet-day .being-reset .space-name")) == ["Saloon"]
+  tab.type("Time of day", "135")
+  expect tab.texts(css(".wet-day .being-reset .space-name")) == ["Stable Block"]
+  expect tab.texts(css(".wet-day figcaption")) == ["Dinner · Saloon · 120 guests"]
 }
