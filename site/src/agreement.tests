@@ -1,7 +1,7 @@
 // The list, the shortlist and the entries each work out a venue's figures for themselves. These
 // tests hold all three to the one proved assessment, for every venue on the register.
-import test_tabs { BrowserTab, css, wait }
-import ./browsing { Search, choose, every_venue }
+import test_tabs { BrowserTab, css, open_tab, wait }
+import ./browsing { Search, choose, every_venue, ruling }
 import ./catalog/catalog
 import ./explain
 import ./rules/assessment { Assessment, assess }
@@ -349,4 +349,23 @@ fn offer_in(tab: BrowserTab, selector: Str) -> (Int, Text) {
   var texts = tab.texts(css(selector))
   price = texts.pop() else panic("there's a price")
   (texts.filter_map(text => text.cut(' ').0.to_int()).min() else panic("there's a capacity"), price)
+}
+
+test "the results, the shortlist and the entry give the watermill's interval" {
+  note = "40 min interval in the Granary. The wet day finishes at 22:40."
+  tab = open_tab("/")
+  choose(tab, "Up to 30 min")
+  expect tab.texts(css("#near-misses .venue-link")).has("Corve Watermill")
+  choose(tab, "Up to 45 min")
+  expect tab.texts(
+    css("tr:has([href='/venues/16']) :is(.route, .interval-note, .figures b, .cost)")
+  ) == ["Granary → Wheel Room → Granary → Wheel Room", note, "130", "£3,800"]
+  expect tab.count(css("#passes .interval-note")) == 3
+
+  for name in ["Aldermere Hall", "Corve Watermill"] { tab.click("Shortlist {name}") }
+  tab.click("Shortlist (2)")
+  expect tab.texts(css(".topic-interval > *"))
+    == ["No interval", "The same if dry", note, "If dry: No interval"]
+  tab.click("Corve Watermill")
+  expect ruling(tab) == ["Passes for 120 guests", note]
 }

@@ -1,4 +1,7 @@
 // The helpers that the page tests share. One that only a single file needs stays in that file.
+//
+// A page test goes in views/, beside the view that it's about, whichever ticket asked for it. Only
+// four subjects span the screens: agreement.tests, fit.tests, saved.tests and app.tests.
 import json
 import test_tabs { BrowserTab, css, open_blank_tab }
 import ./catalog/catalog

@@ -1,4 +1,5 @@
 import test_tabs { css, open_tab, wait }
+import ../browsing { Search, opening_day_with }
 
 with test_tabs
 
@@ -58,4 +59,27 @@ test "there's a button for each stage that's held, and the present one is presse
   expect tab.texts(css(".segmented [aria-pressed=true]")) == ["Drinks"]
   tab.click(css(".player button", text: "Dinner"))
   expect tab.texts(css(".segmented [aria-pressed=true]")) == ["Dinner"]
+}
+
+test "the clock runs to the later finish, and the stage buttons follow the wet day" {
+  tab = Search { day: opening_day_with(interval: 45) }.open("/venues/16")
+  pressed = css(".segmented [aria-pressed=true]")
+  tab.click(css(".player button", text: "Dancing"))
+  expect tab.texts(css(".now")) == ["19:10"]
+  tab.type("Time of day", "309")
+  expect tab.count(pressed) == 0
+  tab.type("Time of day", "500")
+  expect tab.texts(css(".now, figcaption"))
+    == ["22:20", "The day is over", "Dancing · Wheel Room · 120 guests"]
+  expect tab.texts(pressed) == ["Dancing"] and tab.count(css(".dry-day :is(.guest, .no-room)")) == 0
+  tab.click("Play the day")
+  wait(30s)
+  expect tab.texts(css(".now")) == ["22:39"] and tab.is_visible("Play the day")
+}
+
+test "a reset that's still late after the interval is shown at its new time" {
+  tab = Search { day: opening_day_with(interval: 15) }.open("/venues/7")
+  tab.type("Dinner minutes", "39")
+  expect tab.texts(css(".now, .wet-day figcaption"))
+    == ["16:54", "Dancing is due · Saloon · 120 guests waiting for the Stable Block"]
 }

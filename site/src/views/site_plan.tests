@@ -1,5 +1,5 @@
 import test_tabs { BrowserTab, css, open_tab, wait }
-import ../browsing { Search }
+import ../browsing { Search, opening_day_with }
 import ../catalog/catalog
 import ../floor { Point }
 import ../rules/assessment { Assessment, assess }
@@ -142,4 +142,14 @@ test "guests stay on in the stable block until the saloon is ready" {
   tab.type("Time of day", "135")
   expect tab.texts(css(".wet-day .being-reset .space-name")) == ["Stable Block"]
   expect tab.texts(css(".wet-day figcaption")) == ["Dinner · Saloon · 120 guests"]
+}
+
+test "the longest two lists are drawn in full" {
+  set_time_limit(120s)
+  tab = Search { day: opening_day_with(evening: 999) }.open("/venues/20")
+  tab.type("Guests", "999")
+  tab.type("Time of day", "270")
+  expect tab.count(css(".wet-day .guest")) == 1998
+  expect tab.texts(css(".wet-day :is(.no-room, figcaption)"))
+    == ["No room for 1,818", "Dancing · Dutch Barn · 180 guests, and 1,818 left out"]
 }

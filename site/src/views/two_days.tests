@@ -1,4 +1,5 @@
-import test_tabs { css, open_tab }
+import test_tabs { BrowserTab, css, open_tab }
+import ../browsing { Search, choose, opening_day_with }
 
 with test_tabs
 
@@ -47,4 +48,62 @@ test "the pier head is somewhere to stand on the dry day, but not on the wet one
   expect tab.texts(css(".dry-day .snag")) == ["{need}, and stands empty for only 20 min."]
   expect tab.texts(css(".wet-day .stage-dinner .snag"))
     == ["{need}, and stands empty for only 20 min, leaving 200 guests with nowhere to stand."]
+}
+
+fn itinerary(tab: BrowserTab, weather: Str) -> List<Text> {
+  (times, rooms) =
+    (tab.texts(css(".{weather}-day .times")), tab.texts(css(".{weather}-day .itinerary b")))
+  List.filled_by(times.size, at => "{times[at]} {rooms[at]}")
+}
+
+test "each day's itinerary has its own times" {
+  tab = Search { day: opening_day_with(interval: 45) }.open("/venues/16")
+  expect itinerary(tab, "wet")[2..] == [
+    "16:00–18:30 Dinner: Wheel Room",
+    "18:30–19:10 Interval: Granary",
+    "19:10–22:40 Dancing: Wheel Room",
+  ]
+  expect tab.texts(css(".itinerary .stage-interval :is(.detail, .reason)"))
+    == ["Roofed · holds 140", "40 min, while the Wheel Room is reset for dancing."]
+  expect itinerary(tab, "dry")[2..]
+    == ["16:00–18:30 Dinner: Wheel Room", "18:30–22:00 Dancing: Mill Island"]
+
+  choose(open_tab("/"), "Step-free throughout")
+  expect itinerary(tab, "dry") == itinerary(tab, "wet")
+  expect itinerary(tab, "dry")[3] == "18:30–19:10 Interval: Granary"
+}
+
+test "an interval can follow a stage that isn't held" {
+  tab = Search { day: opening_day_with(interval: 90) }.open("/venues/32")
+  tab.type("Drinks minutes", "0")
+  expect itinerary(tab, "wet") == [
+    "14:00–14:30 Ceremony: Livery Hall",
+    "14:30–15:55 Interval: Awning Court",
+    "15:55–18:25 Dinner: Livery Hall",
+    "18:25–21:55 Dancing: Livery Hall",
+  ]
+}
+
+test "the stable block's reset waits until the guests have left it" {
+  tab = Search { day: opening_day_with(interval: 15) }.open("/venues/7")
+  expect itinerary(tab, "wet")[2..4]
+    == ["16:00–16:15 Interval: Stable Block", "16:15–18:45 Dinner: Saloon"]
+  expect tab.texts(css(".wet-day .stage-dancing .detail"))
+    == ["Roofed · holds 190 · 40 min reset from 16:15"]
+  for (minute, closed) in [
+    (120, "Saloon"), (134, "Saloon"), (135, "Stable Block"), (174, "Stable Block"), (175, ""),
+  ] {
+    tab.type("Time of day", "{minute}")
+    expect tab.texts(css(".wet-day .being-reset .space-name")).join(", ") == closed
+  }
+}
+
+test "the dry day finishes later if the only space to wait in has no roof" {
+  tab = Search { day: opening_day_with(interval: 90) }.open("/venues/14")
+  tab.type("Guests", "200")
+  tab.type("Drinks minutes", "0")
+  expect itinerary(tab, "dry")[1] == "14:30–15:45 Interval: Pier Head"
+  tab.type("Time of day", "464")
+  expect tab.texts(css(".now, figcaption"))
+    == ["21:44", "Dancing · Pavilion · 200 guests", "The day is over"]
 }
