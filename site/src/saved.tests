@@ -1,8 +1,26 @@
 // What the browser keeps, and what its tabs share.
-import test_tabs { css, open_tab }
+import test_tabs { css, open_blank_tab, open_tab }
 import ./browsing { choose }
 
 with test_tabs
+
+// These are written out, since `Search` would follow a change to their format.
+test "a day, filters and a shortlist open as they were saved" {
+  tab = open_blank_tab()
+  lengths = `"lengths":{"ceremony":20,"drinks":60,"dinner":720,"dancing":0}`
+  later_fields = `"starts_at":900,"longest_interval":90,"evening_guests":999`
+  tab.store(:local, "day", "\{\"guests\":999,{lengths},{later_fields}}")
+  tab.store(:local, "filters", `{"district":"corve","budget":5000,"is_step_free":true,"notice":24}`)
+  tab.store(:local, "shortlist", `{"numbers":[16,7]}`)
+  tab.visit("/shortlist")
+  expect (tab.value("Guests"), tab.value("Evening guests")) == ("999", "999")
+  expect tab.texts(css(".length small"))
+    == ["15:00–15:20", "15:20–16:20", "16:20–04:20", "Not held here"]
+  expect tab.texts(css(".allowed")) == ["Interval for a reset: Up to 90 min"]
+  expect tab.texts(css(".active .badge"))
+    == ["Corve Valley", "Up to £5,000", "Step-free throughout", "Weather call: 1 day ahead"]
+  expect tab.texts(css(".venue-link")) == ["Thornbury Court", "Corve Watermill"]
+}
 
 test "a day that was saved before there were intervals still opens, and allows none" {
   tab = open_tab("/")

@@ -91,3 +91,22 @@ test "the shortlist has the dry day's access in small print" {
     == ["If dry: step-free", "The same if dry", "If dry: 26 steps"]
   expect tab.texts(css(".wet-access")) == ["31 steps", "112 steps", "Step-free"]
 }
+
+test "an interval that only the dry day has is in small print" {
+  tab = open_tab("/")
+  tab.type("Guests", "200")
+  tab.type("Drinks minutes", "0")
+  choose(tab, "Up to 90 min")
+  tab.click("Shortlist Victoria Pier Pavilion")
+  tab.click("Shortlist (1)")
+  expect tab.texts(css(".verdict")) == ["Near miss"]
+  expect tab.texts(css(".topic-interval > *"))
+    == ["No interval", "If dry: 1 h 15 min interval in the Pier Head"]
+}
+
+test "only a shortlist that has a venue on it offers to print" {
+  tab = open_tab("/shortlist")
+  expect tab.count("Print") == 0
+  Search { shortlist: [2] }.save_in(tab)
+  expect tab.count("Print") == 1
+}

@@ -56,6 +56,31 @@ test "digits are still taken after letters have been refused" {
   expect tab.value("Guests") == "121"
 }
 
+test "letters change nothing while she's still in the field, and an arrow steps from before them" {
+  set_time_limit(120s)
+  tab = open_tab("/")
+  tab.type("Dinner minutes", "2h")
+  expect count_results(tab) == 23 and open_tab("/").value("Dinner minutes") == "150"
+  tab.reload()
+  expect tab.value("Dinner minutes") == "150"
+  tab.type("Dinner minutes", "2h")
+  tab.press("up")
+  expect tab.value("Dinner minutes") == "151"
+}
+
+test "a number is taken with a space after it, or a 0 before it" {
+  tab = open_tab("/")
+  for (text, how, times) in [
+    ("120 ", Entering.pasted, "16:00–18:00"),
+    ("090", Entering.typed, "16:00–17:30"),
+  ] {
+    enter(tab, "Dinner minutes", text, how)
+    tab.press("tab")
+    expect tab.count(css("#notices [role=alert]")) == 0
+    expect tab.texts(css(".length.stage-dinner small")) == [times]
+  }
+}
+
 table Field | label: Str         | least: Int | most: Int | opening: Int {
   guests    | "Guests"           | 1          | 999       | 120
   evening   | "Evening guests"   | 0          | 999       | 0
@@ -214,4 +239,11 @@ test "the timings follow the start, and are kept after a reload" {
   tab.reload()
   expect tab.texts(css(".length small"))
     == ["Not held here", "17:30–19:00", "19:00–21:30", "21:30–01:00"]
+}
+
+test "the day can start on any half hour from 10:00 to 19:00" {
+  hours = [10, 11, 12, 13, 14, 15, 16, 17, 18]
+  times = open_tab("/").texts(css(".start option"))
+  expect times == hours.flat_map(hour => ["{hour}:00", "{hour}:30"]) + ["19:00"]
+  expect times.size == 19
 }

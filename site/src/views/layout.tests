@@ -11,3 +11,13 @@ test "an address with no entry says so" {
   tab = open_tab(each("/venues/0", "/venues/barn", "/nowhere"))
   expect tab.texts(css("h1")) == ["No such entry"]
 }
+
+test "the browser's tab names the screen that she's on" {
+  (address, title) = each(
+    ("/", "Wet Weather Venue Register"),
+    ("/venues/10", "Fort Clarence · Wet Weather Venue Register"),
+    ("/shortlist", "Shortlist · Wet Weather Venue Register"),
+    ("/venues/43", "No such entry"),
+  )
+  expect open_tab(address).title() == title
+}

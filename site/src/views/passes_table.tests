@@ -56,6 +56,15 @@ test "the results give both days' access where they differ" {
   }
 }
 
+test "a line gives the steps that only its interval has" {
+  tab = open_tab("/")
+  for stage in ["Drinks", "Dancing"] { tab.type("{stage} minutes", "0") }
+  choose(tab, "Up to 60 min")
+  expect access_lines(tab)["Brackwater Lifeboat Station"] == "14 steps in rain, step-free if dry"
+  expect tab.texts(css("tr:has([href='/venues/8']) :is(.route, .cost)"))
+    == ["Boat Hall → Sail Loft → Boat Hall", "£2,900"]
+}
+
 test "a step-free search has only results that are level on both days" {
   tab = open_tab("/")
   choose(tab, "Step-free throughout")

@@ -28,6 +28,18 @@ test "playing runs through the day, and stops at its end" {
   expect tab.texts(css(".now")) == ["21:59"] and tab.is_visible("Play the day")
 }
 
+test "Stop holds the clock where it is, and playing starts again from the beginning" {
+  tab = open_tab("/venues/1")
+  tab.click("Play the day")
+  wait(3s)
+  tab.click("Stop")
+  expect tab.texts(css(".now")) == ["14:30"]
+  wait(10s)
+  expect tab.texts(css(".now")) == ["14:30"]
+  tab.click("Play the day")
+  expect tab.texts(css(".now")) == ["14:00"]
+}
+
 test "choosing a stage stops the playing" {
   tab = open_tab("/venues/1")
   tab.click("Play the day")

@@ -1,5 +1,5 @@
 import test_tabs { BrowserTab, css, open_tab }
-import ../browsing { Search, choose, opening_day_with }
+import ../browsing { Search, choose, opening_day_with, ruling }
 
 with test_tabs
 
@@ -106,4 +106,16 @@ test "the dry day finishes later if the only space to wait in has no roof" {
   tab.type("Time of day", "464")
   expect tab.texts(css(".now, figcaption"))
     == ["21:44", "Dancing · Pavilion · 200 guests", "The day is over"]
+}
+
+test "the latest start takes both days past midnight" {
+  tab = open_tab("/")
+  tab.type("Starts at", "19:00")
+  choose(tab, "Up to 45 min")
+  tab.click("Corve Watermill")
+  expect ruling(tab)
+    == ["Passes for 120 guests", "40 min interval in the Granary. The wet day finishes at 03:40."]
+  expect itinerary(tab, "wet")[3] == "23:30–00:10 Interval: Granary"
+  expect itinerary(tab, "dry")[3] == "23:30–03:00 Dancing: Mill Island"
+  expect tab.texts(css(".length.stage-dancing small")) == ["23:30–03:00"]
 }
