@@ -44,7 +44,7 @@ pub fn guest_lists(day: Day) -> Text {
 
 pub fn in_quoted_rooms(capacity: Int) -> Text { "{capacity} in these rooms" }
 
-pub fn unfiltered(capacity: Int) -> Text { "{capacity} without your filters" }
+pub fn without_filters(capacity: Int) -> Text { "{capacity} without your filters" }
 
 // What follows "venues" when she's looking in one district.
 pub fn in_district(chosen: District?) -> Text {

@@ -1,4 +1,5 @@
 // How many guests a venue holds on paper, and how many it does when it rains.
+import fields
 import ./assessment { Assessment, assess }
 import ./day { Day, Guests, Stage }
 import ./filters { Filters, is_match }
@@ -101,29 +102,44 @@ pub fn holds_in_rain(found: Assessment) -> Capacity {
   wet_capacity(found.venue, found.day, found.filters)
 }
 
-// What the quoted rooms hold, if that's less, as when the venue has larger ones at another price.
-pub fn holds_in_quoted_rooms(found: Assessment) -> Capacity? {
-  // It's given exactly when "Holds in rain" would overfill those rooms.
-  claim (result is none) == every guests: Guests {
-    if guests <= holds_in_rain(found) { fits(guests, found.wet, found.day) }
+// The four figures that the results, the shortlist and an entry all give.
+pub data Capacities {
+  in_rain: Capacity,
+  on_paper: Capacity,
+  // What the quoted rooms hold, if that's less, as when the venue has larger ones at another price.
+  in_quoted_rooms: Capacity?,
+  // What the venue holds in rain with no filters, if that's more.
+  without_filters: Capacity?,
+}
+
+pub Capacities is fields.Fields
+
+pub fn capacities_of(found: Assessment) -> Capacities {
+  claim result.in_rain == holds_in_rain(found)
+  claim result.on_paper == paper_capacity(found.venue, found.day)
+
+  // The quoted rooms' figure is given exactly when "Holds in rain" would overfill them.
+  claim (result.in_quoted_rooms is none) == every guests: Guests {
+    if guests <= result.in_rain { fits(guests, found.wet, found.day) }
   }
 
-  claim if result is some(most) {
+  claim if result.in_quoted_rooms is some(most) {
     every guests: Guests { fits(guests, found.wet, found.day) == (guests <= most) }
   }
 
-  quoted = tightest_fit(found.wet, found.day)
-  if quoted < holds_in_rain(found) { quoted } else { none }
-}
-
-// "Holds in rain" with no filters, if that's larger.
-pub fn holds_without_filters(found: Assessment) -> Capacity? {
-  claim if result is some(most) { most > holds_in_rain(found) }
+  claim if result.without_filters is some(most) { most > result.in_rain }
   claim every guests: Guests {
     passes(found.venue, Day { ..found.day, guests })
-      == (guests <= (result else holds_in_rain(found)))
+      == (guests <= (result.without_filters else result.in_rain))
   }
 
-  unfiltered = wet_capacity(found.venue, found.day, Filters {})
-  if unfiltered > holds_in_rain(found) { unfiltered } else { none }
+  in_rain = holds_in_rain(found)
+  in_quoted_rooms = tightest_fit(found.wet, found.day)
+  without_filters = wet_capacity(found.venue, found.day, Filters {})
+  Capacities {
+    in_rain,
+    on_paper: paper_capacity(found.venue, found.day),
+    in_quoted_rooms: if in_quoted_rooms < in_rain { in_quoted_rooms } else { none },
+    without_filters: if without_filters > in_rain { without_filters } else { none },
+  }
 }

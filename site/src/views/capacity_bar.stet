@@ -1,21 +1,23 @@
 import ../planner
+import ../rules/capacity { Capacities }
 import ../wording
 
 // A venue's capacity in rain, drawn inside the one on paper. The guest list is marked at the
-// same place on every bar, and anything over three times that runs off the end. `on_route` is
-// what the quoted rooms hold, if that's less.
-pub view CapacityBar(wet: Int, on_paper: Int, on_route: Int?, unfiltered: Int?) {
+// same place on every bar, and anything over three times that runs off the end.
+pub view CapacityBar(holds: Capacities) {
   <div class="capacity">
-    <span class="figures"><b>"{wet}"</b><span class="muted">" of {on_paper}"</span></span>
-    <span class="bar" aria-hidden="true">
-      <span class="on-paper" style.width="{percent(on_paper)}%"></span>
-      <span class="wet" style.width="{percent(wet)}%"></span>
+    <span class="figures">
+      <b>"{holds.in_rain}"</b><span class="muted">" of {holds.on_paper}"</span>
     </span>
-    if on_route is some(most) {
+    <span class="bar" aria-hidden="true">
+      <span class="on-paper" style.width="{percent(holds.on_paper)}%"></span>
+      <span class="wet" style.width="{percent(holds.in_rain)}%"></span>
+    </span>
+    if holds.in_quoted_rooms is some(most) {
       <small class="detail on-route">{wording.in_quoted_rooms(most)}</small>
     }
-    if unfiltered is some(most) {
-      <small class="detail unfiltered">{wording.unfiltered(most)}</small>
+    if holds.without_filters is some(most) {
+      <small class="detail unfiltered">{wording.without_filters(most)}</small>
     }
   </div>
 }

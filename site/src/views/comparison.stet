@@ -6,9 +6,7 @@ import widgets/toasts
 import ../explain
 import ../planner
 import ../rules/assessment { Assessment, assess }
-import ../rules/capacity {
-  holds_in_quoted_rooms, holds_in_rain, holds_without_filters, paper_capacity,
-}
+import ../rules/capacity { capacities_of }
 import ../rules/day { Stage }
 import ../rules/obstacle { snags_in }
 import ../rules/venue { Venue }
@@ -143,16 +141,11 @@ view Heading(found: Assessment) {
 }
 
 view Answer(topic: Topic, found: Assessment) {
-  (venue, day) = (found.venue, found.day)
+  venue = found.venue
 
   match topic {
     :verdict => <Ruling found={found}/>
-    :capacity => <CapacityBar
-      wet={holds_in_rain(found)}
-      on_paper={paper_capacity(venue, day)}
-      on_route={holds_in_quoted_rooms(found)}
-      unfiltered={holds_without_filters(found)}
-    />
+    :capacity => <CapacityBar holds={capacities_of(found)}/>
     :cost => <Cost total={found.cost()} hire={venue.hire}/>
     :call => "{wording.lead_time(found.notice())}"
     :access => <Access found={found}/>

@@ -2,28 +2,27 @@
 import fields
 import extra/data_table
 import ../rules/assessment { Assessment }
-import ../rules/capacity {
-  holds_in_quoted_rooms, holds_in_rain, holds_without_filters, paper_capacity,
-}
+import ../rules/capacity { capacities_of }
 import ../rules/day { Stage }
 import ../rules/venue { Space, Venue }
 import ../wording { lead_time, pounds }
 
 pub view Figures(found: Assessment) {
+  live holds = capacities_of(found)
   live extras = found.wet_spaces().filter(space => space.fee > 0)
 
   <dl class="figures">
     <div>
       <dt>"Holds in rain"</dt>
-      <dd class="figure">{wording.guests(holds_in_rain(found))}</dd>
+      <dd class="figure">{wording.guests(@holds.in_rain)}</dd>
       <dd>"With your timings and filters."</dd>
-      if holds_in_quoted_rooms(found) is some(most) {
+      if @holds.in_quoted_rooms is some(most) {
         <dd class="on-route">{wording.in_quoted_rooms(most)}</dd>
       }
-      if holds_without_filters(found) is some(most) { <dd>{wording.unfiltered(most)}</dd> }
+      if @holds.without_filters is some(most) { <dd>{wording.without_filters(most)}</dd> }
       <dd class="on-paper">
         "On paper, ignoring rain and resets, "
-        "it holds {paper_capacity(found.venue, found.day)} for your stages."
+        "it holds {@holds.on_paper} for your stages."
       </dd>
     </div>
     <div>

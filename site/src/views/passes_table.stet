@@ -1,9 +1,7 @@
 import fields
 import extra/data_table
 import ../rules/assessment { Assessment }
-import ../rules/capacity {
-  holds_in_quoted_rooms, holds_in_rain, holds_without_filters, paper_capacity,
-}
+import ../rules/capacity { Capacities, capacities_of }
 import ../wording
 import ./capacity_bar { CapacityBar }
 import ./cost { Cost }
@@ -15,10 +13,7 @@ data Line {
   district: Text,
   route: Text,
   interval: Text?,
-  in_rain: Int,
-  on_paper: Int,
-  on_route: Int?,
-  unfiltered: Int?,
+  holds: Capacities,
   cost: Int,
   hire: Int,
   notice: Int,
@@ -35,10 +30,7 @@ fn line_for(found: Assessment) -> Line {
     district: venue.district.title,
     route: wording.route(found.wet, day),
     interval: wording.interval_note(found.wet, day),
-    in_rain: holds_in_rain(found),
-    on_paper: paper_capacity(venue, day),
-    on_route: holds_in_quoted_rooms(found),
-    unfiltered: holds_without_filters(found),
+    holds: capacities_of(found),
     cost: found.cost(),
     hire: venue.hire,
     notice: found.notice(),
@@ -52,7 +44,7 @@ var query = data_table.Query {}
 pub view PassesTable(passes: List<Assessment>) {
   live columns = [
     data_table.column("name", "Venue and wet route", cell_class: "wrap"),
-    data_table.column("in_rain", "Holds in rain", width: 160),
+    data_table.column("holds.in_rain", "Holds in rain", width: 160),
     data_table.column("cost", "Cost", width: 140),
     data_table.column("notice", "Weather call", width: 150),
     data_table.actions_column("Shortlist"),
@@ -77,12 +69,7 @@ pub view PassesTable(passes: List<Assessment>) {
           <small class="detail route">{line.route}</small>
           if line.interval is some(note) { <small class="detail interval-note">{note}</small> }
         </div>
-        "in_rain" => <CapacityBar
-          wet={line.in_rain}
-          on_paper={line.on_paper}
-          on_route={line.on_route}
-          unfiltered={line.unfiltered}
-        />
+        "holds.in_rain" => <CapacityBar holds={line.holds}/>
         "cost" => <Cost total={line.cost} hire={line.hire}/>
         "notice" => <span class="call">{wording.lead_time(line.notice)}</span>
         else => <ShortlistButton number={line.number} name={line.name}/>
