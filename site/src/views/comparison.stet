@@ -144,7 +144,7 @@ view Answer(topic: Topic, found: Assessment) {
   venue = found.venue
 
   match topic {
-    :verdict => <Ruling found={found}/>
+    :verdict => <Outcome found={found}/>
     :capacity => <CapacityBar holds={capacities_of(found)}/>
     :cost => <Cost total={found.cost()} hire={venue.hire}/>
     :call => "{wording.lead_time(found.notice())}"
@@ -155,7 +155,7 @@ view Answer(topic: Topic, found: Assessment) {
   }
 }
 
-view Ruling(found: Assessment) {
+view Outcome(found: Assessment) {
   <b class="verdict verdict-{found.verdict().name}">{found.verdict().title}</b>
   for i, obstacle in found.obstacles key i {
     <p class="obstacle">{explain.sentence(obstacle, found)}</p>
@@ -167,9 +167,7 @@ view Access(found: Assessment) {
   (dry, wet) = (wording.access(found.dry(), found.day), wording.access(found.wet, found.day))
 
   <span class="wet-access">{wet}</span>
-  <small class="detail">
-    if dry == wet { "The same if dry" } else { "If dry: {dry.lower_ascii()}" }
-  </small>
+  <IfDry is_same={dry == wet} otherwise={dry.lower_ascii()}/>
 }
 
 view Whereabouts(stage: Stage, found: Assessment) {
@@ -179,9 +177,7 @@ view Whereabouts(stage: Stage, found: Assessment) {
   <span class="wet-space" class.spoiled={is_spoiled}>
     "{wet.name}, holds {wet.capacity.at(stage)}"
   </span>
-  <small class="detail">
-    if dry == wet { "The same if dry" } else { "If dry: {dry.name}" }
-  </small>
+  <IfDry is_same={dry == wet} otherwise={dry.name}/>
 }
 
 view Intervals(found: Assessment) {
@@ -190,11 +186,12 @@ view Intervals(found: Assessment) {
   <span class="wet-interval">
     {wording.interval_note(found.wet, found.day) else wording.interval_in(found.wet)}
   </span>
+  <IfDry is_same={dry.interval == found.wet.interval} otherwise={wording.interval_in(dry)}/>
+}
+
+// The small print under an answer for the wet day.
+view IfDry(is_same: Bool, otherwise: Str) {
   <small class="detail">
-    if dry.interval == found.wet.interval {
-      "The same if dry"
-    } else {
-      "If dry: {wording.interval_in(dry)}"
-    }
+    if is_same { "The same if dry" } else { "If dry: {otherwise}" }
   </small>
 }
