@@ -1,7 +1,7 @@
 // How the register writes its quantities.
 import ./rules/day { Day, IntervalLimit, Stage }
-import ./rules/filters { Choice, has_steps }
-import ./rules/plan { Plan }
+import ./rules/filters { Choice }
+import ./rules/plan { Plan, has_steps, longest_flight }
 import ./rules/timetable { stops }
 import ./rules/venue { District }
 
@@ -96,12 +96,10 @@ pub fn steps(count: Int) -> Text {
   if count == 0 { "Step-free" } else { count.with_noun("step", "steps") }
 }
 
-// The longest flight of steps that the day involves.
 pub fn access(plan: Plan, day: Day) -> Text {
   claim (result == "Step-free") == not has_steps(plan, day)
 
-  to_a_stage = day.stages().map(stage => plan.at(stage).steps).max() else 0
-  steps(max(to_a_stage, plan.interval?.space.steps else 0))
+  steps(longest_flight(plan, day))
 }
 
 // A venue's access, for a place where no heading names the weather.

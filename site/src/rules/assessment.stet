@@ -1,11 +1,13 @@
 // Chooses the plans that a venue's entry shows.
 import ./day { Day, Stage }
-import ./filters { Filters, has_steps, is_match }
+import ./filters { Filters, is_match }
 import ./interval { is_allowed, plans_for }
 import ./obstacle {
   Obstacle, Snag, Weather, has_two_obstacles, obstacles_to, snags_in, sunshine_adds_no_snags,
 }
-import ./plan { Plan, bill, cost_of, fewer_rooms_cost_no_more, goes_into, is_used, notice_for }
+import ./plan {
+  Plan, bill, cost_of, fewer_rooms_cost_no_more, goes_into, has_steps, is_used, notice_for,
+}
 import ./rain { keeps_everyone_dry }
 import ./venue { Hours, Space, Venue }
 

@@ -2,10 +2,10 @@
 import ./assessment { assess, best_plan, rank }
 import ./capacity { paper_capacity, tightest_fit }
 import ./day { Day, EveningGuests, Stage }
-import ./filters { Filters, has_steps, is_match }
+import ./filters { Filters, is_match }
 import ./interval { is_allowed, no_dancing_leaves_the_same_plans, plans_for }
 import ./obstacle { Snag, no_dancing_leaves_the_same_snags, obstacles_to }
-import ./plan { Plan, cost_of, kept_waiting, notice_for }
+import ./plan { Plan, cost_of, has_steps, kept_waiting, notice_for }
 import ./rain { works_in_rain }
 import ./timetable { slot_for }
 import ./venue { Venue }

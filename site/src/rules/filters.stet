@@ -4,7 +4,7 @@
 import json { Json }
 import ./day { Day, Stage }
 import ./interval { is_allowed, plans_for }
-import ./plan { Plan, bill, cost_of, notice_for }
+import ./plan { Plan, bill, cost_of, has_steps, notice_for }
 import ./rain { keeps_everyone_dry, works_in_rain }
 import ./venue { District, Hours, Pounds, Venue }
 
@@ -103,11 +103,6 @@ pub fn Filters.allow(self, venue: Venue, plan: Plan, day: Day) -> Bool {
   if @notice is some(notice) and notice_for(venue, plan, day) > notice { return false }
   if @budget is some(budget) and cost_of(venue, plan, day) > budget { return false }
   true
-}
-
-pub fn has_steps(plan: Plan, day: Day) -> Bool {
-  if plan.interval is some(interval) and interval.space.steps > 0 { return true }
-  Stage.all.any(stage => day.holds(stage) and plan.at(stage).steps > 0)
 }
 
 // Whether the venue passes, whichever district it's in.

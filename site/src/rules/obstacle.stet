@@ -1,7 +1,7 @@
 // The reasons why a plan won't do.
 import ./day { Day, Stage }
-import ./filters { Filters, has_steps }
-import ./plan { Plan, cost_of, kept_waiting, notice_for, overrun }
+import ./filters { Filters }
+import ./plan { Plan, cost_of, has_steps, kept_waiting, notice_for, overrun }
 import ./rain { interval_works, is_late, is_reset_during, works_in_rain }
 import ./venue { Venue }
 

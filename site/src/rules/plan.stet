@@ -240,3 +240,25 @@ pub fn notice_for(venue: Venue, plan: Plan, day: Day) -> Hours {
 
   notice
 }
+
+pub fn has_steps(plan: Plan, day: Day) -> Bool {
+  if plan.interval is some(interval) and interval.space.steps > 0 { return true }
+  Stage.all.any(stage => day.holds(stage) and plan.at(stage).steps > 0)
+}
+
+// A day's access is the most steps that lead to any one of its spaces.
+pub fn longest_flight(plan: Plan, day: Day) -> Size {
+  claim (result > 0) == has_steps(plan, day)
+  claim every space: Space {
+    if goes_into(space, plan, day) { space.steps <= result }
+  }
+
+  claim result == 0 or any space: Space { goes_into(space, plan, day) and space.steps == result }
+
+  var most: Size = plan.interval?.space.steps else 0
+  for stage in Stage.all {
+    if day.holds(stage) { most = max(most, plan.at(stage).steps) }
+  }
+
+  most
+}

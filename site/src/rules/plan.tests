@@ -1,6 +1,5 @@
 import ../catalog/spaces { room, tent }
 import ./capacity { tightest_fit }
-import ./filters { has_steps }
 import ./rain { works_in_rain }
 import ./samples { barn, sample_day, lawn, porch, venue_of }
 
@@ -37,7 +36,7 @@ test "a space that's booked just to wait in counts in every figure" {
     (waiting_in(tent("Tipi", (95, 0, 60, 0), steps: 2, fee: 700, notice: 24)), sample_day(80))
   venue = venue_of([barn])
   expect (cost_of(venue, plan, day), notice_for(venue, plan, day)) == (3700, 24)
-  expect has_steps(plan, day) and tightest_fit(plan, day) == 95
+  expect has_steps(plan, day) and longest_flight(plan, day) == 2 and tightest_fit(plan, day) == 95
 }
 
 test "a waiting space is paid for once, whether or not its stage is held" {
