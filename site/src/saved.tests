@@ -59,6 +59,16 @@ test "saved values that make no sense are set aside" {
     and tab.is_visible("Shortlist (1)")
 }
 
+test "a saved day is set aside if one of its numbers is out of range" {
+  (guests, evening, dinner) =
+    each((0, 0, 60), (1000, 0, 60), (77, -1, 60), (77, 1000, 60), (77, 0, 721))
+  tab = open_blank_tab()
+  lengths = "\"lengths\":\{\"ceremony\":20,\"drinks\":60,\"dinner\":{dinner},\"dancing\":0}"
+  tab.store(:local, "day", "\{\"guests\":{guests},{lengths},\"evening_guests\":{evening}}")
+  tab.visit("/venues/2")
+  expect (tab.value("Guests"), tab.value("Dinner minutes")) == ("120", "150")
+}
+
 test "the interval outlasts clearing the filters, and a reload" {
   tab = open_tab("/")
   choose(tab, "Up to 45 min")

@@ -23,9 +23,12 @@ pub fn ByStage.at<T>(self, stage: Stage) -> edit T {
   }
 }
 
-pub type Guests = Int where 1 <= it <= 999, "Enter from 1 to 999 guests."
-pub type EveningGuests = Int where 0 <= it <= 999, "Enter from 0 to 999 evening guests."
-pub type Minutes = Int where 0 <= it <= 720, "Enter from 0 to 720 minutes."
+// The limits are part of the type, which is where the form's fields get them from.
+pub type Within<least, most> = Int where least <= it <= most
+
+pub type Guests = Within<1, 999>
+pub type EveningGuests = Within<0, 999>
+pub type Minutes = Within<0, 720>
 pub type TimeOfDay = Int where 0 <= it < 1440                        // Minutes since midnight.
 pub type IntervalLimit = Int where it is 0 | 15 | 30 | 45 | 60 | 90  // In minutes, and 0 is "None".
 

@@ -1,8 +1,13 @@
 import widgets/toasts
 import ../planner
-import ../rules/day { EveningGuests, Guests, Minutes, Stage }
+import ../rules/day { ByStage, Minutes, Stage, Within }
 import ../wording
 import ./number_field { NumberField }
+
+// The times that "Starts at" offers, in minutes since midnight.
+const earliest_start = 10 * 60
+const latest_start = 19 * 60
+const half_an_hour = 30
 
 // The guest counts and the timings, which head every screen.
 pub view DayForm() {
@@ -24,84 +29,49 @@ pub view DayForm() {
     }
   }
 
-  fn step_guests(by: Int) {
-    @draft.guests = Guests.of(@draft.guests + by) else return
-    apply()
-  }
-
-  fn step_evening_guests(by: Int) {
-    @draft.evening_guests = EveningGuests.of(@draft.evening_guests + by) else return
-    apply()
-  }
-
-  fn step_length(stage: Stage, by: Int) {
-    @draft.lengths.at(stage) = Minutes.of(@draft.lengths.at(stage) + by) else return
-    apply()
-  }
-
   <section class="day" aria-label="Your wedding" on.input={apply()} on.change={apply()}>
-    <label class="guests">
-      "Guests"
-      <NumberField
-        value={edit @draft.guests}
-        now={@draft.guests}
-        least={1}
-        most={999}
-        on.step={step_guests(value)}
-      />
-    </label>
-    <label class="guests">
-      "Evening guests"
-      <NumberField
-        value={edit @draft.evening_guests}
-        now={@draft.evening_guests}
-        least={0}
-        most={999}
-        on.step={step_evening_guests(value)}
-      />
-    </label>
+    <GuestField label="Guests" count={edit @draft.guests} on.step={apply()}/>
+    <GuestField label="Evening guests" count={edit @draft.evening_guests} on.step={apply()}/>
     <label class="start">
       "Starts at"
       <select value={edit @draft.starts_at}>
-        for time in 600..=1140 by 30 {
+        for time in earliest_start..=latest_start by half_an_hour {
           <option value="{time}">{wording.clock(time)}</option>
         }
       </select>
     </label>
-    <LengthField
-      stage={:ceremony}
-      minutes={edit @draft.lengths.ceremony}
-      on.step={step_length(:ceremony, value)}
-    />
-    <LengthField
-      stage={:drinks}
-      minutes={edit @draft.lengths.drinks}
-      on.step={step_length(:drinks, value)}
-    />
-    <LengthField
-      stage={:dinner}
-      minutes={edit @draft.lengths.dinner}
-      on.step={step_length(:dinner, value)}
-    />
-    <LengthField
-      stage={:dancing}
-      minutes={edit @draft.lengths.dancing}
-      on.step={step_length(:dancing, value)}
-    />
+    for stage in Stage.all {
+      <LengthField stage={stage} lengths={edit @draft.lengths} on.step={apply()}/>
+    }
   </section>
 }
 
-view LengthField(stage: Stage, edit minutes: Minutes, on.step: Int) {
+view GuestField<least, most>(label: Str, edit count: Within<least, most>, on.step) {
+  <label class="guests">
+    {label}
+    <NumberField
+      value={edit @count}
+      now={@count}
+      on.step={
+        @count = value
+        on.step()
+      }
+    />
+  </label>
+}
+
+view LengthField(stage: Stage, edit lengths: ByStage<Minutes>, on.step) {
   <label class="length stage-{stage.name}">
     <span class="name">{stage.title}</span>
     <NumberField
       aria-label="{stage.title} minutes"
-      value={edit @minutes}
-      now={@minutes}
-      least={0}
-      most={720}
+      value={edit @lengths.at(stage)}
+      now={@lengths.at(stage)}
       unit="min"
-      on.step={on.step(value)}
+      on.step={
+        @lengths.at(stage) = value
+        on.step()
+      }
     />
     <small>
       if planner.day.holds(stage) {

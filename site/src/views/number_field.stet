@@ -1,11 +1,22 @@
 import browser
 import icons { Icon }
+import ../rules/day { Within }
 
-// A field for a whole number, which is `now` and runs from `least` to `most`. Tie its `value` to a
-// var of that range. The arrow keys, or a click on its arrows, send 1 or -1 to `on.step`.
+// A field for a whole number, whose type gives its limits. Tie its `value` to the var that `now` is
+// read from. The arrow keys, or a click on its arrows, send the next number to `on.step`.
 //
 // It's a text field, since the browser's number field drops letters unseen, and takes "2h" for 2.
-pub view NumberField(now: Int, least: Int, most: Int, unit: Str? = none, on.step: Int, ...input) {
+pub view NumberField<least, most>(
+  now: Within<least, most>,
+  unit: Str? = none,
+  on.step: Within<least, most>,
+  ...input,
+) {
+  fn step(by: Int) {
+    next = Within<least, most>.of(now + by) else return
+    on.step(next)
+  }
+
   <span class="input">
     <input
       inputmode="numeric"
@@ -15,15 +26,15 @@ pub view NumberField(now: Int, least: Int, most: Int, unit: Str? = none, on.step
       aria-valuemax={most}
       on.input={explain_refusal(event, "Enter a number from {least} to {most}, in digits only.")}
       on.keydown.enter={drop_refused_text(event)}
-      on.keydown.up.prevent={on.step(1)}
-      on.keydown.down.prevent={on.step(-1)}
+      on.keydown.up.prevent={step(1)}
+      on.keydown.down.prevent={step(-1)}
       ...
     />
     <span class="arrows" aria-hidden="true">
-      <span class="up" role="presentation" on.click={on.step(1)}>
+      <span class="up" role="presentation" on.click={step(1)}>
         <Icon name={icons.chevron_up}/>
       </span>
-      <span class="down" role="presentation" on.click={on.step(-1)}>
+      <span class="down" role="presentation" on.click={step(-1)}>
         <Icon name={icons.chevron_down}/>
       </span>
     </span>
