@@ -3,13 +3,15 @@ import ./day { Day, Stage }
 import ./filters { Filters, is_match }
 import ./interval { is_allowed, plans_for }
 import ./obstacle {
-  Obstacle, Snag, Weather, has_two_obstacles, obstacles_to, snags_in, sunshine_adds_no_snags,
+  Obstacle, Weather, disruption, has_two_obstacles, obstacles_to, snags_in, sunshine_adds_no_snags,
 }
 import ./plan {
   Plan, bill, cost_of, fewer_rooms_cost_no_more, goes_into, has_steps, is_used, notice_for,
+  stages_outdoors, uncovered_stages,
 }
 import ./rain { keeps_everyone_dry }
 import ./venue { Hours, Space, Venue }
+import ./wet_day { best_wet_plan }
 
 pub table Verdict | title: Str {
   passes          | "Passes"
@@ -59,14 +61,6 @@ pub fn Assessment.wet_spaces(self) -> List<Space> {
   @venue.spaces.filter(space => is_used(space, @wet, @day))
 }
 
-fn disruption(plan: Plan, day: Day, weather: Weather) -> Int {
-  snags_in(plan, day, weather).sum(snag => snag.disruption(plan, day))
-}
-
-fn uncovered_stages(plan: Plan, day: Day) -> Int {
-  Stage.all.count(stage => day.holds(stage) and not plan.at(stage).is_covered())
-}
-
 // The line between the two ways to fail, drawn without counting any list.
 pub spec fn is_ruled_out(venue: Venue, day: Day, filters: Filters) -> Bool {
   every plan: Plan {
@@ -78,114 +72,18 @@ pub spec fn is_near_miss(venue: Venue, day: Day, filters: Filters) -> Bool {
   not is_match(venue, day, filters) and not is_ruled_out(venue, day, filters)
 }
 
-spec fn stages_outdoors(plan: Plan, day: Day) -> Int {
-  Stage.all.count(stage => day.holds(stage) and plan.at(stage).cover == :open_air)
-}
-
-pub type Rank = (Int, Int, Int, (Int, Int, Int, Bool))
-
-// The best wet plan has the fewest obstacles. Of those, it's the one that's most under cover, then
-// the mildest, then the one with the shortest interval, and then the cheapest.
-pub fn rank(plan: Plan, venue: Venue, day: Day, filters: Filters) -> Rank {
-  (
-    obstacles_to(plan, venue, day, filters).size,
-    uncovered_stages(plan, day),
-    disruption(plan, day, :wet),
-    (plan.delay(), cost_of(venue, plan, day), notice_for(venue, plan, day), has_steps(plan, day)),
-  )
-}
-
-pub proof fn no_longer_interval_outranks_a_pass(
-  plan: Plan,
-  passing: Plan,
-  venue: Venue,
-  day: Day,
-  filters: Filters,
-) {
-  require obstacles_to(passing, venue, day, filters).is_empty()
-  require rank(plan, venue, day, filters) <= rank(passing, venue, day, filters)
-
-  claim plan.delay() <= passing.delay()
-}
-
-// Of plans that rank the same, it's the first.
-pub fn best_plan(venue: Venue, day: Day, filters: Filters) -> Plan? {
-  plans_for(venue, day, :wet).min_by(plan => rank(plan, venue, day, filters))
-}
-
 pub fn assess(venue: Venue, day: Day, filters: Filters) -> Assessment {
-  claim result.venue == venue and result.day == day and result.filters == filters
-  claim result.obstacles.is_empty() == is_match(venue, day, filters)
+  // What she relies on. The wet day's own claims are with best_wet_plan.
+  claim (result.verdict() == :passes) == is_match(venue, day, filters)
   claim (result.verdict() == :near_miss) == is_near_miss(venue, day, filters)
   claim (result.verdict() == :ruled_out) == is_ruled_out(venue, day, filters)
-  claim is_allowed(venue, result.wet, day, :wet)
-    and result.obstacles == obstacles_to(result.wet, venue, day, filters)
-  claim every plan in plans_for(venue, day, :wet) {
-    obstacles_to(plan, venue, day, filters).size >= result.obstacles.size
-  }
+  claim result.wet == best_wet_plan(venue, day, filters)
+  claim result.obstacles == obstacles_to(result.wet, venue, day, filters)
 
-  // The plan that she's shown for a venue that passes leaves nobody in the rain, and keeps to her
-  // filters.
-  claim if result.obstacles.is_empty() {
-    keeps_everyone_dry(result.wet, day) and filters.are_met(venue, result.wet, day)
-  }
+  // This one only serves other proofs.
+  claim result.venue == venue and result.day == day and result.filters == filters
 
-  // Her guests never wait longer than they have to.
-  claim every plan in plans_for(venue, day, :wet) {
-    if obstacles_to(plan, venue, day, filters).is_empty() { result.wet.delay() <= plan.delay() }
-  }
-
-  // She's never quoted more than she has to pay, unless paying less would take a longer interval.
-  claim every plan in plans_for(venue, day, :wet) {
-    if obstacles_to(plan, venue, day, filters).is_empty() and plan.delay() <= result.wet.delay() {
-      cost_of(venue, result.wet, day) <= cost_of(venue, plan, day)
-    }
-  }
-
-  // The wet day spends no more stages in the rain than any other way to miss by as few obstacles.
-  claim every plan in plans_for(venue, day, :wet) {
-    if obstacles_to(plan, venue, day, filters).size == result.obstacles.size {
-      stages_outdoors(result.wet, day) <= stages_outdoors(plan, day)
-    }
-  }
-
-  // So a missing roof is never blamed at a venue that's within one obstacle of a day under cover.
-  claim every plan in plans_for(venue, day, :wet) {
-    if stages_outdoors(plan, day) == 0 and not has_two_obstacles(plan, venue, day, filters) {
-      every stage: Stage {
-        not result.obstacles.has(:snag(Snag { stage, fault: :no_cover }))
-      }
-    }
-  }
-
-  // Of the ways to miss by as few obstacles with as much cover, she's told the mildest.
-  claim every plan in plans_for(venue, day, :wet) {
-    if obstacles_to(plan, venue, day, filters).size == result.obstacles.size
-        and stages_outdoors(plan, day) == stages_outdoors(result.wet, day) {
-      disruption(result.wet, day, :wet) <= disruption(plan, day, :wet)
-    }
-  }
-
-  // Of those that are as mild, hers has the shortest interval.
-  claim every plan in plans_for(venue, day, :wet) {
-    if obstacles_to(plan, venue, day, filters).size == result.obstacles.size
-        and stages_outdoors(plan, day) == stages_outdoors(result.wet, day)
-        and disruption(plan, day, :wet) == disruption(result.wet, day, :wet) {
-      result.wet.delay() <= plan.delay()
-    }
-  }
-
-  claim best_plan(venue, day, filters) == result.wet
-
-  best = best_plan(venue, day, filters)
-  prove best is not none  // So every venue gets a verdict.
-  wet = best else panic("every venue offers a space for each stage")
-  prove every plan: Plan {
-    if obstacles_to(plan, venue, day, filters).is_empty() {
-      uncovered_stages(plan, day) == 0 and disruption(plan, day, :wet) == 0
-    }
-  }
-
+  wet = best_wet_plan(venue, day, filters)
   Assessment { venue, day, filters, wet, obstacles: obstacles_to(wet, venue, day, filters) }
 }
 

@@ -1,5 +1,5 @@
 // What she can rely on when she invites evening guests.
-import ./assessment { assess, best_plan, rank }
+import ./assessment { assess }
 import ./capacity { paper_capacity, tightest_fit }
 import ./day { Day, EveningGuests, Stage }
 import ./filters { Filters, is_match }
@@ -9,6 +9,7 @@ import ./plan { Plan, cost_of, has_steps, kept_waiting, notice_for }
 import ./rain { works_in_rain }
 import ./timetable { slot_for }
 import ./venue { Venue }
+import ./wet_day { best_wet_plan, wet_rank }
 
 // Who's at the venue during a minute, in her own numbers.
 pub spec fn present_at(minute: Int, day: Day) -> Int {
@@ -100,15 +101,15 @@ proof fn no_dancing_leaves_the_best_plan(
   spec without = Day { ..day, evening_guests: 0 }
 
   require day.lengths.dancing == 0
-  require best_plan(venue, without, filters) == before
-  require best_plan(venue, day, filters) == after
+  require best_wet_plan(venue, without, filters) == before
+  require best_wet_plan(venue, day, filters) == after
 
   claim after == before
 
   spec plans = plans_for(venue, day, :wet)
   no_dancing_leaves_the_same_plans(venue, day, :wet)
   prove every plan in plans {
-    rank(plan, venue, day, filters) == rank(plan, venue, without, filters)
+    wet_rank(plan, venue, day, filters) == wet_rank(plan, venue, without, filters)
   } by {
     no_dancing_changes_no_rank(plan, venue, day, filters)
   }
@@ -120,7 +121,7 @@ proof fn no_dancing_changes_no_rank(plan: Plan, venue: Venue, day: Day, filters:
   require day.lengths.dancing == 0
 
   claim obstacles_to(plan, venue, day, filters) == obstacles_to(plan, venue, without, filters)
-  claim rank(plan, venue, day, filters) == rank(plan, venue, without, filters)
+  claim wet_rank(plan, venue, day, filters) == wet_rank(plan, venue, without, filters)
 
   no_dancing_leaves_the_same_snags(plan, day, :wet)
   prove cost_of(venue, plan, day) == cost_of(venue, plan, without)

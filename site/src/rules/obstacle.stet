@@ -175,3 +175,7 @@ pub fn Snag.disruption(self, plan: Plan, day: Day) -> Int {
   max(0, day.guests - unaffected) * (length - with_both_lists)
     + (plan.guests_for(day, @stage) - unaffected) * with_both_lists
 }
+
+pub fn disruption(plan: Plan, day: Day, weather: Weather) -> Int {
+  snags_in(plan, day, weather).sum(snag => snag.disruption(plan, day))
+}

@@ -262,3 +262,12 @@ pub fn longest_flight(plan: Plan, day: Day) -> Size {
 
   most
 }
+
+pub fn uncovered_stages(plan: Plan, day: Day) -> Int {
+  Stage.all.count(stage => day.holds(stage) and not plan.at(stage).is_covered())
+}
+
+// The claims' own wording of uncovered_stages.
+pub spec fn stages_outdoors(plan: Plan, day: Day) -> Int {
+  Stage.all.count(stage => day.holds(stage) and plan.at(stage).cover == :open_air)
+}

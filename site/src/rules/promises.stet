@@ -1,7 +1,5 @@
 // What she can rely on, whatever interval she allows. These lemmas each span several of the rules.
-import ./assessment {
-  Assessment, Rank, assess, best_plan, no_longer_interval_outranks_a_pass, rank,
-}
+import ./assessment { Assessment, assess }
 import ./day { Day, IntervalLimit, Stage }
 import ./evening { present_at }
 import ./filters { Filters }
@@ -10,6 +8,7 @@ import ./obstacle { obstacles_to }
 import ./plan { Plan }
 import ./timetable { is_being_reset, scene_at }
 import ./venue { Venue }
+import ./wet_day { WetRank, best_wet_plan, no_longer_interval_outranks_a_pass, wet_rank }
 
 pub proof fn the_guests_are_sheltered_at_every_minute(
   venue: Venue,
@@ -88,28 +87,28 @@ proof fn the_best_plan_stays_best(
   spec longer = day.allowing(limit)
 
   require limit >= day.longest_interval and obstacles_to(before, venue, day, filters).is_empty()
-  require best_plan(venue, day, filters) == before
-  require best_plan(venue, longer, filters) == after
+  require best_wet_plan(venue, day, filters) == before
+  require best_wet_plan(venue, longer, filters) == after
 
   claim after == before
 
   spec plans = plans_for(venue, longer, :wet)
   a_longer_limit_only_adds_plans(venue, day, limit)
   prove every plan in plans {
-    rank(plan, venue, longer, filters) == rank(plan, venue, day, filters)
+    wet_rank(plan, venue, longer, filters) == wet_rank(plan, venue, day, filters)
   } by {
     the_limit_changes_no_rank(plan, venue, day, filters, limit)
   }
 
   // The old plan still passes, so the new one's interval is no longer.
   prove plans.has(before)
-  prove plans.min_by(plan => rank(plan, venue, day, filters)) == after
-  prove rank(after, venue, day, filters) <= rank(before, venue, day, filters)
+  prove plans.min_by(plan => wet_rank(plan, venue, day, filters)) == after
+  prove wet_rank(after, venue, day, filters) <= wet_rank(before, venue, day, filters)
   no_longer_interval_outranks_a_pass(after, before, venue, day, filters)
   prove after.delay() <= day.longest_interval
   the_best_is_still_best_among_fewer(
     plans,
-    plan => rank(plan, venue, day, filters),
+    plan => wet_rank(plan, venue, day, filters),
     plan => plan.delay() <= day.longest_interval,
   )
 }
@@ -121,12 +120,12 @@ proof fn the_limit_changes_no_rank(
   filters: Filters,
   limit: IntervalLimit,
 ) {
-  claim rank(plan, venue, day.allowing(limit), filters) == rank(plan, venue, day, filters)
+  claim wet_rank(plan, venue, day.allowing(limit), filters) == wet_rank(plan, venue, day, filters)
 }
 
 proof fn the_best_is_still_best_among_fewer(
   plans: [Plan],
-  key: fn(Plan) -> Rank,
+  key: fn(Plan) -> WetRank,
   is_kept: fn(Plan) -> Bool,
 ) {
   claim if plans.min_by(key) is some(best) and is_kept(best) {
