@@ -1,6 +1,7 @@
 // Venues and days for the tests of the rules.
 import ../catalog/spaces { outdoors, room }
-import ./day { ByStage, Day, EveningGuests, Guests, IntervalLimit, Minutes }
+import ./day { ByStage, Day, EveningGuests, Guests, IntervalLimit, Minutes, Stage }
+import ./plan { Plan }
 import ./venue { Space, Venue }
 
 // A day to try the rules on. Its dinner and dancing are shorter than those of the day that the page
@@ -30,6 +31,8 @@ pub fn venue_of(spaces: [Space]) -> Venue {
     spaces,
   }
 }
+
+pub fn route(plan: Plan) -> Text { Stage.all.map(stage => plan.at(stage).name).join(", ") }
 
 // It holds everyone, but takes an hour to lay for dinner.
 pub const barn = room("Barn", (100, 150, 100, 120), reset: (0, 60, 0))
