@@ -2,11 +2,11 @@
 import ./assessment { Assessment }
 import ./capacity { holds_in_rain }
 import ./day { Day, Guests, IntervalLimit, Minutes, Stage, interval_limits }
+import ./extra_time { extra_times_to_try }
 import ./filters { is_match }
 import ./interval { is_allowed, plans_for }
 import ./plan { Plan }
 import ./rain { keeps_everyone_dry, works_in_rain }
-import ./venue { Space }
 
 pub type IntervalLength = Int where 1 <= it <= 90
 pub type Remedy = lengthen(stage: Stage, to: Minutes) | pause(IntervalLength) | invite(Guests)
@@ -96,89 +96,16 @@ pub fn remedy_for(found: Assessment) -> Remedy? {
   ideas.first_where(idea => is_match(found.venue, idea.applied_to(found.day), found.filters))
 }
 
-// The least extra time that helps has to let some reset finish exactly, or get the guests out of
-// some space just as the evening guests arrive. That needn't be in the plan that she's shown, which
-// may have gone outdoors to avoid a reset.
+// The least extra time comes first.
 fn longer_stages(found: Assessment) -> List<Remedy> {
   claim every idea in result {
     idea is :lengthen(stage, minutes) and 0 < found.day.lengths.at(stage) < minutes
   }
 
-  (day, stages, spaces) = (found.day, found.day.stages(), found.venue.spaces[..])
-  waits = waits_to_try(found)
-  var extras = List<(Int, Stage)>()
-  for at, left in stages {
-    invariant only_lengthen(extras, day)
-
-    for back in stages[at + 1..] {
-      invariant only_lengthen(extras, day)
-
-      between = stages.filter(stage => left.is_before(stage) and stage.is_before(back))
-      for extra in spaces.flat_map(space => time_wanted(space, left, back, day, waits)) {
-        invariant only_lengthen(extras, day)
-
-        for stage in reverse between { extras.push((extra, stage)) }
-      }
-
-      before_evening = stages.filter(stage => left.is_before(stage) and stage != :dancing)
-      for extra in spaces.flat_map(space => time_to_move_on(space, left, back, day)) {
-        invariant only_lengthen(extras, day)
-
-        for stage in reverse before_evening { extras.push((extra, stage)) }
-      }
-    }
-  }
-
-  extras.sorted_by(((extra, _)) => extra).filter_map(((extra, stage)) => {
-    some(Remedy.lengthen(stage, try Minutes.of(day.lengths.at(stage) + extra)))
+  extra_times_to_try(found).sorted_by(extra => extra.minutes).filter_map(extra => {
+    minutes = try Minutes.of(found.day.lengths.at(extra.stage) + extra.minutes)
+    some(Remedy.lengthen(extra.stage, minutes))
   })
-}
-
-spec fn only_lengthen(extras: [(Int, Stage)], day: Day) -> Bool {
-  every extra in extras { extra.0 > 0 and day.holds(extra.1) }
-}
-
-// How much of a reset an interval might cover: none, or the most that she allows. Another room's
-// interval helps only if its waiting space can't just take over a stage, as when that space is too
-// small for the evening guests.
-fn waits_to_try(found: Assessment) -> List<Int> {
-  var waits: List<Int> = [0]
-  if found.day.longest_interval == 0 { return waits }
-
-  waits.push(found.day.longest_interval)
-  if found.day.evening_guests_coming() == 0 { return waits }
-
-  for plan in plans_for(found.venue, Day { ..found.day, evening_guests: 0 }, :wet) {
-    if not waits.has(plan.delay()) { waits.push(plan.delay()) }
-  }
-
-  waits
-}
-
-// How much longer the guests must stay away for the space's reset to finish exactly, after an
-// interval of each length.
-fn time_wanted(space: Space, left: Stage, back: Stage, day: Day, waits: [Int]) -> List<Int> {
-  claim every extra in result { extra > 0 }
-
-  // They may wait in a space that isn't offered for the stage before.
-  if not (space.offers(left) or day.longest_interval > 0) { return [] }
-  waits.map(wait => lateness(space, left, back, day) - wait).filter(extra => extra > 0)
-}
-
-// An interval for the space's reset puts back each later stage. This is how much more time would
-// have one of them start just as the evening guests arrive, so that they miss the space before it.
-fn time_to_move_on(space: Space, left: Stage, back: Stage, day: Day) -> List<Int> {
-  claim every extra in result { extra > 0 }
-
-  if day.evening_guests_coming() == 0 or day.longest_interval == 0 { return [] }
-  day.stages()
-    .filter(stage => not stage.is_before(back) and stage != :dancing)
-    .map(stage => day.start(stage) + lateness(space, left, back, day) - day.evening_arrival())
-    .filter(extra => extra > 0)
-}
-
-fn lateness(space: Space, left: Stage, back: Stage, day: Day) -> Int {
-  day.end(left) + space.reset.at(back) - day.start(back)
 }
 
 // There's one idea at most.

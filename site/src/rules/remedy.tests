@@ -124,3 +124,9 @@ test "a longer stage has only to make up what another room's interval doesn't" {
   day = sample_day(80, drinks: 10, dinner: 10, interval: 15, evening: 20)
   expect remedy_for(assess(venue, day, Filters {})) == some(:lengthen(:dinner, 58 - 13))
 }
+
+test "of two stages that could take the extra time, the later one gets it" {
+  hall = room("Hall", (80, 0, 0, 80), reset: (0, 0, 220))
+  venue = venue_of([hall, room("Dining Room", (0, 80, 80, 0))])
+  expect remedy_for(assess(venue, sample_day(80), Filters {})) == some(:lengthen(:dinner, 130))
+}
