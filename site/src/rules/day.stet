@@ -33,6 +33,9 @@ pub type TimeOfDay = Int where 0 <= it < 1440                        // Minutes 
 pub type IntervalLimit = Int where it is 0 | 15 | 30 | 45 | 60 | 90  // In minutes, and 0 is "None".
 
 pub const interval_limits: List<IntervalLimit> = [0, 15, 30, 45, 60, 90]
+pub const max_interval: IntervalLimit = 90
+
+expect interval_limits.max() == max_interval
 
 // The stages follow each other with no gaps, until a venue's plan adds an interval. One that lasts
 // 0 minutes isn't held at the venue.

@@ -1,14 +1,14 @@
 // Looks for one change to the day that would get a venue through.
 import ./assessment { Assessment }
 import ./capacity { holds_in_rain }
-import ./day { Day, Guests, IntervalLimit, Minutes, Stage, interval_limits }
+import ./day { Day, Guests, IntervalLimit, Minutes, Stage, interval_limits, max_interval }
 import ./extra_time { extra_times_to_try }
 import ./filters { is_match }
 import ./interval { is_allowed, plans_for }
 import ./plan { Plan }
 import ./rain { keeps_everyone_dry, works_in_rain }
 
-pub type IntervalLength = Int where 1 <= it <= 90
+pub type IntervalLength = Int where 1 <= it <= max_interval
 pub type Remedy = lengthen(stage: Stage, to: Minutes) | pause(IntervalLength) | invite(Guests)
 
 pub fn smallest_limit_for(minutes: IntervalLength) -> IntervalLimit {
@@ -65,7 +65,7 @@ pub fn Remedy.undone(self, before: Day, now: Day) -> Day {
 
 // Whether the plan would pass, if she allowed the longest interval that she can.
 spec fn could_pass(plan: Plan, found: Assessment) -> Bool {
-  day = Day { ..found.day, longest_interval: 90 }
+  day = Day { ..found.day, longest_interval: max_interval }
   is_allowed(found.venue, plan, day, :wet)
     and keeps_everyone_dry(plan, day)
     and found.filters.are_met(found.venue, plan, day)
@@ -92,8 +92,14 @@ pub fn remedy_for(found: Assessment) -> Remedy? {
   claim if result is some(:pause(minutes)) { is_shortest_interval(minutes, found) }
 
   if found.obstacles.is_empty() { return none }
-  ideas = longer_stages(found) + shortest_interval(found) + shorter_list(found)
-  ideas.first_where(idea => is_match(found.venue, idea.applied_to(found.day), found.filters))
+  if longer_stages(found).first_where(idea => idea.works_for(found)) is some(idea) { return idea }
+  if shortest_interval(found) is some(idea) and idea.works_for(found) { return idea }
+  if shorter_list(found) is some(idea) and idea.works_for(found) { return idea }
+  none
+}
+
+fn Remedy.works_for(self, found: Assessment) -> Bool {
+  is_match(found.venue, @applied_to(found.day), found.filters)
 }
 
 // The least extra time comes first.
@@ -108,26 +114,23 @@ fn longer_stages(found: Assessment) -> List<Remedy> {
   })
 }
 
-// There's one idea at most.
-fn shortest_interval(found: Assessment) -> List<Remedy> {
-  claim every idea in result {
+fn shortest_interval(found: Assessment) -> Remedy? {
+  claim if result is some(idea) {
     idea is :pause(minutes) and is_shortest_interval(minutes, found)
   }
 
-  (venue, day) = (found.venue, found.day.allowing(90))
+  (venue, day) = (found.venue, found.day.allowing(max_interval))
   working = plans_for(venue, day, :wet)
     .filter(plan => works_in_rain(plan, day) and found.filters.allow(venue, plan, day))
-  best = working.min_by(plan => plan.delay()) else return []
-  minutes = IntervalLength.of(best.delay()) else return []
-  [:pause(minutes)]
+  best = try working.min_by(plan => plan.delay())
+  Remedy.pause(try IntervalLength.of(best.delay()))
 }
 
-// There's one idea at most.
-fn shorter_list(found: Assessment) -> List<Remedy> {
-  claim every idea in result {
+fn shorter_list(found: Assessment) -> Remedy? {
+  claim if result is some(idea) {
     idea is :invite(guests) and guests < found.day.guests and guests == holds_in_rain(found)
   }
 
-  guests = Guests.of(holds_in_rain(found)) else return []
-  if guests < found.day.guests { [:invite(guests)] } else { [] }
+  guests = try Guests.of(holds_in_rain(found))
+  if guests < found.day.guests { Remedy.invite(guests) } else { none }
 }
