@@ -3,11 +3,9 @@
 import ./assessment { Assessment }
 import ./day { Stage }
 import ./interval { is_allowed, plans_for }
-import ./obstacle { disruption, snags_in, sunshine_adds_no_snags }
-import ./plan {
-  Plan, bill, fewer_rooms_cost_no_more, goes_into, has_steps, notice_for, stages_outdoors,
-  uncovered_stages,
-}
+import ./lemmas/sunshine { fewer_rooms_cost_no_more, sunshine_adds_no_snags }
+import ./obstacle { disruption, snags_in }
+import ./plan { Plan, bill, goes_into, has_steps, notice_for, stages_outdoors, uncovered_stages }
 import ./rain { keeps_everyone_dry }
 import ./venue { Space }
 

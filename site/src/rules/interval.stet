@@ -1,5 +1,5 @@
 // Which intervals a day may have, and so which plans there are to choose from.
-import ./day { Day, IntervalLimit, Minutes, Stage }
+import ./day { Day, Minutes, Stage }
 import ./obstacle { Weather }
 import ./plan { Interval, Plan, is_offered, overrun, plans_at }
 import ./rain { Visit, end_of, is_return }
@@ -39,6 +39,8 @@ pub fn plans_for(venue: Venue, day: Day, weather: Weather) -> List<Plan> {
   }
 
   claim not result.is_empty()
+
+  // This one gives their order, and only serves the proofs in lemmas/.
   claim if day.longest_interval == 0 {
     result == plans_at(venue)
   } else {
@@ -61,7 +63,7 @@ pub fn plans_for(venue: Venue, day: Day, weather: Weather) -> List<Plan> {
 }
 
 // Every plan that has an interval, of any length.
-fn paused_plans(venue: Venue, day: Day, weather: Weather) -> List<Plan> {
+internal fn paused_plans(venue: Venue, day: Day, weather: Weather) -> List<Plan> {
   claim every plan: Plan {
     result.has(plan) == (is_offered(venue, plan) and has_fair_interval(venue, plan, day, weather))
   }
@@ -81,7 +83,7 @@ fn paused_plans(venue: Venue, day: Day, weather: Weather) -> List<Plan> {
 }
 
 // The same rooms, with an interval of any length before one stage or another.
-fn with_intervals(plan: Plan, venue: Venue, day: Day, weather: Weather) -> List<Plan> {
+internal fn with_intervals(plan: Plan, venue: Venue, day: Day, weather: Weather) -> List<Plan> {
   require plan.interval is none
   claim every paused: Plan {
     result.has(paused)
@@ -92,7 +94,7 @@ fn with_intervals(plan: Plan, venue: Venue, day: Day, weather: Weather) -> List<
   Stage.all.flat_map(stage => with_interval_before(stage, plan, venue, day, weather))
 }
 
-fn with_interval_before(
+internal fn with_interval_before(
   stage: Stage,
   plan: Plan,
   venue: Venue,
@@ -120,69 +122,6 @@ fn with_interval_before(
   shelters.map(space => Plan { ..plan, interval: Interval { before: stage, minutes, space } })
 }
 
-pub proof fn no_dancing_leaves_the_same_plans(venue: Venue, day: Day, weather: Weather) {
-  spec without = Day { ..day, evening_guests: 0 }
-
-  require day.lengths.dancing == 0
-  require plans_for(venue, day, weather) returns _ and plans_for(venue, without, weather) returns _
-
-  claim plans_for(venue, day, weather) == plans_for(venue, without, weather)
-
-  if day.longest_interval > 0 {
-    spec one = day.allowing(0)
-    spec other = without.allowing(0)
-    prove every plan in plans_at(venue) {
-      every stage: Stage {
-        with_interval_before(stage, plan, venue, one, weather)
-          == with_interval_before(stage, plan, venue, other, weather)
-      }
-    }
-
-    prove every plan in plans_at(venue) {
-      with_intervals(plan, venue, one, weather) == with_intervals(plan, venue, other, weather)
-    }
-  }
+internal spec fn within(plans: [Plan], limit: Int) -> [Plan] {
+  plans.filter(plan => plan.delay() <= limit)
 }
-
-pub proof fn a_longer_limit_only_adds_plans(venue: Venue, day: Day, limit: IntervalLimit) {
-  require limit >= day.longest_interval
-  require plans_for(venue, day, :wet) returns _
-    and plans_for(venue, day.allowing(limit), :wet) returns _
-
-  claim plans_for(venue, day, :wet)
-    == within(plans_for(venue, day.allowing(limit), :wet), day.longest_interval)
-
-  if limit > 0 {
-    spec unbroken = plans_at(venue)
-    spec paused = paused_plans(venue, day.allowing(limit).allowing(0), :wet)
-    a_shorter_limit_picks_from_a_longer(unbroken, paused, day.longest_interval, limit)
-  }
-}
-
-proof fn a_shorter_limit_picks_from_a_longer(
-  unbroken: [Plan],
-  paused: [Plan],
-  shorter: Int,
-  longer: Int,
-) {
-  require 0 <= shorter <= longer
-  require every plan in unbroken { plan.delay() == 0 }
-  require every plan in paused { plan.delay() > 0 }
-
-  claim within(unbroken + within(paused, longer), shorter) == unbroken + within(paused, shorter)
-  claim within(paused, 0).is_empty()
-
-  two_limits_come_to_the_shorter(paused, shorter, longer)
-}
-
-proof fn two_limits_come_to_the_shorter(plans: [Plan], shorter: Int, longer: Int) {
-  require shorter <= longer
-
-  claim within(within(plans, longer), shorter) == within(plans, shorter)
-
-  if plans.size > 0 {
-    two_limits_come_to_the_shorter(plans[..plans.size - 1], shorter, longer)
-  }
-}
-
-spec fn within(plans: [Plan], limit: Int) -> [Plan] { plans.filter(plan => plan.delay() <= limit) }

@@ -65,7 +65,7 @@ spec fn has_no_repeats<T: Equal>(items: [T]) -> Bool {
   }
 }
 
-fn snags_at(stage: Stage, plan: Plan, day: Day, weather: Weather) -> List<Snag> {
+internal fn snags_at(stage: Stage, plan: Plan, day: Day, weather: Weather) -> List<Snag> {
   claim result.is_empty()
     == (not day.holds(stage)
       or (overrun(plan, day, stage) == 0
@@ -107,22 +107,6 @@ pub fn snags_in(plan: Plan, day: Day, weather: Weather) -> List<Snag> {
   claim has_no_repeats(result)
 
   Stage.all.flat_map(stage => snags_at(stage, plan, day, weather))
-}
-
-pub proof fn sunshine_adds_no_snags(plan: Plan, day: Day) {
-  claim snags_in(plan, day, :dry).size <= snags_in(plan, day, :wet).size
-}
-
-pub proof fn no_dancing_leaves_the_same_snags(plan: Plan, day: Day, weather: Weather) {
-  spec without = Day { ..day, evening_guests: 0 }
-
-  require day.lengths.dancing == 0
-
-  claim snags_in(plan, day, weather) == snags_in(plan, without, weather)
-
-  prove every stage: Stage {
-    snags_at(stage, plan, day, weather) == snags_at(stage, plan, without, weather)
-  }
 }
 
 // All that stands between a wet plan and a pass.

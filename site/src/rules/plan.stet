@@ -197,18 +197,6 @@ pub fn cost_of(venue: Venue, plan: Plan, day: Day) -> Int {
   venue.hire + Stage.all.sum(stage => fee_due(plan, day, stage)) + waiting_fee(plan, day)
 }
 
-pub proof fn fewer_rooms_cost_no_more(venue: Venue, plan: Plan, booked: Plan, day: Day) {
-  require every stage: Stage {
-    if day.holds(stage) and plan.at(stage).fee > 0 { is_used(plan.at(stage), booked, day) }
-  }
-
-  require if plan.interval is some(interval) and interval.space.fee > 0 {
-    is_used(interval.space, booked, day)
-  }
-
-  claim bill(venue, plan, day) <= bill(venue, booked, day)
-}
-
 // A space is paid for at its first use.
 fn fee_due(plan: Plan, day: Day, stage: Stage) -> Pounds {
   if day.holds(stage) and previous_use(plan, day, stage) is none { plan.at(stage).fee } else { 0 }

@@ -3,12 +3,9 @@ import ./assessment { Assessment, assess }
 import ./day { Day, IntervalLimit, Stage }
 import ./evening { present_at }
 import ./filters { Filters }
-import ./interval { a_longer_limit_only_adds_plans, plans_for }
-import ./obstacle { obstacles_to }
-import ./plan { Plan }
+import ./lemmas/longer_interval { the_best_plan_stays_best }
 import ./timetable { is_being_reset, scene_at }
 import ./venue { Venue }
-import ./wet_day { WetRank, best_wet_plan, no_longer_interval_outranks_a_pass, wet_rank }
 
 pub proof fn the_guests_are_sheltered_at_every_minute(
   venue: Venue,
@@ -74,61 +71,4 @@ pub proof fn a_longer_limit_keeps_a_pass_as_it_is(
   }
 
   the_best_plan_stays_best(before.wet, after.wet, venue, day, filters, limit)
-}
-
-proof fn the_best_plan_stays_best(
-  before: Plan,
-  after: Plan,
-  venue: Venue,
-  day: Day,
-  filters: Filters,
-  limit: IntervalLimit,
-) {
-  spec longer = day.allowing(limit)
-
-  require limit >= day.longest_interval and obstacles_to(before, venue, day, filters).is_empty()
-  require best_wet_plan(venue, day, filters) == before
-  require best_wet_plan(venue, longer, filters) == after
-
-  claim after == before
-
-  spec plans = plans_for(venue, longer, :wet)
-  a_longer_limit_only_adds_plans(venue, day, limit)
-  prove every plan in plans {
-    wet_rank(plan, venue, longer, filters) == wet_rank(plan, venue, day, filters)
-  } by {
-    the_limit_changes_no_rank(plan, venue, day, filters, limit)
-  }
-
-  // The old plan still passes, so the new one's interval is no longer.
-  prove plans.has(before)
-  prove plans.min_by(plan => wet_rank(plan, venue, day, filters)) == after
-  prove wet_rank(after, venue, day, filters) <= wet_rank(before, venue, day, filters)
-  no_longer_interval_outranks_a_pass(after, before, venue, day, filters)
-  prove after.delay() <= day.longest_interval
-  the_best_is_still_best_among_fewer(
-    plans,
-    plan => wet_rank(plan, venue, day, filters),
-    plan => plan.delay() <= day.longest_interval,
-  )
-}
-
-proof fn the_limit_changes_no_rank(
-  plan: Plan,
-  venue: Venue,
-  day: Day,
-  filters: Filters,
-  limit: IntervalLimit,
-) {
-  claim wet_rank(plan, venue, day.allowing(limit), filters) == wet_rank(plan, venue, day, filters)
-}
-
-proof fn the_best_is_still_best_among_fewer(
-  plans: [Plan],
-  key: fn(Plan) -> WetRank,
-  is_kept: fn(Plan) -> Bool,
-) {
-  claim if plans.min_by(key) is some(best) and is_kept(best) {
-    plans.filter(is_kept).min_by(key) == best
-  }
 }

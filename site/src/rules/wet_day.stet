@@ -100,16 +100,3 @@ pub fn best_wet_plan(venue: Venue, day: Day, filters: Filters) -> Plan {
 
   best else panic("every venue offers a space for each stage")
 }
-
-pub proof fn no_longer_interval_outranks_a_pass(
-  plan: Plan,
-  passing: Plan,
-  venue: Venue,
-  day: Day,
-  filters: Filters,
-) {
-  require obstacles_to(passing, venue, day, filters).is_empty()
-  require wet_rank(plan, venue, day, filters) <= wet_rank(passing, venue, day, filters)
-
-  claim plan.delay() <= passing.delay()
-}
