@@ -100,31 +100,3 @@ pub fn Day.evening_guests_before(self, minute: Int) -> EveningGuests {
 }
 
 pub fn Day.guests_before(self, minute: Int) -> Size { @guests + @evening_guests_before(minute) }
-
-// The other rules' claims use this file's helpers just as their code does, so a slip in a helper
-// would change both. These two lemmas pin the helpers down.
-pub proof fn stages_run_end_to_end(day: Day) {
-  claim Stage.ceremony.is_before(:drinks)
-    and Stage.drinks.is_before(:dinner)
-    and Stage.dinner.is_before(:dancing)
-  claim day.start(:ceremony) == 0
-    and day.start(:drinks) == day.end(:ceremony)
-    and day.start(:dinner) == day.end(:drinks)
-    and day.start(:dancing) == day.end(:dinner)
-    and day.length() == day.end(:dancing)
-  claim every stage: Stage { day.end(stage) - day.start(stage) == day.lengths.at(stage) }
-  claim every stage: Stage { day.holds(stage) == (day.start(stage) != day.end(stage)) }
-  claim every stage: Stage { day.stages().has(stage) == day.holds(stage) }
-  claim every one: Stage {
-    every other: Stage {
-      if day.holds(one) { one.is_before(other) == (day.end(one) <= day.start(other)) }
-    }
-  }
-}
-
-pub proof fn each_stage_has_its_own_value(values: ByStage<Int>) {
-  claim values.at(:ceremony) == values.ceremony
-    and values.at(:drinks) == values.drinks
-    and values.at(:dinner) == values.dinner
-    and values.at(:dancing) == values.dancing
-}

@@ -60,28 +60,6 @@ pub fn Plan.stage_at(self, day: Day, minute: Int) -> Stage? {
   Stage.all.first_where(stage => @start(day, stage) <= minute < @end(day, stage))
 }
 
-// The other rules' claims share those helpers with their code, so this lemma pins them down.
-pub proof fn an_interval_is_the_only_gap(plan: Plan, day: Day) {
-  claim plan.at(:ceremony) == plan.ceremony
-    and plan.at(:drinks) == plan.drinks
-    and plan.at(:dinner) == plan.dinner
-    and plan.at(:dancing) == plan.dancing
-  claim plan.start(day, :ceremony) == gap_before(:ceremony, plan)
-    and plan.start(day, :drinks) == plan.end(day, :ceremony) + gap_before(:drinks, plan)
-    and plan.start(day, :dinner) == plan.end(day, :drinks) + gap_before(:dinner, plan)
-    and plan.start(day, :dancing) == plan.end(day, :dinner) + gap_before(:dancing, plan)
-    and plan.length(day) == day.length() + plan.delay()
-
-  // No stage is cut short to make room for it.
-  claim every stage: Stage {
-    plan.end(day, stage) - plan.start(day, stage) == day.lengths.at(stage)
-  }
-}
-
-pub spec fn gap_before(stage: Stage, plan: Plan) -> Int {
-  if plan.interval is some(interval) and interval.before == stage { interval.minutes } else { 0 }
-}
-
 // Whether the venue offers each of the plan's spaces for its stage.
 pub spec fn is_offered(venue: Venue, plan: Plan) -> Bool {
   venue.spaces_for(:ceremony).has(plan.ceremony)

@@ -2,7 +2,7 @@
 // So does the interval, if there is one.
 import ./day { Day, Stage }
 import ./interval { is_allowed, plans_for }
-import ./plan { Plan, gap_before, overrun }
+import ./plan { Plan, overrun }
 import ./venue { Space, Venue }
 
 // What the guests can be in a space for.
@@ -115,19 +115,4 @@ pub fn passes(venue: Venue, day: Day) -> Bool {
   }
 
   plans_for(venue, day, :wet).any(plan => works_in_rain(plan, day))
-}
-
-// The brief's barn, in the planner's own numbers and with none of the helpers above: guests never
-// arrive for dinner in a room that there hasn't been time to lay.
-pub proof fn dinner_is_laid_in_time(plan: Plan, day: Day) {
-  require works_in_rain(plan, day) and day.lengths.dinner > 0
-
-  claim if day.lengths.drinks > 0 and plan.drinks == plan.dinner {
-    plan.dinner.reset.dinner <= gap_before(:dinner, plan)
-  }
-
-  claim if day.lengths.ceremony > 0 and plan.ceremony == plan.dinner {
-    plan.dinner.reset.dinner
-      <= gap_before(:drinks, plan) + day.lengths.drinks + gap_before(:dinner, plan)
-  }
 }

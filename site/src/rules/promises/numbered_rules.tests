@@ -1,7 +1,6 @@
-import ./capacity { holds_in_rain }
-import ./remedy { remedy_for }
-import ./samples { World }
+import ../samples { World }
 
+// This is the part of rule 8 that isn't proved.
 test "with no dancing, evening guests change no dry day, figure or suggestion" (world: World) {
   venue = world.venue(15)
   without = world.day(7, interval: each(0, 30)).with_length(:dancing, 0)
