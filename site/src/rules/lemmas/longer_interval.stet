@@ -72,18 +72,6 @@ proof fn a_shorter_limit_picks_from_a_longer(
 
   claim within(unbroken + within(paused, longer), shorter) == unbroken + within(paused, shorter)
   claim within(paused, 0).is_empty()
-
-  two_limits_come_to_the_shorter(paused, shorter, longer)
-}
-
-proof fn two_limits_come_to_the_shorter(plans: [Plan], shorter: Int, longer: Int) {
-  require shorter <= longer
-
-  claim within(within(plans, longer), shorter) == within(plans, shorter)
-
-  if plans.size > 0 {
-    two_limits_come_to_the_shorter(plans[..plans.size - 1], shorter, longer)
-  }
 }
 
 proof fn the_limit_changes_no_rank(

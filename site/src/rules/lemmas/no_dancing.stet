@@ -54,9 +54,11 @@ pub proof fn no_dancing_leaves_the_same_rank(plan: Plan, venue: Venue, day: Day,
   claim wet_rank(plan, venue, day, filters) == wet_rank(plan, venue, without, filters)
 
   no_dancing_leaves_the_same_snags(plan, day, :wet)
+
+  // The rest of the rank is the same too, part by part.
   prove cost_of(venue, plan, day) == cost_of(venue, plan, without)
-  prove notice_for(venue, plan, day) == notice_for(venue, plan, without)
-  prove has_steps(plan, day) == has_steps(plan, without)
+    and notice_for(venue, plan, day) == notice_for(venue, plan, without)
+    and has_steps(plan, day) == has_steps(plan, without)
   prove every snag: Snag { snag.disruption(plan, day) == snag.disruption(plan, without) }
 }
 
