@@ -87,7 +87,11 @@ pub fn Assessment.needs_booking(self, space: Space) -> Bool {
   (space.fee > 0 or space.notice > 0) and not is_used(space, @wet, @day)
 }
 
-pub fn Assessment.dry(self) -> Plan { best_dry_plan(self) }
+pub fn Assessment.dry(self) -> Plan {
+  claim result == best_dry_plan(self)  // So that function's claims cover what the screens get.
+
+  best_dry_plan(self)
+}
 
 pub fn Assessment.plan(self, weather: Weather) -> Plan {
   if weather == :dry { @dry() } else { @wet }

@@ -178,7 +178,8 @@ pub proof fn rule_7_no_interval_is_longer_than_she_allows(found: Assessment) {
 }
 
 // Rule 8. Inviting more evening guests never brings a venue into the results. If none are coming,
-// they have no part in it. For the dry day and the suggestion, that's only tested.
+// they have no part in any verdict, room or figure. For the dry day and the suggestion, that's only
+// tested.
 pub proof fn rule_8_more_evening_guests_bring_no_venue_in(
   venue: Venue,
   day: Day,
