@@ -1,34 +1,71 @@
 # Wet Weather Venue Register
 
-A register of 42 made-up wedding venues, filtered by whether the whole day still works when it rains.
+This register of 42 made-up wedding venues is for a planner who needs to know where everyone will go
+if it rains. A brochure's capacity assumes sunshine. You give the register your guest list and timings,
+and it lists the venues where the whole day still works under cover, and says what goes wrong at the rest.
+
 It's a web page with no server, written in Stet. Stet's pages are experimental, and this one has been
 tried only in Chromium.
 
-Enter the guest count, any evening guests and the length of each stage, and then narrow by district, cost,
-access and how late the weather call can be made. You can also allow an interval, in which the guests wait
-next door while a room is reset. Open a venue to see its dry day and its wet day side by side, and
-press **Play the day** to watch the guests move from room to room. Near misses are below the results,
-each with its one obstacle. Bookmark venues to compare them under **Shortlist**. Your browser keeps
-the day, the filters and the shortlist, and all its tabs share them.
+## Starting it
+
+You need Stet and Node 22.15 or later. The tests need Chromium too.
 
     stet run --watch    # serves it at http://127.0.0.1:8080
     stet prove          # proves the claims
-    stet test           # runs the tests, which need Node 22.15 or later, and Chromium
+    stet test           # runs the tests
     stet release        # writes the site to site/dist
 
 A host has to serve index.html for addresses such as /venues/1 and /shortlist.
 
+## An example
+
+A first visit shows the *opening day*: 120 guests at 14:00, with 30 minutes for the ceremony, 90 for
+drinks, 150 for dinner and 210 for dancing.
+
+1. Open the page. It says "23 of 42 venues pass for 120 guests".
+2. Scroll down to "10 near misses", and open **Thornbury Court**. Its entry says "The Saloon needs
+   1 h 45 min to reset for dinner, and stands empty for only 1 h 30 min." That is, rain puts the ceremony
+   in the Saloon, and the staff can't lay it for dinner before the drinks are over.
+3. Press **Play the day** to watch the guests move from room to room, in sunshine and in rain.
+4. The entry adds "It would pass with 1 h 45 min for drinks." Press **Try that**. A notice says "Drinks
+   went from 90 to 105 minutes.", and the verdict becomes "Passes for 120 guests".
+5. Press the **Shortlist** button by the venue's name, and then **Shortlist (1)** at the top of the page.
+   That's where you compare venues, and print the comparison.
+
+For your own wedding, enter its numbers in the form on any screen. Then narrow the results by district,
+cost, access and how late you can decide about the weather.
+
+## The words that it uses
+
+- A **stage** is the ceremony, drinks, dinner or dancing. A **space** is a room, tent or outdoor area.
+  A roof or canvas counts as cover.
+- A **reset** is the time that the staff need to lay out a used space for a later stage.
+- An **interval** is a pause that you can allow, in which the guests wait next door for a reset.
+- A **plan** is a space for each stage, and perhaps an interval. The **wet day** is a venue's best plan
+  for rain, which its verdict and its quote are about. Its spaces are the **backup rooms**. The **dry
+  day** is the plan for sunshine.
+- The **weather call** is how far ahead you have to choose the wet day, given the **notice** that it needs.
+- A **snag** is one thing wrong at one stage: its space is too small, has no roof or is being reset. An
+  **obstacle** is a snag, or a cost, access or weather-call filter that isn't met.
+- A venue's **verdict** goes by its wet day. It **passes** with no obstacle, is a **near miss** with one,
+  and is **ruled out** with more. Those that pass are the **results**.
+- The **day list** is the number in "Guests". **Evening guests** are extra, and are invited for the dancing.
+
 ## The rules
+
+Each rule's claims are in [numbered_rules.stet](site/src/rules/promises/numbered_rules.stet), under names
+that start with its number, such as `rule_7_`.
 
 1. A venue passes exactly when every stage has a big enough covered space that isn't being reset at
    the time.
-2. The access, cost and weather-call filters apply to the backup rooms too. One choice of rooms has to
-   pass the rain test and meet all the filters at once.
+2. The access, cost and weather-call filters apply to the backup rooms too. One plan has to pass rule 1
+   and meet all the filters at once.
 3. The count beside each option, of a filter or of the interval, is the number of results that choosing
    it gives.
 4. Each venue in the chosen district is in exactly one of the results, the near misses and the ruled
    out, and no other venue is in any. Choosing a district never changes a venue's verdict.
-5. A venue passes for a guest list exactly when that list is no longer than the "Holds in rain" that's
+5. A venue passes for a day list exactly when that list is no longer than the "Holds in rain" that's
    shown for it.
 6. At a venue that passes, at every minute of the wet day, interval included, all the guests are in a big
    enough covered space that isn't being reset. That includes the evening guests, once they've arrived.
@@ -39,213 +76,173 @@ A host has to serve index.html for addresses such as /venues/1 and /shortlist.
    part in any verdict, room or figure.
 9. No screen calls a venue just "Step-free", without naming the weather, if either of its days has steps.
 
-In more detail:
+### Your day
 
-- **The day** has 1 to 999 guests, and stages of up to 12 hours with no gap between them but an interval.
-  A stage of 0 minutes isn't held at the venue, as for a ceremony in church. At least one stage has to be.
-- **The six number fields** take whole numbers, in digits. Anything with a letter in it is refused, typed
-  or pasted, even "90 min", so two hours has to be entered as 120. As with a number that's out of range,
-  you get a notice that names the field, and keep the number from before. Digits update the results as
-  you type, and the arrow keys step by one.
-- **Evening guests** are 0 to 999 more, on top of "Guests". They start at 0, also in a day that was saved
-  before there were any, and "Clear filters" keeps them. They arrive at the time that's shown under the
-  Dancing field, wet or dry, and stay to the end. With dancing at 0 minutes they don't come, though the
-  field keeps its number. If any are coming, the results' heading and an entry's verdict name them.
-- **Both lists** have to fit in the space for dancing, on both days, or it's "Too small". An interval
-  doesn't move the invitations, so both also have to fit in the waiting space, or an earlier stage's space,
-  if it's still in use after the evening guests arrive. A stage's space counts at its capacity for that
-  stage. The site plans draw them from the minute that they arrive.
-- **The party is never split.** Evening guests who arrive before a delayed dancing join the others, even if
-  another room is ready for them. "Nowhere to stand" counts everyone, even if some could shelter.
-- **A reset** is needed only when an earlier stage or the interval has used the space, and starts as the
-  guests leave it. It has to be over when the stage is due, and is an obstacle if it isn't, even if the
-  guests could wait somewhere dry.
-- **"Interval for a reset"** is "None", or up to 15, 30, 45, 60 or 90 minutes. It starts at "None", also in
-  a day that was saved before there were intervals. It's part of the day and isn't a filter, so "Clear
-  filters" and "without your filters" keep it. Verdicts, counts, "Holds in rain" and suggestions all
-  allow for it.
-- **An interval** comes just before a stage whose reset would be late, and lasts exactly until that reset
-  ends, which must be within your limit. A day has one at most, and it's no obstacle. That stage and the
-  later ones start that much later, and keep their lengths.
-- **The waiting space** is one other space that takes all the guests who come before the interval ends, at
-  its largest capacity, and has cover on the wet day. Without one there's no interval. Resets carry on
-  everywhere else, but a later stage there needs its whole reset, from the interval's end. It's a backup
-  room, and may be booked just for this, so its fee (once), notice, steps and capacity count in every
-  figure and filter.
-- **Any other lateness** isn't passed on. Later stages and their resets keep their times, even if guests
-  are still waiting in the room, and a reset that outlasts its stage is given up.
-- **The cost** is the hire, plus one fee for each space in the wet plan. Canvas counts as cover.
-- **The weather call** is the longest notice that the venue or any space in the wet plan needs. The
-  venue's own notice always applies, even if rain would move nobody, since its staff need it to set up
-  the covered rooms.
-- **A district** is where you're looking, and is never an obstacle. The three lists and their totals
-  have only its venues. One elsewhere can still be opened, and stays on the shortlist. There it has the
-  verdict, rooms, figures and suggestion that it would with no district chosen, and a note such as
-  "Outside Aldermere". The message for each empty list names the district, and counts only its venues.
-- **An obstacle** is one thing wrong at one stage (too small, no roof or being reset), or a cost, access
-  or weather-call filter that isn't met. A near miss has just one, with its best choice of rooms. A
-  late reset counts once, against the stage that it's for, even if it outlasts that stage.
-- **The wet day** has the fewest obstacles, even if one is a missing roof. Of the ways to miss by that
-  few, it has the fewest stages in the rain, then the mildest snags, then the shortest interval, counting
-  none as 0 minutes, and then the lowest cost. Of waiting spaces that are as good as each other, it takes
-  the first in the venue's schedule. A cheaper day with a longer interval isn't mentioned.
+- A day has 1 to 999 guests, and starts on a half hour from 10:00 to 19:00. Its stages last up to 12 hours
+  each, with no gap but an interval. A stage of 0 minutes isn't held at the venue, as for a ceremony in
+  church, but at least one has to be. The times under the fields are yours, with no interval.
+- The six number fields take whole numbers, in digits. One that's out of range or has a letter in it, even
+  "90 min", is refused, typed or pasted. A notice names the field, and you keep the number from before.
+  So two hours is 120. Digits update the results as you type, and the arrow keys step by one.
+- Your browser keeps the day, the filters and the shortlist, and all its tabs share them.
+- The evening guests and the interval belong to the day, and aren't filters, so "Clear filters" and
+  "without your filters" keep them. They start at 0 and "None", also in a day that was saved without them.
+
+### Resets
+
+- A space needs a reset only if an earlier stage or the interval has used it. The reset starts as the
+  guests leave, and has to be over when the stage is due.
+- A late reset is a snag even if the guests could wait somewhere dry. It counts once, against the stage
+  that it's for, and is given up if it outlasts that stage. Later stages and their resets keep their
+  times, even if guests are still waiting in the room.
+- The guests have **"nowhere to stand"** if a reset is late, and no other space can take them all when the
+  stage is due. Such a space counts at its largest capacity, and needs cover on the wet day. It mustn't be
+  partway through its own reset, have a fee or a notice unless the wet day uses it, or have steps if you
+  asked for none. If there is one, the site plan shows the guests waiting in it.
+
+### The interval
+
+- "Interval for a reset" is "None", or up to 15, 30, 45, 60 or 90 minutes. Verdicts, counts, "Holds in
+  rain" and suggestions all allow for it.
+- A day has one at most, and it's no obstacle. It comes just before a stage whose reset would be late, and
+  lasts exactly until that reset ends, which must be within your limit. That stage and the later ones
+  start that much later, and keep their lengths.
+- It needs a **waiting space**, which is one other space that takes all the guests at its largest capacity,
+  and has cover on the wet day. Resets carry on everywhere else, but a later stage in that space needs its
+  whole reset, from the interval's end.
+- The waiting space is a backup room, and may be booked just for this. So its fee (once), notice, steps
+  and capacity count in every figure and filter.
+
+### Evening guests
+
+- There can be 0 to 999. With dancing at 0 minutes they don't come, though the field keeps its number. If
+  any are coming, the results' heading and an entry's verdict name them.
+- They arrive at the time under the Dancing field, whatever the weather or the interval, and stay to the
+  end. The site plans draw them from that minute.
+- From then on they count wherever the others are, on both days. So both lists have to fit the space for
+  dancing, and any earlier stage, interval or wait for a late reset that's still going on. A stage's space
+  counts at its capacity for that stage, and is "Too small" if they don't fit.
+- The party is never split. They join the others even if another room is ready for them, and "nowhere to
+  stand" counts everyone, even if some could shelter.
+
+### The filters
+
+- **The cost** is the hire, plus one fee for each space that the wet day uses.
+- **The weather call** is the longest notice that the venue or any of those spaces needs. The venue's own
+  notice applies even if rain would move nobody, since its staff need it to set up the covered rooms.
+- **A day's access** is its longest flight of steps. Where the two days differ, the results give both, as
+  in "Step-free in rain, 26 steps if dry". The shortlist and the entry have "Access in rain", with the dry
+  day's in small print.
+- **A district** is where you're looking, and is never an obstacle. The lists' totals count only its
+  venues, and so does the message for each empty list, which names it. A venue elsewhere can still be
+  opened, and stays on the shortlist. It has the verdict, rooms, figures and suggestion that it would with
+  no district chosen, and a note such as "Outside Aldermere".
+
+### The two days
+
+- **The wet day** has the fewest obstacles, even if one is a missing roof. Ties go to the fewest stages in
+  the rain, then the mildest snags, the shortest interval (none is 0 minutes), the lowest cost, the least
+  notice, and having no steps. Of equally good waiting spaces, it takes the first in the venue's schedule.
+  A cheaper day with a longer interval isn't mentioned.
 - **The dry day** uses no space with a fee or a notice unless the wet day does. If you ask for step-free
-  access, it has no steps at a stage that the wet day keeps level, even if they'd avoid a snag. Nor has
-  its waiting space, unless the wet day's has. It takes an interval only if that leaves fewer snags, and
-  then prefers more stages outdoors to a shorter interval.
-- **A day's access** is its longest flight of steps, counting an interval's waiting space. Where the two
-  days differ, the results give both, as in "Step-free in rain, 26 steps if dry". The shortlist and the
-  entry have "Access in rain", with the dry day's in small print.
+  access, it has no steps at a stage that the wet day keeps level, even to avoid a snag. Nor has its
+  waiting space, unless the wet day's has. Within those bounds it has the fewest snags. Ties go to having
+  no interval, then meeting the access filter, the mildest snags, the most stages outdoors, the shortest
+  interval, and keeping closest to the wet day.
 - **An entry's clock** is shared by the two days, and runs to the later finish. Each day shows its own
-  times, and says when it's over. The stage buttons follow the wet day. The times under the form's fields
-  are yours, with no interval.
-- **"Nowhere to stand"** means that a reset is late, and that no other space can take all the guests when
-  the stage is due. A space counts at its largest capacity. It mustn't be partway through a reset of its
-  own, have a fee or a notice unless the wet day uses it, or have steps if you asked for none. On the wet
-  day it needs cover. If there is such a space, the site plan shows the guests waiting in it. Evening
-  guests count if they arrive before the wait is over.
-- **A suggestion** is the least extra time for one stage that gets the venue through, or failing that,
-  the shortest interval of up to 90 minutes that does, or failing that, the longest day list. It never
-  adds or drops a stage, and neither it nor its Undo changes the evening guests.
-- **"Try that"** makes the suggested change, says what went from what to what, and offers Undo for as
-  long as that notice shows. Undo puts back that one number, even if you've changed it again, and leaves
-  alone anything else that you've changed since. For an interval, "Try that" chooses the smallest option
-  that allows it.
-- **"Holds in rain"** is the longest guest list with which the venue passes, given your timings, your
-  interval and your cost, access and weather-call filters, or 0 if there's none. Every screen and the sort
-  use it. Where the figure with no filters is larger, small print adds "220 without your filters". If the
-  quoted rooms hold fewer than the main figure, the results, the shortlist and the entry add "140 in these
-  rooms".
-- **"Holds on paper"** is the longest guest list that fits the venue's spaces for your stages, ignoring
-  rain, resets and filters. It's the register's own figure, and is never credited to the brochure.
-- **Those four figures** are for the day list. Each leaves room for the evening guests who are coming, and
-  is never below 0. The mark on the bars is at "Guests".
+  times, and says when it's over. The stage buttons follow the wet day.
+
+### Capacities
+
+These four figures are for the day list. Each leaves room for the evening guests who are coming, and is
+never below 0. The mark on the bars is at "Guests".
+
+- **"Holds in rain"** is the longest list with which the venue passes, given your day and your cost, access
+  and weather-call filters, or 0 if there's none. Every screen and the sort use it.
+- **"220 without your filters"** is added in small print where the figure with no filters is larger.
+- **"140 in these rooms"** is added, on all three screens, where the quoted rooms hold fewer.
+- **"Holds on paper"** is the longest list that fits the venue's spaces for your stages, ignoring rain,
+  resets and filters. It's the register's own figure, and is never credited to the brochure.
+
+### Suggestions
+
+- A suggestion is the least extra time for one stage that gets the venue through. Failing that, it's the
+  shortest interval of up to 90 minutes that does, and failing that, the longest day list. It never adds
+  or drops a stage, or changes the evening guests.
+- **"Try that"** makes the change, and says what went from what to what. For an interval, it chooses the
+  smallest option that allows it.
+- **Undo** is offered for as long as that notice shows. It puts back that one number, even if you've
+  changed it again, and leaves everything else alone.
 
 ## What's proved
 
-The proofs cover the answers that the rules work out, for any venue, day and filters. They don't rule out
-a crash. Nor do they cover the page: which day and filters a screen asks about, and what it then draws,
-says or saves, are only tested. The claims are in site/src/rules, unless another file is named.
+The proofs cover the rules' answers for any venue, day and filters. They don't rule out a crash, or cover
+the page. The files named here are in site/src/rules.
 
-A *plan* is a space for each stage, with no interval or with one that keeps the rules above. A *snag* is an
-obstacle at one stage: too small, no roof or being reset.
+- **The nine rules** hold, except that what a screen shows is only tested, and so is rule 8 for the dry day
+  and the suggestion. A district changes no obstacle, room, suggestion or "Holds in rain" either
+  (promises/numbered_rules.stet).
+- **The stages** run in order, each for its length, with no gap but the interval. Each space needs room for
+  just those who have arrived by the time that it's left (promises/times_and_guests.stet).
+- **The plans** that are considered are exactly those that keep the rules for an interval (interval.stet).
+- **The verdict** is "Ruled out" exactly when every plan has two obstacles or more (assessment.stet). Each of
+  the wet day's obstacles is listed once, and nothing is blamed unless it's at fault (obstacle.stet).
+- **The wet day** keeps its order of preference as far as the interval, and as far as the cost if it passes.
+  So a missing roof is never blamed if a day wholly under cover would miss by one obstacle (wet_day.stet).
+- **The dry day** keeps its bounds, and never costs more, needs an earlier call or has more snags than the
+  wet day. Within its bounds it has the fewest snags, and takes an interval only if that leaves fewer. If
+  it can avoid every snag and meet the access filter without adding an interval, it does, with as many
+  stages outdoors as that allows (dry_day.stet).
+- **The cost, the weather call and the number of steps** follow their rules (plan.stet), and so do the four
+  capacities (capacity.stet). A filter's option changes that filter and no other (filters.stet).
+- **"Nowhere to stand"** is found exactly when its rule says so, and any space that the guests wait in keeps
+  that rule (shelter.stet). A reset's sentence ends in those words exactly then (../explain.stet).
+- **A suggestion** only lengthens a stage that's held, allows an interval or shortens the day list. Its
+  interval is the shortest that works, and its list is the longest. "Try that" takes the smallest option
+  for an interval, and it and Undo each change just the one number (remedy.stet).
 
-**Which venues pass**
-
-- A venue passes exactly when some plan keeps rules 1 and 2, and its wet day is such a plan.
-- No other plan that passes has a shorter interval, or as short a one and a lower cost.
-- At a venue that passes, the guests are in a big enough covered space at every minute of the wet day. It
-  isn't being reset, is in the quote and meets the filters (rule 6).
-- The cost and the weather call follow the rules above.
-- The stages run in order, each for the length that you entered, with no gap but the interval.
-- No interval is longer than you allow, so with "None" neither day has one.
-- A venue that passes still does if you allow a longer interval, with the same wet rooms, interval, times
-  and cost (rule 7).
-
-**Evening guests**
-
-- They count from the time on their invitations, whatever the interval.
-- The dancing needs room for both lists. Any other space does just if it's in use after they arrive, so
-  with no interval none does.
-- A venue that passes still does with fewer of them (rule 8).
-- With no dancing, their number changes no verdict, obstacle, wet room or capacity.
-
-**The lists and figures**
-
-- Each venue in the chosen district is in its own verdict's list, once, and no other venue is in any. The
-  total counts just those venues. With no district chosen, it counts them all.
-- Choosing a district never changes a venue's verdict, obstacles, wet or dry rooms, suggestion or
-  "Holds in rain".
-- An option changes its own filter, or the interval's limit, and nothing else. Its count is the number of
-  results with it chosen.
-- A venue passes exactly when "Guests" is no more than its "Holds in rain" (rule 5).
-- "Without your filters" is the longest day list that passes rule 1 alone, and is given exactly when it's
-  larger. "Holds on paper" is the longest that fits if rain and resets are ignored. All three figures
-  leave room for your evening guests.
-- "In these rooms" is the longest day list that fits the wet day's rooms, and is given exactly when "Holds
-  in rain" wouldn't fit them.
-- A day is called "Step-free" exactly when it has no steps, and a venue is called just that exactly when
-  neither of its days has (these claims are in wording.stet). The number of steps, which weather goes with
-  which figure, and that each screen uses those words (rule 9), are only tested.
-
-**Why a venue misses**
-
-- A venue is ruled out exactly when every plan has two obstacles or more. Any other that doesn't pass is a
-  near miss, and its wet day has just one.
-- Each of the wet day's obstacles is listed once, and no stage or filter is blamed unless it's at fault.
-  Which rooms a sentence names, as for steps or an early call, is only tested.
-- Of the plans with the fewest obstacles, the wet day has the fewest stages in the rain. So a missing roof
-  is never blamed if a day wholly under cover would miss by just one obstacle.
-- Guests have "nowhere to stand" exactly when the rule above says so, and a reset's sentence ends in those
-  words exactly then (this claim is in explain.stet). At any other late reset, the space that they wait in
-  keeps that rule.
-
-**The dry day, whatever the verdict**
-
-- It keeps to the limits above on fees, notice and steps. It never costs more, needs an earlier call or has
-  more snags than the wet day.
-- Within those limits it has the fewest snags, and takes an interval only if that leaves fewer.
-- If it can avoid every snag and meet the access filter without adding an interval, it does, with as many
-  stages outdoors as that allows. Its other preferences, such as for a shorter interval, aren't proved.
-
-**Suggestions**
-
-- A suggestion only lengthens a stage that's held, allows an interval or shortens the day list. It leaves
-  the evening guests alone.
-- A suggested interval is the shortest that works, and "Try that" takes the smallest option that allows
-  it. A suggested day list is the longest that works.
-- Undo puts back the suggestion's one number, and changes no other.
-
-## What's checked at run time
-
-- Each suggestion, such as "It would pass with 112 guests", is tried before it's made. It's proved that
-  none is made which fails that check, and that it changes only the number that it names.
-- The limits on guests and minutes are checked as they're typed, stepped, or read from the browser's
-  storage.
+Two things are checked as the page runs. Each suggestion is tried before it's made, and it's proved that
+none is made which fails that check. The limits on guests and minutes are checked as a number is typed,
+stepped, or read from the browser's storage.
 
 ## What's only tested
 
-- That the claims' wording of the rain test matches a model that plays through small generated venues
-  a minute at a time. A second model plays every day with an interval too, there and on the catalog. Both
-  are run with and without evening guests.
-- That with no dancing, evening guests change neither the dry day nor the suggestion.
-- How snags are weighed, as guests times minutes. It's proved that of the ways to miss by the fewest
-  obstacles with the most cover, the lightest is reported, but that claim shares the weighing with the
-  code.
+- The claims' wording of the rules is compared with two slow models, which play through a day a minute at
+  a time (rules/rain.tests, and with intervals rules/interval.tests).
 - That a suggestion is found when there is one, that the kinds come in order, and that a longer stage is
-  the smallest change. It's compared with trying every change, on generated venues and on the catalog,
-  with and without an interval or evening guests.
-- The catalog, and all that the page draws, says or saves.
-  - agreement.tests holds the list, the shortlist and the entry to the same verdict, rooms, interval,
-    cost, weather call and access on each day, for all 42 venues in five searches. It also types in each
-    "Holds in rain" that the shortlist shows, and one guest more, and reads back the verdicts, in four
-    searches with filters. In two searches, it types in the least capacity that's beside each result's
-    price, and reads back a pass at that price.
-  - day_form.tests types and pastes mixes of digits and letters into each number field, and steps each one
-    to its ends.
-  - interval.tests reads back an interval's times, its drawing and the shared clock, and that the limit is
-    saved and shared between tabs.
-  - evening.tests reads back the headings, sentences, figures and site plans with evening guests, that
-    their number is saved and shared between tabs, and the form's layout on a phone and on paper.
-  - Undo is tried after other edits, from another screen, and with a second tab open.
-  - Each count is compared with the list that choosing it gives, on the opening day, with shorter
-    drinks, with evening guests, and with each stage dropped in turn.
-  - site_plan.tests checks where the guests are drawn at every late reset, in four searches.
-  - phone.tests holds every screen, with all 42 entries, to a touch screen 320 pixels wide, in three searches.
-    The shortlist's table scrolls inside the page there.
-  - Each screen's print styles fit the width of A4, with the shortlist in tables of four venues.
-  - Other page tests read back the sentences, the itineraries, the charts and the site plans, for a
-    few venues each.
+  the smallest change, are compared with trying every change (rules/remedy.tests).
+- Snags are weighed as guests times minutes. The claim that the mildest is reported shares that weighing
+  with the code, so it has its own tests (rules/obstacle.tests).
+- Some of the two days' later preferences have examples, and the rest are unchecked (rules/wet_day.tests
+  and rules/dry_day.tests).
+- The catalog is only tested, and so is all that the page draws, says or saves. That includes which rooms
+  a sentence names, and which weather goes with which figure.
+
+A page test belongs in the file that has its subject.
+
+| In site/src | What it tests |
+|-|-|
+| views/*.tests | Each reads back the view that it's named for. So day_form.tests has every refused number, and entry.tests has "Try that" and Undo. |
+| agreement.tests | The results, the shortlist and the entries agree on all 42 venues, in five searches. It also types in the capacities that they show, and reads back the verdicts and prices. |
+| fit.tests | Every screen fits a touch screen 320 pixels wide, where the shortlist's table scrolls inside the page. Each fits A4 too, with the shortlist in tables of four venues. |
+| saved.tests | What's saved opens again, old formats included, and tabs share it. |
+| app.tests | The example above runs as shown, the page survives random presses, and no screen credits a brochure with the register's figures. |
+| browsing.tests | It has no tests, just the helpers that the others share. |
 
 ## The code
 
-| In site/src | |
+| In site/src | What's there |
 |-|-|
-| rules/ | The rules and their claims, with no state or views. Start at rain.stet, and then interval.stet. |
-| catalog/ | The venues, in a file for each district. |
-| planner.stet, shortlist.stet | What the planner has entered. |
-| wording.stet, explain.stet, floor.stet | The sentences, and the geometry of the site plans. |
-| views/ | The screens, which are register.stet, entry.stet and comparison.stet, and their parts. |
+| rules/ | These are the rules and their functions' claims, with no state or views. Read day.stet, venue.stet and plan.stet for the types, and then rain.stet, interval.stet and assessment.stet. The orders of preference head wet_day.stet and dry_day.stet. |
+| rules/promises/ | These proofs are what a planner relies on, including the numbered rules. |
+| rules/lemmas/ | These proofs are only steps towards other claims, with a file for each argument. |
+| catalog/ | The venues are in a file for each district. |
+| planner.stet, shortlist.stet | These keep what the planner has entered. |
+| wording.stet, explain.stet, floor.stet | These have the sentences, and the geometry of the site plans. |
+| views/ | The screens are register.stet, entry.stet and comparison.stet, and the rest are their parts. |
+
+The spec functions, the slow models and the helpers in agreement.tests look like copies of the code. Keep
+them apart from it, or one slip would change both.
 
 The page uses Stet's look, icons, data tables, sheet and toasts. It leaves out the data table's own
 filters, since a filter here changes which rooms a row is about, and the combobox's MultiSelect, since

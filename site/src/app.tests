@@ -1,8 +1,28 @@
 // What has to hold of the page as a whole.
 import test_tabs { css, open_tab }
-import ./browsing { Search, choose }
+import ./browsing { Search, choose, ruling }
 
 with test_tabs
+
+test "the README's example runs as shown" {
+  tab = open_tab("/")
+  expect tab.texts(css("h2"))[..2] == ["23 of 42 venues pass for 120 guests", "10 near misses"]
+  tab.click(css("#near-misses a", text: "Thornbury Court"))
+  expect ruling(tab) == [
+    "Near miss for 120 guests",
+    "The Saloon needs 1 h 45 min to reset for dinner, and stands empty for only 1 h 30 min.",
+  ]
+  tab.click("Play the day")
+  expect tab.texts(css(".wet-day figcaption")) == ["Ceremony · Saloon · 120 guests"]
+  expect tab.texts(css(".ruling .aside")) == ["It would pass with 1 h 45 min for drinks. Try that"]
+  tab.click("Try that")
+  expect tab.is_visible("Drinks went from 90 to 105 minutes.")
+  expect ruling(tab) == ["Passes for 120 guests"]
+  tab.click("Shortlist Thornbury Court")
+  tab.click("Shortlist (1)")
+  expect tab.texts(css(".venue-link, .verdict")) == ["Thornbury Court", "Passes"]
+  expect tab.is_visible("Print")
+}
 
 test "the page survives someone pressing things at random" {
   set_time_limit(120s)
